@@ -1,0 +1,44 @@
+// Says who may see what. Nothing here knows about a value's characters.
+
+// A kind of value. Its name is also the noun in its stand-ins, as in "account 2", so two categories
+// with the same name are one category.
+pub data Category { name: Text } where not name.is_blank()
+
+pub fn Category.new(name: Str) -> Category {
+  require not name.is_blank()
+
+  Category { name }
+}
+
+// What an audience gets in place of a value. `generalize` holds a phrase, such as "an account".
+pub type Treatment = show | mask | generalize(Text) | omit
+
+// A kind of reader, with a policy that gives a treatment for each category.
+pub type Audience { pub readonly name: Text, policy: Map<Category, Treatment> }
+
+// A category that the policy leaves out is omitted, so that a new one can't leak by being
+// forgotten. If a category is listed twice, the later entry wins, so a policy can be another's plus
+// exceptions.
+pub fn Audience.new(name: Str, policy: [(Category, Treatment)]) -> Audience {
+  claim every category: Category { result.treatment(category) == last_listed(policy, category) }
+
+  var treatments = Map<Category, Treatment>()
+  for at, (category, treatment) in policy {
+    invariant every other: Category {
+      (treatments.get(other) else :omit) == last_listed(policy[..at], other)
+    }
+
+    treatments[category] = treatment
+  }
+
+  Audience { name, policy: treatments }
+}
+
+pub fn Audience.treatment(self, category: Category) -> Treatment {
+  @policy.get(category) else :omit
+}
+
+spec fn last_listed(policy: [(Category, Treatment)], category: Category) -> Treatment {
+  (listed, treatment) = policy.last() else return :omit
+  if listed == category { treatment } else { last_listed(policy[..policy.size - 1], category) }
+}
