@@ -3,7 +3,10 @@
 pub module
 
 import ./src/policy
+import ./src/values
 
-pub type Category = policy.Category
+pub type Category = values.Category
 pub type Treatment = policy.Treatment
 pub type Audience = policy.Audience
+pub type Value = values.Value
+pub type StandIn = values.StandIn

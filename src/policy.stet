@@ -1,14 +1,6 @@
 // Says who may see what. Nothing here knows about a value's characters.
 
-// A kind of value. Its name is also the noun in its stand-ins, as in "account 2", so two categories
-// with the same name are one category.
-pub data Category { name: Text } where not name.is_blank()
-
-pub fn Category.new(name: Str) -> Category {
-  require not name.is_blank()
-
-  Category { name }
-}
+import ./values { Category }
 
 // What an audience gets in place of a value. `generalize` holds a phrase, such as "an account".
 pub type Treatment = show | mask | generalize(Text) | omit

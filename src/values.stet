@@ -1,0 +1,73 @@
+// Keeps a value's characters. They leave this module only through `Value.expose`, which is what
+// lets rendering claim that it never reads a withheld value. So keep it small, and give a Value no
+// way to be printed or encoded.
+
+// A kind of value. Its name is also the noun in its stand-ins, as in "account 2", so two categories
+// with the same name are one category.
+pub data Category { name: Text } where not name.is_blank()
+
+pub fn Category.new(name: Str) -> Category {
+  require not name.is_blank()
+
+  Category { name }
+}
+
+// Some text, tagged with its category.
+pub type Value { pub readonly category: Category, text: Text }
+
+pub fn Category.tag(self, text: Str) -> Value {
+  claim result.category == self and result.expose() == text
+
+  Value { category: self, text }
+}
+
+// Returns the characters that were tagged, whoever may see them.
+pub fn Value.expose(self) -> Str { @text }
+
+// What a masked value is called, such as "account 2".
+pub data StandIn { category: Category, number: Int }
+
+pub StandIn is Shown {
+  fn text(self) -> Text { "{@category.name} {@number}" }
+}
+
+// The stand-ins that one version of a document has given out. Each category counts from 1 in order
+// of appearance, so a number says nothing about the characters behind it.
+pub type StandIns { numbers: Map<Identity, Int>, counts: Map<Category, Int> }
+  claim every identity, number in @numbers {
+    1 <= number <= (@counts.get(identity.category) else 0)
+  }
+  claim every _, count in @counts { count >= 0 }
+  claim every a, a_number in @numbers {
+    every b, b_number in @numbers {
+      if a.category == b.category and a_number == b_number { a == b }
+    }
+  }
+
+type Identity { category: Category, text: Text }
+
+pub fn StandIns.new() -> StandIns { StandIns { numbers: Map(), counts: Map() } }
+
+// Returns the value's stand-in, which is a new one if the value hasn't been seen before.
+pub fn StandIns.assign(edit self, value: Value) -> StandIn {
+  claim @has_given(value, result)
+  claim every other: Value {
+    every stand_in: StandIn {
+      if (old self).has_given(other, stand_in) { @has_given(other, stand_in) }
+    }
+  }
+
+  category = value.category
+  identity = Identity { category, text: value.text }
+  if @numbers.get(identity) is some(known) { return StandIn { category, number: known } }
+
+  number = (@counts.get(category) else 0) + 1
+  @counts[category] = number
+  @numbers[identity] = number
+  StandIn { category, number }
+}
+
+pub spec fn StandIns.has_given(self, value: Value, stand_in: StandIn) -> Bool {
+  stand_in.category == value.category
+    and @numbers.get(Identity { category: value.category, text: value.text }) == stand_in.number
+}
