@@ -2,6 +2,9 @@
 
 pub module
 
+part messages, rendering
+
+import type_parts { Nothing }
 import ./src/policy
 import ./src/values
 

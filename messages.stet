@@ -1,0 +1,48 @@
+// Composes messages from wording and tagged values.
+
+part of audiences
+
+// Text that hasn't been rendered for anyone yet. Write a string literal where a Message is
+// expected, as in `greeting: Message = "Hello, {name}."`. Its wording is for everyone, and each
+// interpolation has to be a Value or another Message, so forgetting to tag something doesn't
+// compile.
+pub type Message { pieces: List<Piece> }
+
+type Piece = wording(Text) | value(Value)
+
+// What a message can interpolate. A type of your own can implement this to tag its own fields.
+pub trait Part reads {
+  to_message(self) -> Message
+
+  else "Tag it, as in `category.tag(text)`. If everyone may see it, write `untagged(text)`."
+}
+
+pub values.Value is Part {
+  fn to_message(self) -> Message { Message { pieces: [:value(self)] } }
+}
+
+pub Message is Part {
+  fn to_message(self) -> Message { self }
+}
+
+pub Message is FromLiteral<any record of Part> {
+  fn plan(wordings: [Str], _known: [Nothing?]) -> [Str] { wordings }
+
+  fn fill(wordings: [Str], ..holes: Holes) -> Message {
+    var message = untagged(wordings[0])
+    for hole<F> in Holes {
+      message.add(holes[hole].to_message())
+      message.add(untagged(wordings[hole.index + 1]))
+    }
+
+    message
+  }
+}
+
+// Makes wording from text that isn't in the source, such as a translation. Everyone sees it.
+pub fn untagged(text: Str) -> Message {
+  Message { pieces: if text.is_empty() { [] } else { [:wording(text)] } }
+}
+
+// Appends to a message, for one that's built in a loop.
+pub fn Message.add(edit self, take more: Message) { @pieces.append(more.pieces) }

@@ -1,0 +1,75 @@
+// Renders a document for one audience, and keeps the list of what was withheld.
+
+part of audiences
+
+// A document as one audience sees it.
+pub data Version {
+  // The text of each of the document's messages, which is empty if nothing is left of it.
+  messages: List<Text>,
+  // An entry for each place where a value wasn't shown, in the document's order.
+  withheld: List<Withheld>,
+}
+
+// Returns the messages that have any text, each on a line of its own.
+pub fn Version.text(self) -> Text { @messages.filter(text => not text.is_empty()).join("\n") }
+
+// `message` is an index into the document. Printing an entry never prints the value's characters,
+// which only `value.expose()` returns.
+pub data Withheld { message: Size, value: Value, fate: Fate }
+
+// What became of a withheld value.
+pub type Fate = masked(StandIn) | generalized(Text) | omitted
+
+pub Withheld is Shown {
+  fn text(self) -> Text {
+    outcome = match @fate {
+      :masked(stand_in) => "masked as {stand_in}"
+      :generalized(phrase) => "generalized to {phrase}"
+      :omitted => "omitted"
+    }
+
+    "{@value.category.name}: {outcome}"
+  }
+}
+
+// Renders a document, which is any list of messages that should share their stand-ins.
+pub fn render(document: [Message], audience: Audience) -> Version {
+  var ledger = Ledger { stand_ins: values.StandIns.new(), withheld: [] }, messages = List<Text>()
+  for index, message in document {
+    var text = ""
+    for piece in message.pieces {
+      match piece {
+        :wording(wording) => text.add(wording)
+        :value(value) => text.add(ledger.present(value, audience, index))
+      }
+    }
+
+    messages.push(text)
+  }
+
+  Version { messages, withheld: ledger.withheld }
+}
+
+// What a version has withheld so far, and the stand-ins that it has given out.
+type Ledger { stand_ins: values.StandIns, withheld: List<Withheld> }
+
+// Returns what the audience sees in a value's place, and records the value if that's something
+// else.
+fn Ledger.present(edit self, value: Value, audience: Audience, message: Size) -> Text {
+  match audience.treatment(value.category) {
+    :show => value.expose()
+    :mask => {
+      stand_in = @stand_ins.assign(value)
+      @withheld.push(Withheld { message, value, fate: :masked(stand_in) })
+      "{stand_in}"
+    }
+    :generalize(phrase) => {
+      @withheld.push(Withheld { message, value, fate: :generalized(phrase) })
+      phrase
+    }
+    :omit => {
+      @withheld.push(Withheld { message, value, fate: :omitted })
+      ""
+    }
+  }
+}
