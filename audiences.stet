@@ -2,7 +2,7 @@
 
 pub module
 
-part messages, rendering
+part messages, selection, rendering
 
 import type_parts { Nothing }
 import ./src/policy

@@ -8,7 +8,10 @@ part of audiences
 // compile.
 pub type Message { pieces: List<Piece> }
 
-type Piece = wording(Text) | value(Value)
+type Piece = wording(Text) | value(Value) | clause(Clause)
+
+// `depends_on` has the categories of the values that the clause needs but doesn't print.
+type Clause { pieces: List<Piece>, depends_on: List<Category> }
 
 // What a message can interpolate. A type of your own can implement this to tag its own fields.
 pub trait Part reads {
@@ -46,3 +49,11 @@ pub fn untagged(text: Str) -> Message {
 
 // Appends to a message, for one that's built in a loop.
 pub fn Message.add(edit self, take more: Message) { @pieces.append(more.pieces) }
+
+// Makes a clause, which disappears whole if the audience omits one of its values. A clause inside
+// it answers for its own values, and can go without taking this one along. `depends_on` names
+// values that the clause makes no sense without, though it doesn't print them.
+pub fn clause(take body: Message, depends_on: [Value] = []) -> Message {
+  categories = depends_on.map(value => value.category)
+  Message { pieces: [:clause(Clause { pieces: body.pieces, depends_on: categories })] }
+}

@@ -17,8 +17,9 @@ pub fn Version.text(self) -> Text { @messages.filter(text => not text.is_empty()
 // which only `value.expose()` returns.
 pub data Withheld { message: Size, value: Value, fate: Fate }
 
-// What became of a withheld value.
-pub type Fate = masked(StandIn) | generalized(Text) | omitted
+// What became of a withheld value. One that's `removed_with_clause` would have been shown, masked
+// or generalized, but its clause depended on another value that was omitted.
+pub type Fate = masked(StandIn) | generalized(Text) | omitted | removed_with_clause
 
 pub Withheld is Shown {
   fn text(self) -> Text {
@@ -26,6 +27,7 @@ pub Withheld is Shown {
       :masked(stand_in) => "masked as {stand_in}"
       :generalized(phrase) => "generalized to {phrase}"
       :omitted => "omitted"
+      :removed_with_clause => "removed with its clause"
     }
 
     "{@value.category.name}: {outcome}"
@@ -37,10 +39,11 @@ pub fn render(document: [Message], audience: Audience) -> Version {
   var ledger = Ledger { stand_ins: values.StandIns.new(), withheld: [] }, messages = List<Text>()
   for index, message in document {
     var text = ""
-    for piece in message.pieces {
-      match piece {
+    for step in select(message.pieces, audience) {
+      match step {
         :wording(wording) => text.add(wording)
-        :value(value) => text.add(ledger.present(value, audience, index))
+        :kept(value) => text.add(ledger.present(value, audience, index))
+        :removed(value) => ledger.record_removal(value, audience, index)
       }
     }
 
@@ -67,9 +70,11 @@ fn Ledger.present(edit self, value: Value, audience: Audience, message: Size) ->
       @withheld.push(Withheld { message, value, fate: :generalized(phrase) })
       phrase
     }
-    :omit => {
-      @withheld.push(Withheld { message, value, fate: :omitted })
-      ""
-    }
+    :omit => panic("selection removes every omitted value")
   }
+}
+
+fn Ledger.record_removal(edit self, value: Value, audience: Audience, message: Size) {
+  fate: Fate = if audience.omits(value.category) { :omitted } else { :removed_with_clause }
+  @withheld.push(Withheld { message, value, fate })
 }

@@ -30,6 +30,8 @@ pub fn Audience.treatment(self, category: Category) -> Treatment {
   @policy.get(category) else :omit
 }
 
+pub fn Audience.omits(self, category: Category) -> Bool { @treatment(category) is :omit }
+
 spec fn last_listed(policy: [(Category, Treatment)], category: Category) -> Treatment {
   (listed, treatment) = policy.last() else return :omit
   if listed == category { treatment } else { last_listed(policy[..policy.size - 1], category) }

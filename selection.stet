@@ -1,0 +1,44 @@
+// Decides which parts of a message an audience gets. It goes by categories alone, and runs before
+// any stand-in is given out, so a clause that disappears leaves no hole in the numbering.
+
+part of audiences
+
+// A message for one audience, flattened into reading order. Every value is kept or removed.
+type Step = wording(Text) | kept(Value) | removed(Value)
+
+fn select(pieces: [Piece], audience: Audience) -> List<Step> {
+  var steps = List<Step>()
+  for piece in pieces {
+    match piece {
+      _ if is_lost(piece, audience) => steps.append(removal(piece))
+      :wording(text) => steps.push(:wording(text))
+      :value(value) => steps.push(:kept(value))
+      :clause(inner) => steps.append(select(inner.pieces, audience))
+    }
+  }
+
+  steps
+}
+
+// Whether nothing of a piece is left for the audience.
+fn is_lost(piece: Piece, audience: Audience) -> Bool {
+  match piece {
+    :wording(_) => false
+    :value(value) => audience.omits(value.category)
+    :clause(inner) => not inner.survives(audience)
+  }
+}
+
+fn Clause.survives(self, audience: Audience) -> Bool {
+  not @depends_on.any(category => audience.omits(category))
+    and not @pieces.any(piece => piece is :value(value) and audience.omits(value.category))
+}
+
+// The steps for a piece that's lost.
+fn removal(piece: Piece) -> List<Step> {
+  match piece {
+    :wording(_) => []
+    :value(value) => [:removed(value)]
+    :clause(inner) => inner.pieces.flat_map(removal)
+  }
+}
