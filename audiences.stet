@@ -6,6 +6,7 @@ part messages, selection, rendering
 
 import type_parts { Nothing }
 import ./src/policy
+import ./src/tokens { Span }
 import ./src/values
 
 pub type Category = values.Category

@@ -38,16 +38,16 @@ pub Withheld is Shown {
 pub fn render(document: [Message], audience: Audience) -> Version {
   var ledger = Ledger { stand_ins: values.StandIns.new(), withheld: [] }, messages = List<Text>()
   for index, message in document {
-    var text = ""
+    var spans = List<Span>()
     for step in select(message.pieces, audience) {
       match step {
-        :wording(wording) => text.add(wording)
-        :kept(value) => text.add(ledger.present(value, audience, index))
+        :wording(wording) => spans.push(:wording(wording))
+        :kept(value) => spans.push(ledger.present(value, audience, index))
         :removed(value) => ledger.record_removal(value, audience, index)
       }
     }
 
-    messages.push(text)
+    messages.push(tokens.join(tokens.split(spans)))
   }
 
   Version { messages, withheld: ledger.withheld }
@@ -58,17 +58,17 @@ type Ledger { stand_ins: values.StandIns, withheld: List<Withheld> }
 
 // Returns what the audience sees in a value's place, and records the value if that's something
 // else.
-fn Ledger.present(edit self, value: Value, audience: Audience, message: Size) -> Text {
+fn Ledger.present(edit self, value: Value, audience: Audience, message: Size) -> Span {
   match audience.treatment(value.category) {
-    :show => value.expose()
+    :show => :value(value.expose())
     :mask => {
       stand_in = @stand_ins.assign(value)
       @withheld.push(Withheld { message, value, fate: :masked(stand_in) })
-      "{stand_in}"
+      :stand_in("{stand_in}")
     }
     :generalize(phrase) => {
       @withheld.push(Withheld { message, value, fate: :generalized(phrase) })
-      phrase
+      :value(phrase)
     }
     :omit => panic("selection removes every omitted value")
   }

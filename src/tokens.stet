@@ -1,0 +1,142 @@
+// Splits a rendered message into lines of words and punctuation, and joins those up again.
+
+// A stretch of a rendered message. Only wording is split, since a value's punctuation is its own.
+// A gap is where something was removed.
+pub type Span = wording(Text) | value(Text) | stand_in(Text) | gap
+
+// A pause is a comma, a colon, a semicolon or a dash, and a stop ends a sentence. Brackets and
+// quotes are opening or closing.
+pub type Kind = word | value | stand_in | gap | pause | stop | opening | closing
+
+// `space` is the whitespace that comes before the token.
+pub data Token { space: Text, kind: Kind, text: Text }
+
+// `line_break` is the one before this line, and is empty for the first.
+pub data Line { line_break: Text = "", tokens: List<Token> = [], trailing_space: Text = "" }
+
+pub fn split(spans: [Span]) -> List<Line> {
+  var lines = List<Line>(), line = Line {}
+  for span in spans {
+    match span {
+      :wording(text) => for c in text.chars {
+        if c == '\n' { lines.push(end_line(edit line)) } else { line.add_char(c) }
+      }
+      :value(text) => line.add_token(:value, text)
+      :stand_in(text) => line.add_token(:stand_in, text)
+      :gap => line.add_token(:gap, "")
+    }
+  }
+
+  lines.push(line)
+  for edit each in lines { each.tokens = read_in_context(each.tokens) }
+  lines
+}
+
+pub fn join(lines: [Line]) -> Text {
+  var text = "", stand_in_end: Int? = none
+  for at, line in lines {
+    if at > 0 { text.add(line.line_break) }
+    for token in line.tokens {
+      text.add(token.space)
+
+      // Otherwise "account 1" and a "2" would read as another value's stand-in.
+      if stand_in_end == text.size and starts_with_digit(token.text) { text.push(' ') }
+      text.add(token.text)
+      if token.kind is :stand_in { stand_in_end = text.size }
+    }
+
+    text.add(line.trailing_space)
+  }
+
+  text
+}
+
+fn starts_with_digit(text: Str) -> Bool { text.get(0) is some(byte) and byte.is_digit() }
+
+// Returns the line, and starts the next in its place.
+fn end_line(edit line: Line) -> Line {
+  is_crlf = line.trailing_space.ends_with("\r")
+  if is_crlf { _ = line.trailing_space.pop() }
+  replace(edit line, Line { line_break: if is_crlf { "\r\n" } else { "\n" } })
+}
+
+fn Line.add_token(edit self, kind: Kind, text: Str) {
+  @tokens.push(Token { space: replace(edit @trailing_space, ""), kind, text })
+}
+
+fn Line.add_char(edit self, c: Char) {
+  if c.is_space() { return @trailing_space.push_char(c) }
+
+  // Each bracket or quote is a token, but a run such as "?!" or "::" is just one.
+  kind = usual_kind(c)
+  if kind is :word | :pause | :stop and @trailing_space.is_empty() {
+    if edit @tokens.last() is some(last) and last.kind == kind { return last.text.push_char(c) }
+  }
+
+  @add_token(kind, "{c}")
+}
+
+// Every quote counts as opening until its context has been read.
+fn usual_kind(c: Char) -> Kind {
+  match c {
+    ',' | ';' | ':' | '—' | '–' | '、' | '，' | '；' | '：' => :pause
+    '.' | '!' | '?' | '…' | '。' | '！' | '？' => :stop
+    '(' | '[' | '{' | '<' | '«' | '（' | '「' | '『' => :opening
+    ')' | ']' | '}' | '>' | '»' | '）' | '」' | '』' => :closing
+    '"' | '\'' | '`' | '“' | '”' | '‘' | '’' | '„' => :opening
+    else => :word
+  }
+}
+
+pub fn Token.is_quote(self) -> Bool {
+  @kind is :opening | :closing and @text is "\"" | "'" | "`" | "“" | "”" | "‘" | "’" | "„"
+}
+
+// Settles each token's kind, and makes one word of something like "config.yaml".
+fn read_in_context(tokens: [Token]) -> List<Token> {
+  var settled = List<Token>()
+  for at, token in tokens {
+    kind = kind_in_context(settled.last(), token, tokens.get(at + 1))
+    if kind is :word and token.space.is_empty() {
+      if edit settled.last() is some(last) and last.kind is :word {
+        last.text.add(token.text)
+        continue
+      }
+    }
+
+    settled.push(Token { ..token, kind })
+  }
+
+  settled
+}
+
+fn kind_in_context(previous: read Token?, token: Token, next: read Token?) -> Kind {
+  touching: Kind? = if next is some(after) and after.space.is_empty() { after.kind } else { none }
+  runs_into_word = touching is some(:word | :value | :stand_in)
+  is_spaced = not token.space.is_empty()
+
+  if token.is_quote() {
+    starts_word = is_spaced or previous is none or (previous is some(before) and leads_in(before))
+    if starts_word and touching is not none { return :opening }
+
+    // This one opens a quotation in Chinese, which has no spaces, but it closes one in German.
+    if token.text == "“" and (runs_into_word or touching is some(:gap)) { return :opening }
+    return if runs_into_word and token.text is "'" | "’" { :word } else { :closing }
+  }
+
+  match token.kind {
+    // The marks in ".env", "3.5" and "https://" aren't punctuation.
+    :stop | :pause
+      if runs_into_word and token.text.bytes.all(byte => byte is '.' | ':' | '!' | '?') => :word
+    :word if token.text is "-" | "--" and is_spaced and previous is not none and touching is none =>
+      :pause
+    :opening if token.text == "<" and touching is none => :word
+    :closing if token.text == ">" and is_spaced => :word
+    else => token.kind
+  }
+}
+
+// Whether a quotation can start right after this token, as it does in `key="value"`.
+fn leads_in(token: Token) -> Bool {
+  token.kind is :opening or (token.kind is :word | :pause and token.text.last_bytes(1) is "=" | ":")
+}
