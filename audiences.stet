@@ -6,6 +6,7 @@ part messages, selection, rendering
 
 import type_parts { Nothing }
 import ./src/policy
+import ./src/punctuation
 import ./src/tokens { Span }
 import ./src/values
 

@@ -44,10 +44,11 @@ pub fn render(document: [Message], audience: Audience) -> Version {
         :wording(wording) => spans.push(:wording(wording))
         :kept(value) => spans.push(ledger.present(value, audience, index))
         :removed(value) => ledger.record_removal(value, audience, index)
+        :gap => spans.push(:gap)
       }
     }
 
-    messages.push(tokens.join(tokens.split(spans)))
+    messages.push(punctuation.mend(spans))
   }
 
   Version { messages, withheld: ledger.withheld }

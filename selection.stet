@@ -3,14 +3,15 @@
 
 part of audiences
 
-// A message for one audience, flattened into reading order. Every value is kept or removed.
-type Step = wording(Text) | kept(Value) | removed(Value)
+// A message for one audience, flattened into reading order. Every value is kept or removed, and
+// a gap marks each place where text is missing.
+type Step = wording(Text) | kept(Value) | removed(Value) | gap
 
 fn select(pieces: [Piece], audience: Audience) -> List<Step> {
   var steps = List<Step>()
   for piece in pieces {
     match piece {
-      _ if is_lost(piece, audience) => steps.append(removal(piece))
+      _ if is_lost(piece, audience) => steps.append(removal(piece) + [:gap])
       :wording(text) => steps.push(:wording(text))
       :value(value) => steps.push(:kept(value))
       :clause(inner) => steps.append(select(inner.pieces, audience))

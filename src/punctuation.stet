@@ -1,0 +1,120 @@
+// Closes the gaps that omissions leave. It only touches the spaces and marks next to a gap, so a
+// message that lost nothing comes out as it was written.
+
+import ./tokens { Kind, Span, Token }
+
+pub fn mend(spans: [Span]) -> Text {
+  var lines = tokens.split(spans)
+  for edit line in lines {
+    if line.tokens.last() is some(last) and last.kind is :gap { line.trailing_space = "" }
+    line.tokens = mend_line(line.tokens)
+  }
+
+  tokens.join(lines)
+}
+
+// A line that's being mended. `seam` is set from a gap until the next token that's kept, and holds
+// the space to put before that token if it's a word.
+type Mender { kept: List<Token> = [], seam: Text? = none }
+
+fn mend_line(line: [Token]) -> List<Token> {
+  var mender = Mender {}, rest = copy line
+  for at in 0..rest.size {
+    // In `Can't find "{name}."` the stop has to outlive the quotes, so it moves out of them.
+    if mender.is_in_emptied_quote() and ends_quote(rest[at..]) { rest.swap(at, at + 1) }
+    mender.add(rest[at])
+  }
+
+  if mender.seam is not none { mender.drop_pauses() }
+  mender.kept
+}
+
+fn Mender.is_in_emptied_quote(self) -> Bool {
+  @seam is not none and @kept.last() is some(last) and last.kind is :opening and last.is_quote()
+}
+
+// Whether these tokens start with a mark and then a closing quote.
+fn ends_quote(rest: [Token]) -> Bool {
+  [mark, quote, ..] = rest else return false
+  mark.kind is :stop | :pause and quote.kind is :closing and quote.is_quote()
+}
+
+fn Mender.add(edit self, token: Token) {
+  if @seam is none and token.kind is not :gap { return @keep(token) }
+
+  match token.kind {
+    :gap => @drop(token)
+    :pause => @add_pause(token)
+    :stop => @add_stop(token)
+    :closing => @add_closing(token)
+    :word | :value | :stand_in | :opening => @add_word(token)
+  }
+}
+
+// Of two pauses that meet, the stronger stays.
+fn Mender.add_pause(edit self, pause: Token) {
+  last = @kept.last() else return @drop(pause)
+  if last.kind is :opening | :stop { return @drop(pause) }
+  if last.kind is :pause and strength(last) >= strength(pause) { return @drop(pause) }
+  @drop_pauses()
+  @keep(pause)
+}
+
+fn strength(pause: Token) -> Int {
+  match pause.text {
+    ";" | "；" => 3
+    ":" | "：" => 2
+    "," | "，" | "、" => 0
+    else => 1
+  }
+}
+
+// A stop stays only if it has a sentence to end.
+fn Mender.add_stop(edit self, stop: Token) {
+  @drop_pauses()
+  if @last_kind() is none | some(:opening) or ends_sentence(@kept) {
+    @drop(stop)
+  } else {
+    @keep(stop)
+  }
+}
+
+// Brackets or quotes with nothing left in them go too, which widens the gap.
+fn Mender.add_closing(edit self, closing: Token) {
+  @drop_pauses()
+  if @last_kind() is not some(:opening) { return @keep(closing) }
+  @seam = @kept.remove(@kept.size - 1).space
+}
+
+fn Mender.add_word(edit self, word: Token) {
+  space = if @last_kind() is none | some(:opening) { "" } else { @space_before(word) }
+  @keep(Token { ..word, space })
+}
+
+fn Mender.keep(edit self, take token: Token) {
+  @kept.push(token)
+  @seam = none
+}
+
+fn Mender.drop(edit self, token: Token) { @seam = @space_before(token) }
+
+// Of all the spaces around a gap, only the first is kept.
+fn Mender.space_before(self, token: Token) -> Text {
+  if @seam is some(space) and not space.is_empty() { space } else { token.space }
+}
+
+fn Mender.drop_pauses(edit self) {
+  while @last_kind() is some(:pause) {
+    decreases @kept.size
+
+    _ = @kept.pop()
+  }
+}
+
+fn Mender.last_kind(self) -> Kind? { @kept.last()?.kind }
+
+// Whether the text so far ends with a stop, even one inside quotes or at the end of a shown value.
+fn ends_sentence(kept: [Token]) -> Bool {
+  last = kept.last_where(token => not token.is_quote()) else return false
+  last.kind is :stop or (last.kind is :value and last.text.last_bytes(1) is "." | "!" | "?")
+}

@@ -1,0 +1,64 @@
+import audiences { clause }
+import ./helpers { omitted, rendered, shown }
+
+const x = omitted.tag("secret")
+
+test "spaces close up" {
+  expect rendered("Card {x} was declined.") == "Card was declined."
+  expect rendered("Card {x} {x}{x} was declined {x}.") == "Card was declined."
+  expect rendered("{x} a {x} ") == "a"
+  expect rendered("a{x} b {x}c") == "a b c"
+}
+
+test "of two pauses that meet, the stronger stays" {
+  expect rendered("a, {x}, b") == "a, b"
+  expect rendered("Tried: {x}, {x}, b") == "Tried: b"
+  expect rendered("a, {x}; b") == "a; b"
+  expect rendered("a: {x}; b") == "a; b"
+  expect rendered("a, {x} — b") == "a — b"
+  expect rendered("a - {x} - b") == "a - b"
+  expect rendered("a {x}, b") == "a, b"
+}
+
+test "a pause goes if there's nothing on one side of it" {
+  expect rendered("{x}: connection refused") == "connection refused"
+  expect rendered("Declined: {x}.") == "Declined."
+  expect rendered("Declined, {x}") == "Declined"
+  expect rendered("Why, {x}?!") == "Why?!"
+  expect rendered("See ({x}, b) and (a, {x}).") == "See (b) and (a)."
+}
+
+test "a stop goes with its sentence" {
+  expect rendered("Failed. {clause("Is {x} up")}? Retry.") == "Failed. Retry."
+  expect rendered("{clause("Call {x}")}. Retry.") == "Retry."
+  expect rendered("It said \"no.\" {clause("Call {x}")}.") == "It said \"no.\""
+  expect rendered("{shown.tag("Disk full.")} {clause("Call {x}")}.") == "Disk full."
+}
+
+test "brackets and quotes go when they're emptied" {
+  expect rendered("Ann ({x}) left.") == "Ann left."
+  expect rendered("Ann <{x}>, Bo [{x}, {x}].") == "Ann, Bo."
+  expect rendered("File (\"{x}\") or '{x}' or “{x}” is gone.") == "File or or is gone."
+  expect rendered("Can't find \"{x}.\"") == "Can't find."
+  expect rendered("Tried \"{x},\" but failed.") == "Tried, but failed."
+  expect rendered("Said \"{x} a\" and \"b {x}\" {x} \"c\".") == "Said \"a\" and \"b\" \"c\"."
+}
+
+test "marks that aren't punctuation are left alone" {
+  expect rendered("Read {x} .env now") == "Read .env now"
+  expect rendered("Got, {x} -5") == "Got, -5"
+  expect rendered("a < {x} > b") == "a < > b"
+  expect rendered("https://{x}/help") == "https:///help"
+}
+
+test "text away from a gap, and a shown value beside one, stay as they are" {
+  expect rendered("a ,, ()  b {x} c  ..") == "a ,, ()  b c  .."
+  expect rendered("{shown.tag(" (a, ")}{x}{shown.tag(", b) ")}") == " (a, , b) "
+  expect rendered("{shown.tag("Acme Inc.")} {x}, and others") == "Acme Inc., and others"
+}
+
+test "the punctuation of other languages is mended too" {
+  expect rendered("文件“{x}”不存在，{x}。") == "文件不存在。"
+  expect rendered("Le compte « {x} » est clos : {x} !") == "Le compte est clos !"
+  expect rendered("Konto „{x}“ fehlt.") == "Konto fehlt."
+}
