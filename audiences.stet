@@ -5,6 +5,7 @@ pub module
 part messages, selection, rendering
 
 import type_parts { Nothing }
+import unicode
 import ./src/policy
 import ./src/punctuation
 import ./src/tokens { Span }

@@ -11,7 +11,7 @@ fn select(pieces: [Piece], audience: Audience) -> List<Step> {
   var steps = List<Step>()
   for piece in pieces {
     match piece {
-      _ if is_lost(piece, audience) => steps.append(removal(piece) + [:gap])
+      _ if is_lost(piece, audience) => steps.append(removal(piece) + gap_for(piece))
       :wording(text) => steps.push(:wording(text))
       :value(value) => steps.push(:kept(value))
       :clause(inner) => steps.append(select(inner.pieces, audience))
@@ -41,5 +41,30 @@ fn removal(piece: Piece) -> List<Step> {
     :wording(_) => []
     :value(value) => [:removed(value)]
     :clause(inner) => inner.pieces.flat_map(removal)
+  }
+}
+
+// A line break at the start of a clause, and any whitespace at its end, also separate the text on
+// its two sides. So they stay, for the mending to keep or drop.
+fn gap_for(piece: Piece) -> List<Step> {
+  (before, _) = unicode.split_prefix_where(first_wording(piece) else "", c => c.is_space())
+  (_, after) = unicode.split_suffix_where(last_wording(piece) else "", c => c.is_space())
+  [:wording(if before.has('\n') { before } else { "" }), :gap, :wording(after)]
+}
+
+// The wording that a piece starts with, unless it starts with something else.
+fn first_wording(piece: Piece) -> Str? {
+  match piece {
+    :wording(text) => text
+    :value(_) => none
+    :clause(inner) => first_wording(try inner.pieces.first())
+  }
+}
+
+fn last_wording(piece: Piece) -> Str? {
+  match piece {
+    :wording(text) => text
+    :value(_) => none
+    :clause(inner) => last_wording(try inner.pieces.last())
   }
 }

@@ -1,32 +1,67 @@
 // Closes the gaps that omissions leave. It only touches the spaces and marks next to a gap, so a
 // message that lost nothing comes out as it was written.
 
-import ./tokens { Kind, Span, Token }
+import ./tokens { Kind, Line, Span, Token }
 
 pub fn mend(spans: [Span]) -> Text {
-  var lines = tokens.split(spans)
-  for edit line in lines {
-    if line.tokens.last() is some(last) and last.kind is :gap { line.trailing_space = "" }
-    line.tokens = mend_line(line.tokens)
+  var lines = List<Line>(), follows_emptied_line = false
+  for line in tokens.split(spans) {
+    mended = mend_line(line) else {
+      follows_emptied_line = true
+      continue
+    }
+
+    // A paragraph that disappears takes the blank line after it along.
+    starts_paragraph = lines.last()?.tokens.is_empty() else true
+    if not (follows_emptied_line and starts_paragraph and line.tokens.is_empty()) {
+      lines.push(mended)
+    }
+
+    follows_emptied_line = false
+  }
+
+  // If it was the last paragraph, it takes the blank line before it instead.
+  if follows_emptied_line and lines.last() is some(last) and last.tokens.is_empty() {
+    _ = lines.pop()
   }
 
   tokens.join(lines)
+}
+
+// Returns none if omissions leave nothing on the line but its indentation and its bullet.
+fn mend_line(line: Line) -> Line? {
+  if not line.tokens.any(token => token.kind is :gap) { return line }
+
+  start = if has_bullet(line) { 1 } else { 0 }
+  var mender = Mender {}
+  mender.add_all(copy line.tokens[start..])
+  edit first = try mender.kept.first()
+  first.space = line.tokens[start].space
+
+  Line {
+    line_break: line.line_break,
+    tokens: line.tokens[..start] + mender.kept,
+    trailing_space: if mender.seam is none { line.trailing_space } else { "" },
+  }
+}
+
+fn has_bullet(line: Line) -> Bool {
+  [bullet, next, ..] = line.tokens else return false
+  bullet.kind is :word and bullet.text is "-" | "*" | "•" and not next.space.is_empty()
 }
 
 // A line that's being mended. `seam` is set from a gap until the next token that's kept, and holds
 // the space to put before that token if it's a word.
 type Mender { kept: List<Token> = [], seam: Text? = none }
 
-fn mend_line(line: [Token]) -> List<Token> {
-  var mender = Mender {}, rest = copy line
-  for at in 0..rest.size {
+fn Mender.add_all(edit self, take line: List<Token>) {
+  for at in 0..line.size {
     // In `Can't find "{name}."` the stop has to outlive the quotes, so it moves out of them.
-    if mender.is_in_emptied_quote() and ends_quote(rest[at..]) { rest.swap(at, at + 1) }
-    mender.add(rest[at])
+    if @is_in_emptied_quote() and ends_quote(line[at..]) { line.swap(at, at + 1) }
+    @add(line[at])
   }
 
-  if mender.seam is not none { mender.drop_pauses() }
-  mender.kept
+  if @seam is not none { @drop_pauses() }
 }
 
 fn Mender.is_in_emptied_quote(self) -> Bool {
