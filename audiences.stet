@@ -8,7 +8,7 @@ import type_parts { Nothing }
 import unicode
 import ./src/policy
 import ./src/punctuation
-import ./src/tokens { Span }
+import ./src/tokens { Gap, Span }
 import ./src/values
 
 pub type Category = values.Category

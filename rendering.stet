@@ -44,7 +44,7 @@ pub fn render(document: [Message], audience: Audience) -> Version {
         :wording(wording) => spans.push(:wording(wording))
         :kept(value) => spans.push(ledger.present(value, audience, index))
         :removed(value) => ledger.record_removal(value, audience, index)
-        :gap => spans.push(:gap)
+        :gap(gap) => spans.push(:gap(gap))
       }
     }
 

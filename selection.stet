@@ -5,7 +5,7 @@ part of audiences
 
 // A message for one audience, flattened into reading order. Every value is kept or removed, and
 // a gap marks each place where text is missing.
-type Step = wording(Text) | kept(Value) | removed(Value) | gap
+type Step = wording(Text) | kept(Value) | removed(Value) | gap(Gap)
 
 fn select(pieces: [Piece], audience: Audience) -> List<Step> {
   var steps = List<Step>()
@@ -47,9 +47,14 @@ fn removal(piece: Piece) -> List<Step> {
 // A line break at the start of a clause, and any whitespace at its end, also separate the text on
 // its two sides. So they stay, for the mending to keep or drop.
 fn gap_for(piece: Piece) -> List<Step> {
-  (before, _) = unicode.split_prefix_where(first_wording(piece) else "", c => c.is_space())
+  (before, opening) = unicode.split_prefix_where(first_wording(piece) else "", c => c.is_space())
   (_, after) = unicode.split_suffix_where(last_wording(piece) else "", c => c.is_space())
-  [:wording(if before.has('\n') { before } else { "" }), :gap, :wording(after)]
+  gap: Gap = if starts_with_capital(opening) { :capitalized } else { :plain }
+  [:wording(if before.has('\n') { before } else { "" }), :gap(gap), :wording(after)]
+}
+
+fn starts_with_capital(text: Str) -> Bool {
+  text.decode_char(0) is some((first, _)) and unicode.is_upper(first)
 }
 
 // The wording that a piece starts with, unless it starts with something else.

@@ -1,6 +1,7 @@
 // Closes the gaps that omissions leave. It only touches the spaces and marks next to a gap, so a
 // message that lost nothing comes out as it was written.
 
+import unicode
 import ./tokens { Kind, Line, Span, Token }
 
 pub fn mend(spans: [Span]) -> Text {
@@ -30,7 +31,7 @@ pub fn mend(spans: [Span]) -> Text {
 
 // Returns none if omissions leave nothing on the line but its indentation and its bullet.
 fn mend_line(line: Line) -> Line? {
-  if not line.tokens.any(token => token.kind is :gap) { return line }
+  if not line.tokens.any(token => token.kind is :gap(_)) { return line }
 
   start = if has_bullet(line) { 1 } else { 0 }
   var mender = Mender {}
@@ -51,8 +52,9 @@ fn has_bullet(line: Line) -> Bool {
 }
 
 // A line that's being mended. `seam` is set from a gap until the next token that's kept, and holds
-// the space to put before that token if it's a word.
-type Mender { kept: List<Token> = [], seam: Text? = none }
+// the space to put before that token if it's a word. `lost_capital` says that the seam took a
+// capital letter, which passes to that word if it now starts the sentence.
+type Mender { kept: List<Token> = [], seam: Text? = none, lost_capital: Bool = false }
 
 fn Mender.add_all(edit self, take line: List<Token>) {
   for at in 0..line.size {
@@ -75,10 +77,13 @@ fn ends_quote(rest: [Token]) -> Bool {
 }
 
 fn Mender.add(edit self, token: Token) {
-  if @seam is none and token.kind is not :gap { return @keep(token) }
+  if @seam is none and token.kind is not :gap(_) { return @keep(token) }
 
   match token.kind {
-    :gap => @drop(token)
+    :gap(gap) => {
+      if gap is :capitalized { @lost_capital = true }
+      @drop(token)
+    }
     :pause => @add_pause(token)
     :stop => @add_stop(token)
     :closing => @add_closing(token)
@@ -88,6 +93,9 @@ fn Mender.add(edit self, token: Token) {
 
 // Of two pauses that meet, the stronger stays.
 fn Mender.add_pause(edit self, pause: Token) {
+  // In "{name}, your card expired." the name stood where the capital belongs.
+  if pause.text == "," and @is_at_sentence_start() { @lost_capital = true }
+
   last = @kept.last() else return @drop(pause)
   if last.kind is :opening | :stop { return @drop(pause) }
   if last.kind is :pause and strength(last) >= strength(pause) { return @drop(pause) }
@@ -123,12 +131,32 @@ fn Mender.add_closing(edit self, closing: Token) {
 
 fn Mender.add_word(edit self, word: Token) {
   space = if @last_kind() is none | some(:opening) { "" } else { @space_before(word) }
-  @keep(Token { ..word, space })
+  needs_capital = @lost_capital and word.kind is :word and @is_at_sentence_start()
+  @keep(Token {
+    ..word,
+    space,
+    text: if needs_capital { capitalized(word.text) } else { word.text },
+  })
+}
+
+// Leaves alone what may be a name whose spelling matters, such as "iPhone" or "config.yaml".
+fn capitalized(word: Str) -> Text {
+  var chars = word.char_list()
+  if not chars.all(c => unicode.is_lower(c) or c is '\'' | '’') { return word }
+  chars[0] = unicode.title_char(chars[0])
+  Text.from_chars(chars)
+}
+
+fn Mender.is_at_sentence_start(self) -> Bool {
+  // A stop after one of these is an abbreviation's.
+  if @kept is [.., word, _] and word.text is "e.g" | "i.e" { return false }
+  @kept.is_empty() or ends_sentence(@kept)
 }
 
 fn Mender.keep(edit self, take token: Token) {
   @kept.push(token)
   @seam = none
+  @lost_capital = false
 }
 
 fn Mender.drop(edit self, token: Token) { @seam = @space_before(token) }

@@ -1,12 +1,14 @@
 // Splits a rendered message into lines of words and punctuation, and joins those up again.
 
 // A stretch of a rendered message. Only wording is split, since a value's punctuation is its own.
-// A gap is where something was removed.
-pub type Span = wording(Text) | value(Text) | stand_in(Text) | gap
+pub type Span = wording(Text) | value(Text) | stand_in(Text) | gap(Gap)
+
+// Where something was removed. It's `capitalized` if that began with wording in upper case.
+pub type Gap = plain | capitalized
 
 // A pause is a comma, a colon, a semicolon or a dash, and a stop ends a sentence. Brackets and
 // quotes are opening or closing.
-pub type Kind = word | value | stand_in | gap | pause | stop | opening | closing
+pub type Kind = word | value | stand_in | gap(Gap) | pause | stop | opening | closing
 
 // `space` is the whitespace that comes before the token.
 pub data Token { space: Text, kind: Kind, text: Text }
@@ -23,7 +25,7 @@ pub fn split(spans: [Span]) -> List<Line> {
       }
       :value(text) => line.add_token(:value, text)
       :stand_in(text) => line.add_token(:stand_in, text)
-      :gap => line.add_token(:gap, "")
+      :gap(gap) => line.add_token(:gap(gap), "")
     }
   }
 
@@ -120,7 +122,7 @@ fn kind_in_context(previous: read Token?, token: Token, next: read Token?) -> Ki
     if starts_word and touching is not none { return :opening }
 
     // This one opens a quotation in Chinese, which has no spaces, but it closes one in German.
-    if token.text == "“" and (runs_into_word or touching is some(:gap)) { return :opening }
+    if token.text == "“" and (runs_into_word or touching is some(:gap(_))) { return :opening }
     return if runs_into_word and token.text is "'" | "’" { :word } else { :closing }
   }
 

@@ -1,5 +1,5 @@
 fn kinds(wording: Str) -> Text {
-  split([:wording(wording)])[0].tokens.map(token => token.kind.name).join(" ")
+  split([:wording(wording)])[0].tokens.map(token => "{token.kind}").join(" ")
 }
 
 test "punctuation is told from words" {
@@ -30,7 +30,8 @@ test "a value is one token, whatever is in it" {
 
 test "a digit never runs into a stand-in" {
   expect join(split([:stand_in("account 1"), :wording("2")])) == "account 1 2"
-  expect join(split([:stand_in("account 1"), :value(""), :gap, :value("2")])) == "account 1 2"
+  expect join(split([:stand_in("account 1"), :value(""), :gap(:plain), :value("2")]))
+    == "account 1 2"
   expect join(split([:stand_in("account 1"), :wording("/2")])) == "account 1/2"
 }
 
