@@ -8,10 +8,13 @@ part of audiences
 // compile.
 pub type Message { pieces: List<Piece> }
 
-type Piece = wording(Text) | value(Value) | clause(Clause)
+type Piece = wording(Text) | value(Value) | clause(Clause) | series(Series)
 
 // `depends_on` has the categories of the values that the clause needs but doesn't print.
 type Clause { pieces: List<Piece>, depends_on: List<Category> }
+
+// Each item is a clause.
+type Series { items: List<Piece>, separator: Text, last_separator: Text }
 
 // What a message can interpolate. A type of your own can implement this to tag its own fields.
 pub trait Part reads {
@@ -56,4 +59,16 @@ pub fn Message.add(edit self, take more: Message) { @pieces.append(more.pieces) 
 pub fn clause(take body: Message, depends_on: [Value] = []) -> Message {
   categories = depends_on.map(value => value.category)
   Message { pieces: [:clause(Clause { pieces: body.pieces, depends_on: categories })] }
+}
+
+// Joins the items that are left for the audience, as in "a, b and c". Each item is a clause. A list
+// with no items left counts as an omitted value, so it takes the clause around it along.
+pub fn list(
+  take items: List<Message>,
+  last_separator: Str = " and ",
+  separator: Str = ", ",
+) -> Message {
+  var clauses = List<Piece>()
+  for item in take items { clauses.append(clause(item).pieces) }
+  Message { pieces: [:series(Series { items: clauses, separator, last_separator })] }
 }

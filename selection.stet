@@ -15,6 +15,26 @@ fn select(pieces: [Piece], audience: Audience) -> List<Step> {
       :wording(text) => steps.push(:wording(text))
       :value(value) => steps.push(:kept(value))
       :clause(inner) => steps.append(select(inner.pieces, audience))
+      :series(series) => steps.append(select_items(series, audience))
+    }
+  }
+
+  steps
+}
+
+// A lost item leaves no gap, since the separators are only put between the others.
+fn select_items(series: Series, audience: Audience) -> List<Step> {
+  var steps = List<Step>(), to_come = series.items.count(item => not is_lost(item, audience))
+  for at, item in series.items {
+    if is_lost(item, audience) {
+      steps.append(removal(item))
+      continue
+    }
+
+    steps.append(select(series.items[at..at + 1], audience))
+    to_come -= 1
+    if to_come > 0 {
+      steps.push(:wording(if to_come == 1 { series.last_separator } else { series.separator }))
     }
   }
 
@@ -27,12 +47,25 @@ fn is_lost(piece: Piece, audience: Audience) -> Bool {
     :wording(_) => false
     :value(value) => audience.omits(value.category)
     :clause(inner) => not inner.survives(audience)
+    :series(series) => series.items.all(item => is_lost(item, audience))
   }
 }
 
+// A clause needs its dependencies and all of its values and lists, but not its inner clauses, as
+// long as something is left. Each piece is asked once, or nested lists would take exponential time.
 fn Clause.survives(self, audience: Audience) -> Bool {
-  not @depends_on.any(category => audience.omits(category))
-    and not @pieces.any(piece => piece is :value(value) and audience.omits(value.category))
+  if @depends_on.any(category => audience.omits(category)) { return false }
+
+  var has_text = false
+  for piece in @pieces {
+    if not is_lost(piece, audience) {
+      has_text = true
+    } else if piece is not :clause(_) {
+      return false
+    }
+  }
+
+  has_text
 }
 
 // The steps for a piece that's lost.
@@ -41,6 +74,7 @@ fn removal(piece: Piece) -> List<Step> {
     :wording(_) => []
     :value(value) => [:removed(value)]
     :clause(inner) => inner.pieces.flat_map(removal)
+    :series(series) => series.items.flat_map(removal)
   }
 }
 
@@ -61,7 +95,7 @@ fn starts_with_capital(text: Str) -> Bool {
 fn first_wording(piece: Piece) -> Str? {
   match piece {
     :wording(text) => text
-    :value(_) => none
+    :value(_) | :series(_) => none
     :clause(inner) => first_wording(try inner.pieces.first())
   }
 }
@@ -69,7 +103,7 @@ fn first_wording(piece: Piece) -> Str? {
 fn last_wording(piece: Piece) -> Str? {
   match piece {
     :wording(text) => text
-    :value(_) => none
+    :value(_) | :series(_) => none
     :clause(inner) => last_wording(try inner.pieces.last())
   }
 }
