@@ -67,7 +67,8 @@ fn Ledger.present(edit self, value: Value, audience: Audience, message: Size) ->
       @withheld.push(Withheld { message, value, fate: :masked(stand_in) })
       :stand_in("{stand_in}")
     }
-    :generalize(phrase) => {
+    :generalize(usual_phrase) => {
+      phrase = value.description else usual_phrase
       @withheld.push(Withheld { message, value, fate: :generalized(phrase) })
       :value(phrase)
     }

@@ -2,7 +2,8 @@
 
 import ./values { Category }
 
-// What an audience gets in place of a value. `generalize` holds a phrase, such as "an account".
+// What an audience gets in place of a value. `generalize` holds a phrase, such as "an account", for
+// the values that have no description of their own.
 pub type Treatment = show | mask | generalize(Text) | omit
 
 // A kind of reader, with a policy that gives a treatment for each category.

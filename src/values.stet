@@ -13,13 +13,21 @@ pub fn Category.new(name: Str) -> Category {
 }
 
 // Some text, tagged with its category.
-pub type Value { pub readonly category: Category, text: Text }
+pub type Value {
+  pub readonly category: Category,
+  text: Text,
+  pub readonly description: Text? = none,
+}
 
 pub fn Category.tag(self, text: Str) -> Value {
   claim result.category == self and result.expose() == text
 
   Value { category: self, text }
 }
+
+// Gives a value its own general wording, such as "a large amount", to use in place of a policy's
+// phrase. Every audience that generalizes the category sees it, so don't cut it from the value.
+pub fn Value.described_as(take self, description: Str) -> Value { Value { ..self, description } }
 
 // Returns the characters that were tagged, whoever may see them.
 pub fn Value.expose(self) -> Str { @text }

@@ -59,3 +59,14 @@ test "messages are built from other messages, untagged text and the caller's own
   expect render([message], treating_accounts(:mask)).text()
     == "Error 43: ann@example.com (account 1) is locked."
 }
+
+test "a value's own description is used only where it's generalized" {
+  id = account.tag("DE-77")
+  message: Message = "{id.described_as("a German account")}/{id}"
+  general = render([message], treating_accounts(:generalize("an account")))
+  expect general.text() == "a German account/an account"
+  expect general.withheld[0].fate == :generalized("a German account")
+  expect render([message], treating_accounts(:show)).text() == "DE-77/DE-77"
+  expect render([message], treating_accounts(:mask)).text() == "account 1/account 1"
+  expect render([message], treating_accounts(:omit)).text() == "/"
+}
