@@ -1,4 +1,4 @@
-import audiences { clause }
+import audiences { Message, clause, untagged }
 import ./helpers { omitted, rendered, shown }
 
 const x = omitted.tag("secret")
@@ -104,4 +104,28 @@ test "no capital is made up, or put on a value or a name" {
   expect rendered("{clause("On {x}, ")}{shown.tag("root")} failed") == "root failed"
   expect rendered("{clause("On {x}, ")}config.yaml is gone") == "config.yaml is gone"
   expect rendered("{clause("On {x}, ")}iPhone sync failed") == "iPhone sync failed"
+}
+
+const separators = [" ", ", ", ": ", "; ", " — ", ". "]
+const wrappers = [("", ""), ("(", ")"), ("\"", "\"")]
+
+const blemishes = [
+  "  ", " ,", " .", " :", " ;", "()", "( ", " )", "\"\"", ",,", ",.", "..", ":.", ";.", "— —",
+]
+
+test "no three-part sentence is left with stray punctuation" {
+  (open, close) = each(wrappers)
+  (first, second) = (untagged(each(separators)), untagged(each(separators)))
+  for lost in 0..8 {
+    parts = [1, 2, 4].map(bit => if (lost & bit) == 0 { shown.tag("kept") } else { x })
+    wrapped: List<Message> = parts.map(part => "{untagged(open)}{part}{untagged(close)}")
+    apart = rendered("{wrapped[0]}{first}{wrapped[1]}{second}{wrapped[2]}.")
+    together =
+      rendered("{parts[0]}{first}{untagged(open)}{parts[1]}{second}{parts[2]}{untagged(close)}.")
+    for text in [apart, together] {
+      expect blemishes.filter(blemish => text.contains(blemish)) == []
+      expect text.count("kept") == parts.count(part => part.category == shown)
+      expect text.is_empty() or (text.trim_prefix(open).starts_with("kept") and text.ends_with("."))
+    }
+  }
 }

@@ -1,0 +1,160 @@
+// Compares generated documents with a plain model, which knows which words and values should be
+// left and nothing about punctuation.
+
+import audiences { Audience, Category, Message, Treatment, Value, clause, list, render, untagged }
+
+// There are few of each, so that values often repeat.
+type Kind = user | host | order
+type Id = Int where 0 <= it <= 2
+type Rule = show | mask | generalize | omit
+data Rules { user: Rule, host: Rule, order: Rule }
+
+type Pick = Int where 0 <= it < 16
+
+const marks = [
+  " ", ", ", ". ", ": ", "; ", " (", ") ", "\"", "'", "\n", "\n- ", " — ", "?", "<", ">", "",
+]
+
+type Node =
+  | word(Id)
+  | mark(Pick)
+  | value(Kind, Id)
+  | clause(List<Node>, Kind?)
+  | list(List<List<Node>>)
+
+fn Rules.of(self, kind: Kind) -> Rule {
+  match kind {
+    :user => @user
+    :host => @host
+    :order => @order
+  }
+}
+
+fn Rules.audience(self) -> Audience {
+  Audience("reader", Kind.all.map(kind => (Category(kind.name), treatment(@of(kind)))))
+}
+
+table treatment(rule: Rule) -> Treatment {
+  :show       => :show
+  :mask       => :mask
+  :generalize => :generalize("general0")
+  :omit       => :omit
+}
+
+// Builds the real message. The values that the rules don't show get `disguise` added to their text.
+fn compose(nodes: [Node], rules: Rules, disguise: Str) -> Message {
+  var message = untagged("")
+  for node in nodes {
+    message.add(match node {
+      :word(id) => untagged("word{id}")
+      :mark(pick) => untagged(marks[pick])
+      :value(kind, id) => "{tagged(kind, id, if rules.of(kind) is :show { "" } else { disguise })}"
+      :clause(body, needed) => {
+        depends_on: List<Value> = if needed is some(kind) {
+          [tagged(kind, 0, disguise)]
+        } else {
+          []
+        }
+
+        clause(compose(body, rules, disguise), depends_on)
+      }
+      :list(items) => list(items.map(item => compose(item, rules, disguise)))
+    })
+  }
+
+  message
+}
+
+fn tagged(kind: Kind, id: Id, disguise: Str) -> Value {
+  Category(kind.name).tag("{disguise}value{id}{disguise}")
+}
+
+// `letters` is the expected text, without its spaces and punctuation.
+type Model {
+  rules: Rules,
+  letters: Text = "",
+  withheld: List<Text> = [],
+  masked: List<(Kind, Id)> = [],
+}
+
+fn Model.visit(edit self, nodes: [Node], is_removed: Bool) {
+  for node in nodes {
+    match node {
+      :word(id) => if not is_removed { @letters.add("word{id}") }
+      :mark(_) => {}
+      :value(kind, id) => @visit_value(kind, id, is_removed)
+      :clause(body, needed) => @visit(body, is_removed or disappears(body, needed, @rules))
+      :list(items) => {
+        left =
+          List.filled_by(items.size, at => at).filter(at => not disappears(items[at], none, @rules))
+        for at, item in items {
+          if not is_removed and left.size > 1 and left.last() == at { @letters.add("and") }
+          @visit(item, is_removed or not left.has(at))
+        }
+      }
+    }
+  }
+}
+
+fn Model.visit_value(edit self, kind: Kind, id: Id, is_removed: Bool) {
+  label = "value{id} {kind}"
+  match @rules.of(kind) {
+    :omit => @withheld.push("{label}: omitted")
+    _ if is_removed => @withheld.push("{label}: removed with its clause")
+    :show => @letters.add("value{id}")
+    :generalize => {
+      @letters.add("general0")
+      @withheld.push("{label}: generalized to general0")
+    }
+    :mask => {
+      if not @masked.has((kind, id)) { @masked.push((kind, id)) }
+      number =
+        1 + (@masked.filter(seen => seen.0 == kind).find((kind, id)) else panic("it's there"))
+      @letters.add("{kind}{number}")
+      @withheld.push("{label}: masked as {kind} {number}")
+    }
+  }
+}
+
+fn disappears(body: [Node], needed: Kind?, rules: Rules) -> Bool {
+  (needed is some(kind) and rules.of(kind) is :omit)
+    or body.any(node => is_omitted(node, rules))
+    or body.all(node => is_nothing(node, rules))
+}
+
+fn is_omitted(node: Node, rules: Rules) -> Bool {
+  (node is :value(kind, _) and rules.of(kind) is :omit)
+    or (node is :list(items) and items.all(item => disappears(item, none, rules)))
+}
+
+fn is_nothing(node: Node, rules: Rules) -> Bool {
+  (node is :mark(pick) and marks[pick].is_empty())
+    or (node is :clause(body, needed) and disappears(body, needed, rules))
+}
+
+test "the words, stand-ins and withheld values are the model's" (
+  document: List<List<Node>>,
+  rules: Rules,
+) {
+  var model = Model { rules }
+  for nodes in document { model.visit(nodes, false) }
+
+  version = render(document.map(nodes => compose(nodes, rules, "")), rules.audience())
+  letters = version.text().lower_ascii().bytes.filter(byte => byte.is_letter() or byte.is_digit())
+  expect letters.utf8_lossy() == model.letters
+  expect version.withheld.map(entry => "{entry.value.expose()} {entry}") == model.withheld
+}
+
+test "a version doesn't change when the withheld values do" (
+  document: List<List<Node>>,
+  rules: Rules,
+  pick: Pick,
+  noise: Text,
+) {
+  plain = render(document.map(nodes => compose(nodes, rules, "")), rules.audience())
+  for disguise in [marks[pick], noise[..], "A", "7"] {
+    other = render(document.map(nodes => compose(nodes, rules, disguise)), rules.audience())
+    expect other.messages == plain.messages
+    expect "{other.withheld}" == "{plain.withheld}"
+  }
+}
