@@ -36,6 +36,18 @@ pub Withheld is Shown {
 
 // Renders a document, which is any list of messages that should share their stand-ins.
 pub fn render(document: [Message], audience: Audience) -> Version {
+  // The characters of a value are never even read unless the audience may see them.
+  claim before values.Value.expose(value) { audience.treatment(value.category) is :show }
+
+  // Two masked values have the same stand-in exactly when they're equal.
+  claim every a in result.withheld {
+    every b in result.withheld {
+      if a.fate is :masked(a_name) and b.fate is :masked(b_name) {
+        (a_name == b_name) == a.value.is_same_as(b.value)
+      }
+    }
+  }
+
   var ledger = Ledger { stand_ins: values.StandIns.new(), withheld: [] }, messages = List<Text>()
   for index, message in document {
     var spans = List<Span>()
@@ -56,6 +68,9 @@ pub fn render(document: [Message], audience: Audience) -> Version {
 
 // What a version has withheld so far, and the stand-ins that it has given out.
 type Ledger { stand_ins: values.StandIns, withheld: List<Withheld> }
+  claim every entry in @withheld {
+    if entry.fate is :masked(stand_in) { @stand_ins.has_given(entry.value, stand_in) }
+  }
 
 // Returns what the audience sees in a value's place, and records the value if that's something
 // else.

@@ -32,6 +32,10 @@ pub fn Value.described_as(take self, description: Str) -> Value { Value { ..self
 // Returns the characters that were tagged, whoever may see them.
 pub fn Value.expose(self) -> Str { @text }
 
+pub spec fn Value.is_same_as(self, other: Value) -> Bool {
+  @category == other.category and @text == other.text
+}
+
 // What a masked value is called, such as "account 2".
 pub data StandIn { category: Category, number: Int }
 
