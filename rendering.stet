@@ -39,6 +39,9 @@ pub fn render(document: [Message], audience: Audience) -> Version {
   // The characters of a value are never even read unless the audience may see them.
   claim before values.Value.expose(value) { audience.treatment(value.category) is :show }
 
+  // The list has every value that the policy doesn't show, once for each place where it stands.
+  claim unshown(values_of(result.withheld), audience) == unshown(all_values(document), audience)
+
   // Two masked values have the same stand-in exactly when they're equal.
   claim every a in result.withheld {
     every b in result.withheld {
@@ -50,16 +53,10 @@ pub fn render(document: [Message], audience: Audience) -> Version {
 
   var ledger = Ledger { stand_ins: values.StandIns.new(), withheld: [] }, messages = List<Text>()
   for index, message in document {
-    var spans = List<Span>()
-    for step in select(message.pieces, audience) {
-      match step {
-        :wording(wording) => spans.push(:wording(wording))
-        :kept(value) => spans.push(ledger.present(value, audience, index))
-        :removed(value) => ledger.record_removal(value, audience, index)
-        :gap(gap) => spans.push(:gap(gap))
-      }
-    }
+    invariant unshown(values_of(ledger.withheld), audience)
+      == unshown(all_values(document[..index]), audience)
 
+    spans = ledger.present_all(select_all(message.pieces, audience), audience, index)
     messages.push(punctuation.mend(spans))
   }
 
@@ -72,9 +69,33 @@ type Ledger { stand_ins: values.StandIns, withheld: List<Withheld> }
     if entry.fate is :masked(stand_in) { @stand_ins.has_given(entry.value, stand_in) }
   }
 
+fn Ledger.present_all(edit self, steps: [Step], audience: Audience, message: Size) -> List<Span> {
+  proved require keeps_nothing_omitted(steps, audience)
+  claim unshown(values_of(@withheld), audience)
+    == unshown(values_of(old @withheld), audience) + unshown(steps.flat_map(value_of), audience)
+
+  var spans = List<Span>()
+  for at, step in steps {
+    invariant unshown(values_of(@withheld), audience)
+      == unshown(values_of(old @withheld), audience)
+        + unshown(steps[..at].flat_map(value_of), audience)
+
+    match step {
+      :wording(wording) => spans.push(:wording(wording))
+      :kept(value) => spans.push(@present(value, audience, message))
+      :removed(value) => @record_removal(value, audience, message)
+      :gap(gap) => spans.push(:gap(gap))
+    }
+  }
+
+  spans
+}
+
 // Returns what the audience sees in a value's place, and records the value if that's something
 // else.
 fn Ledger.present(edit self, value: Value, audience: Audience, message: Size) -> Span {
+  proved require not audience.omits(value.category)
+
   match audience.treatment(value.category) {
     :show => :value(value.expose())
     :mask => {
@@ -87,11 +108,23 @@ fn Ledger.present(edit self, value: Value, audience: Audience, message: Size) ->
       @withheld.push(Withheld { message, value, fate: :generalized(phrase) })
       :value(phrase)
     }
-    :omit => panic("selection removes every omitted value")
+    :omit => never
   }
 }
 
 fn Ledger.record_removal(edit self, value: Value, audience: Audience, message: Size) {
   fate: Fate = if audience.omits(value.category) { :omitted } else { :removed_with_clause }
   @withheld.push(Withheld { message, value, fate })
+}
+
+// The claims above are written in terms of these definitions.
+
+spec fn all_values(document: [Message]) -> [Value] {
+  document.flat_map(message => message.pieces.flat_map(values_in))
+}
+
+spec fn values_of(withheld: [Withheld]) -> [Value] { withheld.map(entry => entry.value) }
+
+spec fn unshown(all: [Value], audience: Audience) -> [Value] {
+  all.filter(value => audience.treatment(value.category) is not :show)
 }

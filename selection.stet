@@ -7,31 +7,58 @@ part of audiences
 // a gap marks each place where text is missing.
 type Step = wording(Text) | kept(Value) | removed(Value) | gap(Gap)
 
-fn select(pieces: [Piece], audience: Audience) -> List<Step> {
+fn select_all(pieces: [Piece], audience: Audience) -> List<Step> {
+  claim keeps_nothing_omitted(result, audience)
+  claim result.flat_map(value_of) == pieces.flat_map(values_in)
+
   var steps = List<Step>()
-  for piece in pieces {
-    match piece {
-      _ if is_lost(piece, audience) => steps.append(removal(piece) + gap_for(piece))
-      :wording(text) => steps.push(:wording(text))
-      :value(value) => steps.push(:kept(value))
-      :clause(inner) => steps.append(select(inner.pieces, audience))
-      :series(series) => steps.append(select_items(series, audience))
-    }
+  for at, piece in pieces {
+    invariant keeps_nothing_omitted(steps, audience)
+    invariant steps.flat_map(value_of) == pieces[..at].flat_map(values_in)
+
+    steps.append(select(piece, audience))
   }
 
   steps
 }
 
+fn select(piece: Piece, audience: Audience) -> List<Step> {
+  claim keeps_nothing_omitted(result, audience)
+
+  // No value is forgotten, repeated or moved.
+  claim result.flat_map(value_of) == values_in(piece)
+
+  // A clause that depends on an omitted value disappears whole.
+  claim if piece is :clause(inner) and inner.depends_on_omitted(audience) {
+    result.all(is_invisible)
+  }
+
+  if is_lost(piece, audience) { return removal(piece) + gap_for(piece) }
+
+  match piece {
+    :wording(text) => [:wording(text)]
+    :value(value) => [:kept(value)]
+    :clause(inner) => select_all(inner.pieces, audience)
+    :series(series) => select_items(series, audience)
+  }
+}
+
 // A lost item leaves no gap, since the separators are only put between the others.
 fn select_items(series: Series, audience: Audience) -> List<Step> {
+  claim keeps_nothing_omitted(result, audience)
+  claim result.flat_map(value_of) == series.items.flat_map(values_in)
+
   var steps = List<Step>(), to_come = series.items.count(item => not is_lost(item, audience))
   for at, item in series.items {
+    invariant keeps_nothing_omitted(steps, audience)
+    invariant steps.flat_map(value_of) == series.items[..at].flat_map(values_in)
+
     if is_lost(item, audience) {
       steps.append(removal(item))
       continue
     }
 
-    steps.append(select(series.items[at..at + 1], audience))
+    steps.append(select(item, audience))
     to_come -= 1
     if to_come > 0 {
       steps.push(:wording(if to_come == 1 { series.last_separator } else { series.separator }))
@@ -43,6 +70,9 @@ fn select_items(series: Series, audience: Audience) -> List<Step> {
 
 // Whether nothing of a piece is left for the audience.
 fn is_lost(piece: Piece, audience: Audience) -> Bool {
+  claim if piece is :value(value) { result == audience.omits(value.category) }
+  claim if piece is :clause(inner) and inner.depends_on_omitted(audience) { result }
+
   match piece {
     :wording(_) => false
     :value(value) => audience.omits(value.category)
@@ -54,6 +84,8 @@ fn is_lost(piece: Piece, audience: Audience) -> Bool {
 // A clause needs its dependencies and all of its values and lists, but not its inner clauses, as
 // long as something is left. Each piece is asked once, or nested lists would take exponential time.
 fn Clause.survives(self, audience: Audience) -> Bool {
+  claim if @depends_on_omitted(audience) { not result }
+
   if @depends_on.any(category => audience.omits(category)) { return false }
 
   var has_text = false
@@ -70,6 +102,9 @@ fn Clause.survives(self, audience: Audience) -> Bool {
 
 // The steps for a piece that's lost.
 fn removal(piece: Piece) -> List<Step> {
+  claim every step in result { step is :removed(_) }
+  claim result.flat_map(value_of) == values_in(piece)
+
   match piece {
     :wording(_) => []
     :value(value) => [:removed(value)]
@@ -81,9 +116,12 @@ fn removal(piece: Piece) -> List<Step> {
 // A line break at the start of a clause, and any whitespace at its end, also separate the text on
 // its two sides. So they stay, for the mending to keep or drop.
 fn gap_for(piece: Piece) -> List<Step> {
-  (before, opening) = unicode.split_prefix_where(first_wording(piece) else "", c => c.is_space())
-  (_, after) = unicode.split_suffix_where(last_wording(piece) else "", c => c.is_space())
-  gap: Gap = if starts_with_capital(opening) { :capitalized } else { :plain }
+  claim result.all(is_invisible)
+
+  (first, last) = (first_wording(piece) else "", last_wording(piece) else "")
+  before = first[..first.size - first.trim_start().size]
+  after = last[last.trim_end().size..]
+  gap: Gap = if starts_with_capital(first.trim_start()) { :capitalized } else { :plain }
   [:wording(if before.has('\n') { before } else { "" }), :gap(gap), :wording(after)]
 }
 
@@ -105,5 +143,40 @@ fn last_wording(piece: Piece) -> Str? {
     :wording(text) => text
     :value(_) | :series(_) => none
     :clause(inner) => last_wording(try inner.pieces.last())
+  }
+}
+
+// The claims above are written in terms of these definitions.
+
+spec fn values_in(piece: Piece) -> [Value] {
+  match piece {
+    :wording(_) => []
+    :value(value) => [value]
+    :clause(inner) => inner.pieces.flat_map(values_in)
+    :series(series) => series.items.flat_map(values_in)
+  }
+}
+
+spec fn value_of(step: Step) -> [Value] {
+  if step is :kept(value) | :removed(value) { [value] } else { [] }
+}
+
+spec fn is_invisible(step: Step) -> Bool {
+  match step {
+    :wording(text) => text.bytes.all(byte => byte.is_space())
+    :kept(_) => false
+    :removed(_) | :gap(_) => true
+  }
+}
+
+spec fn keeps_nothing_omitted(steps: [Step], audience: Audience) -> Bool {
+  every step in steps {
+    if step is :kept(value) { audience.treatment(value.category) is not :omit }
+  }
+}
+
+spec fn Clause.depends_on_omitted(self, audience: Audience) -> Bool {
+  (any category in @depends_on { audience.treatment(category) is :omit }) or any piece in @pieces {
+    piece is :value(value) and audience.treatment(value.category) is :omit
   }
 }
