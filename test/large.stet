@@ -1,0 +1,39 @@
+// Renders documents that are large in each direction, checks the results and prints the times.
+import audiences { Audience, Category, Message, clause, list, render, untagged }
+
+const account = Category("account")
+const host = Category("host")
+const size = 200_000
+const depth = 1000
+
+fn check(shape: Str, document: [Message], expected: Str) {
+  start = Clock.monotonic()
+  version = render(document, Audience("public", [(account, :mask)]))
+  Console.print("{shape}: {Clock.monotonic() - start}")
+  if version.text() != expected { panic("the text is wrong for {shape}") }
+}
+
+fn main() {
+  hidden = host.tag("db7")
+  sentences: List<Message> = List.filled_by(size, n => {
+    "Charged {account.tag("id-{n / 2}")}{clause(" on {hidden}")} ({hidden}). "
+  })
+
+  expected = List.filled_by(size, n => "Charged account {n / 2 + 1}. ")
+  check("many messages", sentences, expected.join("\n"))
+
+  var paragraph = untagged("")
+  for sentence in sentences { paragraph.add(sentence) }
+  check("one long line", [paragraph], expected.join(""))
+
+  items: List<Message> = List.filled_by(size, n => if n % 2 == 0 { "{hidden}" } else { "a" })
+  check("a long list", [list(items, ", ")], List.filled(size / 2, "a").join(", "))
+
+  var gaps = untagged("Start")
+  for _ in 0..size { gaps.add(", \"{hidden}\"") }
+  check("nothing but gaps", [gaps], "Start")
+
+  var causes: Message = "end"
+  for _ in 0..depth { causes = list([causes, "{hidden}"]) }
+  check("deep nesting", [causes], "end")
+}
