@@ -97,7 +97,7 @@ fn Mender.add_pause(edit self, pause: Token) {
   if pause.text == "," and @is_at_sentence_start() { @lost_capital = true }
 
   last = @kept.last() else return @drop(pause)
-  if last.kind is :opening | :stop { return @drop(pause) }
+  if last.kind is :opening or last_unquoted(@kept)?.kind is some(:stop) { return @drop(pause) }
   if last.kind is :pause and strength(last) >= strength(pause) { return @drop(pause) }
   @drop_pauses()
   @keep(pause)
@@ -178,6 +178,8 @@ fn Mender.last_kind(self) -> Kind? { @kept.last()?.kind }
 
 // Whether the text so far ends with a stop, even one inside quotes or at the end of a shown value.
 fn ends_sentence(kept: [Token]) -> Bool {
-  last = kept.last_where(token => not token.is_quote()) else return false
+  last = last_unquoted(kept) else return false
   last.kind is :stop or (last.kind is :value and last.text.last_bytes(1) is "." | "!" | "?")
 }
+
+fn last_unquoted(kept: [Token]) -> read Token? { kept.last_where(token => not token.is_quote()) }

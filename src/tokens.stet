@@ -96,9 +96,10 @@ pub fn Token.is_quote(self) -> Bool {
 
 // Settles each token's kind, and makes one word of something like "config.yaml".
 fn read_in_context(tokens: [Token]) -> List<Token> {
-  var settled = List<Token>()
+  var settled = List<Token>(), is_quoting = false
   for at, token in tokens {
-    kind = kind_in_context(settled.last(), token, tokens.get(at + 1))
+    kind = kind_in_context(settled.last(), token, tokens.get(at + 1), is_quoting)
+    if token.is_quote() and kind is not :word { is_quoting = kind is :opening }
     if kind is :word and token.space.is_empty() {
       if edit settled.last() is some(last) and last.kind is :word {
         last.text.add(token.text)
@@ -112,13 +113,19 @@ fn read_in_context(tokens: [Token]) -> List<Token> {
   settled
 }
 
-fn kind_in_context(previous: read Token?, token: Token, next: read Token?) -> Kind {
+fn kind_in_context(
+  previous: read Token?,
+  token: Token,
+  next: read Token?,
+  is_quoting: Bool,
+) -> Kind {
   touching: Kind? = if next is some(after) and after.space.is_empty() { after.kind } else { none }
   runs_into_word = touching is some(:word | :value | :stand_in)
   is_spaced = not token.space.is_empty()
 
   if token.is_quote() {
-    starts_word = is_spaced or previous is none or (previous is some(before) and leads_in(before))
+    starts_word =
+      is_spaced or previous is none or (previous is some(before) and leads_in(before, is_quoting))
     if starts_word and touching is not none { return :opening }
 
     // This one opens a quotation in Chinese, which has no spaces, but it closes one in German.
@@ -138,7 +145,8 @@ fn kind_in_context(previous: read Token?, token: Token, next: read Token?) -> Ki
   }
 }
 
-// Whether a quotation can start right after this token, as it does in `key="value"`.
-fn leads_in(token: Token) -> Bool {
-  token.kind is :opening or (token.kind is :word | :pause and token.text.last_bytes(1) is "=" | ":")
+// Whether a quotation can start right after this token, as it does in `key="value"` and `a,"b"`.
+fn leads_in(token: Token, is_quoting: Bool) -> Bool {
+  is_separator = token.kind is :pause or (token.kind is :word and token.text.ends_with("="))
+  token.kind is :opening or (is_separator and not is_quoting)
 }

@@ -39,6 +39,8 @@ test "brackets and quotes go when they're emptied" {
   expect rendered("Ann ({x}) left.") == "Ann left."
   expect rendered("Ann <{x}>, Bo [{x}, {x}].") == "Ann, Bo."
   expect rendered("File (\"{x}\") or '{x}' or “{x}” is gone.") == "File or or is gone."
+  expect rendered("a,\"{x}\",b—\"{x}\"—c") == "a,b—c"
+  expect rendered("It said \"hi,\"{clause(" to {x}")}.") == "It said \"hi,\"."
   expect rendered("Can't find \"{x}.\"") == "Can't find."
   expect rendered("Tried \"{x},\" but failed.") == "Tried, but failed."
   expect rendered("Said \"{x} a\" and \"b {x}\" {x} \"c\".") == "Said \"a\" and \"b\" \"c\"."
@@ -93,6 +95,7 @@ test "a clause's own spaces and line breaks still separate what's around it" {
 test "a sentence that loses its beginning passes its capital on" {
   expect rendered("{clause("On {x}, ")}the job failed.") == "The job failed."
   expect rendered("Sorry. {clause("On {x}")}, it's down.") == "Sorry. It's down."
+  expect rendered("It said \"no.\" {x}, try again.") == "It said \"no.\" Try again."
   expect rendered("{x}, your card expired.") == "Your card expired."
   expect rendered("- {clause("À {x} ")}échec") == "- Échec"
 }
