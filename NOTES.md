@@ -15,3 +15,16 @@
 4. A clause that depends on an omitted value disappears whole, and no other wording is lost.
 5. Every value in the document is either in my version as written, or on its list of withheld values.
 6. An omission leaves no stray punctuation, and mending it never changes a value that I'm shown.
+
+## Other rules
+- Stand-ins are numbered for each category in order of appearance, counting only what the version prints.
+- A space is put between a stand-in and a digit that follows it directly, so "account 1" can't read as "account 12".
+- Nothing is escaped or searched. A secret that's also in the wording, or inside a shown value, is printed there.
+- `depends_on` looks only at whether the policy omits the value, and doesn't put it on the withheld list.
+- A clause with nothing left in it disappears too, and a list that was empty to begin with counts as omitted.
+- Of two pauses that meet at a gap, a semicolon beats a colon, a colon a dash, and a dash a comma. A full stop beats all.
+- Mending stays within a line. An emptied line goes with its punctuation and its `-`, `*` or `•`, but a numbered item keeps its number.
+- A line break at the start of a lost clause, and whitespace at its end, still separate the text around it.
+- If an omission takes a sentence's capital, or its opening words up to a comma, the next word is capitalized. That's never done to a value, a stand-in or a word such as "iPhone".
+- A dot that doesn't run into a word counts as a full stop, even in an abbreviation. Only "e.g." and "i.e." are known not to call for a capital.
+- A category's name can't be blank. Making one that is panics.
