@@ -73,8 +73,9 @@ To interpolate a type of your own, implement the trait `Part` for it.
 `render(document, audience)` takes a list of messages that share their stand-ins, and returns a
 `Version`. Its `messages` has the text of each, and `text()` joins them into lines. Its `withheld`
 has an entry for each place where a value wasn't shown, with the index of the `message`, the `value`
-and its `fate`. The list is for you and not for the audience, as it tells what kinds of thing were
-left out. Printing an entry doesn't print the value, which only `entry.value.expose()` returns.
+and its `fate`: `:masked(stand_in)`, `:generalized(phrase)`, `:omitted` or `:removed_with_clause`.
+The list is for you and not for the audience, as it tells what kinds of thing were left out.
+Printing an entry doesn't print the value, which only `entry.value.expose()` returns.
 
 Around an omission, the package closes up spaces, and drops commas, colons, dashes and full stops
 that have nothing left to separate, along with emptied brackets, quotes and lines. It knows no
@@ -85,13 +86,13 @@ Rendering takes time in proportion to a document's size times how deeply its cla
 sentences take under a second.
 
 ## What's proved
-- Rendering asks for a value's characters only if the policy shows its category. Masking compares
-  them with other values', and gets back only a number.
+- Rendering asks for a value's characters only if the policy shows its category. That leaves out the
+  comparing of masked values to number them, which the first test below covers.
 - A policy gives each category the treatment that it listed last, and omits the rest.
 - In a version's withheld list, two masked values have the same stand-in exactly when they're equal.
 - That list has every value that the policy doesn't show, in order, once for each place where it stands.
-- When a clause's own value or one of its `depends_on` is omitted, nothing of the clause but
-  whitespace is passed on to be written.
+- When a clause's own value or one of its `depends_on` is omitted, none of the clause's text is passed
+  on to be written, apart from whitespace.
 
 ## What's only tested
 - That the finished text doesn't change when the withheld values do, as long as equal ones stay equal.
