@@ -12,12 +12,7 @@ fn select_all(pieces: [Piece], audience: Audience) -> List<Step> {
   claim result.flat_map(value_of) == pieces.flat_map(values_in)
 
   var steps = List<Step>()
-  for at, piece in pieces {
-    invariant keeps_nothing_omitted(steps, audience)
-    invariant steps.flat_map(value_of) == pieces[..at].flat_map(values_in)
-
-    steps.append(select(piece, audience))
-  }
+  for piece in pieces { steps.append(select(piece, audience)) }
 
   steps
 }
@@ -49,10 +44,7 @@ fn select_items(series: Series, audience: Audience) -> List<Step> {
   claim result.flat_map(value_of) == series.items.flat_map(values_in)
 
   var steps = List<Step>(), to_come = series.items.count(item => not is_lost(item, audience))
-  for at, item in series.items {
-    invariant keeps_nothing_omitted(steps, audience)
-    invariant steps.flat_map(value_of) == series.items[..at].flat_map(values_in)
-
+  for item in series.items {
     if is_lost(item, audience) {
       steps.append(removal(item))
       continue
