@@ -48,3 +48,91 @@ test "an item gives up a mark, unless that would strand its separator" {
   expect rendered("Pay in {list(["$", "€"])}{x}.") == "Pay in $ and €."
   expect rendered("Add {x}{list(["'s", "n't"])}.") == "Add 's and n't."
 }
+
+// A template has a character for each piece of a message. X is an omitted value, L is a list with
+// nothing left, C is a lost clause, and the other capitals are values that the reader gets.
+const fragments = [
+  "X", "X", "X", "X", "L", "C", "D", "P", "M", "G", "$", "€", "¥", "#", "@", "%", "'s", "’s", "'",
+  "s", "+", "é", "7", " ", " ", ", ", ".", "(", ")", "\n",
+]
+
+type Fragment = Int where 0 <= it < fragments.size
+
+fn piece(c: Char, secret: Str) -> Message {
+  hidden = omitted.tag(secret)
+  match c {
+    'X' => "{hidden}"
+    'L' => list(["{hidden}"])
+    'C' => clause("{hidden}")
+    'D' => "{shown.tag("$")}"
+    'P' => "{shown.tag("'s")}"
+    'M' => "{account.tag(secret)}"
+    'G' => "{general.tag(secret)}"
+    else => untagged("{c}")
+  }
+}
+
+// The pieces at `in_clauses` get a clause of their own, if it will survive.
+fn compose(template: [Char], secret: Str, in_clauses: [Int]) -> Message {
+  var message = untagged("")
+  for at, c in template {
+    is_wrapped = in_clauses.has(at) and c is not 'X' | 'L'
+    message.add(if is_wrapped { clause(piece(c, secret)) } else { piece(c, secret) })
+  }
+
+  message
+}
+
+// Rewrites each omitted value, along with its marks, as a lost clause, which takes no marks.
+fn with_marks_inside(template: [Char]) -> List<Char> {
+  var taken = Set<Int>()
+  for at, c in template {
+    if c is not 'X' | 'L' { continue }
+    if template[..at] is [.., '$' | '€' | '¥' | '#' | '@'] { taken.add(at - 1) }
+    match template[at + 1..] {
+      ['$' | '€' | '¥' | '%', ..] => taken.add(at + 1)
+      ['\'' | '’', 's', 's' | 'é' | '7' | 'M' | 'G', ..] => {}
+      ['\'' | '’', 's', ..] => taken.extend([at + 1, at + 2])
+      else => {}
+    }
+  }
+
+  var rest = List<Char>()
+  for at, c in template {
+    if not taken.has(at) {
+      rest.push(if c is 'X' | 'L' { 'C' } else { c })
+    }
+  }
+
+  rest
+}
+
+fn expect_marks_to_go(template: Str, secret: Str, in_clauses: [Int]) {
+  text = rendered(compose(template.char_list(), secret, in_clauses))
+  left = with_marks_inside(template.char_list())
+  expect text == rendered(compose(left, "secret", []))
+
+  // Both sides above would agree if marks were taken from lost clauses or shown values too.
+  expect text.char_list().count(c => c is '$' | '€' | '¥' | '#' | '@' | '%' | '+')
+    == left.count(c => c is '$' | '€' | '¥' | '#' | '@' | '%' | '+' | 'D')
+  expect text.lower_ascii().count("s") == left.count(c => c is 's' | 'P' | 'G')
+}
+
+test "a version reads as if each mark were part of its omitted value, whatever that value is" (
+  picks: List<Fragment>,
+  secret: Fragment,
+  in_clauses: List<Fragment>,
+) {
+  template = picks.map(pick => fragments[pick]).join("")
+  expect_marks_to_go(template, fragments[secret], in_clauses.map(at => Int(at)))
+}
+
+test "that holds for all that can stand on the two sides of a gap" {
+  gap = each("X", "L", "C")
+  for a in fragments {
+    for b in fragments {
+      expect_marks_to_go("a {a}{gap}{b} b", "$'s", [])
+      expect_marks_to_go("{gap}{a}{b}", "$'s", [2])
+    }
+  }
+}
