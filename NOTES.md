@@ -1,6 +1,10 @@
 # Notes
 
 ## Open questions
+- **Does a list with no item left take the marks that touch it?** Yes, since it counts as an omitted
+  value. The other reading is that they touch the edge of a lost clause, its first or last item.
+- **What if a list's item is only a sign, and touches an omitted value outside the list?** It stays,
+  as in "Pay in $ and €{x}", since taking it would strand the "and". An item that has more gives it up.
 - **What if an omitted value isn't in any clause?** Only the value goes, and the punctuation around
   it is mended. The other reading, that the whole message goes, is had by making it one clause.
 - **What makes two values equal?** The same category and exactly the same text. So order 42 and
@@ -13,6 +17,7 @@
 2. If my policy doesn't mention a category, I don't see its values.
 3. Throughout a document, equal values have the same stand-in, and different values never share one.
 4. A clause that depends on an omitted value disappears whole, and no other wording is lost.
+   The sign or possessive of an omitted value counts as punctuation.
 5. Every value in the document is either in my version as written, or on its list of withheld values.
 6. An omission leaves no stray punctuation, and mending it never changes a value that I'm shown.
 
@@ -23,6 +28,7 @@
 - `depends_on` looks only at whether the policy omits the value, and doesn't put it on the withheld list.
 - A clause with nothing left in it disappears too, and a list that was empty to begin with counts as omitted.
 - Of two pauses that meet at a gap, a semicolon beats a colon, a colon a dash, and a dash a comma. A full stop beats all.
+- An `'s` runs on into a longer word if a letter, a digit, an accent or `_` is printed right after it.
 - Mending stays within a line. An emptied line goes with its punctuation and its `-`, `*` or `•`, but a numbered item keeps its number.
 - A line break at the start of a lost clause, and whitespace at its end, still separate the text around it.
 - If an omission takes a sentence's capital, or its opening words up to a comma, the next word is capitalized. That's never done to a value, a stand-in or a word such as "iPhone".

@@ -82,6 +82,13 @@ that have nothing left to separate, along with emptied brackets, quotes and line
 grammar, so put the words and commas that belong to a value in its clause. `"Sent to {name}."`
 would leave "Sent to.", where `"Sent{clause(" to {name}")}."` leaves "Sent."
 
+An omitted value takes along a mark of the wording that touches it, with no space between: one
+currency symbol, `#` or `@` before it, and one currency symbol, `%` or possessive `'s` or `’s` after
+it. So `"Order #{id} was refunded (${sum})."` leaves "Order was refunded." That's the limit. Any
+other symbol stays, as do the "US" of `"US${sum}"`, an `'s` that runs on into a longer word, and a
+mark that a space sets off or that touches the edge of a lost clause. Put those in the value's clause.
+Nothing is ever taken from a shown value, a stand-in or a general phrase.
+
 Rendering takes time in proportion to a document's size times how deeply its clauses nest. 200,000
 sentences take under a second.
 

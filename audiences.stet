@@ -8,6 +8,7 @@ import type_parts { Nothing }
 import unicode
 import ./src/policy
 import ./src/punctuation
+import ./src/signs
 import ./src/tokens { Gap, Span }
 import ./src/values
 

@@ -57,7 +57,7 @@ pub fn render(document: [Message], audience: Audience) -> Version {
       == unshown(all_values(document[..index]), audience)
 
     spans = ledger.present_all(select_all(message.pieces, audience), audience, index)
-    messages.push(punctuation.mend(spans))
+    messages.push(punctuation.mend(signs.remove(spans)))
   }
 
   Version { messages, withheld: ledger.withheld }

@@ -38,7 +38,7 @@ fn select(piece: Piece, audience: Audience) -> List<Step> {
   }
 }
 
-// A lost item leaves no gap, since the separators are only put between the others.
+// The separators are only put between the items that are left.
 fn select_items(series: Series, audience: Audience) -> List<Step> {
   claim keeps_nothing_omitted(result, audience)
   claim result.flat_map(value_of) == series.items.flat_map(values_in)
@@ -47,10 +47,11 @@ fn select_items(series: Series, audience: Audience) -> List<Step> {
   for item in series.items {
     if is_lost(item, audience) {
       steps.append(removal(item))
+      steps.push(:gap(Gap { of: :item }))
       continue
     }
 
-    steps.append(select(item, audience))
+    steps.append(shielded(select(item, audience)))
     to_come -= 1
     if to_come > 0 {
       steps.push(:wording(if to_come == 1 { series.last_separator } else { series.separator }))
@@ -58,6 +59,20 @@ fn select_items(series: Series, audience: Audience) -> List<Step> {
   }
 
   steps
+}
+
+// In "$ and €{price}", an omitted price would take the whole last item as its sign, and strand the
+// "and". So an item like that is kept from touching its neighbors.
+fn shielded(take item: List<Step>) -> List<Step> {
+  has_more_than_signs = item.any(step => match step {
+    :wording(text) => text.chars.any(c => not (signs.could_remove(c) or tokens.is_filler(c)))
+    :kept(_) => true
+    :removed(_) | :gap(_) => false
+  })
+
+  if has_more_than_signs { return item }
+  edge: List<Step> = [:gap(Gap { of: :item })]
+  edge + item + edge
 }
 
 // Whether nothing of a piece is left for the audience.
@@ -113,7 +128,11 @@ fn gap_for(piece: Piece) -> List<Step> {
   (first, last) = (first_wording(piece) else "", last_wording(piece) else "")
   before = first[..first.size - first.trim_start().size]
   after = last[last.trim_end().size..]
-  gap: Gap = if starts_with_capital(first.trim_start()) { :capitalized } else { :plain }
+  gap = Gap {
+    of: if piece is :clause(_) { :clause } else { :value },
+    took_capital: starts_with_capital(first.trim_start()),
+  }
+
   [:wording(if before.has('\n') { before } else { "" }), :gap(gap), :wording(after)]
 }
 

@@ -81,7 +81,7 @@ fn Mender.add(edit self, token: Token) {
 
   match token.kind {
     :gap(gap) => {
-      if gap is :capitalized { @lost_capital = true }
+      if gap.took_capital { @lost_capital = true }
       @drop(token)
     }
     :pause => @add_pause(token)

@@ -3,8 +3,12 @@
 // A stretch of a rendered message. Only wording is split, since a value's punctuation is its own.
 pub type Span = wording(Text) | value(Text) | stand_in(Text) | gap(Gap)
 
-// Where something was removed. It's `capitalized` if that began with wording in upper case.
-pub type Gap = plain | capitalized
+// Where something was removed. It `took_capital` if that began with wording in upper case.
+pub data Gap { of: Loss, took_capital: Bool = false }
+
+// A list with no item left counts as a value. An item's gap needs no mending, since a list puts its
+// separators only between the others, but the text on its two sides still doesn't touch.
+pub type Loss = value | clause | item
 
 // A pause is a comma, a colon, a semicolon or a dash, and a stop ends a sentence. Brackets and
 // quotes are opening or closing.
@@ -25,7 +29,7 @@ pub fn split(spans: [Span]) -> List<Line> {
       }
       :value(text) => line.add_token(:value, text)
       :stand_in(text) => line.add_token(:stand_in, text)
-      :gap(gap) => line.add_token(:gap(gap), "")
+      :gap(gap) => if gap.of is not :item { line.add_token(:gap(gap), "") }
     }
   }
 
@@ -89,6 +93,9 @@ fn usual_kind(c: Char) -> Kind {
     else => :word
   }
 }
+
+// Whether a character is neither a word's nor a symbol, but one of the marks above or whitespace.
+pub fn is_filler(c: Char) -> Bool { c.is_space() or usual_kind(c) is not :word }
 
 pub fn Token.is_quote(self) -> Bool {
   @kind is :opening | :closing and @text is "\"" | "'" | "`" | "“" | "”" | "‘" | "’" | "„"

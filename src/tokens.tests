@@ -30,8 +30,8 @@ test "a value is one token, whatever is in it" {
 
 test "a digit never runs into a stand-in" {
   expect join(split([:stand_in("account 1"), :wording("2")])) == "account 1 2"
-  expect join(split([:stand_in("account 1"), :value(""), :gap(:plain), :value("2")]))
-    == "account 1 2"
+  gap: Span = :gap(Gap { of: :value })
+  expect join(split([:stand_in("account 1"), :value(""), gap, :value("2")])) == "account 1 2"
   expect join(split([:stand_in("account 1"), :wording("/2")])) == "account 1/2"
 }
 
