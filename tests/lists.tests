@@ -1,4 +1,4 @@
-import audiences { Message, clause, list, render }
+import audiences { Fate, Message, Value, clause, list, render }
 import ./helpers { account, omitted, reader, rendered, shown }
 
 const x = omitted.tag("secret")
@@ -37,4 +37,38 @@ test "lists can nest deeply" {
   var message: Message = "a"
   for _ in 0..200 { message = list([message, "{x}"]) }
   expect rendered(message) == "a"
+}
+
+fn recipient(name: Value, address: Value) -> Message {
+  "{clause("{name}")} {clause("<{address}>")}"
+}
+
+fn sent(names: [Value]) -> Message {
+  "Sent{clause(" to {list(names.map(name => recipient(name, x)))}")}."
+}
+
+test "an item that omissions leave only punctuation gets no separator" {
+  (ann, bo) = (shown.tag("Ann"), shown.tag("Bo"))
+  expect rendered(sent([ann, bo, x])) == "Sent to Ann and Bo."
+  expect rendered(sent([x, bo])) == "Sent to Bo."
+  expect rendered("Tried {list(["a", "({clause("b on {x}")})", "c"])}.") == "Tried a and c."
+}
+
+test "a list of such items is like an omitted value" {
+  version = render([sent([x, x, x])], reader())
+  expect version.text() == "Sent."
+  expect version.withheld.map(entry => entry.fate) == List.filled(6, Fate.omitted)
+  expect rendered(list(["a", "all of {list([recipient(x, x)])}", "c"])) == "a and c"
+}
+
+test "an item stays if nothing was omitted from it, or if a word, a value or a symbol is left" {
+  expect rendered("Type {list(["a", "?", "c"])} here.") == "Type a, ? and c here."
+  expect rendered(list(["a", "?{clause("")}", "c"])) == "a, ? and c"
+  expect rendered(list(["a", recipient(shown.tag("?"), x), "c"])) == "a, ? and c"
+  expect rendered(list(["a", "*{clause(" on {x}")}", "c"])) == "a, * and c"
+  expect rendered(list(["a", "({list(["?", "!", "{x}"])})"])) == "a and (? and !)"
+}
+
+test "a clause that's no list's item keeps the punctuation that's left in it" {
+  expect rendered("Failed{clause("{clause(" on {x}")};")} retry") == "Failed; retry"
 }
