@@ -1,5 +1,5 @@
 // Compares generated documents with a plain model, which knows which words and values should be
-// left and nothing about punctuation.
+// left and nothing about mending punctuation.
 
 import audiences { Audience, Category, Message, Treatment, Value, clause, list, render, untagged }
 
@@ -9,11 +9,41 @@ type Id = Int where 0 <= it <= 2
 type Rule = show | mask | generalize | omit
 data Rules { user: Rule, host: Rule, order: Rule }
 
-type Pick = Int where 0 <= it < 16
+type Pick = Int where 0 <= it < marks.size
 
 const marks = [
-  " ", ", ", ". ", ": ", "; ", " (", ") ", "\"", "'", "\n", "\n- ", " — ", "?", "<", ">", "",
+  " ",
+  ", ",
+  ". ",
+  ": ",
+  "; ",
+  " (",
+  ") ",
+  "\"",
+  "'",
+  "\n",
+  "\n- ",
+  " — ",
+  "?",
+  "<",
+  ">",
+  "",
+  "-",
+  "\u{a0}",
+  "…",
+  "。",
+  "«",
+  "”",
+  "【",
+  "―",
+  "$",
+  "#",
+  "%",
+  "/",
 ]
+
+// Unlike the other marks, these are worth keeping a list's item for.
+const symbols = ["$", "#", "%", "/"]
 
 type Node =
   | word(Id)
@@ -86,7 +116,7 @@ fn Model.visit(edit self, nodes: [Node], is_removed: Bool) {
       :clause(body, needed) => @visit(body, is_removed or disappears(body, needed, @rules))
       :list(items) => {
         left =
-          List.filled_by(items.size, at => at).filter(at => not disappears(items[at], none, @rules))
+          List.filled_by(items.size, at => at).filter(at => not is_lost_item(items[at], @rules))
         for at, item in items {
           if not is_removed and left.size > 1 and left.last() == at { @letters.add("and") }
           @visit(item, is_removed or not left.has(at))
@@ -124,7 +154,36 @@ fn disappears(body: [Node], needed: Kind?, rules: Rules) -> Bool {
 
 fn is_omitted(node: Node, rules: Rules) -> Bool {
   (node is :value(kind, _) and rules.of(kind) is :omit)
-    or (node is :list(items) and items.all(item => disappears(item, none, rules)))
+    or (node is :list(items) and items.all(item => is_lost_item(item, rules)))
+}
+
+fn is_lost_item(item: [Node], rules: Rules) -> Bool {
+  disappears(item, none, rules) or (has_omission(item, rules) and not is_readable(item, rules))
+}
+
+fn has_omission(nodes: [Node], rules: Rules) -> Bool {
+  nodes.any(
+    node => is_omitted(node, rules) or match node {
+      :clause(body, needed) =>
+        (needed is some(kind) and rules.of(kind) is :omit) or has_omission(body, rules)
+      :list(items) => items.any(item => has_omission(item, rules))
+      else => false
+    }
+  )
+}
+
+// Whether a word, a value or a symbol is left. Two items have the word "and" between them.
+fn is_readable(nodes: [Node], rules: Rules) -> Bool {
+  nodes.any(node => match node {
+    :word(_) => true
+    :mark(pick) => symbols.has(marks[pick])
+    :value(kind, _) => rules.of(kind) is not :omit
+    :clause(body, needed) => not disappears(body, needed, rules) and is_readable(body, rules)
+    :list(items) => {
+      left = items.filter(item => not is_lost_item(item, rules))
+      left.size > 1 or left.any(item => is_readable(item, rules))
+    }
+  })
 }
 
 fn is_nothing(node: Node, rules: Rules) -> Bool {
@@ -132,10 +191,7 @@ fn is_nothing(node: Node, rules: Rules) -> Bool {
     or (node is :clause(body, needed) and disappears(body, needed, rules))
 }
 
-test "the words, stand-ins and withheld values are the model's" (
-  document: List<List<Node>>,
-  rules: Rules,
-) {
+fn expect_as_modeled(document: [List<Node>], rules: Rules) {
   var model = Model { rules }
   for nodes in document { model.visit(nodes, false) }
 
@@ -143,6 +199,48 @@ test "the words, stand-ins and withheld values are the model's" (
   letters = version.text().lower_ascii().bytes.filter(byte => byte.is_letter() or byte.is_digit())
   expect letters.utf8_lossy() == model.letters
   expect version.withheld.map(entry => "{entry.value.expose()} {entry}") == model.withheld
+}
+
+test "the words, stand-ins and withheld values are the model's" (
+  document: List<List<Node>>,
+  rules: Rules,
+) {
+  expect_as_modeled(document, rules)
+}
+
+// Generated documents seldom have an item with just one or two marks left, so this tries them all.
+test "a list has separators only between the items that the model keeps" {
+  rules = Rules { user: :show, host: :omit, order: :mask }
+  (word, hidden) = (Node.word(0), Node.value(:host, 0))
+  mark = Node.mark(each(0..marks.size))
+  parts: List<Node> = [
+    mark,
+    word,
+    :value(:user, 0),
+    :value(:order, 0),
+    :clause([], none),
+    :clause([word, hidden], none),
+    :clause([word], :host),
+    :clause([:list([])], none),
+    :clause([mark, :clause([hidden], none)], none),
+    :list([[mark], [hidden]]),
+    :list([[mark], [mark], [hidden]]),
+    :list([[mark, :clause([hidden], none)]]),
+  ]
+
+  for first in parts {
+    for second in parts {
+      item: List<Node> = [first, second]
+      expect_as_modeled(
+        [
+          [:list([[word], item])],
+          [:list([item, [word]])],
+          [:clause([word, :list([item, item])], none)],
+        ],
+        rules,
+      )
+    }
+  }
 }
 
 test "a version doesn't change when the withheld values do" (
