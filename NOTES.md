@@ -1,6 +1,8 @@
 # Notes
 
 ## Open questions
+- **Does a list's item stay if it was empty to begin with?** No. Nothing was omitted from it, but it
+  can't be seen, so it gets no separator.
 - **Does a list with no item left take the marks that touch it?** Yes, since it counts as an omitted
   value. The other reading is that they touch the edge of a lost clause, its first or last item.
 - **What if a list's item is only a sign, and touches an omitted value outside the list?** It stays,
@@ -20,6 +22,7 @@
    The sign or possessive of an omitted value counts as punctuation.
 5. Every value in the document is either in my version as written, or on its list of withheld values.
 6. An omission leaves no stray punctuation, and mending it never changes a value that I'm shown.
+7. A list has separators only between the items that I can see.
 
 ## Other rules
 - Stand-ins are numbered for each category in order of appearance, counting only what the version prints.
@@ -27,6 +30,7 @@
 - Nothing is escaped or searched. A secret that's also in the wording, or inside a shown value, is printed there.
 - `depends_on` looks only at whether the policy omits the value, and doesn't put it on the withheld list.
 - A clause with nothing left in it disappears too, and a list that was empty to begin with counts as omitted.
+- A list's item from which nothing was omitted stays, even if it's only punctuation or whitespace. An empty clause in it isn't an omission, but an empty list is.
 - Of two pauses that meet at a gap, a semicolon beats a colon, a colon a dash, and a dash a comma. A full stop beats all.
 - An `'s` runs on into a longer word if a letter, a digit, an accent or `_` is printed right after it.
 - Mending stays within a line. An emptied line goes with its punctuation and its `-`, `*` or `•`, but a numbered item keeps its number.

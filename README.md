@@ -54,7 +54,7 @@ compile error.
 | `value.described_as(text)` | Gives a value its own general wording, such as "a large amount". Audiences that generalize it see this, so don't cut it from the value. |
 | `clause(message)` | Makes a part that disappears whole if one of its values is omitted. A clause inside it can go alone. |
 | `clause(message, depends_on: [value])` | The same, for a value that the clause refers to but doesn't print. |
-| `list(items, last_separator, separator)` | Joins the items that are left, by default as "a, b and c". Each item is a clause, and a list with nothing left counts as an omitted value. |
+| `list(items, last_separator, separator)` | Joins the items that are left, by default as "a, b and c". Each item is a clause, and is also lost if omissions leave it only whitespace, commas, colons, semicolons, dashes, marks that end a sentence, brackets or quotes. A list with no item left counts as an omitted value. |
 | `untagged(text)` | Makes wording from text at run time, such as a translation. Everyone sees it. |
 | `message.add(more)` | Appends to a message. |
 

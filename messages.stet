@@ -61,8 +61,9 @@ pub fn clause(take body: Message, depends_on: [Value] = []) -> Message {
   Message { pieces: [:clause(Clause { pieces: body.pieces, depends_on: categories })] }
 }
 
-// Joins the items that are left for the audience, as in "a, b and c". Each item is a clause. A list
-// with no items left counts as an omitted value, so it takes the clause around it along.
+// Joins the items that are left for the audience, as in "a, b and c". Each item is a clause, and
+// is also lost if omissions leave it only whitespace and punctuation. A list with no items left
+// counts as an omitted value, so it takes the clause around it along.
 pub fn list(
   take items: List<Message>,
   last_separator: Str = " and ",

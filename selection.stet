@@ -43,9 +43,9 @@ fn select_items(series: Series, audience: Audience) -> List<Step> {
   claim keeps_nothing_omitted(result, audience)
   claim result.flat_map(value_of) == series.items.flat_map(values_in)
 
-  var steps = List<Step>(), to_come = series.items.count(item => not is_lost(item, audience))
+  var steps = List<Step>(), to_come = series.items.count(item => not is_lost_item(item, audience))
   for item in series.items {
-    if is_lost(item, audience) {
+    if is_lost_item(item, audience) {
       steps.append(removal(item))
       steps.push(:gap(Gap { of: :item }))
       continue
@@ -76,35 +76,75 @@ fn shielded(take item: List<Step>) -> List<Step> {
 }
 
 // Whether nothing of a piece is left for the audience.
-fn is_lost(piece: Piece, audience: Audience) -> Bool {
-  claim if piece is :value(value) { result == audience.omits(value.category) }
-  claim if piece is :clause(inner) and inner.depends_on_omitted(audience) { result }
+fn is_lost(piece: Piece, audience: Audience) -> Bool { not remains(piece, audience).has_text }
+
+fn is_lost_item(item: Piece, audience: Audience) -> Bool {
+  not remains(item, audience).is_enough_for_item()
+}
+
+// What's left of a piece for an audience. Its content is its words, values and symbols.
+type Remains { has_text: Bool = false, has_content: Bool = false, has_omission: Bool = false }
+
+const only_omission = Remains { has_omission: true }
+
+// Punctuation alone is enough only if the item was written that way.
+fn Remains.is_enough_for_item(self) -> Bool { @has_text and (@has_content or not @has_omission) }
+
+fn Remains.add(edit self, more: Remains) {
+  if more.has_text { @has_text = true }
+  if more.has_content { @has_content = true }
+  if more.has_omission { @has_omission = true }
+}
+
+// This asks each inner piece once, or nested lists would take exponential time.
+fn remains(piece: Piece, audience: Audience) -> Remains {
+  claim if piece is :value(value) { result.has_text == not audience.omits(value.category) }
+  claim if piece is :clause(inner) and inner.depends_on_omitted(audience) { not result.has_text }
 
   match piece {
-    :wording(_) => false
-    :value(value) => audience.omits(value.category)
-    :clause(inner) => not inner.survives(audience)
-    :series(series) => series.items.all(item => is_lost(item, audience))
+    :wording(text) => remains_of_wording(text)
+    :value(value) if audience.omits(value.category) => only_omission
+    :value(_) => Remains { has_text: true, has_content: true }
+    :clause(inner) => inner.remains(audience)
+    :series(series) => series.remains(audience)
   }
 }
 
-// A clause needs its dependencies and all of its values and lists, but not its inner clauses, as
-// long as something is left. Each piece is asked once, or nested lists would take exponential time.
-fn Clause.survives(self, audience: Audience) -> Bool {
-  claim if @depends_on_omitted(audience) { not result }
+fn remains_of_wording(text: Str) -> Remains {
+  Remains { has_text: true, has_content: not text.chars.all(tokens.is_filler) }
+}
 
-  if @depends_on.any(category => audience.omits(category)) { return false }
+// A clause needs its dependencies and all of its values and lists, but not its inner clauses.
+fn Clause.remains(self, audience: Audience) -> Remains {
+  claim if @depends_on_omitted(audience) { not result.has_text }
 
-  var has_text = false
+  if @depends_on.any(category => audience.omits(category)) { return only_omission }
+
+  var total = Remains {}
   for piece in @pieces {
-    if not is_lost(piece, audience) {
-      has_text = true
-    } else if piece is not :clause(_) {
-      return false
+    left = remains(piece, audience)
+    if not left.has_text and piece is not :clause(_) { return only_omission }
+    total.add(left)
+  }
+
+  total
+}
+
+fn Series.remains(self, audience: Audience) -> Remains {
+  var total = Remains {}, kept = 0
+  for item in @items {
+    left = remains(item, audience)
+    if left.is_enough_for_item() {
+      total.add(left)
+      kept += 1
+    } else if left.has_omission {
+      total.add(only_omission)
     }
   }
 
-  has_text
+  if kept > 1 { total.add(remains_of_wording(@last_separator)) }
+  if kept > 2 { total.add(remains_of_wording(@separator)) }
+  total
 }
 
 // The steps for a piece that's lost.

@@ -1,5 +1,7 @@
 // Splits a rendered message into lines of words and punctuation, and joins those up again.
 
+import unicode
+
 // A stretch of a rendered message. Only wording is split, since a value's punctuation is its own.
 pub type Span = wording(Text) | value(Text) | stand_in(Text) | gap(Gap)
 
@@ -94,8 +96,14 @@ fn usual_kind(c: Char) -> Kind {
   }
 }
 
-// Whether a character is neither a word's nor a symbol, but one of the marks above or whitespace.
-pub fn is_filler(c: Char) -> Bool { c.is_space() or usual_kind(c) is not :word }
+// Whether a character says nothing by itself: it's whitespace, one of the marks above, or any other
+// dash, bracket or quote.
+pub fn is_filler(c: Char) -> Bool {
+  c.is_space()
+    or usual_kind(c) is not :word
+    or unicode.category(c) is :dash_punctuation | :open_punctuation | :close_punctuation
+    or unicode.category(c) is :initial_punctuation | :final_punctuation
+}
 
 pub fn Token.is_quote(self) -> Bool {
   @kind is :opening | :closing and @text is "\"" | "'" | "`" | "“" | "”" | "‘" | "’" | "„"
