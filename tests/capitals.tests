@@ -32,3 +32,61 @@ test "a list makes up no capital, and puts none in mid-sentence or on a value or
 test "passing a capital on doesn't disturb the next item" {
   expect rendered("Type: {list(["Ctrl-{x}", "?", "c"])}") == "Type: ? and c"
 }
+
+// The ways to build a longer opening around a sentence's first words.
+type Layer =
+  | clause
+  | lost_clause
+  | only_item
+  | first_item
+  | lost_first_item
+  | after_empty_item
+  | more_words
+  | space
+  | brackets
+  | quotes
+
+fn wrapped(take inner: Message, layer: Layer) -> Message {
+  match layer {
+    :clause => clause(inner)
+    :lost_clause => clause("{inner} on {x}")
+    :only_item => list([inner])
+    :first_item => list([inner, "retry", "wait"])
+    :lost_first_item => list(["{inner} on {x}", "ask {x}", "retry"])
+    :after_empty_item => list(["", inner])
+    :more_words => "{inner} now"
+    :space => " {inner}"
+    :brackets => "({inner})"
+    :quotes => "“{inner}”"
+  }
+}
+
+// Returns what's left of a sentence whose first word is always lost.
+fn sentence(before: Str, first_word: Str, layers: [Layer]) -> Text {
+  var opening = clause("{untagged(first_word)} {x}")
+  for layer in layers { opening = wrapped(opening, layer) }
+  rendered("{untagged(before)}{opening} then stop.").trim_prefix(before.trim_end())
+}
+
+fn expect_capital_to_pass(layers: [Layer]) {
+  for before in ["", "Sorry. ", "Sorry.\n- "] {
+    lower = sentence(before, "call", layers)
+    expect lower == lower.lower_ascii()
+
+    at = lower.bytes.find_where(byte => byte.is_letter()) else panic("\"then\" is left")
+    expect sentence(before, "Call", layers)
+      == "{lower[..at]}{lower[at..at + 1].upper_ascii()}{lower[at + 1..]}"
+  }
+
+  expect sentence("Please ", "Call", layers) == sentence("Please ", "call", layers)
+}
+
+test "a lost capital goes to the sentence's first word that's left, and changes nothing else" (
+  layers: List<Layer>,
+) {
+  expect_capital_to_pass(layers)
+}
+
+test "that holds for every opening of three layers" {
+  expect_capital_to_pass([each(Layer.all), each(Layer.all), each(Layer.all)])
+}
