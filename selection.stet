@@ -44,10 +44,15 @@ fn select_items(series: Series, audience: Audience) -> List<Step> {
   claim result.flat_map(value_of) == series.items.flat_map(values_in)
 
   var steps = List<Step>(), to_come = series.items.count(item => not is_lost_item(item, audience))
-  for item in series.items {
+  first = series.items.find_where(item => opens_with_capital(item) is not none)
+  for at, item in series.items {
     if is_lost_item(item, audience) {
       steps.append(removal(item))
-      steps.push(:gap(Gap { of: :item }))
+      steps.push(:gap(Gap {
+        of: :item,
+        took_capital: first == at and opens_with_capital(item) == true,
+      }))
+
       continue
     }
 
@@ -170,14 +175,30 @@ fn gap_for(piece: Piece) -> List<Step> {
   after = last[last.trim_end().size..]
   gap = Gap {
     of: if piece is :clause(_) { :clause } else { :value },
-    took_capital: starts_with_capital(first.trim_start()),
+    took_capital: opens_with_capital(piece) == true,
   }
 
   [:wording(if before.has('\n') { before } else { "" }), :gap(gap), :wording(after)]
 }
 
-fn starts_with_capital(text: Str) -> Bool {
-  text.decode_char(0) is some((first, _)) and unicode.is_upper(first)
+// Whether a piece, as it was written, starts with wording in upper case. It's none if the piece has
+// nothing but whitespace and opening marks, so that what follows it decides.
+fn opens_with_capital(piece: Piece) -> Bool? {
+  match piece {
+    :wording(text) =>
+      unicode.is_upper(try text.chars.first_where(c => not tokens.can_lead_sentence(c)))
+    :value(_) => false
+    :clause(inner) => first_opens_with_capital(inner.pieces)
+    :series(series) => first_opens_with_capital(series.items)
+  }
+}
+
+fn first_opens_with_capital(pieces: [Piece]) -> Bool? {
+  for piece in pieces {
+    if opens_with_capital(piece) is some(answer) { return answer }
+  }
+
+  none
 }
 
 // The wording that a piece starts with, unless it starts with something else.

@@ -31,7 +31,7 @@ pub fn mend(spans: [Span]) -> Text {
 
 // Returns none if omissions leave nothing on the line but its indentation and its bullet.
 fn mend_line(line: Line) -> Line? {
-  if not line.tokens.any(token => token.kind is :gap(_)) { return line }
+  if not line.tokens.any(token => token.kind is :gap or token.inherits_capital) { return line }
 
   start = if has_bullet(line) { 1 } else { 0 }
   var mender = Mender {}
@@ -52,8 +52,8 @@ fn has_bullet(line: Line) -> Bool {
 }
 
 // A line that's being mended. `seam` is set from a gap until the next token that's kept, and holds
-// the space to put before that token if it's a word. `lost_capital` says that the seam took a
-// capital letter, which passes to that word if it now starts the sentence.
+// the space to put before that token if it's a word. `lost_capital` says that an omission took a
+// capital letter, which passes to the next token that's kept if that word now starts the sentence.
 type Mender { kept: List<Token> = [], seam: Text? = none, lost_capital: Bool = false }
 
 fn Mender.add_all(edit self, take line: List<Token>) {
@@ -77,13 +77,11 @@ fn ends_quote(rest: [Token]) -> Bool {
 }
 
 fn Mender.add(edit self, token: Token) {
-  if @seam is none and token.kind is not :gap(_) { return @keep(token) }
+  if token.inherits_capital { @lost_capital = true }
+  if @seam is none and token.kind is not :gap { return @keep(token) }
 
   match token.kind {
-    :gap(gap) => {
-      if gap.took_capital { @lost_capital = true }
-      @drop(token)
-    }
+    :gap => @drop(token)
     :pause => @add_pause(token)
     :stop => @add_stop(token)
     :closing => @add_closing(token)
@@ -94,7 +92,7 @@ fn Mender.add(edit self, token: Token) {
 // Of two pauses that meet, the stronger stays.
 fn Mender.add_pause(edit self, pause: Token) {
   // In "{name}, your card expired." the name stood where the capital belongs.
-  if pause.text == "," and @is_at_sentence_start() { @lost_capital = true }
+  if pause.text == "," and starts_sentence_after(@kept) { @lost_capital = true }
 
   last = @kept.last() else return @drop(pause)
   if last.kind is :opening or last_unquoted(@kept)?.kind is some(:stop) { return @drop(pause) }
@@ -126,17 +124,14 @@ fn Mender.add_stop(edit self, stop: Token) {
 fn Mender.add_closing(edit self, closing: Token) {
   @drop_pauses()
   if @last_kind() is not some(:opening) { return @keep(closing) }
-  @seam = @kept.remove(@kept.size - 1).space
+  opening = @kept.remove(@kept.size - 1)
+  if opening.inherits_capital { @lost_capital = true }
+  @seam = opening.space
 }
 
 fn Mender.add_word(edit self, word: Token) {
   space = if @last_kind() is none | some(:opening) { "" } else { @space_before(word) }
-  needs_capital = @lost_capital and word.kind is :word and @is_at_sentence_start()
-  @keep(Token {
-    ..word,
-    space,
-    text: if needs_capital { capitalized(word.text) } else { word.text },
-  })
+  @keep(Token { ..word, space })
 }
 
 // Leaves alone what may be a name whose spelling matters, such as "iPhone" or "config.yaml".
@@ -147,13 +142,25 @@ fn capitalized(word: Str) -> Text {
   Text.from_chars(chars)
 }
 
-fn Mender.is_at_sentence_start(self) -> Bool {
+fn starts_sentence_after(kept: [Token]) -> Bool {
   // A stop after one of these is an abbreviation's.
-  if @kept is [.., word, _] and word.text is "e.g" | "i.e" { return false }
-  @kept.is_empty() or ends_sentence(@kept)
+  if kept is [.., word, _] and word.text is "e.g" | "i.e" { return false }
+  kept.is_empty() or ends_sentence(kept)
+}
+
+// Whether the next word would be its sentence's first, even if brackets or quotes open before it.
+fn Mender.awaits_first_word(self) -> Bool {
+  last = @kept.find_last_where(token => token.kind is not :opening) else return true
+  starts_sentence_after(@kept[..last + 1])
 }
 
 fn Mender.keep(edit self, take token: Token) {
+  if @lost_capital and token.kind is :word and @awaits_first_word() {
+    token.text = capitalized(token.text)
+  }
+
+  // If this is a bracket or a quote that turns out to be empty, it gives the capital back.
+  token.inherits_capital = @lost_capital
   @kept.push(token)
   @seam = none
   @lost_capital = false

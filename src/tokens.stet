@@ -14,13 +14,20 @@ pub type Loss = value | clause | item
 
 // A pause is a comma, a colon, a semicolon or a dash, and a stop ends a sentence. Brackets and
 // quotes are opening or closing.
-pub type Kind = word | value | stand_in | gap(Gap) | pause | stop | opening | closing
+pub type Kind = word | value | stand_in | gap | pause | stop | opening | closing
 
-// `space` is the whitespace that comes before the token.
-pub data Token { space: Text, kind: Kind, text: Text }
+// `space` is the whitespace that comes before the token. It `inherits_capital` if it stands where
+// an omission took one.
+pub data Token { space: Text, kind: Kind, text: Text, inherits_capital: Bool = false }
 
-// `line_break` is the one before this line, and is empty for the first.
-pub data Line { line_break: Text = "", tokens: List<Token> = [], trailing_space: Text = "" }
+// `line_break` is the one before this line, and is empty for the first. `trailing_capital` is one
+// that was lost after the last token, and like `trailing_space`, it goes to the next that's added.
+pub data Line {
+  line_break: Text = "",
+  tokens: List<Token> = [],
+  trailing_space: Text = "",
+  trailing_capital: Bool = false,
+}
 
 pub fn split(spans: [Span]) -> List<Line> {
   var lines = List<Line>(), line = Line {}
@@ -31,7 +38,10 @@ pub fn split(spans: [Span]) -> List<Line> {
       }
       :value(text) => line.add_token(:value, text)
       :stand_in(text) => line.add_token(:stand_in, text)
-      :gap(gap) => if gap.of is not :item { line.add_token(:gap(gap), "") }
+      :gap(gap) => {
+        if gap.took_capital { line.trailing_capital = true }
+        if gap.of is not :item { line.add_token(:gap, "") }
+      }
     }
   }
 
@@ -69,7 +79,9 @@ fn end_line(edit line: Line) -> Line {
 }
 
 fn Line.add_token(edit self, kind: Kind, text: Str) {
-  @tokens.push(Token { space: replace(edit @trailing_space, ""), kind, text })
+  space = replace(edit @trailing_space, "")
+  inherits_capital = replace(edit @trailing_capital, false)
+  @tokens.push(Token { space, kind, text, inherits_capital })
 }
 
 fn Line.add_char(edit self, c: Char) {
@@ -104,6 +116,9 @@ pub fn is_filler(c: Char) -> Bool {
     or unicode.category(c) is :dash_punctuation | :open_punctuation | :close_punctuation
     or unicode.category(c) is :initial_punctuation | :final_punctuation
 }
+
+// Whether a character can come before a sentence's first letter.
+pub fn can_lead_sentence(c: Char) -> Bool { c.is_space() or usual_kind(c) is :opening }
 
 pub fn Token.is_quote(self) -> Bool {
   @kind is :opening | :closing and @text is "\"" | "'" | "`" | "“" | "”" | "‘" | "’" | "„"
@@ -144,7 +159,7 @@ fn kind_in_context(
     if starts_word and touching is not none { return :opening }
 
     // This one opens a quotation in Chinese, which has no spaces, but it closes one in German.
-    if token.text == "“" and (runs_into_word or touching is some(:gap(_))) { return :opening }
+    if token.text == "“" and (runs_into_word or touching is some(:gap)) { return :opening }
     return if runs_into_word and token.text is "'" | "’" { :word } else { :closing }
   }
 

@@ -20,6 +20,11 @@ test "a sentence can start inside quotes or brackets" {
   expect rendered("Sorry. ({clause("On {x}, ")}it's down.)") == "Sorry. (It's down.)"
 }
 
+test "a capital passes over emptied brackets and quotes, but doesn't go into others" {
+  expect rendered(list(["Call {x}", "({clause("{x}")}) retry"])) == "Retry"
+  expect rendered(list(["Call {x}", "`retry`"])) == "`retry`"
+}
+
 test "a list makes up no capital, and puts none in mid-sentence or on a value or a name" {
   expect rendered(list(["call {x}", "Dr. {x}", "wait"])) == "wait"
   expect rendered(list(["{x}", "Dr. {x}", "wait"])) == "wait"
