@@ -46,6 +46,11 @@ test "brackets and quotes go when they're emptied" {
   expect rendered("Said \"{x} a\" and \"b {x}\" {x} \"c\".") == "Said \"a\" and \"b\" \"c\"."
 }
 
+test "so do curly quotes that a space sets off from what they quote" {
+  expect rendered("“ {clause("Call {x}")}” then stop.") == "Then stop."
+  expect rendered("File “ {x} ” or ‘ {x} ’ or „ {x} “ is gone.") == "File or or is gone."
+}
+
 test "marks that aren't punctuation are left alone" {
   expect rendered("Read {x} .env now") == "Read .env now"
   expect rendered("Got, {x} -5") == "Got, -5"
