@@ -126,10 +126,13 @@ pub fn Token.is_quote(self) -> Bool {
 
 // Settles each token's kind, and makes one word of something like "config.yaml".
 fn read_in_context(tokens: [Token]) -> List<Token> {
-  var settled = List<Token>(), is_quoting = false
+  var settled = List<Token>(), open_quote = ""
   for at, token in tokens {
-    kind = kind_in_context(settled.last(), token, tokens.get(at + 1), is_quoting)
-    if token.is_quote() and kind is not :word { is_quoting = kind is :opening }
+    kind = kind_in_context(settled.last(), token, tokens.get(at + 1), open_quote)
+    if token.is_quote() and kind is not :word {
+      open_quote = if kind is :opening { token.text } else { "" }
+    }
+
     if kind is :word and token.space.is_empty() {
       if edit settled.last() is some(last) and last.kind is :word {
         last.text.add(token.text)
@@ -147,8 +150,9 @@ fn kind_in_context(
   previous: read Token?,
   token: Token,
   next: read Token?,
-  is_quoting: Bool,
+  open_quote: Str,
 ) -> Kind {
+  is_quoting = not open_quote.is_empty()
   touching: Kind? = if next is some(after) and after.space.is_empty() { after.kind } else { none }
   runs_into_word = touching is some(:word | :value | :stand_in)
   is_spaced = not token.space.is_empty()
@@ -157,6 +161,13 @@ fn kind_in_context(
     starts_word =
       is_spaced or previous is none or (previous is some(before) and leads_in(before, is_quoting))
     if starts_word and touching is not none { return :opening }
+
+    // These show by their shape that they open, even if a space follows. But in German they close,
+    // and may do so right after a comma.
+    has_opening_shape = token.text is "“" | "‘" | "„" and open_quote != "„"
+    if has_opening_shape and (is_spaced or previous?.kind is none | some(:opening)) {
+      return :opening
+    }
 
     // This one opens a quotation in Chinese, which has no spaces, but it closes one in German.
     if token.text == "“" and (runs_into_word or touching is some(:gap)) { return :opening }

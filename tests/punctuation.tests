@@ -68,6 +68,7 @@ test "the punctuation of other languages is mended too" {
   expect rendered("文件“{x}”不存在，{x}。") == "文件不存在。"
   expect rendered("Le compte « {x} » est clos : {x} !") == "Le compte est clos !"
   expect rendered("Konto „{x}“ fehlt.") == "Konto fehlt."
+  expect rendered("‚Nein,‘ {x} sagte er.") == "‚Nein,‘ sagte er."
 }
 
 test "a line that's emptied goes, with its bullet" {
