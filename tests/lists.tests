@@ -72,3 +72,8 @@ test "an item stays if nothing was omitted from it, or if a word, a value or a s
 test "a clause that's no list's item keeps the punctuation that's left in it" {
   expect rendered("Failed{clause("{clause(" on {x}")};")} retry") == "Failed; retry"
 }
+
+test "an item that was written as punctuation isn't mended away from its separator" {
+  expect rendered("Type {list(["a", ","])}{clause(" on {x}")}.") == "Type a and ,."
+  expect rendered("{x} {list(["?", "c"])}") == "? and c"
+}
