@@ -1,4 +1,4 @@
-import audiences { Fate, Message, Value, clause, list, render }
+import audiences { Fate, Message, Value, clause, list, render, untagged }
 import ./helpers { account, omitted, reader, rendered, shown }
 
 const x = omitted.tag("secret")
@@ -76,4 +76,24 @@ test "a clause that's no list's item keeps the punctuation that's left in it" {
 test "an item that was written as punctuation isn't mended away from its separator" {
   expect rendered("Type {list(["a", ","])}{clause(" on {x}")}.") == "Type a and ,."
   expect rendered("{x} {list(["?", "c"])}") == "? and c"
+}
+
+test "no omission beside a list takes an item that lost nothing" {
+  mark = each(",", ";", ":", "—", "-", ".", "?!", "(", ")", "()", "\"", "'", "$", "#", "%", "'s")
+  gaps: List<Message> = [
+    "{x}",
+    " {x} ",
+    clause("{x}"),
+    "({x})",
+    "{x}.",
+    ", {x},",
+    "\"{x}",
+    "{x})",
+    list(["{x}"]),
+  ]
+
+  for gap in gaps {
+    items = list([untagged(mark), "b", untagged(mark)], " or ", " or ")
+    expect rendered("{gap}{items}{gap}").contains("{mark} or b or {mark}")
+  }
 }
