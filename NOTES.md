@@ -30,7 +30,7 @@
 - Nothing is escaped or searched. A secret that's also in the wording, or inside a shown value, is printed there.
 - `depends_on` looks only at whether the policy omits the value, and doesn't put it on the withheld list.
 - A clause with nothing left in it disappears too, and a list that was empty to begin with counts as omitted.
-- A list's item from which nothing was omitted stays, even if it's only punctuation or whitespace. An empty clause in it isn't an omission, but an empty list is.
+- A list's item from which nothing was omitted stays, even if it's only punctuation or whitespace, and the mending leaves that punctuation alone. An empty clause in it isn't an omission, but an empty list is.
 - Of two pauses that meet at a gap, a semicolon beats a colon, a colon a dash, and a dash a comma. A full stop beats all.
 - An `'s` runs on into a longer word if a letter, a digit, an accent or `_` is printed right after it.
 - Mending stays within a line. An emptied line goes with its punctuation and its `-`, `*` or `•`, but a numbered item keeps its number.

@@ -82,6 +82,7 @@ fn Ledger.present_all(edit self, steps: [Step], audience: Audience, message: Siz
 
     match step {
       :wording(wording) => spans.push(:wording(wording))
+      :verbatim(wording) => spans.push(:value(wording))
       :kept(value) => spans.push(@present(value, audience, message))
       :removed(value) => @record_removal(value, audience, message)
       :gap(gap) => spans.push(:gap(gap))

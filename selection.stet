@@ -4,8 +4,9 @@
 part of audiences
 
 // A message for one audience, flattened into reading order. Every value is kept or removed, and
-// a gap marks each place where text is missing.
-type Step = wording(Text) | kept(Value) | removed(Value) | gap(Gap)
+// a gap marks each place where text is missing. The mending doesn't touch wording that's
+// `verbatim`.
+type Step = wording(Text) | verbatim(Text) | kept(Value) | removed(Value) | gap(Gap)
 
 fn select_all(pieces: [Piece], audience: Audience) -> List<Step> {
   claim keeps_nothing_omitted(result, audience)
@@ -43,10 +44,12 @@ fn select_items(series: Series, audience: Audience) -> List<Step> {
   claim keeps_nothing_omitted(result, audience)
   claim result.flat_map(value_of) == series.items.flat_map(values_in)
 
-  var steps = List<Step>(), to_come = series.items.count(item => not is_lost_item(item, audience))
+  var steps = List<Step>()
+  var to_come = series.items.count(item => remains(item, audience).is_enough_for_item())
   first = series.items.find_where(item => opens_with_capital(item) is not none)
   for at, item in series.items {
-    if is_lost_item(item, audience) {
+    left = remains(item, audience)
+    if not left.is_enough_for_item() {
       steps.append(removal(item))
       steps.push(:gap(Gap {
         of: :item,
@@ -56,7 +59,8 @@ fn select_items(series: Series, audience: Audience) -> List<Step> {
       continue
     }
 
-    steps.append(shielded(select(item, audience)))
+    selected = select(item, audience)
+    steps.append(if left.has_content { shielded(selected) } else { selected.flat_map(as_written) })
     to_come -= 1
     if to_come > 0 {
       steps.push(:wording(if to_come == 1 { series.last_separator } else { series.separator }))
@@ -70,7 +74,8 @@ fn select_items(series: Series, audience: Audience) -> List<Step> {
 // "and". So an item like that is kept from touching its neighbors.
 fn shielded(take item: List<Step>) -> List<Step> {
   has_more_than_signs = item.any(step => match step {
-    :wording(text) => text.chars.any(c => not (signs.could_remove(c) or tokens.is_filler(c)))
+    :wording(text) | :verbatim(text) =>
+      text.chars.any(c => not (signs.could_remove(c) or tokens.is_filler(c)))
     :kept(_) => true
     :removed(_) | :gap(_) => false
   })
@@ -80,12 +85,17 @@ fn shielded(take item: List<Step>) -> List<Step> {
   edge + item + edge
 }
 
+// For an item that was written as punctuation, such as "?", which the mending would otherwise take
+// for stray if it met a gap. The whitespace around it is mended as usual.
+fn as_written(step: Step) -> List<Step> {
+  :wording(text) = step else return [step]
+  (before, rest) = unicode.split_prefix_where(text, c => c.is_space())
+  (marks, after) = unicode.split_suffix_where(rest, c => c.is_space())
+  if marks.is_empty() { [step] } else { [:wording(before), :verbatim(marks), :wording(after)] }
+}
+
 // Whether nothing of a piece is left for the audience.
 fn is_lost(piece: Piece, audience: Audience) -> Bool { not remains(piece, audience).has_text }
-
-fn is_lost_item(item: Piece, audience: Audience) -> Bool {
-  not remains(item, audience).is_enough_for_item()
-}
 
 // What's left of a piece for an audience. Its content is its words, values and symbols.
 type Remains { has_text: Bool = false, has_content: Bool = false, has_omission: Bool = false }
@@ -236,7 +246,7 @@ spec fn value_of(step: Step) -> [Value] {
 spec fn is_invisible(step: Step) -> Bool {
   match step {
     :wording(text) => text.bytes.all(byte => byte.is_space())
-    :kept(_) => false
+    :verbatim(_) | :kept(_) => false
     :removed(_) | :gap(_) => true
   }
 }
