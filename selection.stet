@@ -44,21 +44,21 @@ fn select_items(series: Series, audience: Audience) -> List<Step> {
   claim keeps_nothing_omitted(result, audience)
   claim result.flat_map(value_of) == series.items.flat_map(values_in)
 
-  var steps = List<Step>()
-  var to_come = series.items.count(item => remains(item, audience).is_enough_for_item())
-  first = series.items.find_where(item => opens_with_capital(item) is not none)
+  all_left = series.items.map(item => remains(item, audience))
+  var steps = List<Step>(), to_come = all_left.count(left => left.is_enough_for_item())
+  var is_first = true
   for at, item in series.items {
-    left = remains(item, audience)
+    left = all_left[at]
     if not left.is_enough_for_item() {
+      // Only the first item that says anything can have the sentence's capital.
+      capital = if is_first { opens_with_capital(item) } else { none }
+      if capital is not none { is_first = false }
       steps.append(removal(item))
-      steps.push(:gap(Gap {
-        of: :item,
-        took_capital: first == at and opens_with_capital(item) == true,
-      }))
-
+      steps.push(:gap(Gap { of: :item, took_capital: capital == true }))
       continue
     }
 
+    is_first = false
     selected = select(item, audience)
     steps.append(if left.has_content { shielded(selected) } else { selected.flat_map(as_written) })
     to_come -= 1
@@ -97,7 +97,8 @@ fn as_written(step: Step) -> List<Step> {
 // Whether nothing of a piece is left for the audience.
 fn is_lost(piece: Piece, audience: Audience) -> Bool { not remains(piece, audience).has_text }
 
-// What's left of a piece for an audience. Its content is its words, values and symbols.
+// What's left of a piece for an audience. Its content is its words, values and symbols. Omissions
+// matter only where there's no content, so a list stops looking for them once it has some.
 type Remains { has_text: Bool = false, has_content: Bool = false, has_omission: Bool = false }
 
 const only_omission = Remains { has_omission: true }
@@ -151,6 +152,7 @@ fn Series.remains(self, audience: Audience) -> Remains {
     left = remains(item, audience)
     if left.is_enough_for_item() {
       total.add(left)
+      if total.has_content { return total }
       kept += 1
     } else if left.has_omission {
       total.add(only_omission)

@@ -33,7 +33,18 @@ fn main() {
   for _ in 0..size { gaps.add(", \"{hidden}\"") }
   check("nothing but gaps", [gaps], "Start")
 
+  var signs = untagged("Start")
+  for _ in 0..size { signs.add(" (#{hidden}'s)") }
+  check("nothing but signs", [signs], "Start")
+
+  emptied: List<Message> = List.filled(size, "({clause("Call {hidden}")})")
+  check("a list of emptied items", [list(emptied + ["wait"])], "Wait")
+
   var causes: Message = "end"
   for _ in 0..depth { causes = list([causes, "{hidden}"]) }
   check("deep nesting", [causes], "end")
+
+  var effects: Message = "end"
+  for _ in 0..depth { effects = list(["a", effects], " ") }
+  check("deep nesting in the last item", [effects], "{"a ".repeat(depth)}end")
 }
