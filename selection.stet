@@ -48,6 +48,8 @@ fn select_items(series: Series, audience: Audience) -> List<Step> {
   var steps = List<Step>(), to_come = all_left.count(left => left.is_enough_for_item())
   var is_first = true
   for at, item in series.items {
+    invariant steps.flat_map(value_of) == series.items[..at].flat_map(values_in)
+
     left = all_left[at]
     if not left.is_enough_for_item() {
       // Only the first item that says anything can have the sentence's capital.
@@ -59,8 +61,7 @@ fn select_items(series: Series, audience: Audience) -> List<Step> {
     }
 
     is_first = false
-    selected = select(item, audience)
-    steps.append(if left.has_content { shielded(selected) } else { selected.flat_map(as_written) })
+    steps.append(select_item(item, left, audience))
     to_come -= 1
     if to_come > 0 {
       steps.push(:wording(if to_come == 1 { series.last_separator } else { series.separator }))
@@ -70,9 +71,25 @@ fn select_items(series: Series, audience: Audience) -> List<Step> {
   steps
 }
 
+// The steps for an item that stays, which nothing beside it may take from its separator.
+fn select_item(item: Piece, left: Remains, audience: Audience) -> List<Step> {
+  claim keeps_nothing_omitted(result, audience)
+  claim result.flat_map(value_of) == values_in(item)
+
+  selected = select(item, audience)
+  if left.has_content { return shielded(selected) }
+
+  var steps = List<Step>()
+  for step in selected { steps.append(as_written(step)) }
+
+  steps
+}
+
 // In "$ and €{price}", an omitted price would take the whole last item as its sign, and strand the
 // "and". So an item like that is kept from touching its neighbors.
 fn shielded(take item: List<Step>) -> List<Step> {
+  claim result.flat_map(value_of) == (old item).flat_map(value_of)
+
   has_more_than_signs = item.any(step => match step {
     :wording(text) | :verbatim(text) =>
       text.chars.any(c => not (signs.could_remove(c) or tokens.is_filler(c)))
@@ -88,6 +105,8 @@ fn shielded(take item: List<Step>) -> List<Step> {
 // For an item that was written as punctuation, such as "?", which the mending would otherwise take
 // for stray if it met a gap. The whitespace around it is mended as usual.
 fn as_written(step: Step) -> List<Step> {
+  claim result.flat_map(value_of) == value_of(step)
+
   :wording(text) = step else return [step]
   (before, rest) = unicode.split_prefix_where(text, c => c.is_space())
   (marks, after) = unicode.split_suffix_where(rest, c => c.is_space())
