@@ -7,12 +7,6 @@
   value. The other reading is that they touch the edge of a lost clause, its first or last item.
 - **What if a list's item is only a sign, and touches an omitted value outside the list?** It stays,
   as in "Pay in $ and €{x}", since taking it would strand the "and". An item that has more gives it up.
-- **What if an omitted value isn't in any clause?** Only the value goes, and the punctuation around
-  it is mended. The other reading, that the whole message goes, is had by making it one clause.
-- **What makes two values equal?** The same category and exactly the same text. So order 42 and
-  account 42 are different values, and a policy that shows orders does print "42".
-- **Do audiences share stand-ins?** No. Each version counts from 1, so a customer's "account 2"
-  needn't be a support agent's. Shared numbers would tell a reader about clauses that they can't see.
 
 ## Rules that must always hold
 1. A value that's withheld from me puts none of its characters in my version.
@@ -25,6 +19,9 @@
 7. A list has separators only between the items that I can see.
 
 ## Other rules
+- An omitted value that isn't in any clause goes alone, and the punctuation around it is mended.
+- Two values are equal if they have the same category and exactly the same text.
+- Audiences don't share stand-ins. Each version counts from 1.
 - Stand-ins are numbered for each category in order of appearance, counting only what the version prints.
 - A space is put between a stand-in and a digit that follows it directly, so "account 1" can't read as "account 12".
 - Nothing is escaped or searched. A secret that's also in the wording, or inside a shown value, is printed there.
@@ -37,5 +34,6 @@
 - A line break at the start of a lost clause, and whitespace at its end, still separate the text around it.
 - If an omission takes a sentence's capital, or its opening words up to a comma, the next word is capitalized. That's never done to a value, a stand-in, a word such as "iPhone", or a word whose brackets or quotes open after the gap.
 - A sentence's capital is its first letter as written, past any spaces, opening brackets and quotes. It can be in a list's first item, but a capital in a later item isn't passed on.
+- A straight quote with a space on both sides is never read as opening, so `" {x} "` leaves its quotes. Curly ones go.
 - A dot that doesn't run into a word counts as a full stop, even in an abbreviation. Only "e.g." and "i.e." are known not to call for a capital.
 - A category's name can't be blank. Making one that is panics.

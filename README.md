@@ -106,4 +106,5 @@ sentences take under a second.
 - That the text has the list's stand-ins, and that different stand-ins are spelled differently.
 - That nothing else disappears, that lists are joined and lost as described, and that a value which
   goes with its clause is listed. Generated documents are compared with a plain model for these.
-- Turning string literals into messages, and all the mending of punctuation.
+- Which signs and possessives go with an omitted value, which is also compared with a model.
+- Turning string literals into messages, passing capitals on, and all the mending of punctuation.
