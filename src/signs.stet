@@ -2,7 +2,7 @@
 // It runs before the mending, which then sees each one as part of its value's gap.
 
 import unicode
-import ./tokens { Gap, Span }
+import ./tokens { Span }
 
 pub fn remove(take spans: List<Span>) -> List<Span> {
   if not spans.any(is_omitted_value) { return spans }
