@@ -99,9 +99,10 @@ fn tagged(kind: Kind, id: Id, disguise: Str) -> Value {
   Category(kind.name).tag("{disguise}value{id}{disguise}")
 }
 
-// `letters` is the expected text, without its spaces and punctuation.
+// `letters` is the expected text of the current `message`, without its spaces and punctuation.
 type Model {
   rules: Rules,
+  message: Int = 0,
   letters: Text = "",
   withheld: List<Text> = [],
   masked: List<(Kind, Id)> = [],
@@ -127,7 +128,7 @@ fn Model.visit(edit self, nodes: [Node], is_removed: Bool) {
 }
 
 fn Model.visit_value(edit self, kind: Kind, id: Id, is_removed: Bool) {
-  label = "value{id} {kind}"
+  label = "{@message} value{id} {kind}"
   match @rules.of(kind) {
     :omit => @withheld.push("{label}: omitted")
     _ if is_removed => @withheld.push("{label}: removed with its clause")
@@ -192,13 +193,22 @@ fn is_nothing(node: Node, rules: Rules) -> Bool {
 }
 
 fn expect_as_modeled(document: [List<Node>], rules: Rules) {
-  var model = Model { rules }
-  for nodes in document { model.visit(nodes, false) }
-
   version = render(document.map(nodes => compose(nodes, rules, "")), rules.audience())
-  letters = version.text().lower_ascii().bytes.filter(byte => byte.is_letter() or byte.is_digit())
-  expect letters.utf8_lossy() == model.letters
-  expect version.withheld.map(entry => "{entry.value.expose()} {entry}") == model.withheld
+  expect version.messages.size == document.size
+
+  var model = Model { rules }
+  for message, nodes in document {
+    (model.message, model.letters) = (message, "")
+    model.visit(nodes, false)
+    expect letters_of(version.messages[message]) == model.letters
+  }
+
+  expect version.withheld.map(entry => "{entry.message} {entry.value.expose()} {entry}")
+    == model.withheld
+}
+
+fn letters_of(text: Str) -> Text {
+  text.lower_ascii().bytes.filter(byte => byte.is_letter() or byte.is_digit()).utf8_lossy()
 }
 
 test "the words, stand-ins and withheld values are the model's" (

@@ -1,4 +1,4 @@
-import audiences { Audience, Category, Message, Part, Treatment, render, untagged }
+import audiences { Audience, Category, Message, Part, Treatment, clause, render, untagged }
 
 const account = Category("account")
 const email = Category("email")
@@ -36,6 +36,14 @@ test "a version lists each place where it withheld a value, without printing the
   expect "{general.withheld[0]}" == "account: generalized to an account"
   expect "{render(document, treating_accounts(:omit)).withheld[0]}" == "account: omitted"
   expect render(document, treating_accounts(:show)).withheld.is_empty()
+}
+
+test "an entry has its own message's index, whatever became of the value" {
+  a = account.tag("A-1")
+  lost = clause("{a}", depends_on: [Category("host").tag("db7")])
+  treatment: Treatment = each(:mask, :generalize("an account"), :omit)
+  version = render(["Fine.", "{a}", lost, "", "{a}{lost}"], treating_accounts(treatment))
+  expect version.withheld.map(entry => entry.message) == [1, 2, 4, 4]
 }
 
 test "a message with nothing left keeps its place, but takes no line" {
