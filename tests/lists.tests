@@ -69,6 +69,12 @@ test "an item stays if nothing was omitted from it, or if a word, a value or a s
   expect rendered(list(["a", "({list(["?", "!", "{x}"])})"])) == "a and (? and !)"
 }
 
+test "a word in an inner list's separator keeps its item, if that separator is printed" {
+  expect rendered(list(["a", list(["?", "!", ":", "{x}"], " ", " or ")])) == "a and ? or ! :"
+  expect rendered(list(["a", list(["?", "!", "{x}"], " ", " or ")])) == "a"
+  expect rendered(list(["a", list(["?", "{x}"], " or ", " or ")])) == "a"
+}
+
 test "a clause that's no list's item keeps the punctuation that's left in it" {
   expect rendered("Failed{clause("{clause(" on {x}")};")} retry") == "Failed; retry"
 }

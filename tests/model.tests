@@ -45,12 +45,26 @@ const marks = [
 // Unlike the other marks, these are worth keeping a list's item for.
 const symbols = ["$", "#", "%", "/"]
 
+// What a list can put between its items. It `is_readable` if it has a word or a symbol.
+table Separator | written: Str | is_readable: Bool {
+  comma         | ", "         | false
+  word_and      | " and "      | true
+  semicolon     | "; "         | false
+  word_or       | ", or "      | true
+  slash         | "/"          | true
+  space         | " "          | false
+  new_line      | "\n"         | false
+  empty         | ""           | false
+}
+
+data Separators { usual: Separator = :comma, last: Separator = :word_and }
+
 type Node =
   | word(Id)
   | mark(Pick)
   | value(Kind, Id)
   | clause(List<Node>, Kind?)
-  | list(List<List<Node>>)
+  | list(List<List<Node>>, Separators)
 
 fn Rules.of(self, kind: Kind) -> Rule {
   match kind {
@@ -88,7 +102,10 @@ fn compose(nodes: [Node], rules: Rules, disguise: Str) -> Message {
 
         clause(compose(body, rules, disguise), depends_on)
       }
-      :list(items) => list(items.map(item => compose(item, rules, disguise)))
+      :list(items, separators) => {
+        composed = items.map(item => compose(item, rules, disguise))
+        list(composed, separators.last.written, separators.usual.written)
+      }
     })
   }
 
@@ -115,11 +132,15 @@ fn Model.visit(edit self, nodes: [Node], is_removed: Bool) {
       :mark(_) => {}
       :value(kind, id) => @visit_value(kind, id, is_removed)
       :clause(body, needed) => @visit(body, is_removed or disappears(body, needed, @rules))
-      :list(items) => {
+      :list(items, separators) => {
         left =
           List.filled_by(items.size, at => at).filter(at => not is_lost_item(items[at], @rules))
         for at, item in items {
-          if not is_removed and left.size > 1 and left.last() == at { @letters.add("and") }
+          if not is_removed and left.find(at) is some(place) and place > 0 {
+            separator = if place == left.size - 1 { separators.last } else { separators.usual }
+            @letters.add(letters_of(separator.written))
+          }
+
           @visit(item, is_removed or not left.has(at))
         }
       }
@@ -155,7 +176,7 @@ fn disappears(body: [Node], needed: Kind?, rules: Rules) -> Bool {
 
 fn is_omitted(node: Node, rules: Rules) -> Bool {
   (node is :value(kind, _) and rules.of(kind) is :omit)
-    or (node is :list(items) and items.all(item => is_lost_item(item, rules)))
+    or (node is :list(items, _) and items.all(item => is_lost_item(item, rules)))
 }
 
 fn is_lost_item(item: [Node], rules: Rules) -> Bool {
@@ -167,22 +188,24 @@ fn has_omission(nodes: [Node], rules: Rules) -> Bool {
     node => is_omitted(node, rules) or match node {
       :clause(body, needed) =>
         (needed is some(kind) and rules.of(kind) is :omit) or has_omission(body, rules)
-      :list(items) => items.any(item => has_omission(item, rules))
+      :list(items, _) => items.any(item => has_omission(item, rules))
       else => false
     }
   )
 }
 
-// Whether a word, a value or a symbol is left. Two items have the word "and" between them.
+// Whether a word, a value or a symbol is left. It may be in one of a list's separators.
 fn is_readable(nodes: [Node], rules: Rules) -> Bool {
   nodes.any(node => match node {
     :word(_) => true
     :mark(pick) => symbols.has(marks[pick])
     :value(kind, _) => rules.of(kind) is not :omit
     :clause(body, needed) => not disappears(body, needed, rules) and is_readable(body, rules)
-    :list(items) => {
+    :list(items, separators) => {
       left = items.filter(item => not is_lost_item(item, rules))
-      left.size > 1 or left.any(item => is_readable(item, rules))
+      (left.size > 1 and separators.last.is_readable)
+        or (left.size > 2 and separators.usual.is_readable)
+        or left.any(item => is_readable(item, rules))
     }
   })
 }
@@ -218,6 +241,8 @@ test "the words, stand-ins and withheld values are the model's" (
   expect_as_modeled(document, rules)
 }
 
+fn usual_list(take items: List<List<Node>>) -> Node { :list(items, Separators {}) }
+
 // Generated documents seldom have an item with just one or two marks left, so this tries them all.
 test "a list has separators only between the items that the model keeps" {
   rules = Rules { user: :show, host: :omit, order: :mask }
@@ -231,11 +256,11 @@ test "a list has separators only between the items that the model keeps" {
     :clause([], none),
     :clause([word, hidden], none),
     :clause([word], :host),
-    :clause([:list([])], none),
+    :clause([usual_list([])], none),
     :clause([mark, :clause([hidden], none)], none),
-    :list([[mark], [hidden]]),
-    :list([[mark], [mark], [hidden]]),
-    :list([[mark, :clause([hidden], none)]]),
+    usual_list([[mark], [hidden]]),
+    usual_list([[mark], [mark], [hidden]]),
+    usual_list([[mark, :clause([hidden], none)]]),
   ]
 
   for first in parts {
@@ -243,13 +268,27 @@ test "a list has separators only between the items that the model keeps" {
       item: List<Node> = [first, second]
       expect_as_modeled(
         [
-          [:list([[word], item])],
-          [:list([item, [word]])],
-          [:clause([word, :list([item, item])], none)],
+          [usual_list([[word], item])],
+          [usual_list([item, [word]])],
+          [:clause([word, usual_list([item, item])], none)],
         ],
         rules,
       )
     }
+  }
+}
+
+// Here only an inner list's separators can save the item that holds it.
+test "a separator counts as a word of its item only if it's printed" {
+  separators = Separators { usual: each(Separator.all), last: each(Separator.all) }
+  question = Node.mark(marks.find("?") else panic("it's one of the marks"))
+  hidden = Node.value(:host, 0)
+  for kept in 0..=4 {
+    inner = Node.list(List.filled(kept, [question]) + [[hidden]], separators)
+    expect_as_modeled(
+      [[usual_list([[:word(0)], [inner]])], [:list([[inner], [:word(0)], [inner]], separators)]],
+      Rules { user: :show, host: :omit, order: :mask },
+    )
   }
 }
 
