@@ -1,0 +1,82 @@
+// Whatever the audience gets in a value's place has to come through the mending as it is.
+
+import audiences { Audience, Category, Message, Treatment, Value, clause, list, render, untagged }
+
+const hidden = Category("hidden").tag("secret")
+
+// The mending would change each of these beside some gap, if it were wording.
+const edges = [
+  "", ",", ".", ";", " - ", "(", ")", "()", "\"", "”", " ", "  ", "\n", "\r\n- ", "$", "#", "%",
+  "'s",
+]
+
+type Source = shown | stand_in | phrase | description
+
+// Returns a value, a policy for it, and what that prints, which starts with `text`.
+fn printing(text: Str, source: Source) -> (Message, Audience, Text) {
+  category = Category(if source is :stand_in { text } else { "thing" })
+  (value, treatment, printed): (Value, Treatment, Text) = match source {
+    :shown => (category.tag(text), :show, text)
+    :stand_in => (category.tag("secret"), :mask, "{text} 1")
+    :phrase => (category.tag("secret"), :generalize(text), text)
+    :description => (category.tag("secret").described_as(text), :generalize("other"), text)
+  }
+
+  ("{value}", Audience("reader", [(category, treatment)]), printed)
+}
+
+fn gaps() -> List<Message> {
+  [
+    "{hidden}",
+    " {hidden} ",
+    ", {hidden}, ",
+    "{hidden}. ",
+    "({hidden}",
+    "{hidden})",
+    "\"{hidden}\"",
+    "\n{hidden}\n",
+    clause("On {hidden}, "),
+    list(["Call {hidden}"]),
+  ]
+}
+
+test "no gap beside it changes a shown value, a stand-in or a general phrase" {
+  edge = each(edges)
+  (value, reader, printed) = printing("{edge}kept{edge}", each(Source.all))
+  for gap in gaps() {
+    document: List<Message> = [
+      "{gap}{value}",
+      "{value}{gap}",
+      "Start{gap}{value}{gap}end",
+      list(["{gap}", value, "{gap}{value}"]),
+    ]
+
+    for text in render(document, reader).messages { expect text.contains(printed) }
+  }
+}
+
+type Edge = Int where 0 <= it < edges.size
+type Piece = value | value_in_clause | value_in_list | gap(u8) | mark(Edge)
+
+test "each one is printed whole, however many gaps and marks are around it" (
+  pieces: List<Piece>,
+  first: Edge,
+  last: Edge,
+  source: Source,
+) {
+  (value, reader, printed) = printing("{edges[first]}kept{edges[last]}", source)
+  all_gaps = gaps()
+  var message = untagged("")
+  for piece in pieces {
+    message.add(match piece {
+      :value => value
+      :value_in_clause => clause(value)
+      :value_in_list => list(["{hidden}", value])
+      :gap(pick) => all_gaps[Int(pick) % all_gaps.size]
+      :mark(edge) => untagged(edges[edge])
+    })
+  }
+
+  expect render([message], reader).text().count(printed)
+    == pieces.count(piece => piece is not :gap(_) | :mark(_))
+}
