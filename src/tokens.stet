@@ -126,12 +126,12 @@ pub fn Token.is_quote(self) -> Bool {
 
 // Settles each token's kind, and makes one word of something like "config.yaml".
 fn read_in_context(tokens: [Token]) -> List<Token> {
-  var settled = List<Token>(), open_quote = ""
+  var settled = List<Token>(), open_quotes = List<Text>()
   for at, token in tokens {
+    open_quote = open_quotes.last() else ""
     kind = kind_in_context(settled.last(), token, tokens.get(at + 1), open_quote)
-    if token.is_quote() and kind is not :word {
-      open_quote = if kind is :opening { token.text } else { "" }
-    }
+    if token.is_quote() and kind is :opening { open_quotes.push(token.text) }
+    if token.is_quote() and kind is :closing { _ = open_quotes.pop() }
 
     if kind is :word and token.space.is_empty() {
       if edit settled.last() is some(last) and last.kind is :word {
@@ -170,7 +170,10 @@ fn kind_in_context(
     }
 
     // This one opens a quotation in Chinese, which has no spaces, but it closes one in German.
-    if token.text == "“" and (runs_into_word or touching is some(:gap)) { return :opening }
+    if token.text == "“" and has_opening_shape and (runs_into_word or touching is some(:gap)) {
+      return :opening
+    }
+
     return if runs_into_word and token.text is "'" | "’" { :word } else { :closing }
   }
 

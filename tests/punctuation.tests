@@ -71,6 +71,12 @@ test "the punctuation of other languages is mended too" {
   expect rendered("‚Nein,‘ {x} sagte er.") == "‚Nein,‘ sagte er."
 }
 
+test "a German quotation closes even if a gap comes right after it" {
+  expect rendered("(„Nein“{clause(" zu {x}")}) sagte er.") == "(„Nein“) sagte er."
+  expect rendered("Er sagte „Nein“{clause(" zu {x}")}.") == "Er sagte „Nein“."
+  expect rendered("Er sagte „ein 'Nein'“{clause(" zu {x}")}.") == "Er sagte „ein 'Nein'“."
+}
+
 test "a line that's emptied goes, with its bullet" {
   expect rendered("a\n{x}\nb") == "a\nb"
   expect rendered("a\r\n  ({x}).\r\nb\r\n") == "a\r\nb\r\n"
