@@ -129,9 +129,13 @@ fn read_in_context(tokens: [Token]) -> List<Token> {
   var settled = List<Token>(), open_quotes = List<Text>()
   for at, token in tokens {
     open_quote = open_quotes.last() else ""
-    kind = kind_in_context(settled.last(), token, tokens.get(at + 1), open_quote)
-    if token.is_quote() and kind is :opening { open_quotes.push(token.text) }
-    if token.is_quote() and kind is :closing { _ = open_quotes.pop() }
+    kind = kind_in_context(settled.last(), token, tokens[at + 1..], open_quote)
+    if token.is_quote() {
+      // The apostrophe of "the Smiths' dog" doesn't close a double quote.
+      is_apostrophe = token.text is "'" | "’" and open_quote is not "'" | "‘"
+      if kind is :opening { open_quotes.push(token.text) }
+      if kind is :closing and not is_apostrophe { _ = open_quotes.pop() }
+    }
 
     if kind is :word and token.space.is_empty() {
       if edit settled.last() is some(last) and last.kind is :word {
@@ -146,14 +150,14 @@ fn read_in_context(tokens: [Token]) -> List<Token> {
   settled
 }
 
-fn kind_in_context(
-  previous: read Token?,
-  token: Token,
-  next: read Token?,
-  open_quote: Str,
-) -> Kind {
+fn kind_in_context(previous: read Token?, token: Token, rest: [Token], open_quote: Str) -> Kind {
   is_quoting = not open_quote.is_empty()
-  touching: Kind? = if next is some(after) and after.space.is_empty() { after.kind } else { none }
+  touching: Kind? = if rest.first() is some(after) and after.space.is_empty() {
+    after.kind
+  } else {
+    none
+  }
+
   runs_into_word = touching is some(:word | :value | :stand_in)
   is_spaced = not token.space.is_empty()
 
@@ -161,6 +165,10 @@ fn kind_in_context(
     starts_word =
       is_spaced or previous is none or (previous is some(before) and leads_in(before, is_quoting))
     if starts_word and touching is not none { return :opening }
+
+    if previous?.kind is some(:gap) and touching is some(kind) {
+      if opens_after_gap(token.text, kind, rest, open_quote) { return :opening }
+    }
 
     // These show by their shape that they open, even if a space follows. But in German they close,
     // and may do so right after a comma.
@@ -186,6 +194,22 @@ fn kind_in_context(
     :opening if token.text == "<" and touching is none => :word
     :closing if token.text == ">" and is_spaced => :word
     else => token.kind
+  }
+}
+
+// A gap hides whether the quote after it starts a word, so this goes by what the quote is
+// `touching` on its other side, and by whether there's one to close it.
+fn opens_after_gap(quote: Str, touching: Kind, rest: [Token], open_quote: Str) -> Bool {
+  runs_into_word = touching is :word | :value | :stand_in
+  if not (runs_into_word or touching is :gap | :opening) { return false }
+
+  match quote {
+    "„" => true
+    "“" => open_quote != "„"
+    "‘" => runs_into_word
+    "'" if runs_into_word => false
+    "'" | "\"" | "`" => quote != open_quote and rest.any(later => later.text == quote)
+    else => false
   }
 }
 

@@ -204,3 +204,29 @@ test "that holds for every link between every two small terms, inside any bracke
     }
   }
 }
+
+test "it holds for brackets or quotes that open right after a lost clause" {
+  (outer, inner) = (each(Wrapper.all), each(Wrapper.all))
+
+  // Nothing tells the second quote of `"{label}"{x}""` from one that closes the first.
+  if inner.open == outer.close { return }
+
+  label = Prose { message: clause("{x}=") }
+  terms: List<Term> = [
+    :word,
+    :shown,
+    :omitted,
+    :clause(alone(:omitted)),
+    :wrapped(:round, alone(:word)),
+  ]
+  for first in terms {
+    for second in terms {
+      pair = Phrase { first, rest: [(:plain(:comma), second)] }
+      labeled = joined([label, Term.wrapped(inner, pair).prose()])
+      for body in [labeled, between(outer.open, labeled, outer.close)] {
+        whole = between("", joined([Term.word.prose(), separator(:space), body]), "")
+        expect rendered("{whole.message}{clause(" on {x}")}.") == "{whole.text()}."
+      }
+    }
+  }
+}

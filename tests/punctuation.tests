@@ -77,6 +77,14 @@ test "a German quotation closes even if a gap comes right after it" {
   expect rendered("Er sagte „ein 'Nein'“{clause(" zu {x}")}.") == "Er sagte „ein 'Nein'“."
 }
 
+test "a quote that comes right after a gap opens, if there's another to close it" {
+  key = clause("{x}=")
+  expect rendered("Set ({key}\"on\") now.") == "Set (\"on\") now."
+  expect rendered("Set {key}`on` and {key}‘off’.") == "Set `on` and ‘off’."
+  expect rendered("Set {key}\"{x}\" now.") == "Set now."
+  expect rendered("It's 5{clause(" or {x}")}\"{clause(" by {x}")}.") == "It's 5\"."
+}
+
 test "a line that's emptied goes, with its bullet" {
   expect rendered("a\n{x}\nb") == "a\nb"
   expect rendered("a\r\n  ({x}).\r\nb\r\n") == "a\r\nb\r\n"
