@@ -123,10 +123,15 @@ fn Mender.add_stop(edit self, stop: Token) {
 // Brackets or quotes with nothing left in them go too, which widens the gap.
 fn Mender.add_closing(edit self, closing: Token) {
   @drop_pauses()
-  if @last_kind() is not some(:opening) { return @keep(closing) }
+  if not (@kept.last() is some(last) and is_pair(last, closing)) { return @keep(closing) }
   opening = @kept.remove(@kept.size - 1)
   if opening.inherits_capital { @lost_capital = true }
   @seam = opening.space
+}
+
+// A bracket and a quote aren't a pair, or the inch mark of `({x}")` would take the bracket along.
+fn is_pair(first: Token, closing: Token) -> Bool {
+  first.kind is :opening and first.is_quote() == closing.is_quote()
 }
 
 fn Mender.add_word(edit self, word: Token) {

@@ -46,7 +46,12 @@ test "brackets and quotes go when they're emptied" {
   expect rendered("Said \"{x} a\" and \"b {x}\" {x} \"c\".") == "Said \"a\" and \"b\" \"c\"."
 }
 
-test "so do curly quotes that a space sets off from what they quote" {
+test "a bracket never goes as a quote's partner" {
+  expect rendered("The screen ({x}\") broke.") == "The screen (\") broke."
+  expect rendered("Fed the dog ({x}' own) twice.") == "Fed the dog (' own) twice."
+}
+
+test "emptied curly quotes go even if a space sets them off from what they quote" {
   expect rendered("“ {clause("Call {x}")}” then stop.") == "Then stop."
   expect rendered("File “ {x} ” or ‘ {x} ’ or „ {x} “ is gone.") == "File or or is gone."
 }
