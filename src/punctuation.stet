@@ -2,9 +2,12 @@
 // message that lost nothing comes out as it was written.
 
 import unicode
-import ./tokens { Kind, Line, Span, Token }
+import ./tokens { Kind, Line, Span, Token, fixed_in_line, fixed_in_span, fixed_in_token }
 
 pub fn mend(spans: [Span]) -> Text {
+  // Every value and stand-in comes through whole, and in its order.
+  claim tokens.has_in_order(result, spans.flat_map(fixed_in_span))
+
   var lines = List<Line>(), follows_emptied_line = false
   for line in tokens.split(spans) {
     mended = mend_line(line) else {
@@ -31,6 +34,8 @@ pub fn mend(spans: [Span]) -> Text {
 
 // Returns none if omissions leave nothing on the line but its indentation and its bullet.
 fn mend_line(line: Line) -> Line? {
+  claim fixed_in_line(line) == if result is some(mended) { fixed_in_line(mended) } else { [] }
+
   if not line.tokens.any(token => token.kind is :gap or token.inherits_capital) { return line }
 
   start = if has_bullet(line) { 1 } else { 0 }
@@ -57,7 +62,12 @@ fn has_bullet(line: Line) -> Bool {
 type Mender { kept: List<Token> = [], seam: Text? = none, lost_capital: Bool = false }
 
 fn Mender.add_all(edit self, take line: List<Token>) {
+  claim @fixed() == (old self).fixed() + line.flat_map(fixed_in_token)
+
   for at in 0..line.size {
+    invariant @fixed() + line[at..].flat_map(fixed_in_token)
+      == (old self).fixed() + (old line).flat_map(fixed_in_token)
+
     // In `Can't find "{name}."` the stop has to outlive the quotes, so it moves out of them.
     if @is_in_emptied_quote() and ends_quote(line[at..]) { line.swap(at, at + 1) }
     @add(line[at])
@@ -77,6 +87,8 @@ fn ends_quote(rest: [Token]) -> Bool {
 }
 
 fn Mender.add(edit self, token: Token) {
+  claim @fixed() == (old self).fixed() + fixed_in_token(token)
+
   if token.inherits_capital { @lost_capital = true }
   if @seam is none and token.kind is not :gap { return @keep(token) }
 
@@ -179,6 +191,8 @@ fn Mender.space_before(self, token: Token) -> Text {
 }
 
 fn Mender.drop_pauses(edit self) {
+  claim @fixed() == (old self).fixed()
+
   while @last_kind() is some(:pause) {
     decreases @kept.size
 
@@ -195,3 +209,5 @@ fn ends_sentence(kept: [Token]) -> Bool {
 }
 
 fn last_unquoted(kept: [Token]) -> read Token? { kept.last_where(token => not token.is_quote()) }
+
+spec fn Mender.fixed(self) -> [Text] { @kept.flat_map(fixed_in_token) }

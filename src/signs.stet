@@ -2,9 +2,11 @@
 // It runs before the mending, which then sees each one as part of its value's gap.
 
 import unicode
-import ./tokens { Span }
+import ./tokens { Span, fixed_in_span }
 
 pub fn remove(take spans: List<Span>) -> List<Span> {
+  claim result.flat_map(fixed_in_span) == spans.flat_map(fixed_in_span)
+
   if not spans.any(is_omitted_value) { return spans }
 
   var joined = join_wording(spans)
@@ -29,6 +31,8 @@ fn is_omitted_value(span: Span) -> Bool { span is :gap(gap) and gap.of is :value
 
 // Wording comes in pieces, which may be empty or end halfway through a word.
 fn join_wording(take spans: List<Span>) -> List<Span> {
+  claim result.flat_map(fixed_in_span) == spans.flat_map(fixed_in_span)
+
   var joined = List<Span>()
   for span in take spans {
     if span is :wording(more) {

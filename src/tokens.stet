@@ -30,10 +30,18 @@ pub data Line {
 }
 
 pub fn split(spans: [Span]) -> List<Line> {
+  claim result.flat_map(fixed_in_line) == spans.flat_map(fixed_in_span)
+
   var lines = List<Line>(), line = Line {}
-  for span in spans {
+  for at, span in spans {
+    invariant lines.flat_map(fixed_in_line) + fixed_in_line(line)
+      == spans[..at].flat_map(fixed_in_span)
+
     match span {
       :wording(text) => for c in text.chars {
+        invariant lines.flat_map(fixed_in_line) + fixed_in_line(line)
+          == spans[..at].flat_map(fixed_in_span)
+
         if c == '\n' { lines.push(end_line(edit line)) } else { line.add_char(c) }
       }
       :value(text) => line.add_token(:value, text)
@@ -51,18 +59,38 @@ pub fn split(spans: [Span]) -> List<Line> {
 }
 
 pub fn join(lines: [Line]) -> Text {
+  claim has_in_order(result, lines.flat_map(fixed_in_line))
+
   var text = "", stand_in_end: Int? = none
   for at, line in lines {
+    spec earlier = lines[..at].flat_map(fixed_in_line)
+
+    invariant has_in_order(text, earlier)
+
+    proof more_text(text, earlier, line.line_break)
     if at > 0 { text.add(line.line_break) }
-    for token in line.tokens {
+    for done, token in line.tokens {
+      spec parts = earlier + line.tokens[..done].flat_map(fixed_in_token)
+
+      invariant has_in_order(text, parts)
+
+      proof more_text(text, parts, token.space)
       text.add(token.space)
+
+      proof more_text(text, parts, " ")
 
       // Otherwise "account 1" and a "2" would read as another value's stand-in.
       if stand_in_end == text.size and starts_with_digit(token.text) { text.push(' ') }
+      proof {
+        more_text(text, parts, token.text)
+        one_more_part(text, parts, token.text)
+      }
+
       text.add(token.text)
       if token.kind is :stand_in { stand_in_end = text.size }
     }
 
+    proof more_text(text, earlier + fixed_in_line(line), line.trailing_space)
     text.add(line.trailing_space)
   }
 
@@ -85,6 +113,8 @@ fn Line.add_token(edit self, kind: Kind, text: Str) {
 }
 
 fn Line.add_char(edit self, c: Char) {
+  claim fixed_in_line(self) == fixed_in_line(old self)
+
   if c.is_space() { return @trailing_space.push_char(c) }
 
   // Each bracket or quote is a token, but a run such as "?!" or "::" is just one.
@@ -126,8 +156,12 @@ pub fn Token.is_quote(self) -> Bool {
 
 // Settles each token's kind, and makes one word of something like "config.yaml".
 fn read_in_context(tokens: [Token]) -> List<Token> {
+  claim result.flat_map(fixed_in_token) == tokens.flat_map(fixed_in_token)
+
   var settled = List<Token>(), open_quotes = List<Text>()
   for at, token in tokens {
+    invariant settled.flat_map(fixed_in_token) == tokens[..at].flat_map(fixed_in_token)
+
     open_quote = open_quotes.last() else ""
     kind = kind_in_context(settled.last(), token, tokens[at + 1..], open_quote)
     if token.is_quote() {
@@ -151,6 +185,8 @@ fn read_in_context(tokens: [Token]) -> List<Token> {
 }
 
 fn kind_in_context(previous: read Token?, token: Token, rest: [Token], open_quote: Str) -> Kind {
+  claim (result is :value | :stand_in) == (token.kind is :value | :stand_in)
+
   is_quoting = not open_quote.is_empty()
   touching: Kind? = if rest.first() is some(after) and after.space.is_empty() {
     after.kind
@@ -217,4 +253,39 @@ fn opens_after_gap(quote: Str, touching: Kind, rest: [Token], open_quote: Str) -
 fn leads_in(token: Token, is_quoting: Bool) -> Bool {
   is_separator = token.kind is :pause or (token.kind is :word and token.text.ends_with("="))
   token.kind is :opening or (is_separator and not is_quoting)
+}
+
+// The claims above are written in terms of these definitions. Text is fixed if it's a value's or a
+// stand-in's, which the mending mustn't change.
+
+pub spec fn fixed_in_span(span: Span) -> [Text] {
+  if span is :value(text) | :stand_in(text) { [text] } else { [] }
+}
+
+pub spec fn fixed_in_token(token: Token) -> [Text] {
+  if token.kind is :value | :stand_in { [token.text] } else { [] }
+}
+
+pub spec fn fixed_in_line(line: Line) -> [Text] { line.tokens.flat_map(fixed_in_token) }
+
+// Whether each of the parts is in the text, whole, and after the one before it.
+pub spec fn has_in_order(text: [u8], parts: [Text]) -> Bool {
+  decreases text.size + parts.size
+
+  last = parts.last() else return true
+  (text.ends_with(last) and has_in_order(text[..text.size - last.size], parts[..parts.size - 1]))
+    or (text.size > 0 and has_in_order(text[..text.size - 1], parts))
+}
+
+proof fn more_text(text: [u8], parts: [Text], more: [u8]) {
+  require has_in_order(text, parts)
+  decreases more.size
+  claim has_in_order(text + more, parts)
+
+  if more.size > 0 { more_text(text, parts, more[..more.size - 1]) }
+}
+
+proof fn one_more_part(text: [u8], parts: [Text], part: Text) {
+  require has_in_order(text, parts)
+  claim has_in_order(text + part, parts + [part])
 }
