@@ -2,7 +2,7 @@
 
 pub module
 
-part messages, selection, rendering
+part messages, selection, rendering, rules
 
 import type_parts { Nothing }
 import unicode

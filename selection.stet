@@ -24,10 +24,12 @@ fn select(piece: Piece, audience: Audience) -> List<Step> {
   // No value is forgotten, repeated or moved.
   claim result.flat_map(value_of) == values_in(piece)
 
-  // A clause that depends on an omitted value disappears whole.
+  // A clause that depends on an omitted value, or on a list with no item left, disappears whole.
   claim if piece is :clause(inner) and inner.depends_on_omitted(audience) {
     result.all(is_invisible)
   }
+
+  claim if not left_of(piece, audience).has_text { result.all(is_invisible) }
 
   if is_lost(piece, audience) { return removal(piece) + gap_for(piece) }
 
@@ -133,8 +135,7 @@ fn Remains.add(edit self, more: Remains) {
 
 // This asks each inner piece once, or nested lists would take exponential time.
 fn remains(piece: Piece, audience: Audience) -> Remains {
-  claim if piece is :value(value) { result.has_text == not audience.omits(value.category) }
-  claim if piece is :clause(inner) and inner.depends_on_omitted(audience) { not result.has_text }
+  claim result.agrees_with(left_of(piece, audience))
 
   match piece {
     :wording(text) => remains_of_wording(text)
@@ -151,12 +152,22 @@ fn remains_of_wording(text: Str) -> Remains {
 
 // A clause needs its dependencies and all of its values and lists, but not its inner clauses.
 fn Clause.remains(self, audience: Audience) -> Remains {
-  claim if @depends_on_omitted(audience) { not result.has_text }
+  claim result.agrees_with(left_of(:clause(self), audience))
 
   if @depends_on.any(category => audience.omits(category)) { return only_omission }
 
   var total = Remains {}
-  for piece in @pieces {
+  for at, piece in @pieces {
+    spec done = @pieces[..at]
+
+    invariant not done.any(
+      earlier => earlier is not :clause(_) and not left_of(earlier, audience).has_text
+    )
+    invariant total.has_text == done.any(earlier => left_of(earlier, audience).has_text)
+    invariant total.has_content == done.any(earlier => left_of(earlier, audience).has_content)
+    invariant total.has_content
+      or total.has_omission == done.any(earlier => left_of(earlier, audience).has_omission)
+
     left = remains(piece, audience)
     if not left.has_text and piece is not :clause(_) { return only_omission }
     total.add(left)
@@ -166,8 +177,17 @@ fn Clause.remains(self, audience: Audience) -> Remains {
 }
 
 fn Series.remains(self, audience: Audience) -> Remains {
+  claim result.agrees_with(left_of(:series(self), audience))
+
   var total = Remains {}, kept = 0
-  for item in @items {
+  for at, item in @items {
+    spec done = @items[..at]
+
+    invariant kept == done.count(earlier => stays_in_list(left_of(earlier, audience)))
+    invariant total.has_text == (kept > 0) and not total.has_content
+    invariant not done.any(earlier => left_of(earlier, audience).has_content)
+    invariant total.has_omission == done.any(earlier => left_of(earlier, audience).has_omission)
+
     left = remains(item, audience)
     if left.is_enough_for_item() {
       total.add(left)
@@ -246,40 +266,5 @@ fn last_wording(piece: Piece) -> Str? {
     :wording(text) => text
     :value(_) | :series(_) => none
     :clause(inner) => last_wording(try inner.pieces.last())
-  }
-}
-
-// The claims above are written in terms of these definitions.
-
-spec fn values_in(piece: Piece) -> [Value] {
-  match piece {
-    :wording(_) => []
-    :value(value) => [value]
-    :clause(inner) => inner.pieces.flat_map(values_in)
-    :series(series) => series.items.flat_map(values_in)
-  }
-}
-
-spec fn value_of(step: Step) -> [Value] {
-  if step is :kept(value) | :removed(value) { [value] } else { [] }
-}
-
-spec fn is_invisible(step: Step) -> Bool {
-  match step {
-    :wording(text) => text.bytes.all(byte => byte.is_space())
-    :verbatim(_) | :kept(_) => false
-    :removed(_) | :gap(_) => true
-  }
-}
-
-spec fn keeps_nothing_omitted(steps: [Step], audience: Audience) -> Bool {
-  every step in steps {
-    if step is :kept(value) { audience.treatment(value.category) is not :omit }
-  }
-}
-
-spec fn Clause.depends_on_omitted(self, audience: Audience) -> Bool {
-  (any category in @depends_on { audience.treatment(category) is :omit }) or any piece in @pieces {
-    piece is :value(value) and audience.treatment(value.category) is :omit
   }
 }

@@ -1,0 +1,83 @@
+// Defines the words that the claims use. None of this runs. It's written from the README's rules,
+// and mustn't call the code that it judges.
+
+part of audiences
+
+// What's left of a piece for an audience. Its content is its words, values and symbols.
+spec fn left_of(piece: Piece, audience: Audience) -> Remains {
+  claim if result.has_content { result.has_text }
+
+  match piece {
+    :wording(text) => Remains { has_text: true, has_content: says_something(text) }
+    :value(value) if audience.treatment(value.category) is :omit => Remains { has_omission: true }
+    :value(_) => Remains { has_text: true, has_content: true }
+    :clause(inner) if inner.depends_on_omitted(audience) => Remains { has_omission: true }
+    :clause(inner) => Remains {
+      has_text: inner.pieces.any(part => left_of(part, audience).has_text),
+      has_content: inner.pieces.any(part => left_of(part, audience).has_content),
+      has_omission: inner.pieces.any(part => left_of(part, audience).has_omission),
+    }
+    :series(series) => {
+      kept = series.items.count(item => stays_in_list(left_of(item, audience)))
+      Remains {
+        has_text: kept > 0,
+        has_content: series.items.any(item => left_of(item, audience).has_content)
+          or (kept > 1 and says_something(series.last_separator))
+          or (kept > 2 and says_something(series.separator)),
+        has_omission: series.items.any(item => left_of(item, audience).has_omission),
+      }
+    }
+  }
+}
+
+// A list with no item left counts as an omitted value, but an inner clause that's lost doesn't.
+spec fn Clause.depends_on_omitted(self, audience: Audience) -> Bool {
+  @depends_on.any(category => audience.treatment(category) is :omit)
+    or @pieces.any(
+      piece => piece is :value(_) | :series(_) and not left_of(piece, audience).has_text
+    )
+}
+
+// An item is also lost if omissions leave it only whitespace and punctuation.
+spec fn stays_in_list(item: Remains) -> Bool {
+  item.has_content or (item.has_text and not item.has_omission)
+}
+
+// Every text in a program is within the limit, which only a proof's can pass.
+spec fn says_something(text: Str) -> Bool {
+  text.size <= Size.max_items() and not text.chars.all(tokens.is_filler)
+}
+
+// Omissions matter only where there's no content.
+spec fn Remains.agrees_with(self, other: Remains) -> Bool {
+  @has_text == other.has_text
+    and @has_content == other.has_content
+    and (@has_content or @has_omission == other.has_omission)
+}
+
+spec fn values_in(piece: Piece) -> [Value] {
+  match piece {
+    :wording(_) => []
+    :value(value) => [value]
+    :clause(inner) => inner.pieces.flat_map(values_in)
+    :series(series) => series.items.flat_map(values_in)
+  }
+}
+
+spec fn value_of(step: Step) -> [Value] {
+  if step is :kept(value) | :removed(value) { [value] } else { [] }
+}
+
+spec fn is_invisible(step: Step) -> Bool {
+  match step {
+    :wording(text) => text.bytes.all(byte => byte.is_space())
+    :verbatim(_) | :kept(_) => false
+    :removed(_) | :gap(_) => true
+  }
+}
+
+spec fn keeps_nothing_omitted(steps: [Step], audience: Audience) -> Bool {
+  every step in steps {
+    if step is :kept(value) { audience.treatment(value.category) is not :omit }
+  }
+}
