@@ -55,6 +55,72 @@ spec fn Remains.agrees_with(self, other: Remains) -> Bool {
     and (@has_content or @has_omission == other.has_omission)
 }
 
+// Each of a piece's values in order, as a step that keeps it or removes it.
+spec fn choices(piece: Piece, audience: Audience) -> [Step] {
+  if not left_of(piece, audience).has_text { return all_removed(piece) }
+
+  match piece {
+    :wording(_) => []
+    :value(value) => [:kept(value)]
+    :clause(inner) => inner.pieces.flat_map(part => choices(part, audience))
+    :series(series) => series.items.flat_map(item => if stays_in_list(left_of(item, audience)) {
+      choices(item, audience)
+    } else {
+      all_removed(item)
+    })
+  }
+}
+
+spec fn item_choices(item: Piece, audience: Audience) -> [Step] {
+  if stays_in_list(left_of(item, audience)) { choices(item, audience) } else { all_removed(item) }
+}
+
+spec fn all_removed(piece: Piece) -> [Step] { values_in(piece).map(value => Step.removed(value)) }
+
+spec fn is_value(step: Step) -> Bool { step is :kept(_) | :removed(_) }
+
+// No text has this byte, so it can stand for a value.
+const value_mark: u8 = 0xff
+
+// The wording that's left of a piece, without its whitespace, and with a mark for each value.
+spec fn outline(piece: Piece, audience: Audience) -> [u8] {
+  if not left_of(piece, audience).has_text { return [] }
+
+  match piece {
+    :wording(text) => without_spaces(text)
+    :value(_) => [value_mark]
+    :clause(inner) => inner.pieces.flat_map(part => outline(part, audience))
+    :series(series) => series.outline(series.items.size, audience)
+  }
+}
+
+// The same for the first `count` items of a list, each with the separator that follows it.
+spec fn Series.outline(self, count: Int, audience: Audience) -> [u8] {
+  if not 0 < count <= @items.size { return [] }
+
+  earlier = @outline(count - 1, audience)
+  item = @items[count - 1]
+  if not stays_in_list(left_of(item, audience)) { return earlier }
+
+  earlier
+    + outline(item, audience)
+    + match @items[count..].count(later => stays_in_list(left_of(later, audience))) {
+      0 => []
+      1 => without_spaces(@last_separator)
+      else => without_spaces(@separator)
+    }
+}
+
+spec fn outline_of(step: Step) -> [u8] {
+  match step {
+    :wording(text) | :verbatim(text) => without_spaces(text)
+    :kept(_) => [value_mark]
+    :removed(_) | :gap(_) => []
+  }
+}
+
+spec fn without_spaces(text: [u8]) -> [u8] { text.filter(byte => not byte.is_space()) }
+
 spec fn values_in(piece: Piece) -> [Value] {
   match piece {
     :wording(_) => []

@@ -11,6 +11,8 @@ type Step = wording(Text) | verbatim(Text) | kept(Value) | removed(Value) | gap(
 fn select_all(pieces: [Piece], audience: Audience) -> List<Step> {
   claim keeps_nothing_omitted(result, audience)
   claim result.flat_map(value_of) == pieces.flat_map(values_in)
+  claim result.filter(is_value) == pieces.flat_map(piece => choices(piece, audience))
+  claim result.flat_map(outline_of) == pieces.flat_map(piece => outline(piece, audience))
 
   var steps = List<Step>()
   for piece in pieces { steps.append(select(piece, audience)) }
@@ -23,6 +25,12 @@ fn select(piece: Piece, audience: Audience) -> List<Step> {
 
   // No value is forgotten, repeated or moved.
   claim result.flat_map(value_of) == values_in(piece)
+
+  // Just the values in what's lost are removed.
+  claim result.filter(is_value) == choices(piece, audience)
+
+  // No other wording is lost, and a list has separators only between the items that are left.
+  claim result.flat_map(outline_of) == outline(piece, audience)
 
   // A clause that depends on an omitted value, or on a list with no item left, disappears whole.
   claim if piece is :clause(inner) and inner.depends_on_omitted(audience) {
@@ -45,12 +53,18 @@ fn select(piece: Piece, audience: Audience) -> List<Step> {
 fn select_items(series: Series, audience: Audience) -> List<Step> {
   claim keeps_nothing_omitted(result, audience)
   claim result.flat_map(value_of) == series.items.flat_map(values_in)
+  claim result.filter(is_value) == series.items.flat_map(item => item_choices(item, audience))
+  claim result.flat_map(outline_of) == series.outline(series.items.size, audience)
 
   all_left = series.items.map(item => remains(item, audience))
   var steps = List<Step>(), to_come = all_left.count(left => left.is_enough_for_item())
   var is_first = true
   for at, item in series.items {
     invariant steps.flat_map(value_of) == series.items[..at].flat_map(values_in)
+    invariant steps.filter(is_value)
+      == series.items[..at].flat_map(each => item_choices(each, audience))
+    invariant steps.flat_map(outline_of) == series.outline(at, audience)
+    invariant to_come == series.items[at..].count(each => stays_in_list(left_of(each, audience)))
 
     left = all_left[at]
     if not left.is_enough_for_item() {
@@ -77,6 +91,8 @@ fn select_items(series: Series, audience: Audience) -> List<Step> {
 fn select_item(item: Piece, left: Remains, audience: Audience) -> List<Step> {
   claim keeps_nothing_omitted(result, audience)
   claim result.flat_map(value_of) == values_in(item)
+  claim result.filter(is_value) == choices(item, audience)
+  claim result.flat_map(outline_of) == outline(item, audience)
 
   selected = select(item, audience)
   if left.has_content { return shielded(selected) }
@@ -91,6 +107,8 @@ fn select_item(item: Piece, left: Remains, audience: Audience) -> List<Step> {
 // "and". So an item like that is kept from touching its neighbors.
 fn shielded(take item: List<Step>) -> List<Step> {
   claim result.flat_map(value_of) == (old item).flat_map(value_of)
+  claim result.filter(is_value) == item.filter(is_value)
+  claim result.flat_map(outline_of) == item.flat_map(outline_of)
 
   has_more_than_signs = item.any(step => match step {
     :wording(text) | :verbatim(text) =>
@@ -108,10 +126,15 @@ fn shielded(take item: List<Step>) -> List<Step> {
 // for stray if it met a gap. The whitespace around it is mended as usual.
 fn as_written(step: Step) -> List<Step> {
   claim result.flat_map(value_of) == value_of(step)
+  claim result.filter(is_value) == [step].filter(is_value)
+  claim result.flat_map(outline_of) == outline_of(step)
 
   :wording(text) = step else return [step]
   (before, rest) = unicode.split_prefix_where(text, c => c.is_space())
   (marks, after) = unicode.split_suffix_where(rest, c => c.is_space())
+  prove before + marks + after == text
+  prove without_spaces(before) + without_spaces(marks) + without_spaces(after)
+    == without_spaces(text)
   if marks.is_empty() { [step] } else { [:wording(before), :verbatim(marks), :wording(after)] }
 }
 
@@ -206,6 +229,8 @@ fn Series.remains(self, audience: Audience) -> Remains {
 // The steps for a piece that's lost.
 fn removal(piece: Piece) -> List<Step> {
   claim every step in result { step is :removed(_) }
+  claim result == all_removed(piece)
+  claim result.filter(is_value) == result and result.flat_map(outline_of).is_empty()
   claim result.flat_map(value_of) == values_in(piece)
 
   match piece {
@@ -220,6 +245,7 @@ fn removal(piece: Piece) -> List<Step> {
 // its two sides. So they stay, for the mending to keep or drop.
 fn gap_for(piece: Piece) -> List<Step> {
   claim result.all(is_invisible)
+  claim result.filter(is_value).is_empty() and result.flat_map(outline_of).is_empty()
 
   (first, last) = (first_wording(piece) else "", last_wording(piece) else "")
   before = first[..first.size - first.trim_start().size]
