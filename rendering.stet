@@ -51,13 +51,53 @@ pub fn render(document: [Message], audience: Audience) -> Version {
     }
   }
 
+  // Each entry has its own message's index, and the fate that the policy and the clauses give it.
+  claim result.messages.size == document.size
+  claim every entry in result.withheld { entry.message < document.size }
+  claim every index, message in document {
+    is_account_of(entries_for(result.withheld, index), message.choices(audience), audience)
+  }
+
+  // A message's finished text has the values that are shown in it, and the stand-ins and phrases of
+  // its entries, each whole and all in order.
+  claim every index, message in document {
+    tokens.has_in_order(
+      result.messages[index],
+      printed(message.choices(audience), entries_for(result.withheld, index), audience),
+    )
+  }
+
   var ledger = Ledger { stand_ins: values.StandIns.new(), withheld: [] }, messages = List<Text>()
   for index, message in document {
     invariant unshown(values_of(ledger.withheld), audience)
       == unshown(all_values(document[..index]), audience)
+    invariant messages.size == index
+    invariant every entry in ledger.withheld { entry.message < index }
+    invariant every i in 0..index {
+      is_account_of(entries_for(ledger.withheld, i), document[i].choices(audience), audience)
+    }
 
+    invariant every i in 0..index {
+      tokens.has_in_order(
+        messages[i],
+        printed(document[i].choices(audience), entries_for(ledger.withheld, i), audience),
+      )
+    }
+
+    spec earlier = ledger.withheld
     spans = ledger.present_all(select_all(message.pieces, audience), audience, index)
+    spec added = ledger.withheld[earlier.size..]
+    spec parts = printed(message.choices(audience), added, audience)
+    spec fixed = spans.flat_map(tokens.fixed_in_span)
+    prove ledger.withheld == earlier + added
+    prove entries_for(earlier, index).is_empty()
+    prove entries_for(ledger.withheld, index) == added
+    prove every i in 0..index { entries_for(ledger.withheld, i) == entries_for(earlier, i) } by {
+      prove entries_for(added, i).is_empty()
+    }
+
     messages.push(punctuation.mend(signs.remove(spans)))
+    proof fewer_parts(messages[index], fixed, parts)
   }
 
   Version { messages, withheld: ledger.withheld }
@@ -73,12 +113,30 @@ fn Ledger.present_all(edit self, steps: [Step], audience: Audience, message: Siz
   proved require keeps_nothing_omitted(steps, audience)
   claim unshown(values_of(@withheld), audience)
     == unshown(values_of(old @withheld), audience) + unshown(steps.flat_map(value_of), audience)
+  claim (old @withheld).is_prefix_of(@withheld)
+  claim every entry in @withheld[(old @withheld).size..] { entry.message == message }
+  claim is_account_of(@withheld[(old @withheld).size..], steps.filter(is_value), audience)
+  claim is_among(
+    printed(steps.filter(is_value), @withheld[(old @withheld).size..], audience),
+    result.flat_map(tokens.fixed_in_span),
+  )
 
   var spans = List<Span>()
   for at, step in steps {
     invariant unshown(values_of(@withheld), audience)
       == unshown(values_of(old @withheld), audience)
         + unshown(steps[..at].flat_map(value_of), audience)
+    invariant (old @withheld).is_prefix_of(@withheld)
+    invariant every entry in @withheld[(old @withheld).size..] { entry.message == message }
+    invariant is_account_of(
+      @withheld[(old @withheld).size..],
+      steps[..at].filter(is_value),
+      audience,
+    )
+    invariant is_among(
+      printed(steps[..at].filter(is_value), @withheld[(old @withheld).size..], audience),
+      spans.flat_map(tokens.fixed_in_span),
+    )
 
     match step {
       :wording(wording) => spans.push(:wording(wording))
@@ -116,16 +174,4 @@ fn Ledger.present(edit self, value: Value, audience: Audience, message: Size) ->
 fn Ledger.record_removal(edit self, value: Value, audience: Audience, message: Size) {
   fate: Fate = if audience.omits(value.category) { :omitted } else { :removed_with_clause }
   @withheld.push(Withheld { message, value, fate })
-}
-
-// The claims above are written in terms of these definitions.
-
-spec fn all_values(document: [Message]) -> [Value] {
-  document.flat_map(message => message.pieces.flat_map(values_in))
-}
-
-spec fn values_of(withheld: [Withheld]) -> [Value] { withheld.map(entry => entry.value) }
-
-spec fn unshown(all: [Value], audience: Audience) -> [Value] {
-  all.filter(value => audience.treatment(value.category) is not :show)
 }

@@ -147,3 +147,94 @@ spec fn keeps_nothing_omitted(steps: [Step], audience: Audience) -> Bool {
     if step is :kept(value) { audience.treatment(value.category) is not :omit }
   }
 }
+
+spec fn all_values(document: [Message]) -> [Value] {
+  document.flat_map(message => message.pieces.flat_map(values_in))
+}
+
+spec fn values_of(withheld: [Withheld]) -> [Value] { withheld.map(entry => entry.value) }
+
+spec fn unshown(all: [Value], audience: Audience) -> [Value] {
+  all.filter(value => audience.treatment(value.category) is not :show)
+}
+
+spec fn Message.choices(self, audience: Audience) -> [Step] {
+  @pieces.flat_map(piece => choices(piece, audience))
+}
+
+spec fn entries_for(withheld: [Withheld], message: Int) -> [Withheld] {
+  withheld.filter(entry => entry.message == message)
+}
+
+spec fn is_shown(choice: Step, audience: Audience) -> Bool {
+  choice is :kept(value) and audience.treatment(value.category) is :show
+}
+
+// Whether there's an entry for each value that isn't shown, in order, and for nothing else.
+spec fn is_account_of(entries: [Withheld], choices: [Step], audience: Audience) -> Bool {
+  unseen = choices.filter(choice => not is_shown(choice, audience))
+  entries.size == unseen.size and every at, entry in entries { entry.records(unseen[at], audience) }
+}
+
+spec fn Withheld.records(self, choice: Step, audience: Audience) -> Bool {
+  treatment = audience.treatment(@value.category)
+  match @fate {
+    :masked(stand_in) =>
+      choice == :kept(@value) and treatment is :mask and stand_in.category == @value.category
+    :generalized(phrase) => choice == :kept(@value)
+      and treatment is :generalize(usual)
+      and phrase == (@value.description else usual)
+    :omitted => choice == :removed(@value) and treatment is :omit
+    :removed_with_clause => choice == :removed(@value) and treatment is not :omit
+  }
+}
+
+// What's printed in the values' places. One that isn't shown goes by its entry.
+spec fn printed(choices: [Step], entries: [Withheld], audience: Audience) -> List<[u8]> {
+  choice = choices.last() else return []
+  earlier = choices[..choices.size - 1]
+  if choice is :kept(value) and is_shown(choice, audience) {
+    return printed(earlier, entries, audience) + [value.expose().bytes]
+  }
+
+  entry = entries.last() else return []
+  printed(earlier, entries[..entries.size - 1], audience) + match entry.fate {
+    :masked(stand_in) => [spelled(stand_in)]
+    :generalized(phrase) => [phrase.bytes]
+    :omitted | :removed_with_clause => []
+  }
+}
+
+spec fn spelled(stand_in: StandIn) -> [u8] {
+  stand_in.category.name.bytes + [' '] + signed_decimal(stand_in.number)
+}
+
+// Whether leaving some of `all` out gives `parts`.
+spec fn is_among(parts: List<[u8]>, all: List<[u8]>) -> Bool {
+  part = parts.last() else return true
+  last = all.last() else return false
+  (part == last and is_among(parts[..parts.size - 1], all[..all.size - 1]))
+    or is_among(parts, all[..all.size - 1])
+}
+
+proof fn fewer_parts(text: [u8], all: List<[u8]>, parts: List<[u8]>) {
+  require tokens.has_in_order(text, all), is_among(parts, all)
+  decreases text.size + all.size
+  claim tokens.has_in_order(text, parts)
+
+  if parts.size > 0 and all.size > 0 {
+    last = all[all.size - 1]
+    rest = all[..all.size - 1]
+    if text.ends_with(last) and tokens.has_in_order(text[..text.size - last.size], rest) {
+      before = text[..text.size - last.size]
+      if is_among(parts, rest) {
+        fewer_parts(before, rest, parts)
+        tokens.more_text(before, parts, last)
+      } else {
+        fewer_parts(before, rest, parts[..parts.size - 1])
+      }
+    } else {
+      fewer_parts(text[..text.size - 1], all, parts)
+    }
+  }
+}

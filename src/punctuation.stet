@@ -210,4 +210,4 @@ fn ends_sentence(kept: [Token]) -> Bool {
 
 fn last_unquoted(kept: [Token]) -> read Token? { kept.last_where(token => not token.is_quote()) }
 
-spec fn Mender.fixed(self) -> [Text] { @kept.flat_map(fixed_in_token) }
+spec fn Mender.fixed(self) -> List<[u8]> { @kept.flat_map(fixed_in_token) }

@@ -258,18 +258,18 @@ fn leads_in(token: Token, is_quoting: Bool) -> Bool {
 // The claims above are written in terms of these definitions. Text is fixed if it's a value's or a
 // stand-in's, which the mending mustn't change.
 
-pub spec fn fixed_in_span(span: Span) -> [Text] {
-  if span is :value(text) | :stand_in(text) { [text] } else { [] }
+pub spec fn fixed_in_span(span: Span) -> List<[u8]> {
+  if span is :value(text) | :stand_in(text) { [text.bytes] } else { [] }
 }
 
-pub spec fn fixed_in_token(token: Token) -> [Text] {
-  if token.kind is :value | :stand_in { [token.text] } else { [] }
+pub spec fn fixed_in_token(token: Token) -> List<[u8]> {
+  if token.kind is :value | :stand_in { [token.text.bytes] } else { [] }
 }
 
-pub spec fn fixed_in_line(line: Line) -> [Text] { line.tokens.flat_map(fixed_in_token) }
+pub spec fn fixed_in_line(line: Line) -> List<[u8]> { line.tokens.flat_map(fixed_in_token) }
 
 // Whether each of the parts is in the text, whole, and after the one before it.
-pub spec fn has_in_order(text: [u8], parts: [Text]) -> Bool {
+pub spec fn has_in_order(text: [u8], parts: List<[u8]>) -> Bool {
   decreases text.size + parts.size
 
   last = parts.last() else return true
@@ -277,7 +277,7 @@ pub spec fn has_in_order(text: [u8], parts: [Text]) -> Bool {
     or (text.size > 0 and has_in_order(text[..text.size - 1], parts))
 }
 
-proof fn more_text(text: [u8], parts: [Text], more: [u8]) {
+pub proof fn more_text(text: [u8], parts: List<[u8]>, more: [u8]) {
   require has_in_order(text, parts)
   decreases more.size
   claim has_in_order(text + more, parts)
@@ -285,7 +285,7 @@ proof fn more_text(text: [u8], parts: [Text], more: [u8]) {
   if more.size > 0 { more_text(text, parts, more[..more.size - 1]) }
 }
 
-proof fn one_more_part(text: [u8], parts: [Text], part: Text) {
+proof fn one_more_part(text: [u8], parts: List<[u8]>, part: [u8]) {
   require has_in_order(text, parts)
   claim has_in_order(text + part, parts + [part])
 }
