@@ -2,7 +2,7 @@
 
 pub module
 
-part messages, selection, rendering, rules
+part messages, selection, rendering, rules, proofs/selection
 
 import type_parts { Nothing }
 import unicode

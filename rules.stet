@@ -238,3 +238,22 @@ proof fn fewer_parts(text: [u8], all: List<[u8]>, parts: List<[u8]>) {
     }
   }
 }
+
+// Whether two pieces differ only in their values' characters and descriptions.
+spec fn same_shape(a: Piece, b: Piece) -> Bool {
+  match a {
+    :wording(text) => b is :wording(other) and text == other
+    :value(value) => b is :value(other) and value.category == other.category
+    :clause(inner) => b is :clause(other)
+      and inner.depends_on == other.depends_on
+      and same_shapes(inner.pieces, other.pieces)
+    :series(series) => b is :series(other)
+      and series.separator == other.separator
+      and series.last_separator == other.last_separator
+      and same_shapes(series.items, other.items)
+  }
+}
+
+spec fn same_shapes(a: [Piece], b: [Piece]) -> Bool {
+  a.size == b.size and every i in 0..a.size { same_shape(a[i], b[i]) }
+}

@@ -39,6 +39,17 @@ fn select(piece: Piece, audience: Audience) -> List<Step> {
 
   claim if not left_of(piece, audience).has_text { result.all(is_invisible) }
 
+  // A proof sees only this function's claims, and proofs/selection.stet needs to know its calls.
+  claim match piece {
+    _ if is_lost(piece, audience) => result == all_removed(piece) + gap_for(piece)
+    :wording(text) => result == [:wording(text)]
+    :value(value) => result == [:kept(value)]
+    :clause(inner) =>
+      select_all(inner.pieces, audience) returns _ and result == select_all(inner.pieces, audience)
+    :series(series) =>
+      select_items(series, audience) returns _ and result == select_items(series, audience)
+  }
+
   if is_lost(piece, audience) { return removal(piece) + gap_for(piece) }
 
   match piece {
@@ -67,6 +78,7 @@ fn select_items(series: Series, audience: Audience) -> List<Step> {
     invariant to_come == series.items[at..].count(each => stays_in_list(left_of(each, audience)))
 
     left = all_left[at]
+    prove left.is_enough_for_item() == stays_in_list(left_of(item, audience))
     if not left.is_enough_for_item() {
       // Only the first item that says anything can have the sentence's capital.
       capital = if is_first { opens_with_capital(item) } else { none }
@@ -77,8 +89,10 @@ fn select_items(series: Series, audience: Audience) -> List<Step> {
     }
 
     is_first = false
-    steps.append(select_item(item, left, audience))
+    steps.append(as_item(select(item, audience), left))
     to_come -= 1
+    prove to_come == series.items[at + 1..].count(each => stays_in_list(left_of(each, audience)))
+    prove steps.flat_map(outline_of) == series.outline(at, audience) + outline(item, audience)
     if to_come > 0 {
       steps.push(:wording(if to_come == 1 { series.last_separator } else { series.separator }))
     }
@@ -88,13 +102,11 @@ fn select_items(series: Series, audience: Audience) -> List<Step> {
 }
 
 // The steps for an item that stays, which nothing beside it may take from its separator.
-fn select_item(item: Piece, left: Remains, audience: Audience) -> List<Step> {
-  claim keeps_nothing_omitted(result, audience)
-  claim result.flat_map(value_of) == values_in(item)
-  claim result.filter(is_value) == choices(item, audience)
-  claim result.flat_map(outline_of) == outline(item, audience)
+fn as_item(take selected: List<Step>, left: Remains) -> List<Step> {
+  claim result.flat_map(value_of) == selected.flat_map(value_of)
+  claim result.filter(is_value) == selected.filter(is_value)
+  claim result.flat_map(outline_of) == selected.flat_map(outline_of)
 
-  selected = select(item, audience)
   if left.has_content { return shielded(selected) }
 
   var steps = List<Step>()
@@ -106,20 +118,18 @@ fn select_item(item: Piece, left: Remains, audience: Audience) -> List<Step> {
 // In "$ and €{price}", an omitted price would take the whole last item as its sign, and strand the
 // "and". So an item like that is kept from touching its neighbors.
 fn shielded(take item: List<Step>) -> List<Step> {
-  claim result.flat_map(value_of) == (old item).flat_map(value_of)
-  claim result.filter(is_value) == item.filter(is_value)
-  claim result.flat_map(outline_of) == item.flat_map(outline_of)
+  if item.any(is_more_than_signs) { return item }
+  edge: List<Step> = [:gap(Gap { of: :item })]
+  edge + item + edge
+}
 
-  has_more_than_signs = item.any(step => match step {
+fn is_more_than_signs(step: Step) -> Bool {
+  match step {
     :wording(text) | :verbatim(text) =>
       text.chars.any(c => not (signs.could_remove(c) or tokens.is_filler(c)))
     :kept(_) => true
     :removed(_) | :gap(_) => false
-  })
-
-  if has_more_than_signs { return item }
-  edge: List<Step> = [:gap(Gap { of: :item })]
-  edge + item + edge
+  }
 }
 
 // For an item that was written as punctuation, such as "?", which the mending would otherwise take
