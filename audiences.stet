@@ -2,7 +2,7 @@
 
 pub module
 
-part messages, selection, rendering, rules, proofs/selection
+part messages, selection, rendering, rules, proofs/selection, proofs/secrecy
 
 import type_parts { Nothing }
 import unicode

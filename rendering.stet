@@ -39,6 +39,9 @@ pub fn render(document: [Message], audience: Audience) -> Version {
   // The characters of a value are never even read unless the audience may see them.
   claim before values.Value.expose(value) { audience.treatment(value.category) is :show }
 
+  // Selection never passes on a value that's omitted.
+  claim before Ledger.present(_, value, _, _) { not audience.omits(value.category) }
+
   // The list has every value that the policy doesn't show, once for each place where it stands.
   claim unshown(values_of(result.withheld), audience) == unshown(all_values(document), audience)
 
@@ -103,6 +106,24 @@ pub fn render(document: [Message], audience: Audience) -> Version {
   Version { messages, withheld: ledger.withheld }
 }
 
+// Changing the values that an audience doesn't see changes nothing in its version, as long as the
+// masked ones that were equal stay equal, and the others stay different.
+pub proof fn withheld_values_leave_no_trace(
+  a: [Message],
+  b: [Message],
+  pairs: [(Value, Value)],
+  audience: Audience,
+) {
+  require look_alike(a, b, pairs, audience)
+  claim if render(a, audience) returns first and render(b, audience) returns second {
+    first.messages == second.messages and read_alike(first.withheld, second.withheld)
+  } by {
+    prove render.given(a, audience).reaches(a.size) by { unfold render }
+    prove render.given(b, audience).reaches(a.size) by { unfold render }
+    same_messages(a, b, pairs, audience, a.size)
+  }
+}
+
 // What a version has withheld so far, and the stand-ins that it has given out.
 type Ledger { stand_ins: values.StandIns, withheld: List<Withheld> }
   claim every entry in @withheld {
@@ -110,7 +131,6 @@ type Ledger { stand_ins: values.StandIns, withheld: List<Withheld> }
   }
 
 fn Ledger.present_all(edit self, steps: [Step], audience: Audience, message: Size) -> List<Span> {
-  proved require keeps_nothing_omitted(steps, audience)
   claim unshown(values_of(@withheld), audience)
     == unshown(values_of(old @withheld), audience) + unshown(steps.flat_map(value_of), audience)
   claim (old @withheld).is_prefix_of(@withheld)
@@ -153,8 +173,6 @@ fn Ledger.present_all(edit self, steps: [Step], audience: Audience, message: Siz
 // Returns what the audience sees in a value's place, and records the value if that's something
 // else.
 fn Ledger.present(edit self, value: Value, audience: Audience, message: Size) -> Span {
-  proved require not audience.omits(value.category)
-
   match audience.treatment(value.category) {
     :show => :value(value.expose())
     :mask => {

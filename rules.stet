@@ -257,3 +257,45 @@ spec fn same_shape(a: Piece, b: Piece) -> Bool {
 spec fn same_shapes(a: [Piece], b: [Piece]) -> Bool {
   a.size == b.size and every i in 0..a.size { same_shape(a[i], b[i]) }
 }
+
+// Whether two documents differ only in what the audience isn't to see. They have the same wording,
+// clauses and lists, and `pairs` has each two values that are kept in the same place. Nothing but
+// its category is asked of a value that's omitted, or removed with its clause.
+spec fn look_alike(
+  a: [Message],
+  b: [Message],
+  pairs: [(Value, Value)],
+  audience: Audience,
+) -> Bool {
+  a.size == b.size and are_interchangeable(pairs, audience) and every i in 0..a.size {
+    same_shapes(a[i].pieces, b[i].pieces)
+      and are_paired(a[i].choices(audience), b[i].choices(audience), pairs)
+  }
+}
+
+spec fn are_paired(a: [Step], b: [Step], pairs: [(Value, Value)]) -> Bool {
+  a.size == b.size and every i in 0..a.size {
+    if a[i] is :kept(x) and b[i] is :kept(y) { pairs.has((x, y)) }
+  }
+}
+
+// Only shown values need the same characters. Masked ones just have to repeat in the same places.
+spec fn are_interchangeable(pairs: [(Value, Value)], audience: Audience) -> Bool {
+  every (a, b) in pairs {
+    a.category == b.category and match audience.treatment(a.category) {
+      :show => a.expose() == b.expose()
+      :generalize(_) => a.description == b.description
+      :mask => every (other_a, other_b) in pairs { a.is_same_as(other_a) == b.is_same_as(other_b) }
+      :omit => true
+    }
+  }
+}
+
+// Whether two withheld lists differ only in their values' characters and descriptions.
+spec fn read_alike(a: [Withheld], b: [Withheld]) -> Bool {
+  a.size == b.size and every i in 0..a.size {
+    a[i].message == b[i].message
+      and a[i].fate == b[i].fate
+      and a[i].value.category == b[i].value.category
+  }
+}

@@ -148,7 +148,7 @@ proof fn same_selection(a: Piece, b: Piece, audience: Audience) {
   }
 }
 
-pub proof fn same_selections(a: [Piece], b: [Piece], audience: Audience) {
+proof fn same_selections(a: [Piece], b: [Piece], audience: Audience) {
   require same_shapes(a, b)
   claim same_steps(select_all(a, audience), select_all(b, audience))
 

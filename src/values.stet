@@ -69,6 +69,18 @@ pub fn StandIns.assign(edit self, value: Value) -> StandIn {
     }
   }
 
+  // A new value gets its category's next number, and nothing else changes.
+  spec is_new = (old self).number_of(value) is none
+  claim result.number == ((old self).number_of(value) else (old self).count_of(value.category) + 1)
+  claim every other: Value {
+    other.is_same_as(value) or @number_of(other) == (old self).number_of(other)
+  }
+
+  claim every kind: Category {
+    @count_of(kind)
+      == (old self).count_of(kind) + if is_new and kind == value.category { 1 } else { 0 }
+  }
+
   category = value.category
   identity = Identity { category, text: value.text }
   if @numbers.get(identity) is some(known) { return StandIn { category, number: known } }
@@ -83,3 +95,9 @@ pub spec fn StandIns.has_given(self, value: Value, stand_in: StandIn) -> Bool {
   stand_in.category == value.category
     and @numbers.get(Identity { category: value.category, text: value.text }) == stand_in.number
 }
+
+pub spec fn StandIns.number_of(self, value: Value) -> Int? {
+  @numbers.get(Identity { category: value.category, text: value.text })
+}
+
+pub spec fn StandIns.count_of(self, category: Category) -> Int { @counts.get(category) else 0 }
