@@ -80,9 +80,10 @@ fn Mender.is_in_emptied_quote(self) -> Bool {
   @seam is not none and @kept.last() is some(last) and last.kind is :opening and last.is_quote()
 }
 
-// Whether these tokens start with a mark and then a closing quote.
+// Whether these tokens start with a mark and then a closing quote, which has no mark of its own.
 fn ends_quote(rest: [Token]) -> Bool {
   [mark, quote, ..] = rest else return false
+  if rest.get(2)?.kind is some(:stop | :pause) { return false }
   mark.kind is :stop | :pause and quote.kind is :closing and quote.is_quote()
 }
 

@@ -46,6 +46,12 @@ test "brackets and quotes go when they're emptied" {
   expect rendered("Said \"{x} a\" and \"b {x}\" {x} \"c\".") == "Said \"a\" and \"b\" \"c\"."
 }
 
+test "a mark doesn't move out of emptied quotes if there's one after them" {
+  expect rendered("She asked \"{x}?\".") == "She asked."
+  expect rendered("She asked \"{x}?\", and left.") == "She asked, and left."
+  expect rendered("Did it say “{x}.”?") == "Did it say?"
+}
+
 test "a bracket never goes as a quote's partner" {
   expect rendered("The screen ({x}\") broke.") == "The screen (\") broke."
   expect rendered("Fed the dog ({x}' own) twice.") == "Fed the dog (' own) twice."
