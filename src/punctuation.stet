@@ -36,6 +36,12 @@ pub fn mend(spans: [Span]) -> Text {
 fn mend_line(line: Line) -> Line? {
   claim fixed_in_line(line) == if result is some(mended) { fixed_in_line(mended) } else { [] }
 
+  // If a line had no stray mark as it was written, it has none when its gaps have been closed.
+  spec bullet = if has_bullet(line) { 1 } else { 0 }
+  claim if result is some(mended) and is_clean(line.tokens[bullet..]) {
+    is_clean(mended.tokens[bullet..]) and mended.tokens.all(token => token.kind is not :gap)
+  }
+
   if not line.tokens.any(token => token.kind is :gap or token.inherits_capital) { return line }
 
   start = if has_bullet(line) { 1 } else { 0 }
@@ -63,8 +69,18 @@ type Mender { kept: List<Token> = [], seam: Text? = none, lost_capital: Bool = f
 
 fn Mender.add_all(edit self, take line: List<Token>) {
   claim @fixed() == (old self).fixed() + line.flat_map(fixed_in_token)
+  spec starts_clean = (old @kept).is_empty() and old @seam is none and is_clean(old line)
+  claim if starts_clean { is_clean(@kept) and is_clean_so_far(@kept) }
 
   for at in 0..line.size {
+    invariant if starts_clean {
+      is_clean_so_far(@kept) and (@seam is not none or not is_stray(@kept.last(), line.get(at)))
+    }
+
+    invariant if starts_clean {
+      every i in at..line.size { not is_stray(line[i], line.get(i + 1)) }
+    }
+
     invariant @fixed() + line[at..].flat_map(fixed_in_token)
       == (old self).fixed() + (old line).flat_map(fixed_in_token)
 
@@ -89,6 +105,15 @@ fn ends_quote(rest: [Token]) -> Bool {
 
 fn Mender.add(edit self, token: Token) {
   claim @fixed() == (old self).fixed() + fixed_in_token(token)
+  claim if is_clean_so_far(old @kept)
+      and (old @seam is not none or not is_stray((old @kept).last(), token)) {
+    is_clean_so_far(@kept)
+  }
+
+  claim @seam is not none
+    or (@kept.last() is some(last)
+      and last.kind == token.kind
+      and last.is_quote() == token.is_quote())
 
   if token.inherits_capital { @lost_capital = true }
   if @seam is none and token.kind is not :gap { return @keep(token) }
@@ -193,6 +218,9 @@ fn Mender.space_before(self, token: Token) -> Text {
 
 fn Mender.drop_pauses(edit self) {
   claim @fixed() == (old self).fixed()
+  claim @kept.is_prefix_of(old @kept) and @last_kind() is not some(:pause)
+  claim every token in (old @kept)[@kept.size..] { token.kind is :pause }
+  claim @seam == old @seam
 
   while @last_kind() is some(:pause) {
     decreases @kept.size
@@ -210,5 +238,32 @@ fn ends_sentence(kept: [Token]) -> Bool {
 }
 
 fn last_unquoted(kept: [Token]) -> read Token? { kept.last_where(token => not token.is_quote()) }
+
+// The claims above are written in terms of these definitions.
+
+// Whether two neighbors leave a mark with nothing to separate, end or enclose. Either is none at
+// its end of the line. A gap counts as the word that was there.
+spec fn is_stray(first: Token?, second: Token?) -> Bool {
+  match second?.kind {
+    some(:pause | :stop) => first?.kind is none | some(:opening | :pause | :stop)
+    some(:closing) => first?.kind is some(:pause)
+      or (first is some(a)
+        and second is some(b)
+        and a.kind is :opening
+        and a.is_quote() == b.is_quote())
+    none => first?.kind is some(:pause)
+    else => false
+  }
+}
+
+spec fn is_clean(line: [Token]) -> Bool {
+  every i in 0..=line.size { not is_stray(line.get(i - 1), line.get(i)) }
+}
+
+spec fn is_clean_so_far(kept: [Token]) -> Bool {
+  every i, token in kept {
+    token.kind is not :gap and not is_stray(kept.get(i - 1), token)
+  }
+}
 
 spec fn Mender.fixed(self) -> List<[u8]> { @kept.flat_map(fixed_in_token) }
