@@ -124,6 +124,22 @@ pub proof fn withheld_values_leave_no_trace(
   }
 }
 
+// Different stand-ins are spelled differently, even if a category's name ends in a number.
+pub proof fn stand_ins_read_differently(a: StandIn, b: StandIn) {
+  claim (spelled(a) == spelled(b)) == (a == b)
+
+  (a_name, b_name) = (a.category.name.bytes, b.category.name.bytes)
+  (a_digits, b_digits) = (signed_decimal(a.number), signed_decimal(b.number))
+  distinct_ints_print_differently(a.number, b.number)
+  if spelled(a) == spelled(b) {
+    // A number has no space in it, so the last space is in the same place in both.
+    prove not a_digits.has(' ') and not b_digits.has(' ')
+    prove spelled(a)[a_name.size] == ' ' and spelled(b)[b_name.size] == ' '
+    prove a_name.size == b_name.size
+    prove a_name == b_name and a_digits == b_digits
+  }
+}
+
 // What a version has withheld so far, and the stand-ins that it has given out.
 type Ledger { stand_ins: values.StandIns, withheld: List<Withheld> }
   claim every entry in @withheld {
