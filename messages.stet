@@ -57,6 +57,11 @@ pub fn Message.add(edit self, take more: Message) { @pieces.append(more.pieces) 
 // it answers for its own values, and can go without taking this one along. `depends_on` names
 // values that the clause makes no sense without, though it doesn't print them.
 pub fn clause(take body: Message, depends_on: [Value] = []) -> Message {
+  // It has all of its body, and depends on every value that was named, and no others.
+  claim result.pieces is [:clause(made)]
+    and made.pieces == body.pieces
+    and made.depends_on == depends_on.map(value => value.category)
+
   categories = depends_on.map(value => value.category)
   Message { pieces: [:clause(Clause { pieces: body.pieces, depends_on: categories })] }
 }
@@ -69,6 +74,16 @@ pub fn list(
   last_separator: Str = " and ",
   separator: Str = ", ",
 ) -> Message {
+  claim result.pieces is [:series(made)]
+    and made.separator == separator
+    and made.last_separator == last_separator
+    and made.items.size == items.size
+    and every at, item in items {
+      made.items[at] is :clause(inner)
+        and inner.pieces == item.pieces
+        and inner.depends_on.is_empty()
+    }
+
   var clauses = List<Piece>()
   for item in take items { clauses.append(clause(item).pieces) }
   Message { pieces: [:series(Series { items: clauses, separator, last_separator })] }

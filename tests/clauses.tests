@@ -29,6 +29,13 @@ test "a clause can depend on a value that it doesn't print" {
   expect rendered("Failed.{clause(" Look it up.", depends_on: [code])}") == "Failed. Look it up."
 }
 
+test "any one of the values that a clause depends on takes it along" {
+  var needed = [code, account.tag("A"), general.tag("B")]
+  expect rendered("Failed{clause(" badly", depends_on: needed)}.") == "Failed badly."
+  needed[each(0..3)] = host
+  expect rendered("Failed{clause(" badly", depends_on: needed)}.") == "Failed."
+}
+
 test "a clause that disappears uses up no stand-in" {
   lost = clause(" for {account.tag("A")} on {host}")
   expect rendered("Failed{lost}. Try {account.tag("B")}.") == "Failed. Try account 1."
