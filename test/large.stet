@@ -37,6 +37,10 @@ fn main() {
   for _ in 0..size { signs.add(" (#{hidden}'s)") }
   check("nothing but signs", [signs], "Start")
 
+  var quotes = untagged("Start")
+  for _ in 0..size { quotes.add(" {clause("{hidden}=")}\"{hidden}\"") }
+  check("nothing but quotes after gaps", [quotes], "Start")
+
   emptied: List<Message> = List.filled(size, "({clause("Call {hidden}")})")
   check("a list of emptied items", [list(emptied + ["wait"])], "Wait")
 

@@ -33,6 +33,8 @@ test "only one mark goes from each side, and no other symbol" {
 
 test "an 's that runs on into a longer word isn't a possessive" {
   expect rendered("a {x}'sé b") == "a 'sé b"
+  expect rendered("a {x}'s\u{301} b") == "a 's\u{301} b"
+  expect rendered("a {x}'s_id b") == "a 's_id b"
   expect rendered("a {x}'s{untagged("3")} b") == "a 's3 b"
   expect rendered("a {x}'s{shown.tag("ample")} b") == "a 'sample b"
 }

@@ -1,0 +1,77 @@
+// Tries each mark that the mending knows, so that none can drop out of its lists unnoticed.
+
+import audiences { clause, untagged }
+import ./helpers { omitted, rendered, shown }
+
+const x = omitted.tag("secret")
+
+// From the weakest to the strongest.
+const pauses: List<List<Text>> = [
+  [",", "，", "、"],
+  [" —", " –", " -", " --"],
+  [":", "："],
+  [";", "；"],
+]
+
+test "of any two pauses that meet, the stronger stays, or else the first" {
+  for first_rank, firsts in pauses {
+    for second_rank, seconds in pauses {
+      for first in firsts {
+        for second in seconds {
+          stronger = if second_rank > first_rank { second } else { first }
+          expect rendered("a{untagged(first)} {x}{untagged(second)} b") == "a{stronger} b"
+        }
+      }
+    }
+  }
+}
+
+test "every stop beats a pause, and goes with its sentence" {
+  stop = each(".", "!", "?", "…", "。", "！", "？")
+  expect rendered("Failed; {x}{untagged(stop)}") == "Failed{stop}"
+  expect rendered("Failed. {x}{untagged(stop)} Retry.") == "Failed. Retry."
+}
+
+test "a shown value can end a sentence" {
+  error = "Disk full{each(".", "!", "?")}"
+  expect rendered("{shown.tag(error)} {clause("Call {x}")}.") == error
+}
+
+test "every kind of bracket or quote goes when it's emptied, and stays when it isn't" {
+  pair = each(
+    "()",
+    "[]",
+    "\{}",
+    "<>",
+    "«»",
+    "（）",
+    "「」",
+    "『』",
+    "\"\"",
+    "''",
+    "``",
+    "“”",
+    "‘’",
+    "„“",
+  )
+  [open, close] = pair.char_list().map(c => "{c}") else panic("it's a pair")
+  expect rendered("a {untagged(open)}{x}{untagged(close)} b") == "a b"
+  expect rendered("a {untagged(open)}{x}, c, {x}{untagged(close)} b") == "a {open}c{close} b"
+}
+
+test "a bullet goes with its emptied line, but a number stays" {
+  bullet = untagged(each("-", "*", "•"))
+  expect rendered("a\n{bullet} {x}.\nb") == "a\nb"
+  expect rendered("a\n*{x}\n2. {x}\nb") == "a\n*\n2.\nb"
+}
+
+test "neither abbreviation calls for a capital" {
+  short = each("e.g.", "i.e.")
+  expect rendered("A bank, {untagged(short)} {x}, yours") == "A bank, {short} yours"
+}
+
+test "a single quote after a gap doesn't open if it can be an apostrophe or close German quotes" {
+  expect rendered("Bo's is „Ann{clause(" {x}")}'s“{clause(" {x}")}. It's ours.")
+    == "Bo's is „Ann's“. It's ours."
+  expect rendered("Er sagte ‚Nein {x}‘{clause(" zu {x}")}.") == "Er sagte ‚Nein‘."
+}
