@@ -2,7 +2,7 @@
 
 pub module
 
-part messages, selection, rendering, rules, proofs/selection, proofs/secrecy
+part messages, selection, rendering, rules, proofs/printing, proofs/selection, proofs/secrecy
 
 import type_parts { Nothing }
 import unicode

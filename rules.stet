@@ -1,5 +1,5 @@
 // Defines the words that the claims use. None of this runs. It's written from the README's rules,
-// and mustn't call the code that it judges.
+// and mustn't call the selection that it judges. The two share only `tokens.is_filler`.
 
 part of audiences
 
@@ -176,6 +176,7 @@ spec fn is_account_of(entries: [Withheld], choices: [Step], audience: Audience) 
   entries.size == unseen.size and every at, entry in entries { entry.records(unseen[at], audience) }
 }
 
+// Whether an entry has this value, and the fate that the policy gives it.
 spec fn Withheld.records(self, choice: Step, audience: Audience) -> Bool {
   treatment = audience.treatment(@value.category)
   match @fate {
@@ -215,28 +216,6 @@ spec fn is_among(parts: List<[u8]>, all: List<[u8]>) -> Bool {
   last = all.last() else return false
   (part == last and is_among(parts[..parts.size - 1], all[..all.size - 1]))
     or is_among(parts, all[..all.size - 1])
-}
-
-proof fn fewer_parts(text: [u8], all: List<[u8]>, parts: List<[u8]>) {
-  require tokens.has_in_order(text, all), is_among(parts, all)
-  decreases text.size + all.size
-  claim tokens.has_in_order(text, parts)
-
-  if parts.size > 0 and all.size > 0 {
-    last = all[all.size - 1]
-    rest = all[..all.size - 1]
-    if text.ends_with(last) and tokens.has_in_order(text[..text.size - last.size], rest) {
-      before = text[..text.size - last.size]
-      if is_among(parts, rest) {
-        fewer_parts(before, rest, parts)
-        tokens.more_text(before, parts, last)
-      } else {
-        fewer_parts(before, rest, parts[..parts.size - 1])
-      }
-    } else {
-      fewer_parts(text[..text.size - 1], all, parts)
-    }
-  }
 }
 
 // Whether two pieces differ only in their values' characters and descriptions.

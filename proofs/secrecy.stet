@@ -98,8 +98,5 @@ proof fn same_pairs(a: [Step], b: [Step], pairs: [(Value, Value)]) {
   claim a.filter(is_value).size == b.filter(is_value).size
   claim if are_paired(a.filter(is_value), b.filter(is_value), pairs) { are_paired(a, b, pairs) }
 
-  if a.size > 0 {
-    prove a.size == b.size and blank(a[a.size - 1]) == blank(b[a.size - 1])
-    same_pairs(a[..a.size - 1], b[..a.size - 1], pairs)
-  }
+  if a.size > 0 { same_pairs(a[..a.size - 1], b[..a.size - 1], pairs) }
 }

@@ -39,18 +39,6 @@ proof fn same_capital(a: Piece, b: Piece) {
   claim opens_with_capital(a) == opens_with_capital(b)
 
   unfold opens_with_capital
-  if a is :clause(x) and b is :clause(y) { same_first_capital(x.pieces, y.pieces) }
-  if a is :series(x) and b is :series(y) { same_first_capital(x.items, y.items) }
-}
-
-proof fn same_first_capital(a: [Piece], b: [Piece]) {
-  require same_shapes(a, b)
-  claim first_opens_with_capital(a) == first_opens_with_capital(b)
-
-  unfold first_opens_with_capital
-  prove every i in 0..a.size { opens_with_capital(a[i]) == opens_with_capital(b[i]) } by {
-    same_capital(a[i], b[i])
-  }
 }
 
 proof fn same_left(a: Piece, b: Piece, audience: Audience) {
@@ -85,7 +73,6 @@ proof fn same_removal(a: Piece, b: Piece) {
 
   same_categories(a, b)
   prove every i in 0..values_in(a).size { values_in(a)[i].category == values_in(b)[i].category }
-  prove every i in 0..values_in(a).size { blank(all_removed(a)[i]) == blank(all_removed(b)[i]) }
 }
 
 spec fn categories(all: [Value]) -> [Category] { all.map(value => value.category) }
@@ -95,6 +82,8 @@ proof fn same_categories(a: Piece, b: Piece) {
   claim categories(values_in(a)) == categories(values_in(b))
 
   if a is :clause(x) and b is :clause(y) { all_same_categories(x.pieces, y.pieces) }
+
+  // A list's items go the same way.
   if a is :series(x) and b is :series(y) { all_same_categories(x.items, y.items) }
 }
 
@@ -124,12 +113,6 @@ proof fn same_shielded(a: List<Step>, b: List<Step>) {
   claim same_steps(shielded(a), shielded(b))
 
   unfold shielded
-  prove a.size == b.size and every i in 0..a.size { blank(a[i]) == blank(b[i]) }
-  prove every i in 0..a.size { is_more_than_signs(a[i]) == is_more_than_signs(b[i]) }
-  prove a.any(is_more_than_signs) == b.any(is_more_than_signs)
-  edge: List<Step> = [:gap(Gap { of: :item })]
-  same_joined(edge, edge, a, b)
-  same_joined(edge + a, edge + b, edge, edge)
 }
 
 proof fn same_selection(a: Piece, b: Piece, audience: Audience) {
@@ -162,6 +145,16 @@ proof fn same_selections(a: [Piece], b: [Piece], audience: Audience) {
       select_all.given(a, audience).after(n).steps,
       select_all.given(b, audience).after(n).steps,
     )
+  } by {
+    // Each pass appends the same to both.
+    if n > 0 {
+      same_joined(
+        select_all.given(a, audience).after(n - 1).steps,
+        select_all.given(b, audience).after(n - 1).steps,
+        select(a[n - 1], audience),
+        select(b[n - 1], audience),
+      )
+    }
   }
 }
 
@@ -205,6 +198,7 @@ proof fn same_items(a: Series, b: Series, audience: Audience) {
     a.last_separator == b.last_separator
   claim same_steps(select_items(a, audience), select_items(b, audience))
 
+  // The same items stay in both lists.
   unfold select_items
   prove every i in 0..a.items.size {
     left_of(a.items[i], audience) == left_of(b.items[i], audience)
@@ -223,6 +217,8 @@ proof fn same_items(a: Series, b: Series, audience: Audience) {
 
   prove a.items.map(item => remains(item, audience)).count(left => left.is_enough_for_item())
     == b.items.map(item => remains(item, audience)).count(left => left.is_enough_for_item())
+
+  // So the two loops agree on each of their variables after every pass.
   prove select_items.given(a, audience).reaches(a.items.size)
     and select_items.given(b, audience).reaches(a.items.size)
   prove select_items.given(a, audience).after(0).to_come

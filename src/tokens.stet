@@ -34,9 +34,6 @@ pub fn split(spans: [Span]) -> List<Line> {
 
   var lines = List<Line>(), line = Line {}
   for at, span in spans {
-    invariant lines.flat_map(fixed_in_line) + fixed_in_line(line)
-      == spans[..at].flat_map(fixed_in_span)
-
     match span {
       :wording(text) => for c in text.chars {
         invariant lines.flat_map(fixed_in_line) + fixed_in_line(line)
@@ -67,7 +64,6 @@ pub fn join(lines: [Line]) -> Text {
 
     invariant has_in_order(text, earlier)
 
-    proof more_text(text, earlier, line.line_break)
     if at > 0 { text.add(line.line_break) }
     for done, token in line.tokens {
       spec parts = earlier + line.tokens[..done].flat_map(fixed_in_token)
@@ -77,20 +73,12 @@ pub fn join(lines: [Line]) -> Text {
       proof more_text(text, parts, token.space)
       text.add(token.space)
 
-      proof more_text(text, parts, " ")
-
       // Otherwise "account 1" and a "2" would read as another value's stand-in.
       if stand_in_end == text.size and starts_with_digit(token.text) { text.push(' ') }
-      proof {
-        more_text(text, parts, token.text)
-        one_more_part(text, parts, token.text)
-      }
-
       text.add(token.text)
       if token.kind is :stand_in { stand_in_end = text.size }
     }
 
-    proof more_text(text, earlier + fixed_in_line(line), line.trailing_space)
     text.add(line.trailing_space)
   }
 
@@ -160,8 +148,6 @@ fn read_in_context(tokens: [Token]) -> List<Token> {
 
   var settled = List<Token>(), open_quotes = List<Text>()
   for at, token in tokens {
-    invariant settled.flat_map(fixed_in_token) == tokens[..at].flat_map(fixed_in_token)
-
     open_quote = open_quotes.last() else ""
     kind = kind_in_context(settled.last(), token, tokens[at + 1..], open_quote)
     if token.is_quote() {
@@ -277,15 +263,10 @@ pub spec fn has_in_order(text: [u8], parts: List<[u8]>) -> Bool {
     or (text.size > 0 and has_in_order(text[..text.size - 1], parts))
 }
 
-pub proof fn more_text(text: [u8], parts: List<[u8]>, more: [u8]) {
+proof fn more_text(text: [u8], parts: List<[u8]>, more: [u8]) {
   require has_in_order(text, parts)
   decreases more.size
   claim has_in_order(text + more, parts)
 
   if more.size > 0 { more_text(text, parts, more[..more.size - 1]) }
-}
-
-proof fn one_more_part(text: [u8], parts: List<[u8]>, part: [u8]) {
-  require has_in_order(text, parts)
-  claim has_in_order(text + part, parts + [part])
 }
