@@ -7,6 +7,13 @@
   value. The other reading is that they touch the edge of a lost clause, its first or last item.
 - **What if a list's item is only a sign, and touches an omitted value outside the list?** It stays,
   as in "Pay in $ and €{x}", since taking it would strand the "and". An item that has more gives it up.
+- **Is a pause stray if it's left between a list's item and the word "and"?** Today it stays, so the
+  items `"a: {clause("{x}")}"` and `"b"` leave "a: and b", as that wording would outside a list. The
+  mending doesn't know where an item ends. Putting the pause in the clause avoids it.
+- **Does a stop inside brackets end the sentence?** Today it doesn't, since "(see b, etc.)" needs one
+  after it. So `"(See b.) {clause("Call {x}")}."` leaves "(See b.)." Putting the stop in the clause avoids it.
+- **Can I see an item that's only a shown value or a general phrase with no text?** It counts as seen
+  and gets its separator, since what stays is decided by categories alone.
 
 ## Rules that must always hold
 1. A value that's withheld from me puts none of its characters in my version.
@@ -35,5 +42,8 @@
 - If an omission takes a sentence's capital, or its opening words up to a comma, the next word is capitalized. That's never done to a value, a stand-in, a word such as "iPhone", or a word whose brackets or quotes open after the gap.
 - A sentence's capital is its first letter as written, past any spaces, opening brackets and quotes. It can be in a list's first item, but a capital in a later item isn't passed on.
 - A straight quote with a space on both sides is never read as opening, so `" {x} "` leaves its quotes. Curly ones go.
+- A straight quote right after a gap opens if text or another gap touches it, and another like it follows on the line. It doesn't if it could close the quotation that's open, or be an apostrophe.
+- A bracket and a quote are never an emptied pair, so `({x}")` leaves `(")`.
+- A stop or a pause at the end of emptied quotes moves out of them, unless there's already one after them.
 - A dot that doesn't run into a word counts as a full stop, even in an abbreviation. Only "e.g." and "i.e." are known not to call for a capital.
 - A category's name can't be blank. Making one that is panics.

@@ -93,18 +93,44 @@ Rendering takes time in proportion to a document's size times how deeply its cla
 sentences take under a second.
 
 ## What's proved
-- Rendering asks for a value's characters only if the policy shows its category. That leaves out the
-  comparing of masked values to number them, which the first test below covers.
+The claims on `render` are in rendering.stet, and the words that they use are defined in rules.stet.
+They're about calls that return, so they don't rule out running out of memory or stack.
+
+**Of the version that `render` returns:**
+- It doesn't depend on the characters of withheld values. Replace any that are omitted, generalized,
+  masked or removed with their clause, and each message's text and each entry's fate stay the same.
+  That's as long as the categories and the printed descriptions stay the same, and masked values
+  repeat in the same places. It says nothing of how long rendering takes.
+- Each message's text has its shown values, and the stand-ins and general phrases of its entries on
+  the withheld list, each exactly as it is and all in order. So mending never changes one.
+- Two masked values have the same stand-in exactly when they're equal, and different stand-ins are
+  spelled differently.
+- The withheld list has an entry for each place where a value isn't shown, and no others. Each has
+  its own message's index, and the fate that the policy and the clauses call for.
+
+**Of the steps on the way:**
 - A policy gives each category the treatment that it listed last, and omits the rest.
-- In a version's withheld list, two masked values have the same stand-in exactly when they're equal.
-- That list has every value that the policy doesn't show, in order, once for each place where it stands.
-- When a clause's own value or one of its `depends_on` is omitted, none of the clause's text is passed
-  on to be written, apart from whitespace.
+- `clause` and `list` keep all that they're given.
+- Rendering asks for a value's characters only if the policy shows its category, apart from comparing
+  masked values to number them.
+- When a clause's own value or one of its `depends_on` is omitted, or a list in it has no item left,
+  none of the clause's text is passed on to be mended, apart from whitespace.
+- All the wording outside lost clauses and items is passed on, whitespace aside, with a list's
+  separators only between the items that are left. Which characters are too little to keep an item is
+  only tested.
+- Once a line has been read as words and marks, mending leaves it no stray mark if it had none as it
+  was written. A stray mark is a pause or a stop at the start of the line or after a pause, a stop or
+  an opening bracket or quote, a pause at the end of the line or before a closing one, or an empty
+  pair of brackets or quotes. So a line that has `"hi,"` or `Inc.,` in its wording isn't covered.
 
 ## What's only tested
-- That the finished text doesn't change when the withheld values do, as long as equal ones stay equal.
-- That the text has the list's stand-ins, and that different stand-ins are spelled differently.
-- That nothing else disappears, that lists are joined and lost as described, and that a value which
-  goes with its clause is listed. Generated documents are compared with a plain model for these.
+- That the wording which is passed on reaches the finished text, and that nothing is added to it.
+  Generated documents, with separators of every kind, are compared with a plain model by their letters.
+- Reading text as words and marks, which marks stay, and the spaces and lines around a gap. Generated
+  prose, with nested clauses, lists, brackets and quotes, is compared with a model mark for mark.
+- That stand-ins count from 1 in order of appearance, and that a digit never runs into one.
 - Which signs and possessives go with an omitted value, which is also compared with a model.
-- Turning string literals into messages, passing capitals on, and all the mending of punctuation.
+- Passing capitals on, turning string literals into messages, printing an entry, and `text()`.
+- The time that large and deeply nested documents take is printed by test/large.stet, but has no limit.
+
+One rule is checked at run time: a category's name can't be blank.
