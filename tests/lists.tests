@@ -103,3 +103,23 @@ test "no omission beside a list takes an item that lost nothing" {
     expect rendered("{gap}{items}{gap}").contains("{mark} or b or {mark}")
   }
 }
+
+test "a gap at an item's edge doesn't join the item to its neighbor" {
+  name = clause("{x}")
+  expect rendered(list(["Ann: paid", "{name}: overdue", "Cy: paid"]))
+    == "Ann: paid, overdue and Cy: paid"
+  expect rendered(list(["owner: {name}", "Bo", "Cy"])) == "owner, Bo and Cy"
+  expect rendered("Ask {list(["Acme Inc.{clause(" ({x})")}", "banks", "shops"])}.")
+    == "Ask Acme Inc., banks and shops."
+}
+
+test "a gap at an item's edge leaves no mark beside the word \"and\"" {
+  name = clause("{x}")
+  expect rendered(list(["a: {name}", "b"])) == "a and b"
+  expect rendered(list(["a", "({name}): b"])) == "a and b"
+  expect rendered(list(["a", "{clause("Call {x}")}. Retry"])) == "a and Retry"
+}
+
+test "an item keeps a pause that it starts with, if the gap before that is outside it" {
+  expect rendered("Failed{clause(" on {x}")}{list([": a"])}") == "Failed: a"
+}
