@@ -102,6 +102,7 @@ fn between(open: Str, take body: Prose, close: Str) -> Prose {
   }
 }
 
+// Each item is finished by itself, so none of its separators meets one of the list's.
 fn listed(items: [Prose]) -> Prose {
   kept = items.filter(item => not item.has_omitted and not item.text().is_empty())
   var left = List<Left>()
@@ -110,7 +111,7 @@ fn listed(items: [Prose]) -> Prose {
       left.push(if at == kept.size - 1 { :words("and") } else { :separator(:comma) })
     }
 
-    left.extend(item.left)
+    left.push(:words(item.text()))
   }
 
   Prose { message: list(items.map(item => item.message)), left, has_omitted: kept.is_empty() }
@@ -200,6 +201,25 @@ test "that holds for every link between every two small terms, inside any bracke
       for link in links {
         pair = Phrase { first, rest: [(link, second)] }
         expect_sentence_as_modeled(Phrase { first: :wrapped(outer, pair), rest: [(link, first)] })
+      }
+    }
+  }
+}
+
+test "it holds for a gap at either edge of an item, in any place in a list" {
+  (mark, wrapper) = (each(Separator.all), each(Wrapper.all))
+  lost = Term.clause(alone(:omitted))
+  var items: List<Phrase> = [alone(:word)]
+  for gap in [lost, Term.wrapped(wrapper, alone(lost))] {
+    items.push(Phrase { first: gap, rest: [(:plain(mark), :word)] })
+    items.push(Phrase { first: :word, rest: [(:plain(mark), gap)] })
+  }
+
+  for a in items {
+    for b in items {
+      for c in items {
+        rest: List<(Link, Term)> = [(:plain(:space), :list([a, b, c])), (:plain(:space), :word)]
+        expect_sentence_as_modeled(Phrase { first: :word, rest })
       }
     }
   }
