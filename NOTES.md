@@ -7,9 +7,6 @@
   value. The other reading is that they touch the edge of a lost clause, its first or last item.
 - **What if a list's item is only a sign, and touches an omitted value outside the list?** It stays,
   as in "Pay in $ and €{x}", since taking it would strand the "and". An item that has more gives it up.
-- **Is a pause stray if it's left between a list's item and the word "and"?** Today it stays, so the
-  items `"a: {clause("{x}")}"` and `"b"` leave "a: and b", as that wording would outside a list. The
-  mending doesn't know where an item ends. Putting the pause in the clause avoids it.
 - **Does a stop inside brackets end the sentence?** Today it doesn't, since "(see b, etc.)" needs one
   after it. So `"(See b.) {clause("Call {x}")}."` leaves "(See b.)." Putting the stop in the clause avoids it.
 - **Can I see an item that's only a shown value or a general phrase with no text?** It counts as seen
@@ -35,6 +32,7 @@
 - `depends_on` looks only at whether the policy omits the value, and doesn't put it on the withheld list.
 - A clause with nothing left in it disappears too, and a list that was empty to begin with counts as omitted.
 - A list's item from which nothing was omitted stays, even if it's only punctuation or whitespace, and the mending leaves that punctuation alone. An empty clause in it isn't an omission, but an empty list is.
+- A list's item is mended at its edges as a line is at its ends, so its own marks never replace a separator.
 - Of two pauses that meet at a gap, a semicolon beats a colon, a colon a dash, and a dash a comma. A full stop beats all.
 - An `'s` runs on into a longer word if a letter, a digit, an accent or `_` is printed right after it.
 - Mending stays within a line. An emptied line goes with its punctuation and its `-`, `*` or `•`, but a numbered item keeps its number.

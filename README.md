@@ -121,7 +121,8 @@ They're about calls that return, so they don't rule out running out of memory or
 - Once a line has been read as words and marks, mending leaves it no stray mark if it had none as it
   was written. A stray mark is a pause or a stop at the start of the line or after a pause, a stop or
   an opening bracket or quote, a pause at the end of the line or before a closing one, or an empty
-  pair of brackets or quotes. So a line that has `"hi,"` or `Inc.,` in its wording isn't covered.
+  pair of brackets or quotes. So a line that has `"hi,"` or `Inc.,` in its wording isn't covered. A
+  pause right after a list's item isn't stray for following a stop.
 
 ## What's only tested
 - That the wording which is passed on reaches the finished text, and that nothing is added to it.

@@ -179,6 +179,7 @@ fn Ledger.present_all(edit self, steps: [Step], audience: Audience, message: Siz
       :kept(value) => spans.push(@present(value, audience, message))
       :removed(value) => @record_removal(value, audience, message)
       :gap(gap) => spans.push(:gap(gap))
+      :edge(edge) => spans.push(:edge(edge))
     }
   }
 

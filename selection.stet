@@ -5,8 +5,8 @@ part of audiences
 
 // A message for one audience, flattened into reading order. Every value is kept or removed, and
 // a gap marks each place where text is missing. The mending doesn't touch wording that's
-// `verbatim`.
-type Step = wording(Text) | verbatim(Text) | kept(Value) | removed(Value) | gap(Gap)
+// `verbatim`. Each item that stays in a list has an edge on either side.
+type Step = wording(Text) | verbatim(Text) | kept(Value) | removed(Value) | gap(Gap) | edge(Edge)
 
 fn select_all(pieces: [Piece], audience: Audience) -> List<Step> {
   claim keeps_nothing_omitted(result, audience)
@@ -107,20 +107,26 @@ fn as_item(take selected: List<Step>, left: Remains) -> List<Step> {
   claim result.filter(is_value) == selected.filter(is_value)
   claim result.flat_map(outline_of) == selected.flat_map(outline_of)
 
-  if left.has_content { return shielded(selected) }
+  if left.has_content { return between_edges(shielded(selected)) }
 
   var steps = List<Step>()
   for step in selected { steps.append(as_written(step)) }
 
-  steps
+  between_edges(steps)
+}
+
+fn between_edges(take item: List<Step>) -> List<Step> {
+  item.insert(0, :edge(:start))
+  item.push(:edge(:end))
+  item
 }
 
 // In "$ and €{price}", an omitted price would take the whole last item as its sign, and strand the
 // "and". So an item like that is kept from touching its neighbors.
 fn shielded(take item: List<Step>) -> List<Step> {
   if item.any(is_more_than_signs) { return item }
-  edge: List<Step> = [:gap(Gap { of: :item })]
-  edge + item + edge
+  shield: List<Step> = [:gap(Gap { of: :item })]
+  shield + item + shield
 }
 
 fn is_more_than_signs(step: Step) -> Bool {
@@ -128,7 +134,7 @@ fn is_more_than_signs(step: Step) -> Bool {
     :wording(text) | :verbatim(text) =>
       text.chars.any(c => not (signs.could_remove(c) or tokens.is_filler(c)))
     :kept(_) => true
-    :removed(_) | :gap(_) => false
+    :removed(_) | :gap(_) | :edge(_) => false
   }
 }
 

@@ -65,7 +65,13 @@ fn has_bullet(line: Line) -> Bool {
 // A line that's being mended. `seam` is set from a gap until the next token that's kept, and holds
 // the space to put before that token if it's a word. `lost_capital` says that an omission took a
 // capital letter, which passes to the next token that's kept if that word now starts the sentence.
-type Mender { kept: List<Token> = [], seam: Text? = none, lost_capital: Bool = false }
+// `item_start` is how many tokens were kept before the latest item that may start with a gap.
+type Mender {
+  kept: List<Token> = [],
+  seam: Text? = none,
+  lost_capital: Bool = false,
+  item_start: Size? = none,
+}
 
 fn Mender.add_all(edit self, take line: List<Token>) {
   claim @fixed() == (old self).fixed() + line.flat_map(fixed_in_token)
@@ -116,6 +122,11 @@ fn Mender.add(edit self, token: Token) {
       and last.is_quote() == token.is_quote())
 
   if token.inherits_capital { @lost_capital = true }
+
+  // A list's item is mended at its edges as a line is at its ends. Otherwise the colon of
+  // "{name}: overdue" would beat the comma before it, and join the item to its neighbor.
+  if token.edges.follows_item and @seam is not none { @drop_pauses() }
+  if token.edges.starts_item and token.kind is :gap | :opening { @item_start = @kept.size }
   if @seam is none and token.kind is not :gap { return @keep(token) }
 
   match token.kind {
@@ -131,9 +142,12 @@ fn Mender.add(edit self, token: Token) {
 fn Mender.add_pause(edit self, pause: Token) {
   // In "{name}, your card expired." the name stood where the capital belongs.
   if pause.text == "," and starts_sentence_after(@kept) { @lost_capital = true }
+  if @is_at_item_start() { return @drop(pause) }
 
+  // A list's separator is needed even after a stop, as in "Acme Inc., banks and shops".
+  follows_stop = last_unquoted(@kept)?.kind is some(:stop) and not pause.edges.follows_item
   last = @kept.last() else return @drop(pause)
-  if last.kind is :opening or last_unquoted(@kept)?.kind is some(:stop) { return @drop(pause) }
+  if last.kind is :opening or follows_stop { return @drop(pause) }
   if last.kind is :pause and strength(last) >= strength(pause) { return @drop(pause) }
   @drop_pauses()
   @keep(pause)
@@ -150,6 +164,7 @@ fn strength(pause: Token) -> Int {
 
 // A stop stays only if it has a sentence to end.
 fn Mender.add_stop(edit self, stop: Token) {
+  if @is_at_item_start() { return @drop(stop) }
   @drop_pauses()
   if @last_kind() is none | some(:opening) or ends_sentence(@kept) {
     @drop(stop)
@@ -229,6 +244,8 @@ fn Mender.drop_pauses(edit self) {
   }
 }
 
+fn Mender.is_at_item_start(self) -> Bool { @item_start == @kept.size }
+
 fn Mender.last_kind(self) -> Kind? { @kept.last()?.kind }
 
 // Whether the text so far ends with a stop, even one inside quotes or at the end of a shown value.
@@ -244,6 +261,11 @@ fn last_unquoted(kept: [Token]) -> read Token? { kept.last_where(token => not to
 // Whether two neighbors leave a mark with nothing to separate, end or enclose. Either is none at
 // its end of the line. A gap counts as the word that was there.
 spec fn is_stray(first: Token?, second: Token?) -> Bool {
+  // This is the separator after an item that ends with a stop.
+  if first?.kind is some(:stop) and second is some(next) {
+    if next.kind is :pause and next.edges.follows_item { return false }
+  }
+
   match second?.kind {
     some(:pause | :stop) => first?.kind is none | some(:opening | :pause | :stop)
     some(:closing) => first?.kind is some(:pause)

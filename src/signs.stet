@@ -11,12 +11,12 @@ pub fn remove(take spans: List<Span>) -> List<Span> {
 
   var joined = join_wording(spans)
   for at in 0..joined.size {
-    is_after_value = at > 0 and is_omitted_value(joined[at - 1])
-    next = joined.get(at + 1)
     :wording(text) = joined[at] else continue
+    previous = joined[..at].last_where(span => span is not :edge(_))
+    next = joined[at + 1..].first_where(span => span is not :edge(_))
 
     var rest = text[..]
-    if is_after_value { rest = without_ending(rest, next) }
+    if previous is some(span) and is_omitted_value(span) { rest = without_ending(rest, next) }
     if next is some(span) and is_omitted_value(span) { rest = without_sign(rest) }
     if rest.size < text.size { joined[at] = :wording(rest) }
   }
@@ -63,8 +63,8 @@ fn without_ending(text: Str, next: read Span?) -> Str {
   if text.decode_char(0) is some((c, size)) and (is_currency(c) or c == '%') { return text[size..] }
 
   rest = text.strip_prefix("'s") else text.strip_prefix("’s") else return text
-  following = if rest.is_empty() and next is some(:value(shown) | :stand_in(shown)) {
-    shown[..]
+  following = if rest.is_empty() and next is some(:wording(more) | :value(more) | :stand_in(more)) {
+    more[..]
   } else {
     rest
   }

@@ -3,7 +3,10 @@
 import unicode
 
 // A stretch of a rendered message. Only wording is split, since a value's punctuation is its own.
-pub type Span = wording(Text) | value(Text) | stand_in(Text) | gap(Gap)
+pub type Span = wording(Text) | value(Text) | stand_in(Text) | gap(Gap) | edge(Edge)
+
+// Where one of a list's items starts or ends.
+pub type Edge = start | end
 
 // Where something was removed. It `took_capital` if that began with wording in upper case.
 pub data Gap { of: Loss, took_capital: Bool = false }
@@ -18,15 +21,25 @@ pub type Kind = word | value | stand_in | gap | pause | stop | opening | closing
 
 // `space` is the whitespace that comes before the token. It `inherits_capital` if it stands where
 // an omission took one.
-pub data Token { space: Text, kind: Kind, text: Text, inherits_capital: Bool = false }
+pub data Token {
+  space: Text,
+  kind: Kind,
+  text: Text,
+  inherits_capital: Bool = false,
+  edges: Edges = Edges {},
+}
+
+// The edges of a list's items that come right before a token.
+pub data Edges { follows_item: Bool = false, starts_item: Bool = false }
 
 // `line_break` is the one before this line, and is empty for the first. `trailing_capital` is one
-// that was lost after the last token, and like `trailing_space`, it goes to the next that's added.
+// that was lost after the last token. Like all that's trailing, it goes to the next that's added.
 pub data Line {
   line_break: Text = "",
   tokens: List<Token> = [],
   trailing_space: Text = "",
   trailing_capital: Bool = false,
+  trailing_edges: Edges = Edges {},
 }
 
 pub fn split(spans: [Span]) -> List<Line> {
@@ -47,6 +60,8 @@ pub fn split(spans: [Span]) -> List<Line> {
         if gap.took_capital { line.trailing_capital = true }
         if gap.of is not :item { line.add_token(:gap, "") }
       }
+      :edge(:start) => line.trailing_edges.starts_item = true
+      :edge(:end) => line.trailing_edges = Edges { follows_item: true }
     }
   }
 
@@ -97,7 +112,8 @@ fn end_line(edit line: Line) -> Line {
 fn Line.add_token(edit self, kind: Kind, text: Str) {
   space = replace(edit @trailing_space, "")
   inherits_capital = replace(edit @trailing_capital, false)
-  @tokens.push(Token { space, kind, text, inherits_capital })
+  edges = replace(edit @trailing_edges, Edges {})
+  @tokens.push(Token { space, kind, text, inherits_capital, edges })
 }
 
 fn Line.add_char(edit self, c: Char) {
@@ -108,7 +124,11 @@ fn Line.add_char(edit self, c: Char) {
   // Each bracket or quote is a token, but a run such as "?!" or "::" is just one.
   kind = usual_kind(c)
   if kind is :word | :pause | :stop and @trailing_space.is_empty() {
-    if edit @tokens.last() is some(last) and last.kind == kind { return last.text.push_char(c) }
+    if edit @tokens.last() is some(last) and last.kind == kind {
+      last.text.push_char(c)
+      @trailing_edges = Edges {}
+      return
+    }
   }
 
   @add_token(kind, "{c}")
