@@ -163,3 +163,18 @@ test "no three-part sentence is left with stray punctuation" {
     }
   }
 }
+
+test "a mark that only looks like an opening doesn't take the punctuation after it" {
+  expect rendered("Latency was low (<{x}). Retry.") == "Latency was low (<). Retry."
+  expect rendered("Expected <{x}, got 5.") == "Expected <, got 5."
+  expect rendered("Expected '('{clause(" in {x}")}, got ';'.") == "Expected '(', got ';'."
+  expect rendered("Type \"yes \"{clause(" in {x}")}. Retry.") == "Type \"yes \". Retry."
+  expect rendered("It failed :({clause(" on {x}")} sorry.") == "It failed :( sorry."
+}
+
+test "brackets pair only with their own kind, even across lines" {
+  expect rendered("Low (<{x}) or high (>{x}).") == "Low (<) or high (>)."
+  expect rendered("Expected <{x}, got a->b.") == "Expected <, got a->b."
+  expect rendered("Out of range [{x}, {x}).") == "Out of range."
+  expect rendered("Failed ({x}, on a\nor b).") == "Failed (on a\nor b)."
+}
