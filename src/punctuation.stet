@@ -119,7 +119,7 @@ fn Mender.add(edit self, token: Token) {
   claim @seam is not none
     or (@kept.last() is some(last)
       and last.kind == token.kind
-      and last.is_quote() == token.is_quote())
+      and (last.kind is :word or last.text == token.text))
 
   if token.inherits_capital { @lost_capital = true }
 
@@ -184,7 +184,7 @@ fn Mender.add_closing(edit self, closing: Token) {
 
 // A bracket and a quote aren't a pair, or the inch mark of `({x}")` would take the bracket along.
 fn is_pair(first: Token, closing: Token) -> Bool {
-  first.kind is :opening and first.is_quote() == closing.is_quote()
+  first.kind is :opening and first.family() == closing.family()
 }
 
 fn Mender.add_word(edit self, word: Token) {
@@ -272,7 +272,7 @@ spec fn is_stray(first: Token?, second: Token?) -> Bool {
       or (first is some(a)
         and second is some(b)
         and a.kind is :opening
-        and a.is_quote() == b.is_quote())
+        and a.family() == b.family())
     none => first?.kind is some(:pause)
     else => false
   }

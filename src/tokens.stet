@@ -67,6 +67,10 @@ pub fn split(spans: [Span]) -> List<Line> {
 
   lines.push(line)
   for edit each in lines { each.tokens = read_in_context(each.tokens) }
+
+  var closings = Map<Family, Int>()
+  for edit each in reverse lines { each.tokens = settle_openings(each.tokens, edit closings) }
+
   lines
 }
 
@@ -159,7 +163,35 @@ pub fn is_filler(c: Char) -> Bool {
 pub fn can_lead_sentence(c: Char) -> Bool { c.is_space() or usual_kind(c) is :opening }
 
 pub fn Token.is_quote(self) -> Bool {
-  @kind is :opening | :closing and @text is "\"" | "'" | "`" | "“" | "”" | "‘" | "’" | "„"
+  @kind is :opening | :closing and @family() is :single_quote | :double_quote
+}
+
+// A bracket or a quote pairs only with one of its own family. "[0, 1)" and "`a'" are pairs.
+pub type Family = bracket | angle_bracket | single_quote | double_quote
+
+pub fn Token.family(self) -> Family {
+  match @text {
+    "<" | ">" => :angle_bracket
+    "'" | "`" | "‘" | "’" => :single_quote
+    "\"" | "“" | "”" | "„" => :double_quote
+    else => :bracket
+  }
+}
+
+// An opening that nothing closes is just a symbol, as in "<5" or ":(". This works backward, and
+// `closings` counts the later ones that have no partner yet.
+fn settle_openings(take tokens: List<Token>, edit closings: Map<Family, Int>) -> List<Token> {
+  claim result.flat_map(fixed_in_token) == (old tokens).flat_map(fixed_in_token)
+
+  for edit token in reverse tokens {
+    if token.kind is :closing { closings.increment(token.family()) }
+    if token.kind is :opening {
+      edit unpaired = closings.get_or_insert(token.family(), 0)
+      if unpaired > 0 { unpaired -= 1 } else { token.kind = :word }
+    }
+  }
+
+  tokens
 }
 
 // Settles each token's kind, and makes one word of something like "config.yaml".
@@ -234,9 +266,13 @@ fn kind_in_context(previous: read Token?, token: Token, rest: [Token], open_quot
     :word if token.text is "-" | "--" and is_spaced and previous is not none and touching is none =>
       :pause
     :opening if token.text == "<" and touching is none => :word
-    :closing if token.text == ">" and is_spaced => :word
+    :closing if token.text == ">" and (is_spaced or starts_arrow(previous)) => :word
     else => token.kind
   }
+}
+
+fn starts_arrow(token: read Token?) -> Bool {
+  token is some(shaft) and shaft.kind is :word and shaft.text.last_bytes(1) is "-" | "="
 }
 
 // A gap hides whether the quote after it starts a word, so this goes by what the quote is
