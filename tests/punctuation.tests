@@ -178,3 +178,22 @@ test "brackets pair only with their own kind, even across lines" {
   expect rendered("Out of range [{x}, {x}).") == "Out of range."
   expect rendered("Failed ({x}, on a\nor b).") == "Failed (on a\nor b)."
 }
+
+test "the brackets and quotes of other languages go when they're emptied" {
+  expect rendered("Konto »{x}« oder ‚{x}‘ fehlt.") == "Konto oder fehlt."
+  expect rendered("文件《{x}》不存在【{x}】。") == "文件不存在。"
+  expect rendered("Er sagte »Nein«{clause(" zu {x}")}. Dann »Ja«.") == "Er sagte »Nein«. Dann »Ja«."
+}
+
+test "emptied quotes go even if no space comes before them" {
+  expect rendered("文件\"{x}\"不存在，文件‘{x}’不存在。") == "文件不存在，文件不存在。"
+  expect rendered("Run `sync --name=\"{x}\"` now.") == "Run `sync --name=` now."
+  expect rendered("Try \"a\"/\"{x}\".") == "Try \"a\"/."
+}
+
+test "an inch mark or an apostrophe doesn't open a quotation" {
+  inches: Message = "{shown.tag("5")}\"{clause(" on {x}")} by 6\"{clause(" on {x}")} by 7\""
+  expect rendered(inches) == "5\" by 6\" by 7\""
+  expect rendered("Les dossiers d'{x}, d'{x} et de l'équipe'.")
+    == "Les dossiers d', d' et de l'équipe'."
+}
