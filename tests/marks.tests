@@ -1,6 +1,7 @@
 // Tries each mark that the mending knows, so that none can drop out of its lists unnoticed.
 
 import audiences { clause, untagged }
+import unicode
 import ./helpers { omitted, rendered, shown }
 
 const x = omitted.tag("secret")
@@ -37,26 +38,37 @@ test "a shown value can end a sentence" {
   expect rendered("{shown.tag(error)} {clause("Call {x}")}.") == error
 }
 
+// Besides these quotes, Unicode says what a bracket is.
+const quotes: List<Text> = [
+  "\"\"", "''", "``", "“”", "‘’", "„“", "„”", "‚‘", "«»", "»«", "‹›", "›‹",
+]
+
+// A closing bracket comes one or two places after its opening one.
+fn brackets() -> List<Text> {
+  var pairs: List<Text> = ["<>"]
+  for code in 0..0xfffe {
+    open = Char.of(u32(code)) else continue
+    if unicode.category(open) is not :open_punctuation or open is '‚' | '„' { continue }
+    after = [1, 2].filter_map(step => Char.of(u32(code + step)))
+    if after.first_where(c => unicode.category(c) is :close_punctuation) is some(close) {
+      pairs.push("{open}{close}")
+    }
+  }
+
+  pairs
+}
+
 test "every kind of bracket or quote goes when it's emptied, and stays when it isn't" {
-  pair = each(
-    "()",
-    "[]",
-    "\{}",
-    "<>",
-    "«»",
-    "（）",
-    "「」",
-    "『』",
-    "\"\"",
-    "''",
-    "``",
-    "“”",
-    "‘’",
-    "„“",
-  )
-  [open, close] = pair.char_list().map(c => "{c}") else panic("it's a pair")
-  expect rendered("a {untagged(open)}{x}{untagged(close)} b") == "a b"
-  expect rendered("a {untagged(open)}{x}, c, {x}{untagged(close)} b") == "a {open}c{close} b"
+  (before, after) = each(("a ", " b"), ("文件", "不"), ("a/", "/b"), ("a=", " b"), ("(a ", ")"))
+  pairs = brackets() + quotes
+  expect pairs.size > 80
+  for pair in pairs {
+    [open, close] = pair.char_list().map(c => untagged("{c}")) else panic("it's a pair")
+    (start, end) = (untagged(before), untagged(after))
+    expect rendered("{start}{open}{x}{close}{end}") == before.trim_end() + after
+    expect rendered("{start}{open}{x}, c, {x}{close}{clause(" on {x}")}{end}")
+      == rendered("{start}{open}c{close}{end}")
+  }
 }
 
 test "a bullet goes with its emptied line, but a number stays" {

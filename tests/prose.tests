@@ -24,6 +24,7 @@ table Wrapper | open: Str | close: Str {
   single      | "'"       | "'"
   curly       | "“"       | "”"
   german      | "„"       | "“"
+  guillemets  | "»"       | "«"
 }
 
 table Stop | written: Str {
