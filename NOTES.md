@@ -40,8 +40,8 @@
 - If an omission takes a sentence's capital, or its opening words up to a comma, the next word is capitalized. That's never done to a value, a stand-in, a word such as "iPhone", or a word whose brackets or quotes open after the gap.
 - A sentence's capital is its first letter as written, past any spaces, opening brackets and quotes. It can be in a list's first item, but a capital in a later item isn't passed on.
 - A straight quote with a space on both sides is never read as opening, so `" {x} "` leaves its quotes. Curly ones go.
-- A straight quote right after a gap opens if text or another gap touches it, and another like it follows on the line. It doesn't if it could close the quotation that's open, or be an apostrophe.
-- An emptied pair is two brackets, `<` and `>`, two single quotes or two double ones, so `({x}")` leaves `(")`.
+- A straight quote with no space before it opens if text or a gap comes right after it, and another like it follows on the line. It doesn't if it could close the quotation that's open, or be an apostrophe or an inch mark, as any can that follows a value.
+- An emptied pair is two brackets, `<` and `>`, or two single quotes, double quotes or guillemets, so `({x}")` leaves `(")`.
 - An opening bracket or quote that nothing later in its message closes is read as a word, so `(<{x})` leaves `(<)`. So is the `>` of an arrow.
 - A stop or a pause at the end of emptied quotes moves out of them, unless there's already one after them.
 - A dot that doesn't run into a word counts as a full stop, even in an abbreviation. Only "e.g." and "i.e." are known not to call for a capital.

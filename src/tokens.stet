@@ -143,37 +143,41 @@ fn usual_kind(c: Char) -> Kind {
   match c {
     ',' | ';' | ':' | '—' | '–' | '、' | '，' | '；' | '：' => :pause
     '.' | '!' | '?' | '…' | '。' | '！' | '？' => :stop
-    '(' | '[' | '{' | '<' | '«' | '（' | '「' | '『' => :opening
-    ')' | ']' | '}' | '>' | '»' | '）' | '」' | '』' => :closing
-    '"' | '\'' | '`' | '“' | '”' | '‘' | '’' | '„' => :opening
-    else => :word
+    '"' | '\'' | '`' | '“' | '”' | '‘' | '’' | '«' | '»' | '‹' | '›' => :opening
+    '<' => :opening
+    '>' => :closing
+    else => match unicode.category(c) {
+      :open_punctuation => :opening
+      :close_punctuation => :closing
+      else => :word
+    }
   }
 }
 
 // Whether a character says nothing by itself: it's whitespace, one of the marks above, or any other
-// dash, bracket or quote.
+// dash or quote.
 pub fn is_filler(c: Char) -> Bool {
   c.is_space()
     or usual_kind(c) is not :word
-    or unicode.category(c) is :dash_punctuation | :open_punctuation | :close_punctuation
-    or unicode.category(c) is :initial_punctuation | :final_punctuation
+    or unicode.category(c) is :dash_punctuation | :initial_punctuation | :final_punctuation
 }
 
 // Whether a character can come before a sentence's first letter.
 pub fn can_lead_sentence(c: Char) -> Bool { c.is_space() or usual_kind(c) is :opening }
 
 pub fn Token.is_quote(self) -> Bool {
-  @kind is :opening | :closing and @family() is :single_quote | :double_quote
+  @kind is :opening | :closing and @family() is :single_quote | :double_quote | :guillemet
 }
 
 // A bracket or a quote pairs only with one of its own family. "[0, 1)" and "`a'" are pairs.
-pub type Family = bracket | angle_bracket | single_quote | double_quote
+pub type Family = bracket | angle_bracket | single_quote | double_quote | guillemet
 
 pub fn Token.family(self) -> Family {
   match @text {
     "<" | ">" => :angle_bracket
-    "'" | "`" | "‘" | "’" => :single_quote
+    "'" | "`" | "‘" | "’" | "‚" => :single_quote
     "\"" | "“" | "”" | "„" => :double_quote
+    "«" | "»" | "‹" | "›" => :guillemet
     else => :bracket
   }
 }
@@ -236,27 +240,25 @@ fn kind_in_context(previous: read Token?, token: Token, rest: [Token], open_quot
   is_spaced = not token.space.is_empty()
 
   if token.is_quote() {
+    if token.family() is :guillemet { return guillemet_kind(token.text, touching, open_quote) }
+
     starts_word =
       is_spaced or previous is none or (previous is some(before) and leads_in(before, is_quoting))
     if starts_word and touching is not none { return :opening }
 
-    if previous?.kind is some(:gap) and touching is some(kind) {
-      if opens_after_gap(token.text, kind, rest, open_quote) { return :opening }
+    if previous is some(before) and touching is some(kind) {
+      if opens_without_space(before, token.text, kind, rest, open_quote) { return :opening }
     }
 
     // These show by their shape that they open, even if a space follows. But in German they close,
     // and may do so right after a comma.
-    has_opening_shape = token.text is "“" | "‘" | "„" and open_quote != "„"
+    has_opening_shape = token.text is "“" | "‘" | "„" | "‚" and open_quote is not "„" | "‚"
     if has_opening_shape and (is_spaced or previous?.kind is none | some(:opening)) {
       return :opening
     }
 
-    // This one opens a quotation in Chinese, which has no spaces, but it closes one in German.
-    if token.text == "“" and has_opening_shape and (runs_into_word or touching is some(:gap)) {
-      return :opening
-    }
-
-    return if runs_into_word and token.text is "'" | "’" { :word } else { :closing }
+    is_apostrophe = token.text is "'" | "’" and runs_into_word and can_follow_apostrophe(rest[0])
+    return if is_apostrophe { :word } else { :closing }
   }
 
   match token.kind {
@@ -275,21 +277,56 @@ fn starts_arrow(token: read Token?) -> Bool {
   token is some(shaft) and shaft.kind is :word and shaft.text.last_bytes(1) is "-" | "="
 }
 
-// A gap hides whether the quote after it starts a word, so this goes by what the quote is
-// `touching` on its other side, and by whether there's one to close it.
-fn opens_after_gap(quote: Str, touching: Kind, rest: [Token], open_quote: Str) -> Bool {
+// French writes « a » and German writes »a«, so this goes by the one that's open.
+fn guillemet_kind(mark: Str, touching: Kind?, open_quote: Str) -> Kind {
+  if mark is "«" | "‹" {
+    return if open_quote is "»" | "›" { :closing } else { :opening }
+  }
+
+  if open_quote is "«" | "‹" or touching is none | some(:pause | :stop | :closing) {
+    :closing
+  } else {
+    :opening
+  }
+}
+
+// A quote can open with no space before it, as it does in Chinese or after a gap. This goes by what
+// it's `touching` on its other side, and by whether there's one to close it.
+fn opens_without_space(
+  before: Token,
+  quote: Str,
+  touching: Kind,
+  rest: [Token],
+  open_quote: Str,
+) -> Bool {
   runs_into_word = touching is :word | :value | :stand_in
   if not (runs_into_word or touching is :gap | :opening) { return false }
 
   match quote {
-    "„" => true
+    "„" | "‚" => true
     "“" => open_quote != "„"
-    "‘" => runs_into_word
-    "'" if runs_into_word => false
-    "'" | "\"" | "`" => quote != open_quote and rest.any(later => later.text == quote)
+    "‘" => open_quote != "‚"
+    "'" if runs_into_word and before.kind is not :word => false
+    "'" | "\"" | "`" => quote != open_quote
+      and not could_belong_to(before, quote)
+      and rest.any(later => later.text == quote)
     else => false
   }
 }
+
+// Whether a quote could be the inch mark or the apostrophe of what comes before it.
+fn could_belong_to(before: Token, quote: Str) -> Bool {
+  if before.kind is :value | :stand_in { return true }
+  last = before.text.chars.last() else return false
+  if quote == "'" { takes_apostrophe(last) } else { last.is_digit() }
+}
+
+fn can_follow_apostrophe(token: Token) -> Bool {
+  token.kind is not :word or (token.text.decode_char(0) is some((c, _)) and takes_apostrophe(c))
+}
+
+// Beside a Chinese character or a symbol, the same mark is a quote.
+fn takes_apostrophe(c: Char) -> Bool { c.is_digit() or unicode.is_lower(c) or unicode.is_upper(c) }
 
 // Whether a quotation can start right after this token, as it does in `key="value"` and `a,"b"`.
 fn leads_in(token: Token, is_quoting: Bool) -> Bool {
