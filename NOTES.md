@@ -7,8 +7,8 @@
   value. The other reading is that they touch the edge of a lost clause, its first or last item.
 - **What if a list's item is only a sign, and touches an omitted value outside the list?** It stays,
   as in "Pay in $ and €{x}", since taking it would strand the "and". An item that has more gives it up.
-- **Does a stop inside brackets end the sentence?** Today it doesn't, since "(see b, etc.)" needs one
-  after it. So `"(See b.) {clause("Call {x}")}."` leaves "(See b.)." Putting the stop in the clause avoids it.
+- **Does a stop inside brackets end the sentence?** Only if a space and a lost capital come after it,
+  since "(see b, etc.)" needs another. So `"(See b.) {x}."` leaves "(See b.)." Putting the stop in a clause avoids it.
 - **Can I see an item that's only a shown value or a general phrase with no text?** It counts as seen
   and gets its separator, since what stays is decided by categories alone.
 
@@ -44,5 +44,6 @@
 - An emptied pair is two brackets, `<` and `>`, or two single quotes, double quotes or guillemets, so `({x}")` leaves `(")`.
 - An opening bracket or quote that nothing later in its message closes is read as a word, so `(<{x})` leaves `(<)`. So is the `>` of an arrow.
 - A stop or a pause at the end of emptied quotes moves out of them, unless there's already one after them.
-- A dot that doesn't run into a word counts as a full stop, even in an abbreviation. Only "e.g." and "i.e." are known not to call for a capital.
+- A stop at the end of a shown value takes the place of a full stop, or of the same mark, after a gap. Any other stop stays, unless a space and a lost capital come between. A pause always stays.
+- In the wording, a dot that doesn't run into a word counts as a full stop, even in an abbreviation. Only "e.g." and "i.e." are known not to call for a capital.
 - A category's name can't be blank. Making one that is panics.

@@ -141,7 +141,10 @@ fn Mender.add(edit self, token: Token) {
 // Of two pauses that meet, the stronger stays.
 fn Mender.add_pause(edit self, pause: Token) {
   // In "{name}, your card expired." the name stood where the capital belongs.
-  if pause.text == "," and starts_sentence_after(@kept) { @lost_capital = true }
+  if pause.text == "," and starts_sentence_after(@kept, past_brackets: false) {
+    @lost_capital = true
+  }
+
   if @is_at_item_start() { return @drop(pause) }
 
   // A list's separator is needed even after a stop, as in "Acme Inc., banks and shops".
@@ -166,11 +169,17 @@ fn strength(pause: Token) -> Int {
 fn Mender.add_stop(edit self, stop: Token) {
   if @is_at_item_start() { return @drop(stop) }
   @drop_pauses()
-  if @last_kind() is none | some(:opening) or ends_sentence(@kept) {
+  if @last_kind() is none | some(:opening) or @has_ended_sentence() or @is_redundant(stop) {
     @drop(stop)
   } else {
     @keep(stop)
   }
+}
+
+// A value's own stop does for a full stop, but "Did you pay Acme Inc.?" still needs its mark.
+fn Mender.is_redundant(self, stop: Token) -> Bool {
+  final_stop(@kept, past_brackets: false) is some(own)
+    and (stop.text is "." | "。" or stop.text == "{own}")
 }
 
 // Brackets or quotes with nothing left in them go too, which widens the gap.
@@ -200,16 +209,16 @@ fn capitalized(word: Str) -> Text {
   Text.from_chars(chars)
 }
 
-fn starts_sentence_after(kept: [Token]) -> Bool {
+fn starts_sentence_after(kept: [Token], past_brackets: Bool) -> Bool {
   // A stop after one of these is an abbreviation's.
   if kept is [.., word, _] and word.text is "e.g" | "i.e" { return false }
-  kept.is_empty() or ends_sentence(kept)
+  kept.is_empty() or final_stop(kept, past_brackets) is not none
 }
 
 // Whether the next word would be its sentence's first, even if brackets or quotes open before it.
 fn Mender.awaits_first_word(self) -> Bool {
   last = @kept.find_last_where(token => token.kind is not :opening) else return true
-  starts_sentence_after(@kept[..last + 1])
+  starts_sentence_after(@kept[..last + 1], past_brackets: true)
 }
 
 fn Mender.keep(edit self, take token: Token) {
@@ -248,10 +257,19 @@ fn Mender.is_at_item_start(self) -> Bool { @item_start == @kept.size }
 
 fn Mender.last_kind(self) -> Kind? { @kept.last()?.kind }
 
-// Whether the text so far ends with a stop, even one inside quotes or at the end of a shown value.
-fn ends_sentence(kept: [Token]) -> Bool {
-  last = last_unquoted(kept) else return false
-  last.kind is :stop or (last.kind is :value and last.text.last_bytes(1) is "." | "!" | "?")
+// Whether a sentence ended before the gap. A stop in brackets or in a shown value is often just an
+// abbreviation's, so it counts only if a space and a lost capital come after it.
+fn Mender.has_ended_sentence(self) -> Bool {
+  if last_unquoted(@kept)?.kind is some(:stop) { return true }
+  @lost_capital and @seam != "" and final_stop(@kept, past_brackets: true) is not none
+}
+
+// The stop that the text so far ends with, even one inside quotes or at the end of a shown value.
+fn final_stop(kept: [Token], past_brackets: Bool) -> Char? {
+  last = try kept.last_where(
+    token => not (token.is_quote() or (past_brackets and token.kind is :closing))
+  )
+  if last.kind is :stop | :value { tokens.final_stop(last.text, past_brackets) } else { none }
 }
 
 fn last_unquoted(kept: [Token]) -> read Token? { kept.last_where(token => not token.is_quote()) }

@@ -165,6 +165,16 @@ pub fn is_filler(c: Char) -> Bool {
 // Whether a character can come before a sentence's first letter.
 pub fn can_lead_sentence(c: Char) -> Bool { c.is_space() or usual_kind(c) is :opening }
 
+// The stop that a text ends with, apart from whitespace and quotes.
+pub fn final_stop(text: Str, past_brackets: Bool) -> Char? {
+  (rest, _) = unicode.split_suffix_where(
+    text,
+    c => c.is_space() or usual_kind(c) is :opening or (past_brackets and usual_kind(c) is :closing),
+  )
+  last = try rest.last_bytes(4).chars.last()
+  if usual_kind(last) is :stop { last } else { none }
+}
+
 pub fn Token.is_quote(self) -> Bool {
   @kind is :opening | :closing and @family() is :single_quote | :double_quote | :guillemet
 }
@@ -264,7 +274,9 @@ fn kind_in_context(previous: read Token?, token: Token, rest: [Token], open_quot
   match token.kind {
     // The marks in ".env", "3.5" and "https://" aren't punctuation.
     :stop | :pause
-      if runs_into_word and token.text.bytes.all(byte => byte is '.' | ':' | '!' | '?') => :word
+      if runs_into_word
+        and starts_visibly(rest[0].text)
+        and token.text.bytes.all(byte => byte is '.' | ':' | '!' | '?') => :word
     :word if token.text is "-" | "--" and is_spaced and previous is not none and touching is none =>
       :pause
     :opening if token.text == "<" and touching is none => :word
@@ -272,6 +284,9 @@ fn kind_in_context(previous: read Token?, token: Token, rest: [Token], open_quot
     else => token.kind
   }
 }
+
+// A value can be empty, or have whitespace of its own.
+fn starts_visibly(text: Str) -> Bool { text.decode_char(0) is some((c, _)) and not c.is_space() }
 
 fn starts_arrow(token: read Token?) -> Bool {
   token is some(shaft) and shaft.kind is :word and shaft.text.last_bytes(1) is "-" | "="

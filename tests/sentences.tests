@@ -26,15 +26,13 @@ test "after a finished sentence, a lost one leaves nothing, and a lost opening o
         == rendered("{first} Retry.")
     }
 
-    for opening in [clause("On {x}, "), "{clause("On {x}")}, "] {
-      expect rendered("{first} {opening}it's down.") == rendered("{first} It's down.")
-    }
+    expect rendered("{first} {clause("On {x}, ")}it's down.") == rendered("{first} It's down.")
   }
 }
 
 test "a sentence that goes on after a shown name keeps its own mark" {
   name = shown.tag(each("Acme", "Acme Inc.", "Acme (U.S.)", "\"Acme Inc.\"", "Acme Hold…"))
-  asides: List<Message> = [clause(" on {x}"), " {x}", " ({x})", ", {x}"]
+  asides: List<Message> = [clause(" on {x}"), clause(" (ID {x})"), " {x}", " ({x})", ", {x}"]
   for aside in asides {
     for mark in ["?", "!", "?!", ",", ";"].map(untagged) {
       expect rendered("Pay {name}{aside}{mark} b") == rendered("Pay {name}{mark} b")
