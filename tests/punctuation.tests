@@ -1,4 +1,4 @@
-import audiences { Message, clause, untagged }
+import audiences { Message, clause, list, untagged }
 import ./helpers { omitted, rendered, shown }
 
 const x = omitted.tag("secret")
@@ -219,4 +219,11 @@ test "a sentence keeps its stop after an abbreviation in brackets" {
 
 test "a stop is still one before a shown value that starts with whitespace" {
   expect rendered("Declined: {x}.{shown.tag("\n  at pay()")}") == "Declined.\n  at pay()"
+}
+
+test "a lost clause's whitespace counts whatever piece of it that's in, and whatever kind it is" {
+  indent = untagged("  ")
+  expect rendered("Failed{clause(" on {x}\n{indent}")}Retry.") == "Failed\n  Retry."
+  expect rendered("Failed{clause(" on:\n{list(["- {x}\n"])}")}Retry.") == "Failed\nRetry."
+  expect rendered("The payment{clause(", from {x},\u{a0}")}failed.") == "The payment failed."
 }
