@@ -1,4 +1,4 @@
-import audiences { Message, clause, render }
+import audiences { Message, clause, list, render, untagged }
 import ./helpers { account, general, omitted, reader, rendered, shown }
 
 const host = omitted.tag("db7")
@@ -45,4 +45,37 @@ test "the values that go with a clause are listed as withheld" {
   version = render([clause("{code} on {host}{clause(" for {account.tag("A")}")}")], reader())
   expect version.withheld.map(entry => "{entry}")
     == ["shown: removed with its clause", "omitted: omitted", "account: removed with its clause"]
+}
+
+type Blank = Int where 0 <= it < blanks.size
+type Holder = wording | clause | list | after_empty_clause
+
+const blanks: List<Text> = [" ", "\t", "\n", "\r\n", "\u{a0}", "\u{3000}"]
+
+// Returns some whitespace in pieces, and the same as plain wording with ordinary spaces.
+fn whitespace(parts: [(Blank, Holder)]) -> (Message, Message) {
+  var pieces = untagged(""), plain = ""
+  for (blank, holder) in parts {
+    text = untagged(blanks[blank])
+    plain.add(if blanks[blank].is_ascii() { blanks[blank] } else { " " })
+    pieces.add(match holder {
+      :wording => text
+      :clause => clause(text)
+      :list => list([text])
+      :after_empty_clause => "{clause("")}{text}"
+    })
+  }
+
+  (pieces, untagged(plain))
+}
+
+test "the whitespace at a lost clause's edges counts the same however it was put together" (
+  leading: List<(Blank, Holder)>,
+  trailing: List<(Blank, Holder)>,
+) {
+  (before, plain_before) = whitespace(leading)
+  (after, plain_after) = whitespace(trailing)
+  text = rendered("a{clause("{before}on {host}{after}")}b")
+  expect text == rendered("a{clause("{plain_before}on {host}{plain_after}")}b")
+  if not trailing.is_empty() { expect text != "ab" }
 }
