@@ -36,7 +36,7 @@
 - Of two pauses that meet at a gap, a semicolon beats a colon, a colon a dash, and a dash a comma. A full stop beats all.
 - An `'s` runs on into a longer word if a letter, a digit, an accent or `_` is printed right after it.
 - Mending stays within a line. An emptied line goes with its punctuation and its `-`, `*` or `•`, but a numbered item keeps its number.
-- A line break at the start of a lost clause, and whitespace at its end, still separate the text around it.
+- A line break at the start of a lost clause or list, and whitespace at its end, still separate the text around it. Unusual whitespace there, such as a no-break space, becomes a space.
 - If an omission takes a sentence's capital, or its opening words up to a comma, the next word is capitalized. That's never done to a value, a stand-in, a word such as "iPhone", or a word whose brackets or quotes open after the gap.
 - A sentence's capital is its first letter as written, past any spaces, opening brackets and quotes. It can be in a list's first item, but a capital in a later item isn't passed on.
 - A straight quote with a space on both sides is never read as opening, so `" {x} "` leaves its quotes. Curly ones go.

@@ -263,9 +263,9 @@ fn gap_for(piece: Piece) -> List<Step> {
   claim result.all(is_invisible)
   claim result.filter(is_value).is_empty() and result.flat_map(outline_of).is_empty()
 
-  (first, last) = (first_wording(piece) else "", last_wording(piece) else "")
-  before = first[..first.size - first.trim_start().size]
-  after = last[last.trim_end().size..]
+  text = sketch(piece)
+  before = text[..text.size - text.trim_start().size]
+  after = text[text.trim_end().size..]
   gap = Gap {
     of: if piece is :clause(_) { :clause } else { :value },
     took_capital: opens_with_capital(piece) == true,
@@ -294,19 +294,17 @@ fn first_opens_with_capital(pieces: [Piece]) -> Bool? {
   none
 }
 
-// The wording that a piece starts with, unless it starts with something else.
-fn first_wording(piece: Piece) -> Str? {
+// A piece's wording with a mark for each value, which is enough to tell what's at its edges.
+fn sketch(piece: Piece) -> Text {
   match piece {
-    :wording(text) => text
-    :value(_) | :series(_) => none
-    :clause(inner) => first_wording(try inner.pieces.first())
+    :wording(text) => Text.from_chars(text.char_list().map(plain_space))
+    :clause(inner) => inner.pieces.map(sketch).join("")
+    :series(series) if not series.items.is_empty() => series.items.map(sketch).join("")
+    :value(_) | :series(_) => "_"
   }
 }
 
-fn last_wording(piece: Piece) -> Str? {
-  match piece {
-    :wording(text) => text
-    :value(_) | :series(_) => none
-    :clause(inner) => last_wording(try inner.pieces.last())
-  }
+// Turns unusual whitespace, such as a no-break space, into the kind that `trim` knows.
+fn plain_space(c: Char) -> Char {
+  if c.is_space() and c is not '\t' | '\r' | '\n' { ' ' } else { c }
 }

@@ -21,17 +21,20 @@ proof fn same_joined(a: [Step], b: [Step], more_a: [Step], more_b: [Step]) {
   claim same_steps(a + more_a, b + more_b)
 }
 
-proof fn same_edges(a: Piece, b: Piece) {
+proof fn same_sketch(a: Piece, b: Piece) {
   require same_shape(a, b)
-  claim first_wording(a) == first_wording(b)
-  claim last_wording(a) == last_wording(b)
+  claim sketch(a) == sketch(b)
 
-  unfold first_wording
-  unfold last_wording
-  if a is :clause(x) and b is :clause(y) and x.pieces.size > 0 {
-    same_edges(x.pieces[0], y.pieces[0])
-    same_edges(x.pieces[x.pieces.size - 1], y.pieces[x.pieces.size - 1])
-  }
+  unfold sketch
+  if a is :clause(x) and b is :clause(y) { same_sketches(x.pieces, y.pieces) }
+  if a is :series(x) and b is :series(y) { same_sketches(x.items, y.items) }
+}
+
+proof fn same_sketches(a: [Piece], b: [Piece]) {
+  require same_shapes(a, b)
+  claim a.map(sketch) == b.map(sketch)
+
+  prove every i in 0..a.size { sketch(a[i]) == sketch(b[i]) } by { same_sketch(a[i], b[i]) }
 }
 
 proof fn same_capital(a: Piece, b: Piece) {
@@ -104,7 +107,7 @@ proof fn same_gap(a: Piece, b: Piece) {
   require same_shape(a, b)
   claim gap_for(a) == gap_for(b)
 
-  same_edges(a, b)
+  same_sketch(a, b)
   same_capital(a, b)
 }
 
