@@ -95,3 +95,9 @@ test "a lost capital goes to the sentence's first word that's left, and changes 
 test "that holds for every opening of three layers" {
   expect_capital_to_pass([each(Layer.all), each(Layer.all), each(Layer.all)])
 }
+
+test "a word with a hyphen or a separate accent gets its capital" {
+  expect rendered("{x}, re-enter your card.") == "Re-enter your card."
+  expect rendered("{clause("On {x}, ")}sign-in failed.") == "Sign-in failed."
+  expect rendered("{clause("Sur {x}, ")}e\u{301}chec.") == "E\u{301}chec."
+}
