@@ -1,4 +1,5 @@
 import audiences { Message, clause, list, untagged }
+import unicode
 import ./helpers { account, omitted, rendered, shown }
 
 const x = omitted.tag("secret")
@@ -100,4 +101,24 @@ test "a word with a hyphen or a separate accent gets its capital" {
   expect rendered("{x}, re-enter your card.") == "Re-enter your card."
   expect rendered("{clause("On {x}, ")}sign-in failed.") == "Sign-in failed."
   expect rendered("{clause("Sur {x}, ")}e\u{301}chec.") == "E\u{301}chec."
+}
+
+// What can come between the letters of an ordinary word, and what only a name has there.
+const in_words: List<Text> = ["", "-", "\u{2010}", "\u{2011}", "'", "’", "\u{301}", "\u{308}"]
+const in_names: List<Text> = [".", "_", "/", "::", "@", "2", "P"]
+
+test "every ordinary word in lower case gets the capital, and no name does" {
+  letter = each("a", "é", "ж", "α")
+  for first in in_words + in_names {
+    for second in in_words + in_names {
+      rest = "{first}b{second}c"
+      start = if in_words.has(first) and in_words.has(second) {
+        unicode.upper(letter)
+      } else {
+        letter
+      }
+
+      expect rendered("{x}, {untagged(letter + rest)} failed.") == "{start}{rest} failed."
+    }
+  }
 }
