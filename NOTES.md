@@ -37,7 +37,7 @@
 - An `'s` runs on into a longer word if a letter, a digit, an accent or `_` is printed right after it.
 - Mending stays within a line. An emptied line goes with its punctuation and its `-`, `*` or `•`, but a numbered item keeps its number.
 - A line break at the start of a lost clause or list, and whitespace at its end, still separate the text around it. Unusual whitespace there, such as a no-break space, becomes a space.
-- If an omission takes a sentence's capital, or its opening words up to a comma, the next word is capitalized. That's never done to a value, a stand-in, a word such as "iPhone", or a word whose brackets or quotes open after the gap.
+- If an omission takes a sentence's capital, or its opening words up to a comma, the next word is capitalized. That's never done to a value, a stand-in, a name such as "iPhone" or "config.yaml" (a hyphen doesn't make one), or a word whose brackets or quotes open after the gap.
 - A sentence's capital is its first letter as written, past any spaces, opening brackets and quotes. It can be in a list's first item, but a capital in a later item isn't passed on.
 - A straight quote with a space on both sides is never read as opening, so `" {x} "` leaves its quotes. Curly ones go.
 - A straight quote with no space before it opens if text or a gap comes right after it, and another like it follows on the line. It doesn't if it could close the quotation that's open, or be an apostrophe or an inch mark, as any can that follows a value.

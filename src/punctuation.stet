@@ -204,9 +204,15 @@ fn Mender.add_word(edit self, word: Token) {
 // Leaves alone what may be a name whose spelling matters, such as "iPhone" or "config.yaml".
 fn capitalized(word: Str) -> Text {
   var chars = word.char_list()
-  if not chars.all(c => unicode.is_lower(c) or c is '\'' | '’') { return word }
+  if not chars.all(is_in_ordinary_word) { return word }
   chars[0] = unicode.title_char(chars[0])
   Text.from_chars(chars)
+}
+
+fn is_in_ordinary_word(c: Char) -> Bool {
+  unicode.is_lower(c)
+    or c is '\'' | '’'
+    or unicode.category(c) is :dash_punctuation | :nonspacing_mark
 }
 
 fn starts_sentence_after(kept: [Token], past_brackets: Bool) -> Bool {
