@@ -33,6 +33,9 @@ test "a digit never runs into a stand-in" {
   gap: Span = :gap(Gap { of: :value })
   expect join(split([:stand_in("account 1"), :value(""), gap, :value("2")])) == "account 1 2"
   expect join(split([:stand_in("account 1"), :wording("/2")])) == "account 1/2"
+
+  digit = each("２", "٢", "२")
+  expect join(split([:stand_in("account 1"), :value(digit)])) == "account 1 {digit}"
 }
 
 const alphabet = " \t\r\n,.:-\"'“(<>)a1é".char_list()
