@@ -104,7 +104,9 @@ pub fn join(lines: [Line]) -> Text {
   text
 }
 
-fn starts_with_digit(text: Str) -> Bool { text.get(0) is some(byte) and byte.is_digit() }
+fn starts_with_digit(text: Str) -> Bool {
+  text.decode_char(0) is some((c, _)) and unicode.is_digit(c)
+}
 
 // Returns the line, and starts the next in its place.
 fn end_line(edit line: Line) -> Line {
