@@ -41,7 +41,8 @@ fn select(piece: Piece, audience: Audience) -> List<Step> {
 
   // A proof sees only this function's claims, and proofs/selection.stet needs to know its calls.
   claim match piece {
-    _ if is_lost(piece, audience) => result == all_removed(piece) + gap_for(piece)
+    _ if is_lost(piece, audience) =>
+      gap_for(piece) returns _ and result == all_removed(piece) + gap_for(piece)
     :wording(text) => result == [:wording(text)]
     :value(value) => result == [:kept(value)]
     :clause(inner) =>
@@ -298,10 +299,17 @@ fn first_opens_with_capital(pieces: [Piece]) -> Bool? {
 fn sketch(piece: Piece) -> Text {
   match piece {
     :wording(text) => Text.from_chars(text.char_list().map(plain_space))
-    :clause(inner) => inner.pieces.map(sketch).join("")
-    :series(series) if not series.items.is_empty() => series.items.map(sketch).join("")
+    :clause(inner) => sketch_all(inner.pieces)
+    :series(series) if not series.items.is_empty() => sketch_all(series.items)
     :value(_) | :series(_) => "_"
   }
+}
+
+fn sketch_all(pieces: [Piece]) -> Text {
+  var text = ""
+  for piece in pieces { text.add(sketch(piece)) }
+
+  text
 }
 
 // Turns unusual whitespace, such as a no-break space, into the kind that `trim` knows.

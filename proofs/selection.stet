@@ -32,9 +32,15 @@ proof fn same_sketch(a: Piece, b: Piece) {
 
 proof fn same_sketches(a: [Piece], b: [Piece]) {
   require same_shapes(a, b)
-  claim a.map(sketch) == b.map(sketch)
+  claim if sketch_all(a) returns x and sketch_all(b) returns y { x == y }
 
+  unfold sketch_all
   prove every i in 0..a.size { sketch(a[i]) == sketch(b[i]) } by { same_sketch(a[i], b[i]) }
+  prove every n in 0..=a.size {
+    if sketch_all.given(a).reaches(n) and sketch_all.given(b).reaches(n) {
+      sketch_all.given(a).after(n).text == sketch_all.given(b).after(n).text
+    }
+  }
 }
 
 proof fn same_capital(a: Piece, b: Piece) {
@@ -118,6 +124,11 @@ proof fn same_shielded(a: List<Step>, b: List<Step>) {
   unfold shielded
 }
 
+proof fn same_between_edges(a: List<Step>, b: List<Step>) {
+  require same_steps(a, b)
+  claim same_steps(between_edges(a), between_edges(b))
+}
+
 proof fn same_selection(a: Piece, b: Piece, audience: Audience) {
   require same_shape(a, b)
   claim same_steps(select(a, audience), select(b, audience))
@@ -170,6 +181,7 @@ proof fn same_item(a: List<Step>, b: List<Step>, a_left: Remains, b_left: Remain
   if not same_steps(a, b) or a_left.has_content != b_left.has_content { return }
   if a_left.has_content {
     same_shielded(a, b)
+    same_between_edges(shielded(a), shielded(b))
   } else {
     prove a.size == b.size and every i in 0..a.size { blank(a[i]) == blank(b[i]) }
     prove every n in 0..=a.size {

@@ -140,6 +140,13 @@ fn Mender.add(edit self, token: Token) {
 
 // Of two pauses that meet, the stronger stays.
 fn Mender.add_pause(edit self, pause: Token) {
+  claim if pause.kind is :pause { @fixed() == (old self).fixed() }
+  claim if pause.kind is :pause and is_clean_so_far(old @kept) { is_clean_so_far(@kept) }
+  claim @seam is not none
+    or (@kept.last() is some(last)
+      and last.kind == pause.kind
+      and (last.kind is :word or last.text == pause.text))
+
   // In "{name}, your card expired." the name stood where the capital belongs.
   if pause.text == "," and starts_sentence_after(@kept, past_brackets: false) {
     @lost_capital = true
@@ -152,8 +159,11 @@ fn Mender.add_pause(edit self, pause: Token) {
   last = @kept.last() else return @drop(pause)
   if last.kind is :opening or follows_stop { return @drop(pause) }
   if last.kind is :pause and strength(last) >= strength(pause) { return @drop(pause) }
+
+  // The stronger pause takes the weaker one's place, which may be right after an item.
+  edges = if last.kind is :pause { last.edges } else { pause.edges }
   @drop_pauses()
-  @keep(pause)
+  @keep(Token { ..pause, edges })
 }
 
 fn strength(pause: Token) -> Int {

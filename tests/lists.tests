@@ -123,3 +123,7 @@ test "a gap at an item's edge leaves no mark beside the word \"and\"" {
 test "an item keeps a pause that it starts with, if the gap before that is outside it" {
   expect rendered("Failed{clause(" on {x}")}{list([": a"])}") == "Failed: a"
 }
+
+test "a stronger pause still replaces the one after a list that ends with a stop" {
+  expect rendered("Ask {list(["Acme Inc."])}, {x}; then wait.") == "Ask Acme Inc.; then wait."
+}
