@@ -122,6 +122,7 @@ pub proof fn withheld_values_leave_no_trace(
   claim if render(a, audience) returns first and render(b, audience) returns second {
     first.messages == second.messages and read_alike(first.withheld, second.withheld)
   } by {
+    // Both runs get through every message.
     prove render.given(a, audience).reaches(a.size) by { unfold render }
     prove render.given(b, audience).reaches(a.size) by { unfold render }
     same_messages(a, b, pairs, audience, a.size)

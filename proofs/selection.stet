@@ -27,6 +27,8 @@ proof fn same_sketch(a: Piece, b: Piece) {
 
   unfold sketch
   if a is :clause(x) and b is :clause(y) { same_sketches(x.pieces, y.pieces) }
+
+  // A list's items go the same way.
   if a is :series(x) and b is :series(y) { same_sketches(x.items, y.items) }
 }
 
@@ -35,12 +37,7 @@ proof fn same_sketches(a: [Piece], b: [Piece]) {
   claim if sketch_all(a) returns x and sketch_all(b) returns y { x == y }
 
   unfold sketch_all
-  prove every i in 0..a.size { sketch(a[i]) == sketch(b[i]) } by { same_sketch(a[i], b[i]) }
-  prove every n in 0..=a.size {
-    if sketch_all.given(a).reaches(n) and sketch_all.given(b).reaches(n) {
-      sketch_all.given(a).after(n).text == sketch_all.given(b).after(n).text
-    }
-  }
+  prove every i in 0..a.size { sketch(a[i]) == sketch(b[i]) }
 }
 
 proof fn same_capital(a: Piece, b: Piece) {
@@ -117,13 +114,6 @@ proof fn same_gap(a: Piece, b: Piece) {
   same_capital(a, b)
 }
 
-proof fn same_shielded(a: List<Step>, b: List<Step>) {
-  require same_steps(a, b)
-  claim same_steps(shielded(a), shielded(b))
-
-  unfold shielded
-}
-
 proof fn same_between_edges(a: List<Step>, b: List<Step>) {
   require same_steps(a, b)
   claim same_steps(between_edges(a), between_edges(b))
@@ -180,10 +170,8 @@ proof fn same_item(a: List<Step>, b: List<Step>, a_left: Remains, b_left: Remain
   unfold as_item
   if not same_steps(a, b) or a_left.has_content != b_left.has_content { return }
   if a_left.has_content {
-    same_shielded(a, b)
     same_between_edges(shielded(a), shielded(b))
   } else {
-    prove a.size == b.size and every i in 0..a.size { blank(a[i]) == blank(b[i]) }
     prove every n in 0..=a.size {
       same_steps(as_item.given(a, a_left).after(n).steps, as_item.given(b, b_left).after(n).steps)
     } by {
