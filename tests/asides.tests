@@ -7,7 +7,8 @@ import ./helpers { omitted, rendered }
 const x = omitted.tag("secret")
 
 const tidy: List<Text> = [
-  "word", "(word)", "\"word\"", "'word'", "“word”", "<word>", "[0, 1)", "a->b", "a=>b",
+  "word", "(word)", "\"word\"", "'word'", "“word”", "<word>", "[0, 1)", "a->b", "a=>b", "«a\nb»",
+  "»a\nb«", "« a »", "«Inc.»",
 ]
 
 // Each has a mark that looks like an opening, and that nothing closes.

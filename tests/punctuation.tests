@@ -227,3 +227,10 @@ test "a lost clause's whitespace counts whatever piece of it that's in, and what
   expect rendered("Failed{clause(" on:\n{list(["- {x}\n"])}")}Retry.") == "Failed\nRetry."
   expect rendered("The payment{clause(", from {x},\u{a0}")}failed.") == "The payment failed."
 }
+
+test "guillemets pair up past an inch mark or a line break, and a dot in them ends no sentence" {
+  aside = clause(" sur {x}")
+  expect rendered("Voir « {x}, 5\" »{aside}.") == "Voir «5\" »."
+  expect rendered("Voir «a\nb, {x}»{aside}.") == "Voir «a\nb»."
+  expect rendered("Voir «Acme Inc.»{aside}, puis payer.") == "Voir «Acme Inc.», puis payer."
+}
