@@ -66,7 +66,11 @@ pub fn split(spans: [Span]) -> List<Line> {
   }
 
   lines.push(line)
-  for edit each in lines { each.tokens = read_in_context(each.tokens) }
+
+  var depth = 0
+  for edit each in lines {
+    each.tokens = read_in_context(turn_guillemets(each.tokens, edit depth))
+  }
 
   var closings = Map<Family, Int>()
   for edit each in reverse lines { each.tokens = settle_openings(each.tokens, edit closings) }
@@ -145,9 +149,9 @@ fn usual_kind(c: Char) -> Kind {
   match c {
     ',' | ';' | ':' | '—' | '–' | '、' | '，' | '；' | '：' => :pause
     '.' | '!' | '?' | '…' | '。' | '！' | '？' => :stop
-    '"' | '\'' | '`' | '“' | '”' | '‘' | '’' | '«' | '»' | '‹' | '›' => :opening
-    '<' => :opening
-    '>' => :closing
+    '"' | '\'' | '`' | '“' | '”' | '‘' | '’' => :opening
+    '<' | '«' | '‹' => :opening
+    '>' | '»' | '›' => :closing
     else => match unicode.category(c) {
       :open_punctuation => :opening
       :close_punctuation => :closing
@@ -178,7 +182,7 @@ pub fn final_stop(text: Str, past_brackets: Bool) -> Char? {
 }
 
 pub fn Token.is_quote(self) -> Bool {
-  @kind is :opening | :closing and @family() is :single_quote | :double_quote | :guillemet
+  @kind is :opening | :closing and @family() is :single_quote | :double_quote
 }
 
 // A bracket or a quote pairs only with one of its own family. "[0, 1)" and "`a'" are pairs.
@@ -192,6 +196,30 @@ pub fn Token.family(self) -> Family {
     "«" | "»" | "‹" | "›" => :guillemet
     else => :bracket
   }
+}
+
+// French writes « a », and German writes »a«. `depth` counts the quotations that are open, and is
+// negative if they're German. A » that a space follows opens nothing, as in "Home » Help".
+fn turn_guillemets(take tokens: List<Token>, edit depth: Int) -> List<Token> {
+  claim result.flat_map(fixed_in_token) == (old tokens).flat_map(fixed_in_token)
+
+  for at in 0..tokens.size {
+    if tokens[at].kind is not :opening | :closing or tokens[at].family() is not :guillemet {
+      continue
+    }
+
+    if tokens[at].kind is :opening {
+      if depth < 0 { tokens[at].kind = :closing }
+      depth += 1
+    } else if depth > 0 {
+      depth -= 1
+    } else if tokens.get(at + 1) is some(next) and next.space.is_empty() {
+      tokens[at].kind = :opening
+      depth -= 1
+    }
+  }
+
+  tokens
 }
 
 // An opening that nothing closes is just a symbol, as in "<5" or ":(". This works backward, and
@@ -252,8 +280,6 @@ fn kind_in_context(previous: read Token?, token: Token, rest: [Token], open_quot
   is_spaced = not token.space.is_empty()
 
   if token.is_quote() {
-    if token.family() is :guillemet { return guillemet_kind(token.text, touching, open_quote) }
-
     starts_word =
       is_spaced or previous is none or (previous is some(before) and leads_in(before, is_quoting))
     if starts_word and touching is not none { return :opening }
@@ -292,19 +318,6 @@ fn starts_visibly(text: Str) -> Bool { text.decode_char(0) is some((c, _)) and n
 
 fn starts_arrow(token: read Token?) -> Bool {
   token is some(shaft) and shaft.kind is :word and shaft.text.last_bytes(1) is "-" | "="
-}
-
-// French writes « a » and German writes »a«, so this goes by the one that's open.
-fn guillemet_kind(mark: Str, touching: Kind?, open_quote: Str) -> Kind {
-  if mark is "«" | "‹" {
-    return if open_quote is "»" | "›" { :closing } else { :opening }
-  }
-
-  if open_quote is "«" | "‹" or touching is none | some(:pause | :stop | :closing) {
-    :closing
-  } else {
-    :opening
-  }
 }
 
 // A quote can open with no space before it, as it does in Chinese or after a gap. This goes by what
