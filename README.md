@@ -110,7 +110,7 @@ They're about calls that return, so they don't rule out running out of memory or
 
 **Of the steps on the way:**
 - A policy gives each category the treatment that it listed last, and omits the rest.
-- `clause` and `list` keep all that they're given.
+- `tag`, `described_as`, `add`, `clause` and `list` keep all that they're given.
 - Rendering asks for a value's characters only if the policy shows its category, apart from comparing
   masked values to number them.
 - When a clause's own value or one of its `depends_on` is omitted, or a list in it has no item left,

@@ -51,7 +51,11 @@ pub fn untagged(text: Str) -> Message {
 }
 
 // Appends to a message, for one that's built in a loop.
-pub fn Message.add(edit self, take more: Message) { @pieces.append(more.pieces) }
+pub fn Message.add(edit self, take more: Message) {
+  claim @pieces == old @pieces + more.pieces
+
+  @pieces.append(more.pieces)
+}
 
 // Makes a clause, which disappears whole if the audience omits one of its values. A clause inside
 // it answers for its own values, and can go without taking this one along. `depends_on` names

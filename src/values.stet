@@ -27,7 +27,11 @@ pub fn Category.tag(self, text: Str) -> Value {
 
 // Gives a value its own general wording, such as "a large amount", to use in place of a policy's
 // phrase. Every audience that generalizes the category sees it, so don't cut it from the value.
-pub fn Value.described_as(take self, description: Str) -> Value { Value { ..self, description } }
+pub fn Value.described_as(take self, description: Str) -> Value {
+  claim result.is_same_as(self) and result.description == description
+
+  Value { ..self, description }
+}
 
 // Returns the characters that were tagged, whoever may see them.
 pub fn Value.expose(self) -> Str { @text }
