@@ -10,7 +10,22 @@
 - **Does a stop inside brackets end the sentence?** Only if a space and a lost capital come after it,
   since "(see b, etc.)" needs another. So `"(See b.) {x}."` leaves "(See b.)." Putting the stop in a clause avoids it.
 - **Can I see an item that's only a shown value or a general phrase with no text?** It counts as seen
-  and gets its separator, since what stays is decided by categories alone.
+  and gets its separator, as in "a,  and b", since what stays is decided by categories alone.
+- **Should the mending know abbreviations?** Today a dot in the wording ends its sentence, so
+  `"At 5 p.m.{clause(" on {x}")}, we tried."` leaves "At 5 p.m. We tried." The alternative is a list
+  of abbreviations for each language. Writing "5 pm" avoids it.
+- **Should mending reach across a line break?** Today it doesn't, which suits lists but not wrapped
+  prose: `"Failed on a,\n{x}."` leaves "Failed on a,". Wrapping after rendering avoids it.
+- **Should a label go with its omitted value?** Today only its comma does, so
+  `"Sender: {x}, recipient: Bo"` leaves "Sender: recipient: Bo". Putting the label in a clause avoids it.
+- **Should a dot or a hyphen go with the omitted value that it touches?** Today only signs do, so
+  `"Type .{x} is banned"` leaves "Type . is banned", and `"{x}-{y}"` leaves "-". A clause avoids it.
+- **Which other marks should be mended?** Today `¿`, `¡` and the commas and stops of Arabic and Hindi
+  are read as words, and stay. So are `1)` and `##` at the start of a line: `"1) {x}: c"` leaves "1): c".
+- **Should a stand-in be kept from more than a digit?** Today `"{sum}.00"` gives "amount 1.00", which
+  can read as a number. The alternative is a space there too, or stand-ins in brackets.
+- **Should a name that's spelled like a word get a lost capital?** It does, so "open() failed" can
+  become "Open() failed". Putting the name in backticks, or tagging it, avoids it.
 
 ## Rules that must always hold
 1. A value that's withheld from me puts none of its characters in my version.
@@ -42,6 +57,7 @@
 - A straight quote with a space on both sides is never read as opening, so `" {x} "` leaves its quotes. Curly ones go.
 - A straight quote with no space before it opens if text or a gap comes right after it, and another like it follows on the line. It doesn't if it could close the quotation that's open, or be an apostrophe or an inch mark, as any can that follows a value.
 - An emptied pair is two brackets, `<` and `>`, or two single quotes, double quotes or guillemets, so `({x}")` leaves `(")`.
+- Guillemets can face either way, as in «a» and »a«. They're mended as brackets are.
 - An opening bracket or quote that nothing later in its message closes is read as a word, so `(<{x})` leaves `(<)`. So is the `>` of an arrow.
 - A stop or a pause at the end of emptied quotes moves out of them, unless there's already one after them.
 - A stop at the end of a shown value takes the place of a full stop, or of the same mark, after a gap. Any other stop stays, unless a space and a lost capital come between. A pause always stays.

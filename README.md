@@ -122,13 +122,16 @@ They're about calls that return, so they don't rule out running out of memory or
   was written. A stray mark is a pause or a stop at the start of the line or after a pause, a stop or
   an opening bracket or quote, a pause at the end of the line or before a closing one, or an empty
   pair of brackets or quotes. So a line that has `"hi,"` or `Inc.,` in its wording isn't covered. A
-  pause right after a list's item isn't stray for following a stop.
+  pause right after a list's item isn't stray for following a stop, and a value counts as a word,
+  whatever marks are in it. This doesn't prove that mending keeps the marks that are still needed,
+  such as a list's separators.
 
 ## What's only tested
 - That the wording which is passed on reaches the finished text, and that nothing is added to it.
   Generated documents, with separators of every kind, are compared with a plain model by their letters.
 - Reading text as words and marks, which marks stay, and the spaces and lines around a gap. Generated
   prose, with nested clauses, lists, brackets and quotes, is compared with a model mark for mark.
+  Wording with marks that don't pair up has to read as if a lost aside had never been written.
 - That stand-ins count from 1 in order of appearance, and that a digit never runs into one.
 - Which signs and possessives go with an omitted value, which is also compared with a model.
 - Passing capitals on, turning string literals into messages, printing an entry, and `text()`.
