@@ -11,9 +11,6 @@
   since "(see b, etc.)" needs another. So `"(See b.) {x}."` leaves "(See b.)." Putting the stop in a clause avoids it.
 - **Can I see an item that's only a shown value or a general phrase with no text?** It counts as seen
   and gets its separator, as in "a,  and b", since what stays is decided by categories alone.
-- **Should the mending know abbreviations?** Today a dot in the wording ends its sentence, so
-  `"At 5 p.m.{clause(" on {x}")}, we tried."` leaves "At 5 p.m. We tried." The alternative is a list
-  of abbreviations for each language. Writing "5 pm" avoids it.
 - **Should mending reach across a line break?** Today it doesn't, which suits lists but not wrapped
   prose: `"Failed on a,\n{x}."` leaves "Failed on a,". Wrapping after rendering avoids it.
 - **Should a label go with its omitted value?** Today only its comma does, so
@@ -61,5 +58,7 @@
 - An opening bracket or quote that nothing later in its message closes is read as a word, so `(<{x})` leaves `(<)`. So is the `>` of an arrow.
 - A stop or a pause at the end of emptied quotes moves out of them, unless there's already one after them.
 - A stop at the end of a shown value takes the place of a full stop, or of the same mark, after a gap. Any other stop stays, unless a space and a lost capital come between. A pause always stays.
-- In the wording, a dot that doesn't run into a word counts as a full stop, even in an abbreviation. Only "e.g." and "i.e." are known not to call for a capital.
+- In the wording, a dot that doesn't run into a word counts as a full stop, unless README.md calls its word an abbreviation. "E.g." is one, but "5p.m." and "Co." right after a shown "Tel" aren't whole words.
+- The first thing that's lost after an abbreviation decides whether it ends its sentence, even past a pause, brackets or quotes. A list's lost item counts, and an empty clause doesn't.
+- Only "." and "。" would double an abbreviation's dot. An ellipsis stays, as "?" does.
 - A category's name can't be blank. Making one that is panics.

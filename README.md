@@ -89,6 +89,20 @@ other symbol stays, as do the "US" of `"US${sum}"`, an `'s` that runs on into a 
 mark that a space sets off or that touches the edge of a lost clause. Put those in the value's clause.
 Nothing is ever taken from a shown value, a stand-in or a general phrase.
 
+### Abbreviations
+A sentence goes on after an abbreviation, so `"Retry at 5 p.m.{clause(" on {day}")}, or call."` leaves
+"Retry at 5 p.m., or call." A "?" or "!" stays too, and a full stop isn't doubled. These whole words
+of the wording are abbreviations:
+- two or more single letters, each followed by a dot, such as "p.m.", "U.S." and "z.B."
+- "etc.", "Inc.", "Ltd.", "Corp.", "Co.", "Dr.", "Mr.", "Mrs." and "Ms.", spelled exactly so
+
+One ends its sentence only if what was lost after it began with a capital of the wording. That's the
+limit, since a name's capital looks like a sentence's, and an omitted value has none. So
+`"At 5 p.m.{clause(" UTC on {day}")}, call."` leaves "At 5 p.m. Call.", and
+`"We close at 5 p.m. {name}, call us."` leaves "We close at 5 p.m., call us." Any other dot is a full
+stop, as in "Prof." or "non-U.S.", though "e.g." and "i.e." call for no capital.
+
+### Speed
 Rendering takes time in proportion to a document's size times how deeply its clauses nest. 200,000
 sentences take under a second.
 
@@ -121,10 +135,10 @@ They're about calls that return, so they don't rule out running out of memory or
 - Once a line has been read as words and marks, mending leaves it no stray mark if it had none as it
   was written. A stray mark is a pause or a stop at the start of the line or after a pause, a stop or
   an opening bracket or quote, a pause at the end of the line or before a closing one, or an empty
-  pair of brackets or quotes. So a line that has `"hi,"` or `Inc.,` in its wording isn't covered. A
-  pause right after a list's item isn't stray for following a stop, and a value counts as a word,
-  whatever marks are in it. This doesn't prove that mending keeps the marks that are still needed,
-  such as a list's separators.
+  pair of brackets or quotes. So a line that has `"hi,"` or `e.g.,` in its wording isn't covered. A
+  pause right after a list's item isn't stray for following a stop, only a full stop is stray after an
+  abbreviation whose sentence goes on, and a value counts as a word, whatever marks are in it. This
+  doesn't prove that mending keeps the marks that are still needed, such as a list's separators.
 
 ## What's only tested
 - That the wording which is passed on reaches the finished text, and that nothing is added to it.
@@ -132,6 +146,8 @@ They're about calls that return, so they don't rule out running out of memory or
 - Reading text as words and marks, which marks stay, and the spaces and lines around a gap. Generated
   prose, with nested clauses, lists, brackets and quotes, is compared with a model mark for mark.
   Wording with marks that don't pair up has to read as if a lost aside had never been written.
+- Which words are abbreviations, and when one ends its sentence. Each is compared with a plain word,
+  before generated losses and marks.
 - That stand-ins count from 1 in order of appearance, and that a digit never runs into one.
 - Which signs and possessives go with an omitted value, which is also compared with a model.
 - Passing capitals on, turning string literals into messages, printing an entry, and `text()`.

@@ -9,7 +9,7 @@ import unicode
 import ./src/policy
 import ./src/punctuation
 import ./src/signs
-import ./src/tokens { Edge, Gap, Span }
+import ./src/tokens { Edge, Gap, Initial, Span }
 import ./src/values
 
 pub type Category = values.Category

@@ -82,10 +82,10 @@ fn select_items(series: Series, audience: Audience) -> List<Step> {
     prove left.is_enough_for_item() == stays_in_list(left_of(item, audience))
     if not left.is_enough_for_item() {
       // Only the first item that says anything can have the sentence's capital.
-      capital = if is_first { opens_with_capital(item) } else { none }
-      if capital is not none { is_first = false }
+      initial: Initial? = if is_first { initial_of(item) } else { :other }
+      if initial is not none { is_first = false }
       steps.append(removal(item))
-      steps.push(:gap(Gap { of: :item, took_capital: capital == true }))
+      steps.push(:gap(Gap { of: :item, initial }))
       continue
     }
 
@@ -267,29 +267,29 @@ fn gap_for(piece: Piece) -> List<Step> {
   text = sketch(piece)
   before = text[..text.size - text.trim_start().size]
   after = text[text.trim_end().size..]
-  gap = Gap {
-    of: if piece is :clause(_) { :clause } else { :value },
-    took_capital: opens_with_capital(piece) == true,
-  }
+  gap = Gap { of: if piece is :clause(_) { :clause } else { :value }, initial: initial_of(piece) }
 
   [:wording(if before.has('\n') { before } else { "" }), :gap(gap), :wording(after)]
 }
 
-// Whether a piece, as it was written, starts with wording in upper case. It's none if the piece has
-// nothing but whitespace and opening marks, so that what follows it decides.
-fn opens_with_capital(piece: Piece) -> Bool? {
+// What a piece begins with, as it was written. It's none if the piece has nothing but whitespace
+// and opening marks, so that what follows it decides.
+fn initial_of(piece: Piece) -> Initial? {
   match piece {
-    :wording(text) =>
-      unicode.is_upper(try text.chars.first_where(c => not tokens.can_lead_sentence(c)))
-    :value(_) => false
-    :clause(inner) => first_opens_with_capital(inner.pieces)
-    :series(series) => first_opens_with_capital(series.items)
+    :wording(text) => case_of(try text.chars.first_where(c => not tokens.can_lead_sentence(c)))
+    :value(_) => :other
+    :clause(inner) => first_initial(inner.pieces)
+    :series(series) => first_initial(series.items)
   }
 }
 
-fn first_opens_with_capital(pieces: [Piece]) -> Bool? {
+fn case_of(c: Char) -> Initial {
+  if unicode.is_upper(c) { :capital } else if unicode.is_lower(c) { :lower_case } else { :other }
+}
+
+fn first_initial(pieces: [Piece]) -> Initial? {
   for piece in pieces {
-    if opens_with_capital(piece) is some(answer) { return answer }
+    if initial_of(piece) is some(initial) { return initial }
   }
 
   none

@@ -40,11 +40,11 @@ proof fn same_sketches(a: [Piece], b: [Piece]) {
   prove every i in 0..a.size { sketch(a[i]) == sketch(b[i]) }
 }
 
-proof fn same_capital(a: Piece, b: Piece) {
+proof fn same_initial(a: Piece, b: Piece) {
   require same_shape(a, b)
-  claim opens_with_capital(a) == opens_with_capital(b)
+  claim initial_of(a) == initial_of(b)
 
-  unfold opens_with_capital
+  unfold initial_of
 }
 
 proof fn same_left(a: Piece, b: Piece, audience: Audience) {
@@ -111,7 +111,7 @@ proof fn same_gap(a: Piece, b: Piece) {
   claim gap_for(a) == gap_for(b)
 
   same_sketch(a, b)
-  same_capital(a, b)
+  same_initial(a, b)
 }
 
 proof fn same_between_edges(a: List<Step>, b: List<Step>) {
@@ -235,7 +235,7 @@ proof fn same_items(a: Series, b: Series, audience: Audience) {
     select_items.given(a, audience).after(n).is_first
       == select_items.given(b, audience).after(n).is_first
   } by {
-    if n > 0 { same_capital(a.items[n - 1], b.items[n - 1]) }
+    if n > 0 { same_initial(a.items[n - 1], b.items[n - 1]) }
   }
 
   prove every n in 0..=a.items.size {
@@ -278,13 +278,16 @@ proof fn same_items(a: Series, b: Series, audience: Audience) {
         prove select_items.given(b, audience).after(n).steps
           == before_b + as_item(select(y, audience), remains(y, audience)) + separator
       } else {
-        same_capital(x, y)
+        same_initial(x, y)
         same_removal(x, y)
         same_joined(before_a, before_b, all_removed(x), all_removed(y))
         spec gap = Step.gap(Gap {
           of: :item,
-          took_capital: select_items.given(a, audience).after(n - 1).is_first
-            and opens_with_capital(x) == true,
+          initial: if select_items.given(a, audience).after(n - 1).is_first {
+            initial_of(x)
+          } else {
+            :other
+          },
         })
 
         prove select_items.given(a, audience).after(n).steps == before_a + all_removed(x) + [gap]

@@ -42,7 +42,9 @@ fn mend_line(line: Line) -> Line? {
     is_clean(mended.tokens[bullet..]) and mended.tokens.all(token => token.kind is not :gap)
   }
 
-  if not line.tokens.any(token => token.kind is :gap or token.inherits_capital) { return line }
+  if not line.tokens.any(token => token.kind is :gap | :dot or token.inherits_capital) {
+    return line
+  }
 
   start = if has_bullet(line) { 1 } else { 0 }
   var mender = Mender {}
@@ -120,6 +122,7 @@ fn Mender.add(edit self, token: Token) {
     or (@kept.last() is some(last)
       and last.kind == token.kind
       and (last.kind is :word or last.text == token.text))
+    or (token.kind is :stop and @last_kind() is some(:stop | :closing))
 
   if token.inherits_capital { @lost_capital = true }
 
@@ -127,12 +130,15 @@ fn Mender.add(edit self, token: Token) {
   // "{name}: overdue" would beat the comma before it, and join the item to its neighbor.
   if token.edges.follows_item and @seam is not none { @drop_pauses() }
   if token.edges.starts_item and token.kind is :gap | :opening { @item_start = @kept.size }
+
+  // A lost item needs no other mending, but can bring a full stop up to an abbreviation.
+  if token.first_loss is not none and @would_double_dot(token) { return @add_stop(token) }
   if @seam is none and token.kind is not :gap { return @keep(token) }
 
   match token.kind {
     :gap => @drop(token)
     :pause => @add_pause(token)
-    :stop => @add_stop(token)
+    :stop | :dot => @add_stop(token)
     :closing => @add_closing(token)
     :word | :value | :stand_in | :opening => @add_word(token)
   }
@@ -181,15 +187,30 @@ fn Mender.add_stop(edit self, stop: Token) {
   @drop_pauses()
   if @last_kind() is none | some(:opening) or @has_ended_sentence() or @is_redundant(stop) {
     @drop(stop)
+  } else if @would_double_dot(stop) {
+    @end_sentence_at_dot()
   } else {
     @keep(stop)
   }
 }
 
+fn Mender.would_double_dot(self, token: Token) -> Bool {
+  is_full_stop(token) and last_unquoted(@kept)?.kind is some(:dot)
+}
+
+// The abbreviation's dot does for the full stop, which counts as kept.
+fn Mender.end_sentence_at_dot(edit self) {
+  if edit last_unquoted(edit @kept) is some(dot) { dot.kind = :stop }
+  @seam = none
+  @lost_capital = false
+}
+
+fn is_full_stop(token: Token) -> Bool { token.kind is :stop and token.text is "." | "。" }
+
 // A value's own stop does for a full stop, but "Did you pay Acme Inc.?" still needs its mark.
 fn Mender.is_redundant(self, stop: Token) -> Bool {
   final_stop(@kept, past_brackets: false) is some(own)
-    and (stop.text is "." | "。" or stop.text == "{own}")
+    and (is_full_stop(stop) or stop.text == "{own}")
 }
 
 // Brackets or quotes with nothing left in them go too, which widens the gap.
@@ -288,7 +309,7 @@ fn final_stop(kept: [Token], past_brackets: Bool) -> Char? {
   if last.kind is :stop | :value { tokens.final_stop(last.text, past_brackets) } else { none }
 }
 
-fn last_unquoted(kept: [Token]) -> read Token? { kept.last_where(token => not token.is_quote()) }
+fn last_unquoted(kept: [Token]) -> edit Token? { kept.last_where(token => not token.is_quote()) }
 
 // The claims above are written in terms of these definitions.
 
@@ -300,8 +321,13 @@ spec fn is_stray(first: Token?, second: Token?) -> Bool {
     if next.kind is :pause and next.edges.follows_item { return false }
   }
 
+  // A sentence goes on after an abbreviation's dot, so the only stray mark there is a full stop.
+  if first?.kind is some(:dot) and second is some(next) {
+    if next.kind is :stop and next.text is "." | "。" { return true }
+  }
+
   match second?.kind {
-    some(:pause | :stop) => first?.kind is none | some(:opening | :pause | :stop)
+    some(:pause | :stop | :dot) => first?.kind is none | some(:opening | :pause | :stop)
     some(:closing) => first?.kind is some(:pause)
       or (first is some(a)
         and second is some(b)

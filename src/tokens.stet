@@ -8,24 +8,30 @@ pub type Span = wording(Text) | value(Text) | stand_in(Text) | gap(Gap) | edge(E
 // Where one of a list's items starts or ends.
 pub type Edge = start | end
 
-// Where something was removed. It `took_capital` if that began with wording in upper case.
-pub data Gap { of: Loss, took_capital: Bool = false }
+// Where something was removed. It has no `initial` if that was only whitespace and opening marks.
+pub data Gap { of: Loss, initial: Initial? = none }
+
+// What some text begins with, past whitespace and opening marks. Only the wording's letters have a
+// case, so a value is always `other`.
+pub type Initial = capital | lower_case | other
 
 // A list with no item left counts as a value. An item's gap needs no mending, since a list puts its
 // separators only between the others, but the text on its two sides still doesn't touch.
 pub type Loss = value | clause | item
 
 // A pause is a comma, a colon, a semicolon or a dash, and a stop ends a sentence. Brackets and
-// quotes are opening or closing.
-pub type Kind = word | value | stand_in | gap | pause | stop | opening | closing
+// quotes are opening or closing. A dot is an abbreviation's, in a sentence that goes on.
+pub type Kind = word | value | stand_in | gap | pause | stop | dot | opening | closing
 
 // `space` is the whitespace that comes before the token. It `inherits_capital` if it stands where
-// an omission took one.
+// an omission took one. `first_loss` is the first gap with an initial since the token before. That
+// may be this token itself, or a list's item, which leaves no token.
 pub data Token {
   space: Text,
   kind: Kind,
   text: Text,
   inherits_capital: Bool = false,
+  first_loss: Gap? = none,
   edges: Edges = Edges {},
 }
 
@@ -39,6 +45,7 @@ pub data Line {
   tokens: List<Token> = [],
   trailing_space: Text = "",
   trailing_capital: Bool = false,
+  trailing_loss: Gap? = none,
   trailing_edges: Edges = Edges {},
 }
 
@@ -57,7 +64,8 @@ pub fn split(spans: [Span]) -> List<Line> {
       :value(text) => line.add_token(:value, text)
       :stand_in(text) => line.add_token(:stand_in, text)
       :gap(gap) => {
-        if gap.took_capital { line.trailing_capital = true }
+        if gap.initial is some(:capital) { line.trailing_capital = true }
+        if gap.initial is not none and line.trailing_loss is none { line.trailing_loss = gap }
         if gap.of is not :item { line.add_token(:gap, "") }
       }
       :edge(:start) => line.trailing_edges.starts_item = true
@@ -73,7 +81,9 @@ pub fn split(spans: [Span]) -> List<Line> {
   }
 
   var closings = Map<Family, Int>()
-  for edit each in reverse lines { each.tokens = settle_openings(each.tokens, edit closings) }
+  for edit each in reverse lines {
+    each.tokens = find_abbreviations(settle_openings(each.tokens, edit closings))
+  }
 
   lines
 }
@@ -122,8 +132,9 @@ fn end_line(edit line: Line) -> Line {
 fn Line.add_token(edit self, kind: Kind, text: Str) {
   space = replace(edit @trailing_space, "")
   inherits_capital = replace(edit @trailing_capital, false)
+  first_loss = @trailing_loss.take()
   edges = replace(edit @trailing_edges, Edges {})
-  @tokens.push(Token { space, kind, text, inherits_capital, edges })
+  @tokens.push(Token { space, kind, text, inherits_capital, first_loss, edges })
 }
 
 fn Line.add_char(edit self, c: Char) {
@@ -133,7 +144,7 @@ fn Line.add_char(edit self, c: Char) {
 
   // Each bracket or quote is a token, but a run such as "?!" or "::" is just one.
   kind = usual_kind(c)
-  if kind is :word | :pause | :stop and @trailing_space.is_empty() {
+  if kind is :word | :pause | :stop and @trailing_space.is_empty() and @trailing_loss is none {
     if edit @tokens.last() is some(last) and last.kind == kind {
       last.text.push_char(c)
       @trailing_edges = Edges {}
@@ -236,6 +247,53 @@ fn settle_openings(take tokens: List<Token>, edit closings: Map<Family, Int>) ->
   }
 
   tokens
+}
+
+// The stop of an abbreviation is just a dot, unless what's lost after it began with a capital.
+fn find_abbreviations(take tokens: List<Token>) -> List<Token> {
+  claim result.flat_map(fixed_in_token) == (old tokens).flat_map(fixed_in_token)
+
+  for at in 0..tokens.size {
+    if tokens[at].kind is not :stop or not ends_with_abbreviation(tokens[..at + 1]) { continue }
+    if not starts_with_lost_capital(tokens[at + 1..]) { tokens[at].kind = :dot }
+  }
+
+  tokens
+}
+
+fn ends_with_abbreviation(tokens: [Token]) -> Bool {
+  [.., word, stop] = tokens else return false
+  if word.kind is not :word or stop.text != "." or not stop.space.is_empty() { return false }
+
+  // In "{name}Co." it's only the end of a word.
+  if word.space.is_empty() and tokens.get(tokens.size - 3) is some(before) {
+    if before.text.last_bytes(4).chars.last() is some(c) and not is_filler(c) { return false }
+  }
+
+  is_abbreviation(word.text)
+}
+
+// The word comes without its last dot.
+fn is_abbreviation(word: Str) -> Bool {
+  match word {
+    "etc" | "Inc" | "Ltd" | "Corp" | "Co" | "Dr" | "Mr" | "Mrs" | "Ms" => true
+    // These lead in to what follows them, so "e.g. {a}, b" has no use for its comma.
+    "e.g" | "i.e" => false
+    else => word.has('.') and word.split('.').all(is_single_letter)
+  }
+}
+
+fn is_single_letter(text: Str) -> Bool {
+  (letter, size) = text.decode_char(0) else return false
+  unicode.is_letter(letter) and text[size..].chars.all(c => unicode.category(c) is :nonspacing_mark)
+}
+
+// Pauses, brackets and quotes may come before the loss.
+fn starts_with_lost_capital(tokens: [Token]) -> Bool {
+  next = tokens.first_where(
+    token => token.first_loss is not none or token.kind is not :gap | :pause | :opening | :closing
+  ) else return false
+  next.first_loss is some(loss) and loss.initial is some(:capital)
 }
 
 // Settles each token's kind, and makes one word of something like "config.yaml".
