@@ -34,3 +34,118 @@ test "any other line is mended on its own" {
   expect rendered("Steps\n- retry\n- {lost("call")}.") == "Steps\n- retry"
   expect rendered("Payment failed\n\n{lost("see")}. Retry.") == "Payment failed\n\nRetry."
 }
+
+const marks: List<Text> = ["", ",", ";", ":", " —", " -", ".", "?", "?!", "…", "。"]
+const line_breaks: List<Text> = ["\n", "\r\n", "\n  ", "\r\n\t"]
+const lower_case: List<Text> = ["on", "à", "(on)", "“ on”"]
+
+type Mark = Int where 0 <= it < marks.size
+type LineBreak = Int where 0 <= it < line_breaks.size
+type LowerCase = Int where 0 <= it < lower_case.size
+type Ending = Int where 0 <= it < endings.size
+type Loss = Int where 0 <= it < losses.size
+
+const endings: List<Message> = [
+  "It failed",
+  "It failed,",
+  "It failed;",
+  "It failed.",
+  "It said \"no.\"",
+  "It failed (twice)",
+  "(It failed.)",
+  "At 5 p.m.",
+  "Hosts, e.g.",
+  "Ask {shown.tag("Ann,")}",
+  "{shown.tag("Disk full.")}",
+  "  - It failed",
+  "It failed {x}",
+  "It failed. {clause("On {x}")}",
+]
+
+const losses: List<Message> = [" {x}", " ({x})", " \"{x}.\"", clause(" at {x}"), clause(" See {x}")]
+
+// A line that continues another, up to its first word.
+data Opening {
+  line_break: LineBreak = 0,
+  is_break_in_clause: Bool = false,
+  words: LowerCase = 0,
+  mark: Mark,
+  more: List<(Loss, Mark)> = [],
+}
+
+// Wrapping changes nothing but the whitespace before the first word that's left after it.
+fn expect_as_on_one_line(ending: Message, emptied_lines: Int, opening: Opening) {
+  (line_break, words) = (line_breaks[opening.line_break], lower_case[opening.words])
+  var wrapped = copy ending, straight = copy ending
+  for _ in 0..=emptied_lines {
+    straight.add(" {lost(words)}")
+    wrapped.add(
+      if opening.is_break_in_clause {
+        lost(line_break + words)
+      } else {
+        "{untagged(line_break)}{lost(words)}"
+      }
+    )
+  }
+
+  var rest = untagged(marks[opening.mark])
+  for (loss, mark) in opening.more { rest.add("{losses[loss]}{untagged(marks[mark])}") }
+
+  (before, word) = rendered("{straight}{rest} more").cut_last(' ')
+  expect rendered("{wrapped}{rest} more") == before + line_break + (word else panic("it's left"))
+}
+
+test "wrapped prose has the marks and capitals that it would have on one line" (
+  ending: Ending,
+  has_emptied_line: Bool,
+  opening: Opening,
+) {
+  expect_as_on_one_line(endings[ending], if has_emptied_line { 1 } else { 0 }, opening)
+}
+
+test "that holds after every ending, for every two marks with a loss between them" {
+  (ending, mark) = (each(endings), each(0..marks.size))
+  for emptied_lines in 0..3 {
+    expect_as_on_one_line(ending, emptied_lines, Opening { mark })
+  }
+
+  for loss in 0..losses.size {
+    for second in 0..marks.size {
+      expect_as_on_one_line(ending, 0, Opening { mark, more: [(loss, second)] })
+    }
+  }
+}
+
+test "an emptied line goes, and leaves its mark" {
+  (mark, line_break) = (each(marks), each(line_breaks))
+  for after in ["", "\n", "\nmore", "\n\nMore"] {
+    expect rendered("Failed{lost("{line_break}on")}{untagged(mark + after)}")
+      == "Failed{mark}{after}"
+  }
+}
+
+test "a line that opens any other way reads as it would in a message of its own" {
+  (ending, mark) = (each(endings), untagged(each(marks)))
+  openings: List<Message> = [
+    "{x}",
+    "${x}",
+    clause("{x} too"),
+    clause("{shown.tag("ann")} at {x}"),
+    lost("On"),
+    lost("(On)"),
+    lost("2"),
+    lost("- on"),
+    "- {lost("on")}",
+    "({lost("on")})",
+    "{x} {lost("on")}",
+    "\n{lost("on")}",
+    list(["on {x}"]),
+    list(["{lost("on")}{mark} a"]),
+    list(["at {x}", "{lost("on")}{mark} a"]),
+  ]
+
+  for opening in openings {
+    expect rendered("{ending}\n{opening}{mark} more")
+      == "{rendered(ending)}\n{rendered("{opening}{mark} more")}"
+  }
+}
