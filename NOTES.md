@@ -11,8 +11,6 @@
   since "(see b, etc.)" needs another. So `"(See b.) {x}."` leaves "(See b.)." Putting the stop in a clause avoids it.
 - **Can I see an item that's only a shown value or a general phrase with no text?** It counts as seen
   and gets its separator, as in "a,  and b", since what stays is decided by categories alone.
-- **Should mending reach across a line break?** Today it doesn't, which suits lists but not wrapped
-  prose: `"Failed on a,\n{x}."` leaves "Failed on a,". Wrapping after rendering avoids it.
 - **Should a label go with its omitted value?** Today only its comma does, so
   `"Sender: {x}, recipient: Bo"` leaves "Sender: recipient: Bo". Putting the label in a clause avoids it.
 - **Should a dot or a hyphen go with the omitted value that it touches?** Today only signs do, so
@@ -47,7 +45,9 @@
 - A list's item is mended at its edges as a line is at its ends, so its own marks never replace a separator.
 - Of two pauses that meet at a gap, a semicolon beats a colon, a colon a dash, and a dash a comma. A full stop beats all.
 - An `'s` runs on into a longer word if a letter, a digit, an accent or `_` is printed right after it.
-- Mending stays within a line. An emptied line goes with its punctuation and its `-`, `*` or `•`, but a numbered item keeps its number.
+- Mending stays within a line and those that continue it. An emptied line goes with its `-`, `*` or `•` and any punctuation that doesn't move up, but a numbered item keeps its number.
+- A pause doesn't move up if it would be stray there: if only omissions follow it on its own line, or in the rest of its paragraph.
+- Brackets, quotes and the end of a list's item are mended across the break before a continuing line, so a pair that's emptied there goes.
 - A line break at the start of a lost clause or list, and whitespace at its end, still separate the text around it. Unusual whitespace there, such as a no-break space, becomes a space.
 - If an omission takes a sentence's capital, or its opening words up to a comma, the next word is capitalized. That's never done to a value, a stand-in, a name such as "iPhone" or "config.yaml" (a hyphen doesn't make one), or a word whose brackets or quotes open after the gap.
 - A sentence's capital is its first letter as written, past any spaces, opening brackets and quotes. It can be in a list's first item, but a capital in a later item isn't passed on.

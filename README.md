@@ -102,6 +102,17 @@ limit, since a name's capital looks like a sentence's, and an omitted value has 
 `"We close at 5 p.m. {name}, call us."` leaves "We close at 5 p.m., call us." Any other dot is a full
 stop, as in "Prof." or "non-U.S.", though "e.g." and "i.e." call for no capital.
 
+### Wrapped lines
+A line continues the one before it if that one isn't blank, and it opens, past its indentation, with
+a lost clause that began with a lower-case letter of the wording. A pause or a stop that would be left
+at its start moves to the end of the text above, and the next word gets a capital only if it would on
+one line. So `"It failed\n{clause("on {host}")}, and was dropped."` leaves
+`"It failed,\nand was dropped."`, as it does if the line break starts the clause.
+
+That's the limit. A line that opens with a bullet, a value, a capital, a list's item or a bracket
+outside the clause is mended on its own, so `"Failed on a,\n{host}."` leaves "Failed on a,". A closing
+bracket or quote doesn't move up. To avoid all of these, wrap the text after you render it.
+
 ### Speed
 Rendering takes time in proportion to a document's size times how deeply its clauses nest. 200,000
 sentences take under a second.
@@ -148,6 +159,8 @@ They're about calls that return, so they don't rule out running out of memory or
   Wording with marks that don't pair up has to read as if a lost aside had never been written.
 - Which words are abbreviations, and when one ends its sentence. Each is compared with a plain word,
   before generated losses and marks.
+- Which lines continue others, and where their marks and line breaks end up. Generated wrapped prose
+  is compared with the same prose on one line.
 - That stand-ins count from 1 in order of appearance, and that a digit never runs into one.
 - Which signs and possessives go with an omitted value, which is also compared with a model.
 - Passing capitals on, turning string literals into messages, printing an entry, and `text()`.

@@ -2,26 +2,34 @@
 // message that lost nothing comes out as it was written.
 
 import unicode
-import ./tokens { Kind, Line, Span, Token, fixed_in_line, fixed_in_span, fixed_in_token }
+import ./tokens { Gap, Kind, Line, Span, Token, fixed_in_line, fixed_in_span, fixed_in_token }
 
 pub fn mend(spans: [Span]) -> Text {
   // Every value and stand-in comes through whole, and in its order.
   claim tokens.has_in_order(result, spans.flat_map(fixed_in_span))
 
-  var lines = List<Line>(), follows_emptied_line = false
-  for line in tokens.split(spans) {
-    mended = mend_line(line) else {
+  written = tokens.split(spans)
+  var lines = List<Line>(), follows_emptied_line = false, start = 0
+  for at, line in written {
+    next = written.get(at + 1)
+    if next is some(below) and continues(below, line) { continue }
+
+    if mend_passage(written[start..at + 1]) is some(mended) {
+      // A paragraph that disappears takes the blank line after it along.
+      starts_paragraph = lines.last()?.tokens.is_empty() else true
+      if not (follows_emptied_line and starts_paragraph and line.tokens.is_empty()) {
+        lines.push(mended)
+      }
+
+      follows_emptied_line = false
+    } else {
       follows_emptied_line = true
-      continue
     }
 
-    // A paragraph that disappears takes the blank line after it along.
-    starts_paragraph = lines.last()?.tokens.is_empty() else true
-    if not (follows_emptied_line and starts_paragraph and line.tokens.is_empty()) {
-      lines.push(mended)
-    }
-
-    follows_emptied_line = false
+    // A pause that moved up has nothing to separate if the rest of its paragraph was lost.
+    ends_paragraph = next?.tokens.is_empty() else true
+    if ends_paragraph and not ends_with_pause(line.tokens) { drop_moved_pause(edit lines) }
+    start = at + 1
   }
 
   // If it was the last paragraph, it takes the blank line before it instead.
@@ -32,54 +40,103 @@ pub fn mend(spans: [Span]) -> Text {
   tokens.join(lines)
 }
 
-// Returns none if omissions leave nothing on the line but its indentation and its bullet.
-fn mend_line(line: Line) -> Line? {
-  claim fixed_in_line(line) == if result is some(mended) { fixed_in_line(mended) } else { [] }
+// A line continues the one above if it opens with a lost clause that began in lower case.
+fn continues(line: Line, above: Line) -> Bool {
+  if above.tokens.is_empty() or (above.tokens is [only] and is_bullet(only)) { return false }
 
-  // If a line had no stray mark as it was written, it has none when its gaps have been closed.
-  spec bullet = if has_bullet(line) { 1 } else { 0 }
-  claim if result is some(mended) and is_clean(line.tokens[bullet..]) {
-    is_clean(mended.tokens[bullet..]) and mended.tokens.all(token => token.kind is not :gap)
+  // A list's item can start with its line break.
+  if above.trailing_edges.starts_item { return false }
+
+  for token in line.tokens {
+    if token.kind is not :gap or token.edges.starts_item { return false }
+    if token.first_loss is some(loss) { return loss == Gap { of: :clause, initial: :lower_case } }
   }
 
-  if not line.tokens.any(token => token.kind is :gap | :dot or token.inherits_capital) {
-    return line
+  false
+}
+
+fn drop_moved_pause(edit lines: List<Line>) {
+  edit line = lines.last() else return
+  if line.tokens.last() is some(last) and last.kind is :pause and last.has_moved {
+    _ = line.tokens.pop()
+  }
+}
+
+// A passage is a line and those that continue it. They're mended into one, in which the first token
+// that's left of each has its line break and margin. Returns none if no token is left.
+fn mend_passage(lines: [Line]) -> Line? {
+  claim lines.flat_map(fixed_in_line)
+    == if result is some(mended) { fixed_in_line(mended) } else { [] }
+
+  // If a passage had no stray mark as it was written, it has none when its gaps have been closed.
+  claim if result is some(mended) and (every line in lines { is_clean(past_bullet(line)) }) {
+    ([mended] == lines or is_clean(mended.tokens))
+      and mended.tokens.all(token => token.kind is not :gap)
   }
 
-  start = if has_bullet(line) { 1 } else { 0 }
-  var mender = Mender {}
-  mender.add_all(copy line.tokens[start..])
-  edit first = try mender.kept.first()
-  first.space = line.tokens[start].space
+  if lines is [line] and not line.tokens.any(may_need_mending) { return line }
 
-  Line {
-    line_break: line.line_break,
-    tokens: line.tokens[..start] + mender.kept,
-    trailing_space: if mender.seam is none { line.trailing_space } else { "" },
+  var mender = Mender {}, line_break = "", trailing_space = ""
+  for at, line in lines {
+    if at > 0 { mender.seam = " " }
+    mender.add_line(copy past_bullet(line))
+    start = mender.line_start else continue
+    edit first = mender.kept.get(start) else continue
+    if start == 0 {
+      line_break = line.line_break
+      first.space = margin(line)
+    } else {
+      first.space = trailing_space + line.line_break + margin(line)
+    }
+
+    trailing_space = if mender.seam is none { line.trailing_space } else { "" }
   }
+
+  if mender.kept.is_empty() { return none }
+  Line { line_break, tokens: mender.kept, trailing_space }
+}
+
+fn may_need_mending(token: Token) -> Bool { token.kind is :gap | :dot or token.inherits_capital }
+
+fn ends_with_pause(line: [Token]) -> Bool { line.last()?.kind is some(:pause) }
+
+// A line's indentation, with its bullet if it has one.
+fn margin(line: Line) -> Text {
+  first = line.tokens[0]
+  if has_bullet(line) { first.space + first.text + line.tokens[1].space } else { first.space }
+}
+
+fn past_bullet(line: Line) -> [Token] {
+  line.tokens[if has_bullet(line) { 1 } else { 0 }..]
 }
 
 fn has_bullet(line: Line) -> Bool {
   [bullet, next, ..] = line.tokens else return false
-  bullet.kind is :word and bullet.text is "-" | "*" | "•" and not next.space.is_empty()
+  is_bullet(bullet) and not next.space.is_empty()
 }
 
-// A line that's being mended. `seam` is set from a gap until the next token that's kept, and holds
-// the space to put before that token if it's a word. `lost_capital` says that an omission took a
-// capital letter, which passes to the next token that's kept if that word now starts the sentence.
+fn is_bullet(token: Token) -> Bool { token.kind is :word and token.text is "-" | "*" | "•" }
+
+// A passage that's being mended. `seam` is set from a gap until the next token that's kept, and
+// holds the space to put before that token if it's a word. `lost_capital` says that an omission
+// took a capital, which passes to the next token that's kept if that word now starts the sentence.
 // `item_start` is how many tokens were kept before the latest item that may start with a gap.
+// `line_start` is how many were kept before the first that stays on the latest line, if any does.
 type Mender {
   kept: List<Token> = [],
   seam: Text? = none,
   lost_capital: Bool = false,
   item_start: Size? = none,
+  line_start: Size? = none,
 }
 
-fn Mender.add_all(edit self, take line: List<Token>) {
+fn Mender.add_line(edit self, take line: List<Token>) {
   claim @fixed() == (old self).fixed() + line.flat_map(fixed_in_token)
   spec starts_clean = (old @kept).is_empty() and old @seam is none and is_clean(old line)
   claim if starts_clean { is_clean(@kept) and is_clean_so_far(@kept) }
 
+  follows_pause = ends_with_pause(@kept)
+  @line_start = none
   for at in 0..line.size {
     invariant if starts_clean {
       is_clean_so_far(@kept) and (@seam is not none or not is_stray(@kept.last(), line.get(at)))
@@ -97,7 +154,13 @@ fn Mender.add_all(edit self, take line: List<Token>) {
     @add(line[at])
   }
 
-  if @seam is not none { @drop_pauses() }
+  // An emptied line leaves a pause that ended it or the line above, for the line that comes next.
+  leaves_pause = @line_start is none and (follows_pause or ends_with_pause(line))
+  if @seam is none or leaves_pause { return }
+
+  awaits_item = @is_at_item_start()
+  @drop_pauses()
+  if awaits_item { @item_start = @kept.size }
 }
 
 fn Mender.is_in_emptied_quote(self) -> Bool {
@@ -219,6 +282,7 @@ fn Mender.add_closing(edit self, closing: Token) {
   if not (@kept.last() is some(last) and is_pair(last, closing)) { return @keep(closing) }
   opening = @kept.remove(@kept.size - 1)
   if opening.inherits_capital { @lost_capital = true }
+  if @line_start == @kept.size { @line_start = none }
   @seam = opening.space
 }
 
@@ -265,6 +329,13 @@ fn Mender.keep(edit self, take token: Token) {
 
   // If this is a bracket or a quote that turns out to be empty, it gives the capital back.
   token.inherits_capital = @lost_capital
+
+  // A mark that would start its line goes before the line break, if anything is left above.
+  if @line_start is none {
+    token.has_moved = token.kind is :pause | :stop and not @kept.is_empty()
+    if not token.has_moved { @line_start = @kept.size }
+  }
+
   @kept.push(token)
   @seam = none
   @lost_capital = false

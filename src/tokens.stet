@@ -25,13 +25,15 @@ pub type Kind = word | value | stand_in | gap | pause | stop | dot | opening | c
 
 // `space` is the whitespace that comes before the token. It `inherits_capital` if it stands where
 // an omission took one. `first_loss` is the first gap with an initial since the token before. That
-// may be this token itself, or a list's item, which leaves no token.
+// may be this token itself, or a list's item, which leaves no token. A mark `has_moved` if the
+// mending took it up to an earlier line.
 pub data Token {
   space: Text,
   kind: Kind,
   text: Text,
   inherits_capital: Bool = false,
   first_loss: Gap? = none,
+  has_moved: Bool = false,
   edges: Edges = Edges {},
 }
 

@@ -41,6 +41,17 @@ fn main() {
   for _ in 0..size { quotes.add(" {clause("{hidden}=")}\"{hidden}\"") }
   check("nothing but quotes after gaps", [quotes], "Start")
 
+  var abbreviations = untagged("Start")
+  for _ in 0..size { abbreviations.add(" p.m. {hidden},") }
+  check("nothing but abbreviations", [abbreviations], "Start{" p.m.,".repeat(size)}")
+
+  var wrapped = untagged("Start")
+  for _ in 0..size {
+    wrapped.add("\n{clause("on {hidden}")}\n{clause("at {hidden}")}, a")
+  }
+
+  check("one long wrapped sentence", [wrapped], "Start{",\na".repeat(size)}")
+
   emptied: List<Message> = List.filled(size, "({clause("Call {hidden}")})")
   check("a list of emptied items", [list(emptied + ["wait"])], "Wait")
 

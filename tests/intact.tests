@@ -36,6 +36,8 @@ fn gaps() -> List<Message> {
     "\"{hidden}\"",
     "\n{hidden}\n",
     clause("On {hidden}, "),
+    "\n{clause("on {hidden}")}, ",
+    " etc. {hidden}. ",
     list(["Call {hidden}"]),
   ]
 }

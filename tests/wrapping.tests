@@ -35,6 +35,50 @@ test "any other line is mended on its own" {
   expect rendered("Payment failed\n\n{lost("see")}. Retry.") == "Payment failed\n\nRetry."
 }
 
+test "a capital passes over the line break" {
+  expect rendered("Sorry. {lost("On")}\n{lost("at")} it's down.") == "Sorry.\nIt's down."
+  expect rendered("- {lost("On")}\n  {lost("at")} it's down.") == "  It's down."
+}
+
+test "a moved mark goes before the whitespace that ends a line, and after its last word" {
+  expect rendered("Failed  \r\n{lost("on")}. Retry ") == "Failed.  \r\nRetry "
+  expect rendered("a\n{lost("on")}, b\n {lost("on")}; c\n{lost("on")}.") == "a,\nb;\n c."
+}
+
+test "a pause doesn't move up to where it has nothing to separate" {
+  rests: List<Message> = [" {x}", " ({x})", "\n{lost("at")}", "\n{x}."]
+  for rest in rests {
+    expect rendered("Failed\n{lost("on")},{rest}") == "Failed"
+    expect rendered("Failed\n{lost("on")},{rest}\n\nRetry.") == "Failed\n\nRetry."
+  }
+
+  expect rendered("Failed\n{lost("on")}, {lost("at")}\nRetry.") == "Failed\nRetry."
+  expect rendered("Failed\n{lost("on")}, {lost("at")},\nand ended.") == "Failed,\nand ended."
+}
+
+test "a line that has no mark to move leaves the end of the one above as it is" {
+  expect rendered("Tried a,\n{lost("then")}\nand c.") == "Tried a,\nand c."
+  expect rendered("Tried a,\n{lost("then")}") == "Tried a,"
+  expect rendered("Tried a, {x}\n{lost("on")} and c.") == "Tried a\nand c."
+}
+
+test "a bullet is too little to take a mark" {
+  expect rendered("Steps\n- {x}\n  {lost("on")}. Retry") == "Steps\n  Retry"
+  expect rendered("Steps\n-\n  {lost("on")}. Retry") == "Steps\n-\n  Retry"
+}
+
+test "brackets are mended across the line break" {
+  expect rendered("Failed (\n{lost("on")}). Retry.") == "Failed.\nRetry."
+  expect rendered("Failed (\n{lost("on")}, twice).") == "Failed (\ntwice)."
+  expect rendered("Failed (twice\n{lost("on")}, {x}).") == "Failed (twice\n)."
+}
+
+test "a list's separator moves up, but a mark at an item's start doesn't" {
+  expect rendered(list(["a\n{lost("on")}", "b", "c"])) == "a,\nb and c"
+  expect rendered("Steps{list(["{lost("\ncall")}: wait"])}") == "Steps\nwait"
+  expect rendered(list(["a", "{lost("on")}\n{lost("at")}: b", "c"])) == "a\nb and c"
+}
+
 const marks: List<Text> = ["", ",", ";", ":", " —", " -", ".", "?", "?!", "…", "。"]
 const line_breaks: List<Text> = ["\n", "\r\n", "\n  ", "\r\n\t"]
 const lower_case: List<Text> = ["on", "à", "(on)", "“ on”"]
@@ -88,11 +132,17 @@ fn expect_as_on_one_line(ending: Message, emptied_lines: Int, opening: Opening) 
     )
   }
 
-  var rest = untagged(marks[opening.mark])
-  for (loss, mark) in opening.more { rest.add("{losses[loss]}{untagged(marks[mark])}") }
+  var rest = untagged(marks[opening.mark]), previous = opening.mark
+  for (loss, mark) in opening.more {
+    // A hyphen that touches a gap is read as a word, and not as a pause.
+    if marks[previous] == " -" { rest.add(" ") }
+    rest.add("{losses[loss]}{untagged(marks[mark])}")
+    previous = mark
+  }
 
   (before, word) = rendered("{straight}{rest} more").cut_last(' ')
-  expect rendered("{wrapped}{rest} more") == before + line_break + (word else panic("it's left"))
+  expect rendered("{wrapped}{rest} more")
+    == before.trim_end() + line_break + (word else panic("it's left"))
 }
 
 test "wrapped prose has the marks and capitals that it would have on one line" (
