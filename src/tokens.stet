@@ -144,11 +144,14 @@ fn Line.add_char(edit self, c: Char) {
 
   if c.is_space() { return @trailing_space.push_char(c) }
 
-  // Each bracket or quote is a token, but a run such as "?!" or "::" is just one.
+  // Each bracket or quote is a token, but a run such as "?!" or "::" is just one. Stops with a lost
+  // item between them stay apart, as the first may be an abbreviation's.
   kind = usual_kind(c)
-  if kind is :word | :pause | :stop and @trailing_space.is_empty() and @trailing_loss is none {
+  can_run_on = kind is :word | :pause or (kind is :stop and @trailing_loss is none)
+  if can_run_on and @trailing_space.is_empty() {
     if edit @tokens.last() is some(last) and last.kind == kind {
       last.text.push_char(c)
+      @trailing_loss = none
       @trailing_edges = Edges {}
       return
     }

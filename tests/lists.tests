@@ -127,3 +127,7 @@ test "an item keeps a pause that it starts with, if the gap before that is outsi
 test "a stronger pause still replaces the one after a list that ends with a stop" {
   expect rendered("Ask {list(["Acme Inc."])}, {x}; then wait.") == "Ask Acme Inc.; then wait."
 }
+
+test "pauses that meet across a lost item are mended as one" {
+  expect rendered("a: {x};{list(["{x}", ", b"])}") == "a: b"
+}
