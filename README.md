@@ -150,6 +150,9 @@ They're about calls that return, so they don't rule out running out of memory or
   pause right after a list's item isn't stray for following a stop, only a full stop is stray after an
   abbreviation whose sentence goes on, and a value counts as a word, whatever marks are in it. This
   doesn't prove that mending keeps the marks that are still needed, such as a list's separators.
+- For that claim, a line and those that continue it count as one, and each has to have had no stray
+  mark. If any of them ended with a pause, the whole may too, but has no other stray mark. None of
+  their line breaks is put back before a pause or a stop.
 
 ## What's only tested
 - That the wording which is passed on reaches the finished text, and that nothing is added to it.

@@ -11,13 +11,16 @@ pub fn mend(spans: [Span]) -> Text {
   written = tokens.split(spans)
   var lines = List<Line>(), follows_emptied_line = false, start = 0
   for at, line in written {
+    invariant 0 <= start <= at and (start == at or at < written.size)
+    invariant lines.flat_map(fixed_in_line) == written[..start].flat_map(fixed_in_line)
+
     next = written.get(at + 1)
     if next is some(below) and continues(below, line) { continue }
 
     if mend_passage(written[start..at + 1]) is some(mended) {
       // A paragraph that disappears takes the blank line after it along.
       starts_paragraph = lines.last()?.tokens.is_empty() else true
-      if not (follows_emptied_line and starts_paragraph and line.tokens.is_empty()) {
+      if not (follows_emptied_line and starts_paragraph and mended.tokens.is_empty()) {
         lines.push(mended)
       }
 
@@ -56,6 +59,8 @@ fn continues(line: Line, above: Line) -> Bool {
 }
 
 fn drop_moved_pause(edit lines: List<Line>) {
+  claim lines.flat_map(fixed_in_line) == (old lines).flat_map(fixed_in_line)
+
   edit line = lines.last() else return
   if line.tokens.last() is some(last) and last.kind is :pause and last.has_moved {
     _ = line.tokens.pop()
@@ -74,12 +79,37 @@ fn mend_passage(lines: [Line]) -> Line? {
       and mended.tokens.all(token => token.kind is not :gap)
   }
 
+  // Wrapped lines often end with a pause. Then the passage may too, but has no other stray mark.
+  claim if result is some(mended)
+      and (every line in lines { is_clean_up_to_end(past_bullet(line)) }) {
+    [mended] == lines or is_clean_so_far(mended.tokens)
+  }
+
+  // No line break is put before a pause or a stop.
+  claim if result is some(mended) and (every line in lines { is_one_line(line) }) {
+    mended.tokens.all(is_on_its_line)
+  }
+
   if lines is [line] and not line.tokens.any(may_need_mending) { return line }
 
   var mender = Mender {}, line_break = "", trailing_space = ""
   for at, line in lines {
+    invariant mender.fixed() == lines[..at].flat_map(fixed_in_line)
+    invariant at > 0 or mender.kept.is_empty()
+    invariant if (every each in lines { is_clean_up_to_end(past_bullet(each)) }) {
+      is_clean_so_far(mender.kept)
+    }
+
+    invariant if (every each in lines { is_clean(past_bullet(each)) }) {
+      not ends_with_pause(mender.kept)
+    }
+
+    invariant if (every each in lines { is_one_line(each) }) { mender.kept.all(is_on_its_line) }
+
     if at > 0 { mender.seam = " " }
     mender.add_line(copy past_bullet(line))
+    prove if (every each in lines { is_one_line(each) }) { mender.kept.all(is_on_its_line) }
+
     start = mender.line_start else continue
     edit first = mender.kept.get(start) else continue
     if start == 0 {
@@ -102,6 +132,8 @@ fn ends_with_pause(line: [Token]) -> Bool { line.last()?.kind is some(:pause) }
 
 // A line's indentation, with its bullet if it has one.
 fn margin(line: Line) -> Text {
+  claim if is_one_line(line) { not result.has('\n') }
+
   first = line.tokens[0]
   if has_bullet(line) { first.space + first.text + line.tokens[1].space } else { first.space }
 }
@@ -132,19 +164,42 @@ type Mender {
 
 fn Mender.add_line(edit self, take line: List<Token>) {
   claim @fixed() == (old self).fixed() + line.flat_map(fixed_in_token)
-  spec starts_clean = (old @kept).is_empty() and old @seam is none and is_clean(old line)
-  claim if starts_clean { is_clean(@kept) and is_clean_so_far(@kept) }
+  spec starts_clean = is_clean_so_far(old @kept)
+    and ((old @kept).is_empty() or old @seam is not none)
+    and is_clean_up_to_end(old line)
+  claim if starts_clean { is_clean_so_far(@kept) }
+  claim if ends_with_pause(@kept) {
+    ends_with_pause(old @kept) or ends_with_pause(old line) or not starts_clean
+  }
+
+  claim if (old @kept).all(is_on_its_line) and (old line).all(is_on_its_line) {
+    @kept.all(is_on_its_line)
+  }
+
+  claim @starts_line_with_text()
 
   follows_pause = ends_with_pause(@kept)
   @line_start = none
   for at in 0..line.size {
     invariant if starts_clean {
-      is_clean_so_far(@kept) and (@seam is not none or not is_stray(@kept.last(), line.get(at)))
+      is_clean_so_far(@kept)
+        and (@seam is not none or at == line.size or not is_stray(@kept.last(), line.get(at)))
     }
 
     invariant if starts_clean {
-      every i in at..line.size { not is_stray(line[i], line.get(i + 1)) }
+      every i in at..line.size - 1 { not is_stray(line[i], line[i + 1]) }
     }
+
+    invariant if starts_clean { ends_with_pause(line) == ends_with_pause(old line) }
+    invariant if @seam is none and ends_with_pause(@kept) {
+      if at == 0 { follows_pause } else { line[at - 1].kind is :pause }
+    }
+
+    invariant if (old @kept).all(is_on_its_line) and (old line).all(is_on_its_line) {
+      @kept.all(is_on_its_line) and line.all(is_on_its_line)
+    }
+
+    invariant @starts_line_with_text()
 
     invariant @fixed() + line[at..].flat_map(fixed_in_token)
       == (old self).fixed() + (old line).flat_map(fixed_in_token)
@@ -186,6 +241,8 @@ fn Mender.add(edit self, token: Token) {
       and last.kind == token.kind
       and (last.kind is :word or last.text == token.text))
     or (token.kind is :stop and @last_kind() is some(:stop | :closing))
+  claim if (old @kept).all(is_on_its_line) and is_on_its_line(token) { @kept.all(is_on_its_line) }
+  claim if (old self).starts_line_with_text() { @starts_line_with_text() }
 
   if token.inherits_capital { @lost_capital = true }
 
@@ -201,7 +258,8 @@ fn Mender.add(edit self, token: Token) {
   match token.kind {
     :gap => @drop(token)
     :pause => @add_pause(token)
-    :stop | :dot => @add_stop(token)
+    :stop => @add_stop(token)
+    :dot => panic("no gap comes between an abbreviation and its dot")
     :closing => @add_closing(token)
     :word | :value | :stand_in | :opening => @add_word(token)
   }
@@ -332,7 +390,7 @@ fn Mender.keep(edit self, take token: Token) {
 
   // A mark that would start its line goes before the line break, if anything is left above.
   if @line_start is none {
-    token.has_moved = token.kind is :pause | :stop and not @kept.is_empty()
+    token.has_moved = token.kind is :pause | :stop | :dot and not @kept.is_empty()
     if not token.has_moved { @line_start = @kept.size }
   }
 
@@ -398,7 +456,8 @@ spec fn is_stray(first: Token?, second: Token?) -> Bool {
   }
 
   match second?.kind {
-    some(:pause | :stop | :dot) => first?.kind is none | some(:opening | :pause | :stop)
+    some(:dot) => first?.kind is not some(:word)
+    some(:pause | :stop) => first?.kind is none | some(:opening | :pause | :stop)
     some(:closing) => first?.kind is some(:pause)
       or (first is some(a)
         and second is some(b)
@@ -413,10 +472,27 @@ spec fn is_clean(line: [Token]) -> Bool {
   every i in 0..=line.size { not is_stray(line.get(i - 1), line.get(i)) }
 }
 
+spec fn is_clean_up_to_end(line: [Token]) -> Bool {
+  every i, token in line { not is_stray(line.get(i - 1), token) }
+}
+
 spec fn is_clean_so_far(kept: [Token]) -> Bool {
   every i, token in kept {
     token.kind is not :gap and not is_stray(kept.get(i - 1), token)
   }
+}
+
+spec fn is_one_line(line: Line) -> Bool { line.tokens.all(token => not token.space.has('\n')) }
+
+// A mark belongs on the line of the token before it.
+spec fn is_on_its_line(token: Token) -> Bool {
+  token.kind is not :pause | :stop | :dot or not token.space.has('\n')
+}
+
+// Whether what's left of a line that continues another starts with something other than a mark.
+spec fn Mender.starts_line_with_text(self) -> Bool {
+  start = @line_start else return true
+  start == 0 or (@kept.get(start) is some(first) and first.kind is not :pause | :stop | :dot)
 }
 
 spec fn Mender.fixed(self) -> List<[u8]> { @kept.flat_map(fixed_in_token) }
