@@ -78,10 +78,13 @@ pub fn render(document: [Message], audience: Audience) -> Version {
     // The claims above hold for the messages that are done.
     invariant messages.size == index
     invariant every entry in ledger.withheld { entry.message < index }
+
+    // Each of them has its own entries.
     invariant every i in 0..index {
       is_account_of(entries_for(ledger.withheld, i), document[i].choices(audience), audience)
     }
 
+    // Its text has all that those and its shown values print.
     invariant every i in 0..index {
       tokens.has_in_order(
         messages[i],

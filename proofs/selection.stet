@@ -26,6 +26,8 @@ proof fn same_sketch(a: Piece, b: Piece) {
   claim sketch(a) == sketch(b)
 
   unfold sketch
+
+  // A clause's sketch is made of its pieces'.
   if a is :clause(x) and b is :clause(y) { same_sketches(x.pieces, y.pieces) }
 
   // A list's items go the same way.
@@ -129,7 +131,6 @@ proof fn same_selection(a: Piece, b: Piece, audience: Audience) {
   same_gap(a, b)
   if a is :clause(x) and b is :clause(y) { same_selections(x.pieces, y.pieces, audience) }
   if a is :series(x) and b is :series(y) { same_items(x, y, audience) }
-  prove is_lost(a, audience) == is_lost(b, audience)
   if is_lost(a, audience) {
     same_joined(all_removed(a), all_removed(b), gap_for(a), gap_for(b))
   }

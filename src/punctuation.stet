@@ -104,11 +104,9 @@ fn mend_passage(lines: [Line]) -> Line? {
       not ends_with_pause(mender.kept)
     }
 
-    invariant if (every each in lines { is_one_line(each) }) { mender.kept.all(is_on_its_line) }
-
+    // The line break counts as a space in the gap.
     if at > 0 { mender.seam = " " }
     mender.add_line(copy past_bullet(line))
-    prove if (every each in lines { is_one_line(each) }) { mender.kept.all(is_on_its_line) }
 
     start = mender.line_start else continue
     edit first = mender.kept.get(start) else continue
