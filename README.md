@@ -82,6 +82,11 @@ that have nothing left to separate, along with emptied brackets, quotes and line
 grammar, so put the words and commas that belong to a value in its clause. `"Sent to {name}."`
 would leave "Sent to.", where `"Sent{clause(" to {name}")}."` leaves "Sent."
 
+A label goes with its value only if they share a clause or a list's item, so
+`"Sender: {sender}, recipient: {recipient}"` can leave "Sender: recipient: Bo". Write a row of labeled
+fields as a list, `list(["Sender: {sender}", "recipient: {recipient}"], ", ")`, which leaves
+"Recipient: Bo".
+
 An omitted value takes along a mark of the wording that touches it, with no space between: one
 currency symbol, `#` or `@` before it, and one currency symbol, `%` or possessive `'s` or `’s` after
 it. So `"Order #{id} was refunded (${sum})."` leaves "Order was refunded." That's the limit. Any

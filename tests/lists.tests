@@ -131,3 +131,11 @@ test "a stronger pause still replaces the one after a list that ends with a stop
 test "pauses that meet across a lost item are mended as one" {
   expect rendered("a: {x};{list(["{x}", ", b"])}") == "a: b"
 }
+
+test "in a row of fields, a label goes with its value only if they share an item" {
+  (ann, bo) = (shown.tag("Ann"), shown.tag("Bo"))
+  expect rendered("Sender: {x}, recipient: {bo}") == "Sender: recipient: Bo"
+  expect rendered(list(["Sender: {x}", "recipient: {bo}"], ", ")) == "Recipient: Bo"
+  expect rendered(list(["Sender: {ann}", "recipient: {x}"], ", ")) == "Sender: Ann"
+  expect rendered(list(["Sender: {ann}", "recipient: {bo}"], ", ")) == "Sender: Ann, recipient: Bo"
+}
