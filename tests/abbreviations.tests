@@ -28,6 +28,11 @@ test "an abbreviation ends its sentence before a lost capital" {
   expect rendered("We close at 5 p.m. {clause("Is {x} yours")}?") == "We close at 5 p.m."
 }
 
+test "a name's capital counts as a sentence's, and an omitted value has none" {
+  expect rendered("At 5 p.m.{clause(" UTC on {x}")}, call.") == "At 5 p.m. Call."
+  expect rendered("We close at 5 p.m. {x}, call us.") == "We close at 5 p.m., call us."
+}
+
 test "other dots are full stops" {
   expect rendered("it failed. {clause("on {x}")}, we retried.") == "it failed. We retried."
   expect rendered("It took 5 ms. {x}, please retry.") == "It took 5 ms. Please retry."

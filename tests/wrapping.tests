@@ -62,6 +62,16 @@ test "a line that has no mark to move leaves the end of the one above as it is" 
   expect rendered("Tried a, {x}\n{lost("on")} and c.") == "Tried a\nand c."
 }
 
+test "a pause before a gap at a line's end is gone before a mark moves up" {
+  expect rendered("Tried a, {x},\nand c.") == "Tried a\nand c."
+  expect rendered("Tried: {x}\n{lost("or")}, b") == "Tried,\nb"
+}
+
+test "the clause's first letter can be in a list, or come after an empty clause" {
+  expect rendered("Failed\n{clause(list(["on {x}"]))}. Retry.") == "Failed.\nRetry."
+  expect rendered("Failed\n{clause("")}{lost("on")}. Retry.") == "Failed.\nRetry."
+}
+
 test "a bullet is too little to take a mark" {
   expect rendered("Steps\n- {x}\n  {lost("on")}. Retry") == "Steps\n  Retry"
   expect rendered("Steps\n-\n  {lost("on")}. Retry") == "Steps\n-\n  Retry"
