@@ -1,25 +1,25 @@
 # Notes
 
 ## Open questions
-- **Does a line continue another if its lost clause is inside brackets?** No, since it opens with the
-  bracket. So `"Failed\n({clause("on {x}")}). Retry."` loses its stop. Putting the brackets in the
-  clause avoids it.
-- **Should a pause outlive a gap at the end of a wrapped line?** Today it goes, as at the end of any
-  line, so `"Tried a, {x},\nand c."` leaves `"Tried a\nand c."`. It's also gone before a mark moves
-  up, so `"Tried: {x}\n{clause("or {x}")}, b"` leaves `"Tried,\nb"`. Wrapping after rendering avoids it.
-- **Should a pause go if the lines that continue it are lost, and have no mark?** Today it stays, so
-  `"Tried a,\n{clause("then {x}")}"` leaves "Tried a,". Ending the sentence with a stop avoids it.
+- **Which wins, of two values with the same text and treatment that are both only named or depended
+  on?** The first in the document. Named values stand where their outside text does, in the order
+  given, and a clause's `depends_on` come after its body, as they do in the call.
 
 ## Rules that must always hold
-1. A value that's withheld from me puts none of its characters in my version.
+1. A value that's withheld from me puts none of its characters in my version. The version may depend
+   on where it's found in outside text, and on nothing more about its characters.
 2. If my policy doesn't mention a category, I don't see its values.
-3. Throughout a document, equal values have the same stand-in, and different values never share one.
+3. Throughout a document, equal values have the same stand-in, inside outside text or not, and
+   different values never share one.
 4. A clause that depends on an omitted value disappears whole, and no other wording is lost.
    The sign or possessive of an omitted value counts as punctuation.
 5. Every value in the document is either in my version as written, or on its list of withheld values.
+   In outside text that I'm shown, every replacement is on that list, and nothing else changes.
 6. An omission leaves no stray punctuation, and mending it never changes a value that I'm shown.
    A mark that's kept after an abbreviation isn't stray, and nor is a list's separator after a stop.
 7. A list has separators only between the items that I can see.
+8. No value of the document that my policy withholds can be found in the parts of outside text that
+   reach me unreplaced.
 
 ## Other rules
 - An omitted value that isn't in any clause goes alone, and the punctuation around it is mended.
@@ -27,8 +27,11 @@
 - Audiences don't share stand-ins. Each version counts from 1.
 - Stand-ins are numbered for each category in order of appearance, counting only what the version prints.
 - A space is put between a stand-in and a digit that follows it directly, so "account 1" can't read as "account 12". Nothing else is kept off it, so `"{sum}.00"` gives "amount 1.00".
-- Nothing is escaped or searched. A secret that's also in the wording, or inside a shown value, is printed there.
-- `depends_on` looks only at whether the policy omits the value, and doesn't put it on the withheld list.
+- Nothing is escaped, so outside text that says "[account 1]" itself reads like a replacement.
+- `depends_on` loses its clause only if the policy omits the value, which is on the withheld list only where it's printed or found.
+- Each outside text is searched alone. A value that's spread over two isn't found, and a letter of the wording beside one doesn't stop a find.
+- A value is blank if it has only whitespace of any script, or zero-width characters. Any other is sought with all of its spaces.
+- Marking outside text again adds to the values that it names. Those are sought even if the outside text is itself only named or depended on.
 - A clause with nothing left in it disappears too, and a list that was empty to begin with counts as omitted.
 - A list's item from which nothing was omitted stays, even if it's only punctuation or whitespace, and the mending leaves that punctuation alone. An empty clause in it isn't an omission, but an empty list is.
 - A list's item that was empty to begin with gets no separator. One that's only a shown value or a general phrase with no text does, as in "a,  and b".
@@ -42,6 +45,9 @@
 - An `'s` runs on into a longer word if a letter, a digit, an accent or `_` is printed right after it.
 - Mending stays within a line and those that continue it. An emptied line goes with its `-`, `*` or `•` and any punctuation that doesn't move up, but a numbered item keeps its number.
 - A line gains no pause from one that continues it if omissions take all that followed the pause on its own line, or in its paragraph, since it would be stray.
+- A line whose lost clause is inside brackets doesn't continue another, so `"Failed\n({clause("on {x}")}). Retry."` loses its stop.
+- A pause goes with a gap at the end of a wrapped line, before any mark moves up. So `"Tried a, {x},\nand c."` leaves `"Tried a\nand c."`, and `"Tried: {x}\n{clause("or {x}")}, b"` leaves `"Tried,\nb"`.
+- A pause stays if the lines that continue it are lost and have no mark, so `"Tried a,\n{clause("then {x}")}"` leaves "Tried a,".
 - A lost clause that begins with a list can continue a line, going by its first item's letter. A lost list by itself counts as a value, and can't.
 - Brackets, quotes and the end of a list's item are mended across the break before a continuing line, so a pair that's emptied there goes.
 - A line break at the start of a lost clause or list, and whitespace at its end, still separate the text around it. Unusual whitespace there, such as a no-break space, becomes a space.
