@@ -169,6 +169,7 @@ They're about calls that return, so they don't rule out running out of memory or
   before generated losses and marks.
 - Which lines continue others, and where their marks and line breaks end up. Generated wrapped prose
   is compared with the same prose on one line.
+- That a line gets no stray mark when one that's joined to it had some as written.
 - That stand-ins count from 1 in order of appearance, and that a digit never runs into one.
 - Which signs and possessives go with an omitted value, which is also compared with a model.
 - Passing capitals on, turning string literals into messages, printing an entry, and `text()`.

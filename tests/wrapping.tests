@@ -89,6 +89,13 @@ test "a list's separator moves up, but a mark at an item's start doesn't" {
   expect rendered(list(["a", "{lost("on")}\n{lost("at")}: b", "c"])) == "a\nb and c"
 }
 
+test "a stray mark that's written on one line doesn't keep the others from being mended" {
+  expect rendered("It said \"no,\" and failed\n{lost("on")}, {x}, twice ({x}).")
+    == "It said \"no,\" and failed,\ntwice."
+  expect rendered("It failed, {x}, twice ({x})\n{lost("on")}, e.g., today.")
+    == "It failed, twice,\ne.g., today."
+}
+
 const marks: List<Text> = ["", ",", ";", ":", " —", " -", ".", "?", "?!", "…", "。"]
 const line_breaks: List<Text> = ["\n", "\r\n", "\n  ", "\r\n\t"]
 const lower_case: List<Text> = ["on", "à", "(on)", "“ on”"]
