@@ -10,8 +10,8 @@ pub type Message { pieces: List<Piece> }
 
 type Piece = wording(Text) | value(Value) | clause(Clause) | series(Series)
 
-// `depends_on` has the categories of the values that the clause needs but doesn't print.
-type Clause { pieces: List<Piece>, depends_on: List<Category> }
+// `depends_on` has the values that the clause needs but doesn't print.
+type Clause { pieces: List<Piece>, depends_on: List<Value> }
 
 // Each item is a clause.
 type Series { items: List<Piece>, separator: Text, last_separator: Text }
@@ -64,10 +64,9 @@ pub fn clause(take body: Message, depends_on: [Value] = []) -> Message {
   // It has all of its body, and depends on every value that was named, and no others.
   claim result.pieces is [:clause(made)]
     and made.pieces == body.pieces
-    and made.depends_on == depends_on.map(value => value.category)
+    and made.depends_on == depends_on
 
-  categories = depends_on.map(value => value.category)
-  Message { pieces: [:clause(Clause { pieces: body.pieces, depends_on: categories })] }
+  Message { pieces: [:clause(Clause { pieces: body.pieces, depends_on })] }
 }
 
 // Joins the items that are left for the audience, as in "a, b and c". Each item is a clause, and

@@ -32,7 +32,7 @@ spec fn left_of(piece: Piece, audience: Audience) -> Remains {
 
 // A list with no item left counts as an omitted value, but an inner clause that's lost doesn't.
 spec fn Clause.depends_on_omitted(self, audience: Audience) -> Bool {
-  @depends_on.any(category => audience.treatment(category) is :omit)
+  @depends_on.any(value => audience.treatment(value.category) is :omit)
     or @pieces.any(
       piece => piece is :value(_) | :series(_) and not left_of(piece, audience).has_text
     )
@@ -224,7 +224,7 @@ spec fn same_shape(a: Piece, b: Piece) -> Bool {
     :wording(text) => b is :wording(other) and text == other
     :value(value) => b is :value(other) and value.category == other.category
     :clause(inner) => b is :clause(other)
-      and inner.depends_on == other.depends_on
+      and categories(inner.depends_on) == categories(other.depends_on)
       and same_shapes(inner.pieces, other.pieces)
     :series(series) => b is :series(other)
       and series.separator == other.separator
@@ -232,6 +232,8 @@ spec fn same_shape(a: Piece, b: Piece) -> Bool {
       and same_shapes(series.items, other.items)
   }
 }
+
+spec fn categories(all: [Value]) -> [Category] { all.map(value => value.category) }
 
 spec fn same_shapes(a: [Piece], b: [Piece]) -> Bool {
   a.size == b.size and every i in 0..a.size { same_shape(a[i], b[i]) }

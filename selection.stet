@@ -194,7 +194,7 @@ fn remains_of_wording(text: Str) -> Remains {
 fn Clause.remains(self, audience: Audience) -> Remains {
   claim result.agrees_with(left_of(:clause(self), audience))
 
-  if @depends_on.any(category => audience.omits(category)) { return only_omission }
+  if @depends_on.any(value => audience.omits(value.category)) { return only_omission }
 
   var total = Remains {}
   for at, piece in @pieces {

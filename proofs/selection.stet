@@ -83,8 +83,6 @@ proof fn same_removal(a: Piece, b: Piece) {
   prove every i in 0..values_in(a).size { values_in(a)[i].category == values_in(b)[i].category }
 }
 
-spec fn categories(all: [Value]) -> [Category] { all.map(value => value.category) }
-
 proof fn same_categories(a: Piece, b: Piece) {
   require same_shape(a, b)
   claim categories(values_in(a)) == categories(values_in(b))
