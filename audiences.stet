@@ -2,12 +2,20 @@
 
 pub module
 
-part messages, selection, rendering, rules, proofs/printing, proofs/selection, proofs/secrecy
+part messages
+part selection
+part quoting
+part rendering
+part rules
+part proofs/printing
+part proofs/selection
+part proofs/secrecy
 
 import type_parts { Nothing }
 import unicode
 import ./src/policy
 import ./src/punctuation
+import ./src/search
 import ./src/signs
 import ./src/tokens { Edge, Gap, Initial, Span }
 import ./src/values

@@ -14,8 +14,9 @@ pub data Version {
 pub fn Version.text(self) -> Text { @messages.filter(text => not text.is_empty()).join("\n") }
 
 // `message` is an index into the document. Printing an entry never prints the value's characters,
-// which only `value.expose()` returns.
-pub data Withheld { message: Size, value: Value, fate: Fate }
+// which only `value.expose()` returns. If the value was replaced in outside text, `found_in` is
+// that text's category.
+pub data Withheld { message: Size, value: Value, fate: Fate, found_in: Category? = none }
 
 // What became of a withheld value. One that's `removed_with_clause` would have been shown, masked
 // or generalized, but its clause depended on another value that was omitted.
@@ -30,7 +31,8 @@ pub Withheld is Shown {
       :removed_with_clause => "removed with its clause"
     }
 
-    "{@value.category.name}: {outcome}"
+    place = if @found_in is some(outside) { ", found in {outside.name}" } else { "" }
+    "{@value.category.name}: {outcome}{place}"
   }
 }
 
@@ -40,7 +42,7 @@ pub fn render(document: [Message], audience: Audience) -> Version {
   claim before values.Value.expose(value) { audience.treatment(value.category) is :show }
 
   // Selection never passes on a value that's omitted.
-  claim before Ledger.present(_, value, _, _) { not audience.omits(value.category) }
+  claim before Ledger.present(_, value, _, _, _) { not audience.omits(value.category) }
 
   // The list has every value that the policy doesn't show, once for each place where it stands.
   claim unshown(values_of(result.withheld), audience) == unshown(all_values(document), audience)
@@ -70,6 +72,7 @@ pub fn render(document: [Message], audience: Audience) -> Version {
     )
   }
 
+  sought = Sought.new(document, audience)
   var ledger = Ledger { stand_ins: values.StandIns.new(), withheld: [] }, messages = List<Text>()
   for index, message in document {
     invariant unshown(values_of(ledger.withheld), audience)
@@ -93,7 +96,7 @@ pub fn render(document: [Message], audience: Audience) -> Version {
     }
 
     spec earlier = ledger.withheld
-    spans = ledger.present_all(select_all(message.pieces, audience), audience, index)
+    spans = ledger.present_all(select_all(message.pieces, audience), sought, audience, index)
     spec added = ledger.withheld[earlier.size..]
     spec parts = printed(message.choices(audience), added, audience)
     spec fixed = spans.flat_map(tokens.fixed_in_span)
@@ -149,7 +152,13 @@ type Ledger { stand_ins: values.StandIns, withheld: List<Withheld> }
     if entry.fate is :masked(stand_in) { @stand_ins.has_given(entry.value, stand_in) }
   }
 
-fn Ledger.present_all(edit self, steps: [Step], audience: Audience, message: Size) -> List<Span> {
+fn Ledger.present_all(
+  edit self,
+  steps: [Step],
+  sought: Sought,
+  audience: Audience,
+  message: Size,
+) -> List<Span> {
   claim unshown(values_of(@withheld), audience)
     == unshown(values_of(old @withheld), audience) + unshown(steps.flat_map(value_of), audience)
   claim (old @withheld).is_prefix_of(@withheld)
@@ -180,7 +189,7 @@ fn Ledger.present_all(edit self, steps: [Step], audience: Audience, message: Siz
     match step {
       :wording(wording) => spans.push(:wording(wording))
       :verbatim(wording) => spans.push(:value(wording))
-      :kept(value) => spans.push(@present(value, audience, message))
+      :kept(value) => spans.push(@present(value, sought, audience, message))
       :removed(value) => @record_removal(value, audience, message)
       :gap(gap) => spans.push(:gap(gap))
       :edge(edge) => spans.push(:edge(edge))
@@ -190,22 +199,71 @@ fn Ledger.present_all(edit self, steps: [Step], audience: Audience, message: Siz
   spans
 }
 
-// Returns what the audience sees in a value's place, and records the value if that's something
-// else.
-fn Ledger.present(edit self, value: Value, audience: Audience, message: Size) -> Span {
-  match audience.treatment(value.category) {
-    :show => :value(value.expose())
-    :mask => {
-      stand_in = @stand_ins.assign(value)
-      @withheld.push(Withheld { message, value, fate: :masked(stand_in) })
-      :stand_in("{stand_in}")
-    }
-    :generalize(usual_phrase) => {
-      phrase = value.description else usual_phrase
-      @withheld.push(Withheld { message, value, fate: :generalized(phrase) })
-      :value(phrase)
-    }
-    :omit => never
+// Returns what the audience sees in a value's place, and records all that it doesn't see.
+fn Ledger.present(
+  edit self,
+  value: Value,
+  sought: Sought,
+  audience: Audience,
+  message: Size,
+) -> Span {
+  if audience.treatment(value.category) is :show {
+    if not value.is_outside_text() { return :value(value.expose()) }
+    return :value(@quote(value, sought, audience, message))
+  }
+
+  fate = @withhold(value, none, audience, message)
+  if fate is :masked(_) { :stand_in(substitute(fate)) } else { :value(substitute(fate)) }
+}
+
+// Returns outside text with each find replaced.
+fn Ledger.quote(
+  edit self,
+  outside: Value,
+  sought: Sought,
+  audience: Audience,
+  message: Size,
+) -> Text {
+  text = outside.expose()
+  finds = sought.searcher.find_all(text)
+  var quoted = "", done = 0
+  for find in finds {
+    fate = @withhold(sought.values[find.needle], outside.category, audience, message)
+
+    // There's nothing between two finds that overlap.
+    if done < find.start { quoted.add(text[done..find.start]) }
+    quoted.add("[{substitute(fate)}]")
+    done = find.end
+  }
+
+  quoted + text[done..]
+}
+
+// Records a value that the policy doesn't show, and returns the fate that the policy gives it.
+fn Ledger.withhold(
+  edit self,
+  value: Value,
+  found_in: Category?,
+  audience: Audience,
+  message: Size,
+) -> Fate {
+  fate: Fate = match audience.treatment(value.category) {
+    :mask => :masked(@stand_ins.assign(value))
+    :generalize(usual_phrase) => :generalized(value.description else usual_phrase)
+    :omit => :omitted
+    :show => never
+  }
+
+  @withheld.push(Withheld { message, value, fate, found_in })
+  fate
+}
+
+// The words that take a withheld value's place, if any do.
+fn substitute(fate: Fate) -> Text {
+  match fate {
+    :masked(stand_in) => "{stand_in}"
+    :generalized(phrase) => phrase
+    :omitted | :removed_with_clause => "omitted"
   }
 }
 

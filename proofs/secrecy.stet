@@ -21,6 +21,8 @@ proof fn same_spans(
   b: Ledger,
   x: [Step],
   y: [Step],
+  a_sought: Sought,
+  b_sought: Sought,
   pairs: [(Value, Value)],
   audience: Audience,
   message: Size,
@@ -31,19 +33,19 @@ proof fn same_spans(
     same_steps(x, y),
     are_paired(x, y, pairs)
   require 0 <= n <= x.size
-  require Ledger.present_all.given(a, x, audience, message).reaches(n),
-    Ledger.present_all.given(b, y, audience, message).reaches(n)
-  claim Ledger.present_all.given(a, x, audience, message).after(n).spans
-      == Ledger.present_all.given(b, y, audience, message).after(n).spans
+  require Ledger.present_all.given(a, x, a_sought, audience, message).reaches(n),
+    Ledger.present_all.given(b, y, b_sought, audience, message).reaches(n)
+  claim Ledger.present_all.given(a, x, a_sought, audience, message).after(n).spans
+      == Ledger.present_all.given(b, y, b_sought, audience, message).after(n).spans
     and in_step(
-      Ledger.present_all.given(a, x, audience, message).after(n).self,
-      Ledger.present_all.given(b, y, audience, message).after(n).self,
+      Ledger.present_all.given(a, x, a_sought, audience, message).after(n).self,
+      Ledger.present_all.given(b, y, b_sought, audience, message).after(n).self,
       pairs,
       audience,
     )
 
   if n > 0 {
-    same_spans(a, b, x, y, pairs, audience, message, n - 1)
+    same_spans(a, b, x, y, a_sought, b_sought, pairs, audience, message, n - 1)
     prove blank(x[n - 1]) == blank(y[n - 1])
   }
 }
@@ -69,6 +71,7 @@ proof fn same_messages(
 
   if n > 0 {
     same_messages(a, b, pairs, audience, n - 1)
+    (a_sought, b_sought) = (Sought.new(a, audience), Sought.new(b, audience))
     (a_ledger, b_ledger) =
       (render.given(a, audience).after(n - 1).ledger, render.given(b, audience).after(n - 1).ledger)
     prove select_all(a[n - 1].pieces, audience) returns _
@@ -79,16 +82,16 @@ proof fn same_messages(
     prove x.filter(is_value) == a[n - 1].choices(audience)
       and y.filter(is_value) == b[n - 1].choices(audience)
     prove are_paired(x, y, pairs)
-    prove Ledger.present_all.given(a_ledger, x, audience, n - 1).reaches(x.size)
-    prove Ledger.present_all.given(b_ledger, y, audience, n - 1).reaches(x.size)
-    same_spans(a_ledger, b_ledger, x, y, pairs, audience, n - 1, x.size)
+    prove Ledger.present_all.given(a_ledger, x, a_sought, audience, n - 1).reaches(x.size)
+    prove Ledger.present_all.given(b_ledger, y, b_sought, audience, n - 1).reaches(x.size)
+    same_spans(a_ledger, b_ledger, x, y, a_sought, b_sought, pairs, audience, n - 1, x.size)
     prove identical(
       render.given(a, audience).after(n).ledger,
-      Ledger.present_all.given(a_ledger, x, audience, n - 1).after(x.size).self,
+      Ledger.present_all.given(a_ledger, x, a_sought, audience, n - 1).after(x.size).self,
     )
     prove identical(
       render.given(b, audience).after(n).ledger,
-      Ledger.present_all.given(b_ledger, y, audience, n - 1).after(x.size).self,
+      Ledger.present_all.given(b_ledger, y, b_sought, audience, n - 1).after(x.size).self,
     )
   }
 }

@@ -1,6 +1,8 @@
-// Keeps a value's characters. They leave this module only through `Value.expose`, which is what
-// lets rendering claim that it never reads a withheld value. So keep it small, and give a Value no
-// way to be printed or encoded.
+// Keeps a value's characters. They leave this module only through `Value.expose`, or for a
+// Searcher, which just tells where they stand. That's what lets rendering claim that it never reads
+// a withheld value. So keep it small, and give a Value no way to be printed or encoded.
+
+import ./search { Searcher }
 
 // A kind of value. Its name is also the noun in its stand-ins, as in "account 2", so two categories
 // with the same name are one category.
@@ -12,15 +14,16 @@ pub fn Category.new(name: Str) -> Category {
   Category { name }
 }
 
-// Some text, tagged with its category.
+// Some text, tagged with its category. Only outside text has `names`, which its copies share.
 pub type Value {
   pub readonly category: Category,
   text: Text,
   pub readonly description: Text? = none,
+  names: Frozen<List<Value>>? = none,
 }
 
 pub fn Category.tag(self, text: Str) -> Value {
-  claim result.category == self and result.expose() == text
+  claim result.category == self and result.expose() == text and not result.is_outside_text()
 
   Value { category: self, text }
 }
@@ -29,9 +32,33 @@ pub fn Category.tag(self, text: Str) -> Value {
 // phrase. Every audience that generalizes the category sees it, so don't cut it from the value.
 pub fn Value.described_as(take self, description: Str) -> Value {
   claim result.is_same_as(self) and result.description == description
+  claim result.is_outside_text() == @is_outside_text() and result.named() == @named()
 
   Value { ..self, description }
 }
+
+// Marks a value as text that someone else wrote. Where it's shown, each of the document's values
+// that the audience doesn't show is replaced in it. `naming` adds values that the document doesn't
+// print to those.
+pub fn Value.as_outside_text(take self, naming: [Value] = []) -> Value {
+  claim result.is_same_as(self) and result.description == @description
+  claim result.is_outside_text() and result.named() == @named() + naming
+
+  var names = copy @named()
+  names.extend(naming)
+  Value { ..self, names: Frozen.of(names) }
+}
+
+pub fn Value.is_outside_text(self) -> Bool { @names is not none }
+
+// Returns the values that were named with outside text.
+pub fn Value.named(self) -> [Value] {
+  if @names is some(names) { names.value } else { [] }
+}
+
+pub fn Value.is_blank(self) -> Bool { @text.is_blank() }
+
+pub fn searcher_for(all: [Value]) -> Searcher { Searcher.new(all.map(value => value.text[..])) }
 
 // Returns the characters that were tagged, whoever may see them.
 pub fn Value.expose(self) -> Str { @text }

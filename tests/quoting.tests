@@ -1,0 +1,173 @@
+// Outside text is shown without the document's withheld values.
+
+import audiences { Audience, Category, Message, Treatment, Value, clause, list, render }
+
+const error = Category("error")
+const order = Category("order")
+const account = Category("account")
+const street = Category("street")
+const host = Category("host")
+const person = Category("person")
+
+fn support(errors: Treatment = :show) -> Audience {
+  Audience("support", [
+    (error, errors),
+    (order, :show),
+    (account, :mask),
+    (street, :mask),
+    (host, :generalize("a server")),
+  ])
+}
+
+fn outside(text: Str, naming: [Value] = []) -> Value { error.tag(text).as_outside_text(naming) }
+
+fn texts(document: [Message], errors: Treatment = :show) -> List<Text> {
+  render(document, support(errors)).messages
+}
+
+fn entries(document: [Message], errors: Treatment = :show) -> List<Text> {
+  render(document, support(errors)).withheld.map(entry => "{entry.message} {entry}")
+}
+
+test "a bank's answer is shown without the values that the line above withholds" {
+  (name, source, server) = (person.tag("Ann Lee"), account.tag("DE89 3704"), host.tag("ledger-3"))
+  document: List<Message> = [
+    "{name}, the transfer from {source} failed{clause(" on {server}")}.",
+    clause("The bank said: {outside("ledger-3: no funds in DE89 3704 (Ann Lee's)")}"),
+  ]
+
+  expect texts(document) == [
+    "The transfer from account 1 failed on a server.",
+    "The bank said: [a server]: no funds in [account 1] ([omitted]'s)",
+  ]
+  expect entries(document)[3..] == [
+    "1 host: generalized to a server, found in error",
+    "1 account: masked as account 1, found in error",
+    "1 person: omitted, found in error",
+  ]
+
+  found = render(document, support()).withheld.filter(entry => entry.found_in == error)
+  expect found.map(entry => entry.value.expose()) == ["ledger-3", "DE89 3704", "Ann Lee"]
+
+  full = render(
+    document,
+    Audience("all", [error, account, host, person].map(kind => (kind, Treatment.show))),
+  )
+  expect full.withheld.is_empty()
+  expect full.messages == [
+    "Ann Lee, the transfer from DE89 3704 failed on ledger-3.",
+    "The bank said: ledger-3: no funds in DE89 3704 (Ann Lee's)",
+  ]
+
+  expect texts(document, :mask)[1] == "The bank said: error 1"
+  expect entries(document, :mask)[3..] == ["1 error: masked as error 1"]
+}
+
+test "numbers count in reading order, and a named value gets one only if it's found" {
+  document: List<Message> = [
+    "{outside("GB29 refused XX11", [account.tag("ZZ99"), account.tag("XX11")])}",
+    "Sent from {account.tag("DE89")} to {account.tag("GB29")}.",
+  ]
+
+  expect texts(document) == ["[account 1] refused [account 2]", "Sent from account 3 to account 1."]
+  withheld = render(document, support()).withheld
+  expect withheld.map(entry => entry.value.expose()) == ["GB29", "XX11", "DE89", "GB29"]
+  expect texts(document, :omit) == ["", "Sent from account 1 to account 2."]
+}
+
+test "values in lost clauses and those that are only depended on are sought" {
+  document: List<Message> = [
+    clause("Call {person.tag("Ann")} about {account.tag("4417")} and {order.tag("77")}."),
+    clause("Check the replica.", depends_on: [host.tag("ledger-3")]),
+    "{outside("Annual fee, acct4417, 44170, ledger-30, ledger-3.internal,\nANN, user_Ann, order 77")}",
+  ]
+
+  expect texts(document) == [
+    "",
+    "Check the replica.",
+    "Annual fee, acct[account 1], 44170, ledger-30, [a server].internal,\n"
+      + "ANN, user_[omitted], order 77",
+  ]
+}
+
+test "finds that overlap are each replaced, and those inside others aren't" {
+  naming = ["Ann", "Ann Lee", " "].map(name => person.tag(name)) + [street.tag("Lee Road")]
+  message: Message = "{outside("Ann Lee Road; Ann Lee; Ann Leeds", naming)}"
+  expect texts([message]) == ["[omitted][street 1]; [omitted]; [omitted] Leeds"]
+  expect entries([message]).size == 4
+}
+
+test "of values with the same text, omitting beats generalizing, which beats masking" {
+  first: Message = "{order.tag("4417")}, {street.tag("4417")} and {account.tag("4417")}"
+  replica = host.tag("4417").described_as("a replica")
+  expect texts([first, "{outside("no 4417")}"]) == ["4417, street 1 and account 1", "no [street 1]"]
+  expect texts([first, "{outside("no 4417", [replica])}"])[1] == "no [a replica]"
+  expect texts([first, "{outside("no 4417", [replica, person.tag("4417")])}"])[1] == "no [omitted]"
+}
+
+test "then a written value wins, and then the first that's named or depended on" {
+  (a, b) = (account.tag("7"), street.tag("7"))
+  expect texts(["{outside("7", [a])}", "{b}"]) == ["[street 1]", "street 1"]
+  expect texts([clause("{outside("7")}", [a]), "{b}"]) == ["[street 1]", "street 1"]
+  expect texts(["{outside("7", [b, a])}"]) == ["[street 1]"]
+  expect texts([clause("{outside("7", [b])}", [a])]) == ["[street 1]"]
+  expect texts([clause("See", [b]), "{outside("7", [a])}"]) == ["See", "[street 1]"]
+}
+
+test "the wording is mended as it is around a shown value with the replaced text" {
+  name = each("Acme Inc.", "Acme")
+  expect texts(["It said {outside("paid to {name}")}{clause(" for {person.tag(name)}")}."])
+    == ["It said paid to [omitted]."]
+}
+
+test "an omitted find takes no list item or sign along" {
+  items =
+    list(["{outside("Ann")}", "{person.tag("Ann")}", "{outside("$4417", [account.tag("4417")])}"])
+  expect texts(["Tried {items}."]) == ["Tried [omitted] and $[account 1]."]
+}
+
+test "neither replacements nor unmarked values are searched, and the mark doesn't affect equality" {
+  (one, word) = (account.tag("1"), account.tag("account"))
+  message: Message = "{one} and {word}: {error.tag("1 account")}, {outside("1 account")}"
+  expect texts([message]) == ["account 1 and account 2: 1 account, [account 1] [account 2]"]
+  expect texts([message], :mask) == ["account 1 and account 2: error 1, error 1"]
+}
+
+test "a value that's named in a lost clause is still sought" {
+  document: List<Message> = [
+    clause("{person.tag("Bo")} saw {outside("XX11 is closed", [account.tag("XX11")])}."),
+    "{outside("retry XX11")}",
+  ]
+
+  expect texts(document) == ["", "retry [account 1]"]
+  expect entries(document) == [
+    "0 person: omitted",
+    "0 error: removed with its clause",
+    "1 account: masked as account 1, found in error",
+  ]
+}
+
+test "so is one that's named by outside text that isn't printed, and that text itself" {
+  inner = street.tag("Lee Road").as_outside_text([account.tag("4417")])
+  expected = "[street 1], [account 1]"
+  expect texts(["{outside("Lee Road, 4417", [inner])}"]) == [expected]
+  expect texts([clause("{outside("Lee Road, 4417")}", [inner])]) == [expected]
+}
+
+test "outside text keeps its names and its description, in whatever order it gets them" {
+  said = outside("A to B", [account.tag("A")])
+    .described_as("a refusal")
+    .as_outside_text([account.tag("B")])
+  expect texts(["{said}"]) == ["[account 1] to [account 2]"]
+  expect texts(["{said}"], :generalize("an error")) == ["a refusal"]
+}
+
+test "a blank value isn't sought" {
+  blank = each("", " ", "\r\n", "\u{a0}", "\u{200b}")
+  expect texts(["{outside("a{blank}b", [person.tag(blank)])}"]) == ["a{blank}b"]
+}
+
+test "each outside text is searched alone" {
+  ann = outside("Ann", [person.tag("Ann")])
+  expect texts(["Jo{ann}e, {outside("A")}{outside("nn")}, Ann"]) == ["Jo[omitted]e, Ann, Ann"]
+}
