@@ -57,6 +57,17 @@ test "no gap beside it changes a shown value, a stand-in or a general phrase" {
   }
 }
 
+test "the wording around outside text is mended as around a shown value with the replaced text" {
+  (first, last) = (each(edges), each(edges))
+  (plain, reader, _) = printing("{first}[omitted]{last}", :shown)
+  outside =
+    Category("thing").tag("{first}4417{last}").as_outside_text([hidden.category.tag("4417")])
+  for gap in gaps() {
+    expect render(["{gap}{outside}{gap}.", "Start{gap}{outside}{gap}end"], reader).messages
+      == render(["{gap}{plain}{gap}.", "Start{gap}{plain}{gap}end"], reader).messages
+  }
+}
+
 type Edge = Int where 0 <= it < edges.size
 type Piece = value | value_in_clause | value_in_list | gap(u8) | mark(Edge)
 

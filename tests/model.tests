@@ -59,10 +59,27 @@ table Separator | written: Str | is_readable: Bool {
 
 data Separators { usual: Separator = :comma, last: Separator = :word_and }
 
+// Outside text, which has the texts of values with marks between them. So it can be, hold or
+// overlap any other.
+data Quote { kind: Kind, first: Id, more: List<(Joint, Id)>, names: List<(Kind, Id)> }
+
+table Joint | written: Str {
+  space     | " "
+  nothing   | ""
+  letter    | "x"
+  digit     | "0"
+  marks     | "'s),\n$"
+}
+
+fn Quote.text(self) -> Text {
+  "value{@first}" + @more.map(((joint, id)) => "{joint.written}value{id}").join("")
+}
+
 type Node =
   | word(Id)
   | mark(Pick)
   | value(Kind, Id)
+  | quote(Quote)
   | clause(List<Node>, Kind?)
   | list(List<List<Node>>, Separators)
 
@@ -86,13 +103,20 @@ table treatment(rule: Rule) -> Treatment {
 }
 
 // Builds the real message. The values that the rules don't show get `disguise` added to their text.
-fn compose(nodes: [Node], rules: Rules, disguise: Str) -> Message {
+// Unless `can_quote`, outside text isn't marked.
+fn compose(nodes: [Node], rules: Rules, disguise: Str, can_quote: Bool = false) -> Message {
   var message = untagged("")
   for node in nodes {
     message.add(match node {
       :word(id) => untagged("word{id}")
       :mark(pick) => untagged(marks[pick])
       :value(kind, id) => "{tagged(kind, id, if rules.of(kind) is :show { "" } else { disguise })}"
+      :quote(quote) => {
+        extra = if rules.of(quote.kind) is :show { "" } else { disguise }
+        value = Category(quote.kind.name).tag("{extra}{quote.text()}{extra}")
+        naming = quote.names.map(((kind, id)) => tagged(kind, id, disguise))
+        "{if can_quote { value.as_outside_text(naming) } else { value }}"
+      }
       :clause(body, needed) => {
         depends_on: List<Value> = if needed is some(kind) {
           [tagged(kind, 0, disguise)]
@@ -100,10 +124,10 @@ fn compose(nodes: [Node], rules: Rules, disguise: Str) -> Message {
           []
         }
 
-        clause(compose(body, rules, disguise), depends_on)
+        clause(compose(body, rules, disguise, can_quote), depends_on)
       }
       :list(items, separators) => {
-        composed = items.map(item => compose(item, rules, disguise))
+        composed = items.map(item => compose(item, rules, disguise, can_quote))
         list(composed, separators.last.written, separators.usual.written)
       }
     })
@@ -116,13 +140,16 @@ fn tagged(kind: Kind, id: Id, disguise: Str) -> Value {
   Category(kind.name).tag("{disguise}value{id}{disguise}")
 }
 
-// `letters` is the expected text of the current `message`, without its spaces and punctuation.
+// `letters` is the expected text of the current `message`, without its spaces and punctuation, and
+// `quoted` is exactly what its outside texts become.
 type Model {
   rules: Rules,
+  known: List<Known>,
   message: Int = 0,
   letters: Text = "",
+  quoted: List<Text> = [],
   withheld: List<Text> = [],
-  masked: List<(Kind, Id)> = [],
+  masked: List<(Kind, Text)> = [],
 }
 
 fn Model.visit(edit self, nodes: [Node], is_removed: Bool) {
@@ -130,7 +157,9 @@ fn Model.visit(edit self, nodes: [Node], is_removed: Bool) {
     match node {
       :word(id) => if not is_removed { @letters.add("word{id}") }
       :mark(_) => {}
-      :value(kind, id) => @visit_value(kind, id, is_removed)
+      :value(kind, id) => @visit_value(kind, "value{id}", is_removed)
+      :quote(quote) if @rules.of(quote.kind) is :show and not is_removed => @visit_quote(quote)
+      :quote(quote) => @visit_value(quote.kind, quote.text(), is_removed)
       :clause(body, needed) => @visit(body, is_removed or disappears(body, needed, @rules))
       :list(items, separators) => {
         left =
@@ -148,24 +177,85 @@ fn Model.visit(edit self, nodes: [Node], is_removed: Bool) {
   }
 }
 
-fn Model.visit_value(edit self, kind: Kind, id: Id, is_removed: Bool) {
-  label = "{@message} value{id} {kind}"
-  match @rules.of(kind) {
-    :omit => @withheld.push("{label}: omitted")
-    _ if is_removed => @withheld.push("{label}: removed with its clause")
-    :show => @letters.add("value{id}")
-    :generalize => {
-      @letters.add("general0")
-      @withheld.push("{label}: generalized to general0")
-    }
+fn Model.visit_value(edit self, kind: Kind, text: Str, is_removed: Bool) {
+  rule = @rules.of(kind)
+  if rule is :omit {
+    _ = @withhold(kind, text, "")
+  } else if is_removed {
+    @withheld.push("{@message} {text} {kind}: removed with its clause")
+  } else {
+    printed: Text = if rule is :show { text } else { @withhold(kind, text, "") }
+    @letters.add(letters_of(printed))
+  }
+}
+
+// Lists a value, and returns the words for it.
+fn Model.withhold(edit self, kind: Kind, text: Str, place: Str) -> Text {
+  (fate, words): (Text, Text) = match @rules.of(kind) {
+    :show => panic("it isn't withheld")
+    :omit => ("", "omitted")
+    :generalize => ("generalized to ", "general0")
     :mask => {
-      if not @masked.has((kind, id)) { @masked.push((kind, id)) }
-      number =
-        1 + (@masked.filter(seen => seen.0 == kind).find((kind, id)) else panic("it's there"))
-      @letters.add("{kind}{number}")
-      @withheld.push("{label}: masked as {kind} {number}")
+      @masked.push_unique((kind, text))
+      place_in_kind = @masked.filter(seen => seen.0 == kind).find_where(seen => seen.1 == text)
+      ("masked as ", "{kind} {1 + (place_in_kind else panic("it's there"))}")
     }
   }
+
+  @withheld.push("{@message} {text} {kind}: {fate}{words}{place}")
+  words
+}
+
+data Known { kind: Kind, text: Text, is_written: Bool = false }
+
+fn known_in(nodes: [Node]) -> List<Known> {
+  var all = List<Known>()
+  for node in nodes {
+    match node {
+      :word(_) | :mark(_) => {}
+      :value(kind, id) => all.push(Known { kind, text: "value{id}", is_written: true })
+      :quote(quote) => {
+        all.push(Known { kind: quote.kind, text: quote.text(), is_written: true })
+        for (kind, id) in quote.names { all.push(Known { kind, text: "value{id}" }) }
+      }
+      :clause(body, needed) => {
+        all.append(known_in(body))
+        if needed is some(kind) { all.push(Known { kind, text: "value0" }) }
+      }
+      :list(items, _) => for item in items { all.append(known_in(item)) }
+    }
+  }
+
+  all
+}
+
+fn Model.visit_quote(edit self, quote: Quote) {
+  text = quote.text()
+  var quoted = "", covered = 0
+  for at in 0..text.size {
+    here =
+      @known.filter(value => @rules.of(value.kind) is not :show and stands_at(value.text, text, at))
+
+    // A find that ends no later than an earlier one lies inside it.
+    best =
+      here.min_by(value => (-value.text.size, -Int(@rules.of(value.kind)), not value.is_written))
+    if best is some(value) and at + value.text.size > covered {
+      quoted.add("[{@withhold(value.kind, value.text, ", found in {quote.kind}")}]")
+      covered = at + value.text.size
+    }
+
+    if at >= covered { quoted.add(text[at..at + 1]) }
+  }
+
+  @letters.add(letters_of(quoted))
+  @quoted.push(quoted)
+}
+
+// Every value here starts with a letter and ends with a digit.
+fn stands_at(value: Str, text: Str, at: Size) -> Bool {
+  text[at..].starts_with(value)
+    and text.get(at - 1) is not some('a'..='z')
+    and text.get(at + value.size) is not some('0'..='9')
 }
 
 fn disappears(body: [Node], needed: Kind?, rules: Rules) -> Bool {
@@ -176,6 +266,7 @@ fn disappears(body: [Node], needed: Kind?, rules: Rules) -> Bool {
 
 fn is_omitted(node: Node, rules: Rules) -> Bool {
   (node is :value(kind, _) and rules.of(kind) is :omit)
+    or (node is :quote(quote) and rules.of(quote.kind) is :omit)
     or (node is :list(items, _) and items.all(item => is_lost_item(item, rules)))
 }
 
@@ -200,6 +291,7 @@ fn is_readable(nodes: [Node], rules: Rules) -> Bool {
     :word(_) => true
     :mark(pick) => symbols.has(marks[pick])
     :value(kind, _) => rules.of(kind) is not :omit
+    :quote(quote) => rules.of(quote.kind) is not :omit
     :clause(body, needed) => not disappears(body, needed, rules) and is_readable(body, rules)
     :list(items, separators) => {
       left = items.filter(item => not is_lost_item(item, rules))
@@ -216,14 +308,16 @@ fn is_nothing(node: Node, rules: Rules) -> Bool {
 }
 
 fn expect_as_modeled(document: [List<Node>], rules: Rules) {
-  version = render(document.map(nodes => compose(nodes, rules, "")), rules.audience())
+  version =
+    render(document.map(nodes => compose(nodes, rules, "", can_quote: true)), rules.audience())
   expect version.messages.size == document.size
 
-  var model = Model { rules }
+  var model = Model { rules, known: document.flat_map(nodes => known_in(nodes)) }
   for message, nodes in document {
-    (model.message, model.letters) = (message, "")
+    (model.message, model.letters, model.quoted) = (message, "", [])
     model.visit(nodes, false)
     expect letters_of(version.messages[message]) == model.letters
+    for text in model.quoted { expect version.messages[message].contains(text) }
   }
 
   expect version.withheld.map(entry => "{entry.message} {entry.value.expose()} {entry}")
@@ -239,6 +333,19 @@ test "the words, stand-ins and withheld values are the model's" (
   rules: Rules,
 ) {
   expect_as_modeled(document, rules)
+}
+
+// Generated documents seldom show outside text and also withhold some, so these have nothing else.
+test "outside text is replaced as it is in the model" (
+  quotes: List<Quote>,
+  host: Rule,
+  order: Rule,
+) {
+  expect_as_modeled(quotes.map(quote => List.filled(1, Node.quote(quote))), Rules {
+    user: :show,
+    host,
+    order,
+  })
 }
 
 fn usual_list(take items: List<List<Node>>) -> Node { :list(items, Separators {}) }
@@ -292,7 +399,7 @@ test "a separator counts as a word of its item only if it's printed" {
   }
 }
 
-test "a version doesn't change when the withheld values do" (
+test "without outside text, a version doesn't change when the withheld values do" (
   document: List<List<Node>>,
   rules: Rules,
   pick: Pick,

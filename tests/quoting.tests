@@ -171,3 +171,11 @@ test "each outside text is searched alone" {
   ann = outside("Ann", [person.tag("Ann")])
   expect texts(["Jo{ann}e, {outside("A")}{outside("nn")}, Ann"]) == ["Jo[omitted]e, Ann, Ann"]
 }
+
+test "a version doesn't change when the found values do" (a: Text, b: Text, c: Text) {
+  (id, server, name) = (account.tag("A{a}"), host.tag("B{b}"), person.tag("C{c}"))
+  for (value, replacement) in [(id, "[account 1]"), (server, "[a server]"), (name, "[omitted]")] {
+    said = outside(value.expose(), [id, server])
+    expect texts(["{name}'s{said}{clause(" for {name}")}."]) == ["{replacement}."]
+  }
+}
