@@ -3,12 +3,14 @@ import audiences { Audience, Category, Message, clause, list, render, untagged }
 
 const account = Category("account")
 const host = Category("host")
+const error = Category("error")
 const size = 200_000
+const quotes_size = 50_000
 const depth = 1000
 
 fn check(shape: Str, document: [Message], expected: Str) {
   start = Clock.monotonic()
-  version = render(document, Audience("public", [(account, :mask)]))
+  version = render(document, Audience("public", [(account, :mask), (error, :show)]))
   Console.print("{shape}: {Clock.monotonic() - start}")
   if version.text() != expected { panic("the text is wrong for {shape}") }
 }
@@ -62,4 +64,34 @@ fn main() {
   var effects: Message = "end"
   for _ in 0..depth { effects = list(["a", effects], " ") }
   check("deep nesting in the last item", [effects], "{"a ".repeat(depth)}end")
+
+  check_outside_text()
+}
+
+fn check_outside_text() {
+  filler =
+    " has no funds, so the transfer was refused, and it will not be tried again until tomorrow"
+  failures: List<Message> = List.filled_by(quotes_size, n => {
+    "{account.tag("DE89 37{n}")}: {error.tag("DE89 37{n}{filler}").as_outside_text()}"
+  })
+
+  expected = List.filled_by(quotes_size, n => "account {n + 1}: [account {n + 1}]{filler}")
+  check("many outside texts", failures, expected.join("\n"))
+
+  echoes: List<Message> = List.filled_by(quotes_size, n => {
+    said = "{n}{filler}"
+    "{error.tag(said).as_outside_text()}{host.tag(said).as_outside_text()}"
+  })
+
+  check("outside texts that are sought", echoes, List.filled(quotes_size, "[omitted]").join("\n"))
+
+  // Each of these matches nearly everywhere, but would split two digits.
+  zeros = List.filled_by(2000, n => account.tag("0".repeat(n + 1)))
+  number = "0".repeat(100 * quotes_size)
+  check("values that end alike", ["{error.tag(number).as_outside_text(zeros)}"], number)
+
+  // Each of these is found nearly everywhere, but inside the longest.
+  dashes = List.filled_by(2000, n => account.tag("-".repeat(n + 1)))
+  rules = error.tag("{"-".repeat(2000)} ".repeat(2500)).as_outside_text(dashes)
+  check("values inside one another", ["{rules}"], "[account 1] ".repeat(2500))
 }
