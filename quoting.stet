@@ -41,6 +41,7 @@ fn values_to_seek(document: [Message], audience: Audience) -> List<Value> {
 }
 
 // A document's values. Those that are `unwritten` are named with outside text, or depended on.
+// All are unmarked, or each find of one would copy all that it names to the withheld list.
 type Known { written: List<Value> = [], unwritten: List<Value> = [] }
 
 fn Known.add_all(edit self, pieces: [Piece]) {
@@ -51,7 +52,7 @@ fn Known.add(edit self, piece: Piece) {
   match piece {
     :wording(_) => {}
     :value(value) => {
-      @written.push(value)
+      @written.push(value.unmarked())
       @add_unwritten(value.named())
     }
     :clause(inner) => {
@@ -64,7 +65,7 @@ fn Known.add(edit self, piece: Piece) {
 
 fn Known.add_unwritten(edit self, more: [Value]) {
   for value in more {
-    @unwritten.push(value)
+    @unwritten.push(value.unmarked())
     @add_unwritten(value.named())
   }
 }

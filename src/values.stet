@@ -14,12 +14,13 @@ pub fn Category.new(name: Str) -> Category {
   Category { name }
 }
 
-// Some text, tagged with its category. Only outside text has `names`, which its copies share.
+// Some text, tagged with its category. Only outside text has `names`, which are boxed to keep
+// other values small.
 pub type Value {
   pub readonly category: Category,
   text: Text,
   pub readonly description: Text? = none,
-  names: Frozen<List<Value>>? = none,
+  names: Box<List<Value>>? = none,
 }
 
 pub fn Category.tag(self, text: Str) -> Value {
@@ -46,7 +47,14 @@ pub fn Value.as_outside_text(take self, naming: [Value] = []) -> Value {
 
   var names = copy @named()
   names.extend(naming)
-  Value { ..self, names: Frozen.of(names) }
+  Value { ..self, names: Box.of(names) }
+}
+
+// Returns an equal value that isn't outside text, and so names no others.
+pub fn Value.unmarked(self) -> Value {
+  claim result.is_same_as(self) and result.description == @description
+
+  Value { category: @category, text: @text, description: @description }
 }
 
 pub fn Value.is_outside_text(self) -> Bool { @names is not none }

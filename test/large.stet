@@ -94,4 +94,7 @@ fn check_outside_text() {
   dashes = List.filled_by(2000, n => account.tag("-".repeat(n + 1)))
   rules = error.tag("{"-".repeat(2000)} ".repeat(2500)).as_outside_text(dashes)
   check("values inside one another", ["{rules}"], "[account 1] ".repeat(2500))
+
+  long_rule = error.tag("-".repeat(size + 1999)).as_outside_text(dashes)
+  check("finds that overlap", ["{long_rule}"], "[account 1]".repeat(size))
 }

@@ -167,8 +167,10 @@ test "a blank value isn't sought" {
   expect texts(["{outside("a{blank}b", [person.tag(blank)])}"]) == ["a{blank}b"]
 }
 
+// Like any value, outside text can be a constant.
+const ann = outside("Ann", [person.tag("Ann")])
+
 test "each outside text is searched alone" {
-  ann = outside("Ann", [person.tag("Ann")])
   expect texts(["Jo{ann}e, {outside("A")}{outside("nn")}, Ann"]) == ["Jo[omitted]e, Ann, Ann"]
 }
 
