@@ -154,7 +154,7 @@ type Ledger { stand_ins: values.StandIns, withheld: List<Withheld> }
 
 fn Ledger.present_all(
   edit self,
-  steps: [Step],
+  take steps: List<Step>,
   sought: Sought,
   audience: Audience,
   message: Size,
@@ -170,23 +170,23 @@ fn Ledger.present_all(
   )
 
   var spans = List<Span>()
-  for at, step in steps {
+  for at, step in take steps {
     invariant unshown(values_of(@withheld), audience)
       == unshown(values_of(old @withheld), audience)
-        + unshown(steps[..at].flat_map(value_of), audience)
+        + unshown((old steps)[..at].flat_map(value_of), audience)
     invariant (old @withheld).is_prefix_of(@withheld)
     invariant every entry in @withheld[(old @withheld).size..] { entry.message == message }
     invariant is_account_of(
       @withheld[(old @withheld).size..],
-      steps[..at].filter(is_value),
+      (old steps)[..at].filter(is_value),
       audience,
     )
     invariant is_among(
-      printed(steps[..at].filter(is_value), @withheld[(old @withheld).size..], audience),
+      printed((old steps)[..at].filter(is_value), @withheld[(old @withheld).size..], audience),
       spans.flat_map(tokens.fixed_in_span),
     )
 
-    match step {
+    match take step {
       :wording(wording) => spans.push(:wording(wording))
       :verbatim(wording) => spans.push(:value(wording))
       :kept(value) => spans.push(@present(value, sought, audience, message))
@@ -202,7 +202,7 @@ fn Ledger.present_all(
 // Returns what the audience sees in a value's place, and records all that it doesn't see.
 fn Ledger.present(
   edit self,
-  value: Value,
+  take value: Value,
   sought: Sought,
   audience: Audience,
   message: Size,
@@ -242,7 +242,7 @@ fn Ledger.quote(
 // Records a value that the policy doesn't show, and returns the fate that the policy gives it.
 fn Ledger.withhold(
   edit self,
-  value: Value,
+  take value: Value,
   found_in: Category?,
   audience: Audience,
   message: Size,
@@ -267,7 +267,7 @@ fn substitute(fate: Fate) -> Text {
   }
 }
 
-fn Ledger.record_removal(edit self, value: Value, audience: Audience, message: Size) {
+fn Ledger.record_removal(edit self, take value: Value, audience: Audience, message: Size) {
   fate: Fate = if audience.omits(value.category) { :omitted } else { :removed_with_clause }
   @withheld.push(Withheld { message, value, fate })
 }
