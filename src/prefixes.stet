@@ -1,39 +1,100 @@
 // Follows a text a byte at a time, and knows the longest prefix of a needle that's a tail of what
 // it has read. A text's tail is any ending of it that starts at a boundary.
 
+part proofs/prefixes
+
 // Each prefix has a number. `edges` leads to those that are a byte longer, and its fallback is the
 // longest other prefix among its tails.
-pub type Prefixes { fallbacks: List<Size>, edges: Map<(Size, u8), Size> }
+pub type Prefixes {
+  fallbacks: List<Size>,
+  edges: Map<(Size, u8), Size>,
+  texts: ProofOnly<List<List<u8>>>,
+  parents: ProofOnly<List<Size>>,
+}
 
 // The empty prefix.
 pub const root: Size = 0
 
 // Also returns the prefix that's the whole of each needle.
 pub fn Prefixes.of(needles: [Str]) -> (Prefixes, List<Size>) {
-  var all = Prefixes { fallbacks: [root], edges: Map() }, reached = List.filled(needles.size, root)
+  claim result.0.is_sound() and result.0.spells(result.1, needles.map(needle => needle.bytes))
+
+  var all = Prefixes {
+    fallbacks: [root],
+    edges: Map(),
+    texts: proof_only([[]]),
+    parents: proof_only([root]),
+  }
+
+  var reached = List.filled(needles.size, root)
 
   // A fallback can be any shorter prefix, so the needles grow together, a byte at a time.
   var growing: List<Size> = List.filled_by(needles.size, needle => needle), depth: Size = 0
   loop {
+    invariant all.is_sound() and all.is_within(depth) and all.has_starts(reached, needles, depth)
+    invariant is_rising(growing) and every k in growing { k < needles.size }
+    invariant every k, needle in needles { needle.size <= depth or growing.has(k) }
+
     growing.retain(needle => depth < needles[needle].size)
     if growing.is_empty() { return (all, reached) }
 
-    for needle in growing {
-      reached[needle] = all.extend(reached[needle], needles[needle], depth)
+    all.extend_all(edit reached, growing, needles, depth)
+    depth += 1
+  }
+}
+
+fn Prefixes.extend_all(
+  edit self,
+  edit reached: List<Size>,
+  growing: [Size],
+  needles: [Str],
+  depth: Size,
+) {
+  proved require @is_sound() and @is_within(depth) and @has_starts(reached, needles, depth)
+  proved require is_rising(growing)
+    and every k in growing { k < needles.size and depth < needles[k].size }
+  proved require every k, needle in needles { needle.size <= depth or growing.has(k) }
+  claim @is_sound() and @is_within(depth + 1) and @has_starts(reached, needles, depth + 1)
+
+  for at, needle in growing {
+    invariant @is_sound() and @is_within(depth + 1) and reached.size == needles.size
+    invariant every k, each in needles {
+      @has(reached[k])
+        and @text(reached[k])
+          == each.bytes[
+            ..min(if at < growing.size and growing[at] <= k { depth } else { depth + 1 }, each.size)
+          ]
     }
 
-    depth += 1
+    reached[needle] = @extend(reached[needle], needles[needle], depth)
   }
 }
 
 // Returns the prefix that has one more byte of a needle, and adds it if it's new.
 fn Prefixes.extend(edit self, prefix: Size, needle: [u8], at: Size) -> Size {
+  proved require @is_sound() and @is_within(at + 1)
+  proved require at < needle.size and @has(prefix) and @text(prefix) == needle[..at]
+  claim @is_sound() and @is_within(at + 1)
+  claim @has(result) and @text(result) == needle[..at + 1]
+  claim every p in 0..(old self).size() { @has(p) and @text(p) == (old self).text(p) }
+
   if @edges.get((prefix, needle[at])) is some(known) { return known }
 
   fallback = if prefix == root { root } else { @advance(@fallback(prefix), needle, at) }
+  proof new_fallback(self, prefix, fallback, needle, at)
   added = @size()
   @fallbacks.push(fallback)
   @edges[(prefix, needle[at])] = added
+  @texts = proof_only(@texts + [needle[..at + 1]])
+  @parents = proof_only(@parents + [prefix])
+  prove every p in 0..added { @text(p) == (old self).text(p) }
+  prove @text(added) == @text(prefix) + [needle[at]]
+  prove every p in 0..added { @text(p) != @text(added) } by {
+    has_edge(old self, prefix, needle[at], p)
+  }
+
+  prove @is_tree()
+  proof keeps_fallbacks(old self, self)
   added
 }
 
@@ -43,18 +104,124 @@ pub fn Prefixes.fallback(self, prefix: Size) -> Size { @fallbacks[prefix] }
 
 // Returns the prefix after one more byte of a text.
 pub fn Prefixes.advance(self, before: Size, text: [u8], at: Size) -> Size {
+  proved require @is_sound()
+    and at < text.size
+    and @has(before)
+    and is_tail(@text(before), text, at)
+  claim @is_longest(result, text, at + 1, @text(before).size + 1)
+
   var prefix = before
   while prefix != root {
+    invariant @has(prefix)
+      and is_tail(@text(prefix), text, at)
+      and @text(prefix).size <= @text(before).size
+    invariant @has_no_tail(text, at + 1, @text(prefix).size + 1, @text(before).size + 1)
+
+    proof follow_edge(self, prefix, text, at)
     if @edges.get((prefix, text[at])) is some(next) { return next }
+    proof fall_back(self, prefix, text, at)
+    proof no_longer_tail(self, text, at, @text(@fallback(prefix)).size, @text(prefix).size - 1)
     prefix = @fallback(prefix)
   }
 
+  proof follow_edge(self, root, text, at)
   if is_boundary(text, at) { @edges.get((root, text[at])) else root } else { root }
 }
 
 // Whether a find may start or end here, which it can't between two ASCII letters or two digits.
 pub fn is_boundary(text: [u8], at: Size) -> Bool {
+  claim result == not splits(text, at)
+
   if at == 0 or at >= text.size { return true }
   (before, after) = (text[at - 1], text[at])
   not ((before.is_letter() and after.is_letter()) or (before.is_digit() and after.is_digit()))
+}
+
+// The claims above are written in terms of these definitions.
+
+pub spec fn splits(text: [u8], at: Int) -> Bool {
+  0 < at < text.size and match text[at - 1] {
+    'a'..='z' | 'A'..='Z' => text[at] is 'a'..='z' | 'A'..='Z'
+    '0'..='9' => text[at] is '0'..='9'
+    else => false
+  }
+}
+
+// Whether `part` is a tail of the text up to `end`. The empty text always is.
+pub spec fn is_tail(part: [u8], text: [u8], end: Int) -> Bool {
+  appears_at(text, part, end - part.size) and (part.is_empty() or not splits(text, end - part.size))
+}
+
+pub spec fn Prefixes.has(self, prefix: Int) -> Bool { 0 <= prefix < @fallbacks.size }
+
+pub spec fn Prefixes.text(self, prefix: Int) -> [u8] { @texts.get(prefix) else [] }
+
+pub spec fn Prefixes.spells(self, wholes: [Size], needles: List<[u8]>) -> Bool {
+  wholes.size == needles.size
+    and every k, whole in wholes { @has(whole) and @text(whole) == needles[k] }
+}
+
+// Whether each needle has reached its first `depth` bytes, or all that it has.
+spec fn Prefixes.has_starts(self, reached: [Size], needles: [Str], depth: Int) -> Bool {
+  depth >= 0 and reached.size == needles.size and every k, needle in needles {
+    @has(reached[k]) and @text(reached[k]) == needle.bytes[..min(depth, needle.size)]
+  }
+}
+
+// Whether no prefix of more than `low` bytes, and at most `high`, is a tail.
+pub spec fn Prefixes.has_no_tail(self, text: [u8], end: Int, low: Int, high: Int) -> Bool {
+  every p in 0..@fallbacks.size {
+    not (low < @text(p).size <= high and is_tail(@text(p), text, end))
+  }
+}
+
+// Whether this is the longest prefix of at most `limit` bytes that's a tail.
+pub spec fn Prefixes.is_longest(self, prefix: Int, text: [u8], end: Int, limit: Int) -> Bool {
+  @has(prefix)
+    and @text(prefix).size <= limit
+    and is_tail(@text(prefix), text, end)
+    and @has_no_tail(text, end, @text(prefix).size, limit)
+}
+
+pub spec fn Prefixes.is_sound(self) -> Bool {
+  opaque
+
+  @is_tree() and @has_fallbacks()
+}
+
+// Each edge adds its byte, one leads to each prefix but the root, and no prefix is there twice.
+spec fn Prefixes.is_tree(self) -> Bool {
+  0 < @fallbacks.size
+    and @texts.size == @fallbacks.size
+    and @parents.size == @fallbacks.size
+    and @text(root).is_empty()
+    and (every (source, byte), target in @edges {
+      @has(source) and @has(target) and @text(target) == @text(source) + [byte]
+    })
+    and (every p in 1..@fallbacks.size { @is_reached(p) })
+    and every p in 0..@fallbacks.size {
+      every q in 0..p { @text(p) != @text(q) }
+    }
+}
+
+spec fn Prefixes.is_reached(self, prefix: Int) -> Bool {
+  @parents.get(prefix) is some(parent)
+    and @text(prefix).last() is some(byte)
+    and @edges.get((parent, byte)) == prefix
+}
+
+spec fn Prefixes.has_fallbacks(self) -> Bool {
+  every p in 1..@fallbacks.size {
+    @fallbacks[p] < p and @is_longest(@fallbacks[p], @text(p), @text(p).size, @text(p).size - 1)
+  }
+}
+
+spec fn Prefixes.is_within(self, depth: Int) -> Bool {
+  every p in 0..@fallbacks.size { @text(p).size <= depth }
+}
+
+spec fn is_rising(numbers: [Size]) -> Bool {
+  every j in 0..numbers.size {
+    every i in 0..j { numbers[i] < numbers[j] }
+  }
 }

@@ -25,8 +25,8 @@ fn found_plainly(text: Str, needles: [Str]) -> List<Find> {
       end = start + sought.size
       if sought.is_empty() or needles[..needle].has(sought) { continue }
       if text.bytes[start..].starts_with(sought)
-          and not splits(text, start)
-          and not splits(text, end) {
+          and not is_in_run(text, start)
+          and not is_in_run(text, end) {
         all.push(Find { start, end, needle })
       }
     }
@@ -39,7 +39,7 @@ fn found_plainly(text: Str, needles: [Str]) -> List<Find> {
   )
 }
 
-fn splits(text: Str, at: Int) -> Bool {
+fn is_in_run(text: Str, at: Int) -> Bool {
   pair = text.bytes.slice(at - 1, at + 1) else return false
   pair.all(byte => byte is 'a'..='z' | 'A'..='Z') or pair.all(byte => byte is '0'..='9')
 }
