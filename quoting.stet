@@ -4,15 +4,22 @@ part of audiences
 
 // A find's `needle` is an index into `values`.
 type Sought { values: List<Value>, searcher: search.Searcher }
+  claim @searcher.needles() == values.texts_of(@values)
 
 fn Sought.new(document: [Message], audience: Audience) -> Sought {
+  claim result.values == sought_in(document, audience)
+
   // A document with nothing to search doesn't pay for gathering its values.
   is_needed = document.any(message => message.pieces.any(piece => may_quote(piece, audience)))
+  proof any_quotable(document, audience)
+  prove is_needed == all_values(document).any(value => is_quotable(value, audience))
   all: List<Value> = if is_needed { values_to_seek(document, audience) } else { [] }
   Sought { searcher: values.searcher_for(all), values: all }
 }
 
 fn may_quote(piece: Piece, audience: Audience) -> Bool {
+  claim result == values_in(piece).any(value => is_quotable(value, audience))
+
   match piece {
     :wording(_) => false
     :value(value) => value.is_outside_text() and audience.treatment(value.category) is :show
@@ -23,11 +30,21 @@ fn may_quote(piece: Piece, audience: Audience) -> Bool {
 
 // Of several values with the same text, the first in this list is the one that's found.
 fn values_to_seek(document: [Message], audience: Audience) -> List<Value> {
+  claim result == by_precedence(known_in(document), audience)
+
   var known = Known {}
   for message in document { known.add_all(message.pieces) }
 
+  all = known.written + known.unwritten
+  prove all == known_in(document)
   var omitted = List<Value>(), generalized = List<Value>(), masked = List<Value>()
-  for value in take (known.written + known.unwritten) {
+  for at, value in take all {
+    spec done = known_in(document)[..at]
+
+    invariant omitted == done.filter(each => sought_as(each, audience) is some(:omit))
+    invariant generalized == done.filter(each => sought_as(each, audience) is some(:generalize(_)))
+    invariant masked == done.filter(each => sought_as(each, audience) is some(:mask))
+
     if value.is_blank() { continue }
     match audience.treatment(value.category) {
       :omit => omitted.push(value)
@@ -45,27 +62,26 @@ fn values_to_seek(document: [Message], audience: Audience) -> List<Value> {
 type Known { written: List<Value> = [], unwritten: List<Value> = [] }
 
 fn Known.add_all(edit self, pieces: [Piece]) {
+  claim @written == old @written + values.all_unmarked(pieces.flat_map(values_in))
+  claim @unwritten == old @unwritten + values.all_unmarked(pieces.flat_map(unwritten_in))
+
   for piece in pieces { @add(piece) }
 }
 
 fn Known.add(edit self, piece: Piece) {
+  claim @written == old @written + values.all_unmarked(values_in(piece))
+  claim @unwritten == old @unwritten + values.all_unmarked(unwritten_in(piece))
+
   match piece {
     :wording(_) => {}
     :value(value) => {
       @written.push(value.unmarked())
-      @add_unwritten(value.named())
+      values.gather(value.named(), edit @unwritten)
     }
     :clause(inner) => {
       @add_all(inner.pieces)
-      @add_unwritten(inner.depends_on)
+      values.gather(inner.depends_on, edit @unwritten)
     }
     :series(series) => @add_all(series.items)
-  }
-}
-
-fn Known.add_unwritten(edit self, more: [Value]) {
-  for value in more {
-    @unwritten.push(value.unmarked())
-    @add_unwritten(value.named())
   }
 }

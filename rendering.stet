@@ -38,7 +38,7 @@ pub Withheld is Shown {
 
 // Renders a document, which is any list of messages that should share their stand-ins.
 pub fn render(document: [Message], audience: Audience) -> Version {
-  // The characters of a value are never even read unless the audience may see them.
+  // The characters of a value are never even asked for unless the audience may see them.
   claim before values.Value.expose(value) { audience.treatment(value.category) is :show }
 
   // Selection never passes on a value that's omitted.
@@ -56,19 +56,34 @@ pub fn render(document: [Message], audience: Audience) -> Version {
     }
   }
 
+  // Each category's stand-ins count from 1, in the list's order.
+  claim is_numbered(result.withheld)
+
   // Each entry has its own message's index, and the fate that the policy and the clauses give it.
+  // There's one for each find too, in reading order among the others.
   claim result.messages.size == document.size
   claim every entry in result.withheld { entry.message < document.size }
   claim every index, message in document {
-    is_account_of(entries_for(result.withheld, index), message.choices(audience), audience)
+    is_account_of(
+      entries_for(result.withheld, index),
+      message.choices(audience),
+      sought_in(document, audience),
+      audience,
+    )
   }
 
   // A message's finished text has the values that are shown in it, and the stand-ins and phrases of
-  // its entries, each whole and all in order.
+  // its entries, each whole and all in order. Outside text has its finds replaced, and no other
+  // change.
   claim every index, message in document {
     tokens.has_in_order(
       result.messages[index],
-      printed(message.choices(audience), entries_for(result.withheld, index), audience),
+      printed(
+        message.choices(audience),
+        entries_for(result.withheld, index),
+        sought_in(document, audience),
+        audience,
+      ),
     )
   }
 
@@ -84,26 +99,37 @@ pub fn render(document: [Message], audience: Audience) -> Version {
 
     // Each of them has its own entries.
     invariant every i in 0..index {
-      is_account_of(entries_for(ledger.withheld, i), document[i].choices(audience), audience)
+      is_account_of(
+        entries_for(ledger.withheld, i),
+        document[i].choices(audience),
+        sought.values,
+        audience,
+      )
     }
 
     // Its text has all that those and its shown values print.
     invariant every i in 0..index {
       tokens.has_in_order(
         messages[i],
-        printed(document[i].choices(audience), entries_for(ledger.withheld, i), audience),
+        printed(
+          document[i].choices(audience),
+          entries_for(ledger.withheld, i),
+          sought.values,
+          audience,
+        ),
       )
     }
 
     spec earlier = ledger.withheld
     spans = ledger.present_all(select_all(message.pieces, audience), sought, audience, index)
     spec added = ledger.withheld[earlier.size..]
-    spec parts = printed(message.choices(audience), added, audience)
+    spec parts = printed(message.choices(audience), added, sought.values, audience)
     spec fixed = spans.flat_map(tokens.fixed_in_span)
 
     // The new entries are all this message's, and it had none before.
     prove ledger.withheld == earlier + added
     prove entries_for(earlier, index).is_empty()
+    prove entries_for(added, index) == added
     prove entries_for(ledger.withheld, index) == added
     prove every i in 0..index { entries_for(ledger.withheld, i) == entries_for(earlier, i) } by {
       prove entries_for(added, i).is_empty()
@@ -117,7 +143,8 @@ pub fn render(document: [Message], audience: Audience) -> Version {
 }
 
 // Changing the values that an audience doesn't see changes nothing in its version, as long as the
-// masked ones that were equal stay equal, and the others stay different.
+// masked ones that were equal stay equal, and the others stay different, and outside text has its
+// finds in the same places.
 pub proof fn withheld_values_leave_no_trace(
   a: [Message],
   b: [Message],
@@ -132,7 +159,41 @@ pub proof fn withheld_values_leave_no_trace(
     prove render.given(a, audience).reaches(a.size) by { unfold render }
     prove render.given(b, audience).reaches(a.size) by { unfold render }
     same_messages(a, b, pairs, audience, a.size)
+    same_numbers(
+      render(a, audience).withheld,
+      render(b, audience).withheld,
+      sought_in(a, audience),
+      sought_in(b, audience),
+      pairs,
+      audience,
+    )
   }
+}
+
+// Wherever a value that the policy withholds stands in outside text, all of it is inside a find. So
+// none of it is in the parts that `render` prints unreplaced.
+pub proof fn withheld_values_are_replaced(
+  document: [Message],
+  audience: Audience,
+  outside: Value,
+  secret: Value,
+  start: Int,
+) {
+  require all_values(document).has(outside), is_quotable(outside, audience)
+  require known_in(document).has(secret), audience.treatment(secret.category) is not :show
+  require not secret.expose().is_blank(), search.stands_at(secret.expose(), outside.expose(), start)
+
+  spec sought = sought_in(document, audience)
+  spec end = start + secret.expose().size
+  claim search.covers(finds_in(outside, sought), start, end)
+  claim every count in 0..=finds_in(outside, sought).size {
+    unreplaced_range(outside, sought, count).1 <= start
+      or end <= unreplaced_range(outside, sought, count).0
+  }
+
+  prove sought.has(secret)
+  prove values.texts_of(sought).has(secret.expose().bytes)
+  search.finds_are_right(outside.expose(), values.texts_of(sought))
 }
 
 // Different stand-ins are spelled differently, even if a category's name ends in a number.
@@ -151,6 +212,14 @@ type Ledger { stand_ins: values.StandIns, withheld: List<Withheld> }
   claim every entry in @withheld {
     if entry.fate is :masked(stand_in) { @stand_ins.has_given(entry.value, stand_in) }
   }
+  claim is_numbered(@withheld) and has_counted(@stand_ins, @withheld)
+
+spec fn has_counted(stand_ins: values.StandIns, entries: [Withheld]) -> Bool {
+  opaque
+
+  (every value: Value { stand_ins.number_of(value) == number_in(entries, value) })
+    and every category: Category { stand_ins.count_of(category) == count_in(entries, category) }
+}
 
 fn Ledger.present_all(
   edit self,
@@ -159,33 +228,33 @@ fn Ledger.present_all(
   audience: Audience,
   message: Size,
 ) -> List<Span> {
+  spec start = (old @withheld).size
   claim unshown(values_of(@withheld), audience)
     == unshown(values_of(old @withheld), audience) + unshown(steps.flat_map(value_of), audience)
   claim (old @withheld).is_prefix_of(@withheld)
-  claim every entry in @withheld[(old @withheld).size..] { entry.message == message }
-  claim is_account_of(@withheld[(old @withheld).size..], steps.filter(is_value), audience)
+  claim every entry in @withheld[start..] { entry.message == message }
+  claim is_account_of(@withheld[start..], steps.filter(is_value), sought.values, audience)
   claim is_among(
-    printed(steps.filter(is_value), @withheld[(old @withheld).size..], audience),
+    printed(steps.filter(is_value), @withheld[start..], sought.values, audience),
     result.flat_map(tokens.fixed_in_span),
   )
 
   var spans = List<Span>()
   for at, step in take steps {
+    spec done = (old steps)[..at]
+
     invariant unshown(values_of(@withheld), audience)
-      == unshown(values_of(old @withheld), audience)
-        + unshown((old steps)[..at].flat_map(value_of), audience)
+      == unshown(values_of(old @withheld), audience) + unshown(done.flat_map(value_of), audience)
     invariant (old @withheld).is_prefix_of(@withheld)
-    invariant every entry in @withheld[(old @withheld).size..] { entry.message == message }
-    invariant is_account_of(
-      @withheld[(old @withheld).size..],
-      (old steps)[..at].filter(is_value),
-      audience,
-    )
+    invariant every entry in @withheld[start..] { entry.message == message }
+    invariant is_account_of(@withheld[start..], done.filter(is_value), sought.values, audience)
     invariant is_among(
-      printed((old steps)[..at].filter(is_value), @withheld[(old @withheld).size..], audience),
+      printed(done.filter(is_value), @withheld[start..], sought.values, audience),
       spans.flat_map(tokens.fixed_in_span),
     )
 
+    spec earlier = @withheld
+    spec fixed = spans.flat_map(tokens.fixed_in_span)
     match take step {
       :wording(wording) => spans.push(:wording(wording))
       :verbatim(wording) => spans.push(:value(wording))
@@ -194,6 +263,32 @@ fn Ledger.present_all(
       :gap(gap) => spans.push(:gap(gap))
       :edge(edge) => spans.push(:edge(edge))
     }
+
+    spec added = @withheld[earlier.size..]
+    spec choice = (old steps)[at]
+    prove @withheld == earlier + added
+    prove @withheld[start..] == earlier[start..] + added
+    prove every entry in added { entry.message == message }
+    prove unshown(values_of(@withheld), audience)
+      == unshown(values_of(earlier), audience) + unshown(value_of(choice), audience)
+    prove (old steps)[..at + 1].flat_map(value_of) == done.flat_map(value_of) + value_of(choice)
+    prove if is_value(choice) {
+      (old steps)[..at + 1].filter(is_value) == done.filter(is_value) + [choice]
+        and record_all(added, due_for(choice, sought.values, audience), audience)
+        and spans.flat_map(tokens.fixed_in_span)
+          == fixed + printed_for(choice, added, sought.values, audience)
+    } else {
+      (old steps)[..at + 1].filter(is_value) == done.filter(is_value) and @withheld == earlier
+    }
+
+    proof one_more_choice(
+      done.filter(is_value),
+      choice,
+      earlier[start..],
+      added,
+      sought.values,
+      audience,
+    )
   }
 
   spans
@@ -207,13 +302,28 @@ fn Ledger.present(
   audience: Audience,
   message: Size,
 ) -> Span {
+  spec start = (old @withheld).size
+  claim (old @withheld).is_prefix_of(@withheld)
+  claim unshown(values_of(@withheld), audience)
+    == unshown(values_of(old @withheld) + [value], audience)
+  claim every entry in @withheld[start..] { entry.message == message }
+  claim record_all(@withheld[start..], due_for(:kept(value), sought.values, audience), audience)
+  claim (result is :stand_in(_)) == (audience.treatment(value.category) is :mask)
+  claim result is :stand_in(_) | :value(_)
+  claim tokens.fixed_in_span(result)
+    == printed_for(:kept(value), @withheld[start..], sought.values, audience)
+
   if audience.treatment(value.category) is :show {
     if not value.is_outside_text() { return :value(value.expose()) }
     return :value(@quote(value, sought, audience, message))
   }
 
   fate = @withhold(value, none, audience, message)
-  if fate is :masked(_) { :stand_in(substitute(fate)) } else { :value(substitute(fate)) }
+  match fate {
+    :masked(_) => :stand_in(substitute(fate))
+    :generalized(phrase) => :value(phrase)
+    :omitted | :removed_with_clause => never
+  }
 }
 
 // Returns outside text with each find replaced.
@@ -224,10 +334,26 @@ fn Ledger.quote(
   audience: Audience,
   message: Size,
 ) -> Text {
+  spec start = (old @withheld).size
+  spec due = due_in(outside, sought.values)
+  require outside.is_outside_text()
+  claim (old @withheld).is_prefix_of(@withheld) and values_of(@withheld) == values_of(old @withheld)
+  claim every entry in @withheld[start..] { entry.message == message }
+  claim record_all(@withheld[start..], due, audience)
+  claim result.bytes == replaced(outside, @withheld[start..], sought.values)
+
   text = outside.expose()
   finds = sought.searcher.find_all(text)
   var quoted = "", done = 0
-  for find in finds {
+  for at, find in finds {
+    invariant (old @withheld).is_prefix_of(@withheld)
+      and values_of(@withheld) == values_of(old @withheld)
+    invariant every entry in @withheld[start..] { entry.message == message }
+    invariant record_all(@withheld[start..], due[..at], audience)
+    invariant done == if at == 0 { 0 } else { finds[at - 1].end }
+    invariant quoted.bytes + unreplaced(outside, sought.values, at)
+      == replaced(outside, @withheld[start..], sought.values)
+
     fate = @withhold(sought.values[find.needle], outside.category, audience, message)
 
     // There's nothing between two finds that overlap.
@@ -258,8 +384,10 @@ fn Ledger.withhold(
   fate
 }
 
-// The words that take a withheld value's place, if any do.
+// The words for a withheld value. An omitted one gets its word only in outside text.
 fn substitute(fate: Fate) -> Text {
+  claim result.bytes == words_for(fate)
+
   match fate {
     :masked(stand_in) => "{stand_in}"
     :generalized(phrase) => phrase

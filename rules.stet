@@ -152,7 +152,72 @@ spec fn all_values(document: [Message]) -> [Value] {
   document.flat_map(message => message.pieces.flat_map(values_in))
 }
 
-spec fn values_of(withheld: [Withheld]) -> [Value] { withheld.map(entry => entry.value) }
+// The values that a piece only names or depends on.
+spec fn unwritten_in(piece: Piece) -> [Value] {
+  match piece {
+    :wording(_) => []
+    :value(value) => value.named().flat_map(values.with_names)
+    :clause(inner) =>
+      inner.pieces.flat_map(unwritten_in) + inner.depends_on.flat_map(values.with_names)
+    :series(series) => series.items.flat_map(unwritten_in)
+  }
+}
+
+// Every value of a document, with the written ones first.
+spec fn known_in(document: [Message]) -> [Value] {
+  values.all_unmarked(all_values(document))
+    + values.all_unmarked(document.flat_map(message => message.pieces.flat_map(unwritten_in)))
+}
+
+spec fn is_quotable(value: Value, audience: Audience) -> Bool {
+  value.is_outside_text() and audience.treatment(value.category) is :show
+}
+
+// What a document's outside text is searched for. Of values with the same text, the first wins.
+spec fn sought_in(document: [Message], audience: Audience) -> [Value] {
+  opaque
+
+  if not all_values(document).any(value => is_quotable(value, audience)) { return [] }
+  by_precedence(known_in(document), audience)
+}
+
+spec fn by_precedence(all: [Value], audience: Audience) -> [Value] {
+  all.filter(value => sought_as(value, audience) is some(:omit))
+    + all.filter(value => sought_as(value, audience) is some(:generalize(_)))
+    + all.filter(value => sought_as(value, audience) is some(:mask))
+}
+
+spec fn sought_as(value: Value, audience: Audience) -> Treatment? {
+  if value.expose().is_blank() { none } else { audience.treatment(value.category) }
+}
+
+spec fn finds_in(value: Value, sought: [Value]) -> [search.Place] {
+  if value.is_outside_text() {
+    search.finds_in(value.expose(), values.texts_of(sought))
+  } else {
+    []
+  }
+}
+
+spec fn found_values(value: Value, sought: [Value]) -> [Value] {
+  finds_in(value, sought).map(find => sought[find.needle])
+}
+
+// The part of a shown value between its first `count` finds and the rest.
+spec fn unreplaced(value: Value, sought: [Value], count: Int) -> [u8] {
+  (start, end) = unreplaced_range(value, sought, count)
+  if start < end { value.expose().bytes[start..end] } else { [] }
+}
+
+spec fn unreplaced_range(value: Value, sought: [Value], count: Int) -> (Int, Int) {
+  finds = finds_in(value, sought)
+  (finds.get(count - 1)?.end else 0, finds.get(count)?.start else value.expose().size)
+}
+
+// The values that are listed for their own places, and not as finds.
+spec fn values_of(withheld: [Withheld]) -> [Value] {
+  withheld.filter(entry => entry.found_in is none).map(entry => entry.value)
+}
 
 spec fn unshown(all: [Value], audience: Audience) -> [Value] {
   all.filter(value => audience.treatment(value.category) is not :show)
@@ -170,39 +235,123 @@ spec fn is_shown(choice: Step, audience: Audience) -> Bool {
   choice is :kept(value) and audience.treatment(value.category) is :show
 }
 
-// Whether there's an entry for each value that isn't shown, in order, and for nothing else.
-spec fn is_account_of(entries: [Withheld], choices: [Step], audience: Audience) -> Bool {
-  unseen = choices.filter(choice => not is_shown(choice, audience))
-  entries.size == unseen.size and every at, entry in entries { entry.records(unseen[at], audience) }
+// A reason for an entry: a value that isn't shown in its own place, or a find in some outside text.
+spec type Due = own(Step) | found(Value, Category)
+
+spec fn due_for(choice: Step, sought: [Value], audience: Audience) -> [Due] {
+  if choice is :kept(value) and is_shown(choice, audience) {
+    due_in(value, sought)
+  } else {
+    [:own(choice)]
+  }
+}
+
+spec fn due_in(value: Value, sought: [Value]) -> [Due] {
+  found_values(value, sought).map(found => Due.found(found, value.category))
+}
+
+// Whether there's an entry for each value that isn't shown and each find in one that is, in order,
+// and for nothing else.
+spec fn is_account_of(
+  entries: [Withheld],
+  choices: [Step],
+  sought: [Value],
+  audience: Audience,
+) -> Bool {
+  record_all(entries, choices.flat_map(choice => due_for(choice, sought, audience)), audience)
+}
+
+spec fn record_all(entries: [Withheld], due: [Due], audience: Audience) -> Bool {
+  entries.size == due.size and every at, entry in entries { entry.records(due[at], audience) }
 }
 
 // Whether an entry has this value, and the fate that the policy gives it.
-spec fn Withheld.records(self, choice: Step, audience: Audience) -> Bool {
+spec fn Withheld.records(self, due: Due, audience: Audience) -> Bool {
   treatment = audience.treatment(@value.category)
-  match @fate {
-    :masked(stand_in) =>
-      choice == :kept(@value) and treatment is :mask and stand_in.category == @value.category
-    :generalized(phrase) => choice == :kept(@value)
-      and treatment is :generalize(usual)
-      and phrase == (@value.description else usual)
-    :omitted => choice == :removed(@value) and treatment is :omit
-    :removed_with_clause => choice == :removed(@value) and treatment is not :omit
+  is_kept = @fate is :masked(_) | :generalized(_)
+  has_its_value = match due {
+    :own(choice) => @found_in is none
+      and choice == if is_kept { Step.kept(@value) } else { Step.removed(@value) }
+    :found(value, outside) =>
+      @found_in == outside and @value == value and @fate is not :removed_with_clause
+  }
+
+  has_its_value and match @fate {
+    :masked(stand_in) => treatment is :mask and stand_in.category == @value.category
+    :generalized(phrase) =>
+      treatment is :generalize(usual) and phrase == (@value.description else usual)
+    :omitted => treatment is :omit
+    :removed_with_clause => treatment is not :omit
   }
 }
 
-// What's printed in the values' places. One that isn't shown goes by its entry.
-spec fn printed(choices: [Step], entries: [Withheld], audience: Audience) -> List<[u8]> {
+// Whether each masked value has the number that it had before, or else its category's next.
+spec fn is_numbered(entries: [Withheld]) -> Bool {
+  last = entries.last() else return true
+  earlier = entries[..entries.size - 1]
+  expected = number_in(earlier, last.value) else (count_in(earlier, last.value.category) + 1)
+  is_numbered(earlier)
+    and if last.fate is :masked(stand_in) { stand_in.number == expected } else { true }
+}
+
+spec fn number_in(entries: [Withheld], value: Value) -> Int? {
+  last = try entries.last()
+  if last.fate is :masked(stand_in) and last.value.is_same_as(value) { return stand_in.number }
+  number_in(entries[..entries.size - 1], value)
+}
+
+// How many different values of a category are masked.
+spec fn count_in(entries: [Withheld], category: Category) -> Int {
+  last = entries.last() else return 0
+  earlier = entries[..entries.size - 1]
+  is_new = last.fate is :masked(_) and number_in(earlier, last.value) is none
+  count_in(earlier, category) + if is_new and last.value.category == category { 1 } else { 0 }
+}
+
+// What's printed in the values' places. One that isn't shown goes by its entry, as does a find.
+spec fn printed(
+  choices: [Step],
+  entries: [Withheld],
+  sought: [Value],
+  audience: Audience,
+) -> List<[u8]> {
   choice = choices.last() else return []
-  earlier = choices[..choices.size - 1]
+  first = entries.size - due_for(choice, sought, audience).size
+  if first < 0 { return [] }
+
+  printed(choices[..choices.size - 1], entries[..first], sought, audience)
+    + printed_for(choice, entries[first..], sought, audience)
+}
+
+spec fn printed_for(
+  choice: Step,
+  entries: [Withheld],
+  sought: [Value],
+  audience: Audience,
+) -> List<[u8]> {
   if choice is :kept(value) and is_shown(choice, audience) {
-    return printed(earlier, entries, audience) + [value.expose().bytes]
+    return [replaced(value, entries, sought)]
   }
 
-  entry = entries.last() else return []
-  printed(earlier, entries[..entries.size - 1], audience) + match entry.fate {
-    :masked(stand_in) => [spelled(stand_in)]
-    :generalized(phrase) => [phrase.bytes]
-    :omitted | :removed_with_clause => []
+  if entries is [entry] and entry.fate is :masked(_) | :generalized(_) {
+    [words_for(entry.fate)]
+  } else {
+    []
+  }
+}
+
+// A shown value, up to the first of its finds that has no entry here.
+spec fn replaced(value: Value, entries: [Withheld], sought: [Value]) -> [u8] {
+  rest = unreplaced(value, sought, entries.size)
+  last = entries.last() else return rest
+  replaced(value, entries[..entries.size - 1], sought) + ['['] + words_for(last.fate) + [']'] + rest
+}
+
+spec fn words_for(fate: Fate) -> [u8] {
+  match fate {
+    :masked(stand_in) => spelled(stand_in)
+    :generalized(phrase) => phrase.bytes
+    :omitted | :removed_with_clause => "omitted".bytes
   }
 }
 
@@ -240,18 +389,21 @@ spec fn same_shapes(a: [Piece], b: [Piece]) -> Bool {
 }
 
 // Whether two documents differ only in what the audience isn't to see. They have the same wording,
-// clauses and lists, and `pairs` has each two values that are kept in the same place. Nothing but
-// its category is asked of a value that's omitted, or removed with its clause.
+// clauses and lists, and `pairs` has each two values that are kept or found in the same place.
+// Nothing but its category is asked of any other value, such as one that's omitted or removed with
+// its clause.
 spec fn look_alike(
   a: [Message],
   b: [Message],
   pairs: [(Value, Value)],
   audience: Audience,
 ) -> Bool {
-  a.size == b.size and are_interchangeable(pairs, audience) and every i in 0..a.size {
-    same_shapes(a[i].pieces, b[i].pieces)
-      and are_paired(a[i].choices(audience), b[i].choices(audience), pairs)
-  }
+  a.size == b.size
+    and are_interchangeable(pairs, sought_in(a, audience), sought_in(b, audience), audience)
+    and every i in 0..a.size {
+      same_shapes(a[i].pieces, b[i].pieces)
+        and are_paired(a[i].choices(audience), b[i].choices(audience), pairs)
+    }
 }
 
 spec fn are_paired(a: [Step], b: [Step], pairs: [(Value, Value)]) -> Bool {
@@ -261,10 +413,15 @@ spec fn are_paired(a: [Step], b: [Step], pairs: [(Value, Value)]) -> Bool {
 }
 
 // Only shown values need the same characters. Masked ones just have to repeat in the same places.
-spec fn are_interchangeable(pairs: [(Value, Value)], audience: Audience) -> Bool {
+spec fn are_interchangeable(
+  pairs: [(Value, Value)],
+  a_sought: [Value],
+  b_sought: [Value],
+  audience: Audience,
+) -> Bool {
   every (a, b) in pairs {
     a.category == b.category and match audience.treatment(a.category) {
-      :show => a.expose() == b.expose()
+      :show => same_but_for_finds(a, b, a_sought, b_sought, pairs)
       :generalize(_) => a.description == b.description
       :mask => every (other_a, other_b) in pairs { a.is_same_as(other_a) == b.is_same_as(other_b) }
       :omit => true
@@ -272,11 +429,26 @@ spec fn are_interchangeable(pairs: [(Value, Value)], audience: Audience) -> Bool
   }
 }
 
+// Two finds in the same place needn't have the same characters, or even as many.
+spec fn same_but_for_finds(
+  a: Value,
+  b: Value,
+  a_sought: [Value],
+  b_sought: [Value],
+  pairs: [(Value, Value)],
+) -> Bool {
+  (in_a, in_b) = (found_values(a, a_sought), found_values(b, b_sought))
+  in_a.size == in_b.size
+    and (every i in 0..in_a.size { pairs.has((in_a[i], in_b[i])) })
+    and every i in 0..=in_a.size { unreplaced(a, a_sought, i) == unreplaced(b, b_sought, i) }
+}
+
 // Whether two withheld lists differ only in their values' characters and descriptions.
 spec fn read_alike(a: [Withheld], b: [Withheld]) -> Bool {
   a.size == b.size and every i in 0..a.size {
     a[i].message == b[i].message
       and a[i].fate == b[i].fate
+      and a[i].found_in == b[i].found_in
       and a[i].value.category == b[i].value.category
   }
 }

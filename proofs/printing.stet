@@ -1,8 +1,39 @@
-// The mending also protects a list's items that were written as punctuation, which the claims on
-// `render` leave out. This says that leaving them out does no harm.
+// The lemmas on what a message prints and lists.
 
 part of audiences
 
+proof fn any_quotable(document: [Message], audience: Audience) {
+  claim all_values(document).any(value => is_quotable(value, audience)) == document.any(
+    message => message.pieces.any(
+      piece => values_in(piece).any(value => is_quotable(value, audience))
+    )
+  )
+
+  prove every message in document {
+    message.pieces.flat_map(values_in).any(value => is_quotable(value, audience))
+      == message.pieces.any(piece => values_in(piece).any(value => is_quotable(value, audience)))
+  }
+}
+
+proof fn one_more_choice(
+  choices: [Step],
+  choice: Step,
+  entries: [Withheld],
+  added: [Withheld],
+  sought: [Value],
+  audience: Audience,
+) {
+  require is_account_of(entries, choices, sought, audience)
+  claim if record_all(added, due_for(choice, sought, audience), audience) {
+    is_account_of(entries + added, choices + [choice], sought, audience)
+      and printed(choices + [choice], entries + added, sought, audience)
+        == printed(choices, entries, sought, audience)
+          + printed_for(choice, added, sought, audience)
+  }
+}
+
+// The mending also protects a list's items that were written as punctuation, which the claims on
+// `render` leave out. This says that leaving them out does no harm.
 proof fn fewer_parts(text: [u8], all: List<[u8]>, parts: List<[u8]>) {
   require tokens.has_in_order(text, all), is_among(parts, all)
   decreases text.size + all.size

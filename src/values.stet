@@ -66,7 +66,31 @@ pub fn Value.named(self) -> [Value] {
 
 pub fn Value.is_blank(self) -> Bool { @text.is_blank() }
 
-pub fn searcher_for(all: [Value]) -> Searcher { Searcher.new(all.map(value => value.text[..])) }
+pub fn searcher_for(all: [Value]) -> Searcher {
+  claim result.needles() == texts_of(all)
+
+  Searcher.new(all.map(value => value.text[..]))
+}
+
+// Adds some values to a list, unmarked, along with all that they name.
+pub fn gather(more: [Value], edit all: List<Value>) {
+  claim all == old all + all_unmarked(more.flat_map(with_names))
+
+  for value in more {
+    all.push(value.unmarked())
+    if value.names is some(names) { gather(names.value, edit all) }
+  }
+}
+
+pub spec fn all_unmarked(all: [Value]) -> [Value] { all.map(value => value.unmarked()) }
+
+pub spec fn texts_of(all: [Value]) -> List<[u8]> { all.map(value => value.expose().bytes) }
+
+// A value, and then those that it names, each with those that it names in turn.
+pub spec fn with_names(value: Value) -> [Value] {
+  names = value.names else return [value]
+  [value] + names.value.flat_map(with_names)
+}
 
 // Returns the characters that were tagged, whoever may see them.
 pub fn Value.expose(self) -> Str { @text }
