@@ -52,6 +52,7 @@ compile error.
 |-|-|
 | `category.tag(text)` | Makes a `Value`. |
 | `value.described_as(text)` | Gives a value its own general wording, such as "a large amount". Audiences that generalize it see this, so don't cut it from the value. |
+| `value.as_outside_text(naming: [value])` | Marks text that you didn't write, so that withheld values are replaced in it. See [Outside text](#outside-text). |
 | `clause(message)` | Makes a part that disappears whole if one of its values is omitted. A clause inside it can go alone. |
 | `clause(message, depends_on: [value])` | The same, for a value that the clause refers to but doesn't print. |
 | `list(items, last_separator, separator)` | Joins the items that are left, by default as "a, b and c". Each item is a clause, and is also lost if omissions leave it only whitespace, commas, colons, semicolons, dashes, marks that end a sentence, brackets or quotes. A list with no item left counts as an omitted value. |
@@ -65,7 +66,7 @@ To interpolate a type of your own, implement the trait `Part` for it.
 
 | Treatment | The audience sees |
 |-|-|
-| `:show` | The value, exactly as it was tagged. |
+| `:show` | The value, exactly as it was tagged, apart from the replacements in outside text. |
 | `:mask` | A stand-in, such as "account 2". |
 | `:generalize("an account")` | The value's own description, or else this phrase. |
 | `:omit` | Nothing. **This is what a category gets if the policy doesn't list it.** |
@@ -93,6 +94,56 @@ it. So `"Order #{id} was refunded (${sum})."` leaves "Order was refunded." That'
 other symbol stays, as do the "US" of `"US${sum}"`, an `'s` that runs on into a longer word, and a
 mark that a space sets off or that touches the edge of a lost clause. Put those in the value's clause.
 Nothing is ever taken from a shown value, a stand-in or a general phrase.
+
+### Outside text
+Text that you didn't write, such as a bank's answer, may repeat the values that you withhold. Mark it,
+and they're replaced in it.
+
+```stet
+import local/audiences { Audience, Category, Message, render }
+
+const person = Category("person")
+const account = Category("account")
+const error = Category("error")
+
+fn main() {
+  source = account.tag("DE89 3704")
+  owner = person.tag("Ann Lee")
+  answer = error.tag("no funds in DE89 3704 (Ann Lee's)").as_outside_text(naming: [owner])
+  report: List<Message> = ["The transfer from {source} failed.", "The bank said: {answer}"]
+
+  version = render(report, Audience("support", [(account, :mask), (error, :show)]))
+  Console.print(version.text())
+  Console.print("{version.withheld[1]}")
+}
+```
+```text
+The transfer from account 1 failed.
+The bank said: no funds in [account 1] ([omitted]'s)
+account: masked as account 1, found in error
+```
+
+Wherever outside text is shown, it's searched for every value of the document whose category the
+audience doesn't show, unless that value is blank. That includes values in later messages and lost
+clauses, those in `depends_on`, other outside texts, and those that any outside text has in `naming`,
+which is optional. An audience that isn't shown outside text gets it as it would any value, and the
+mark doesn't affect equality. Wording and unmarked values are never searched.
+
+A value is found where its exact characters stand, unless that would split two ASCII letters or two
+ASCII digits at either end. So "4417" is found in "acct4417", but not in "44170".
+- A find becomes the value's stand-in, its general wording or "omitted", in square brackets. Every
+  other character stays, no clause or list item is lost, and replacements aren't searched again.
+- A find that lies wholly inside a longer one is ignored. Those that partly overlap are each replaced.
+- If several values have the same text, omitting beats generalizing, which beats masking. Then the
+  first that's written in the document wins, before any that's only named or depended on.
+- Each replacement has an entry on the withheld list, whose `found_in` is the outside text's
+  category. A named value that's never found gets no entry and no number.
+
+These are the limits:
+- **Other spellings aren't found,** such as "DE893704", "ANN LEE" or a name that's wrapped over two lines.
+- **Values that the document doesn't know aren't found.** Name all that the text may have.
+- **Whoever writes outside text and then reads the version can test a guess,** since a right one is
+  replaced. Don't show such text to the people who can choose it.
 
 ### Abbreviations
 A sentence goes on after an abbreviation, so `"Retry at 5 p.m.{clause(" on {day}")}, or call."` leaves
@@ -122,6 +173,11 @@ bracket or quote doesn't move up. To avoid all of these, wrap the text after you
 Rendering takes time in proportion to a document's size times how deeply its clauses nest. 200,000
 sentences take under a second.
 
+Outside text is searched for all values in one pass, and 50,000 messages that each have their own
+account and 100 characters of it take about 0.1 s. Getting ready to search takes up to 100 bytes of
+memory for each byte of the sought values. A value counts toward the document's size each time that
+it's named or found, since each find's entry has a copy of it.
+
 ## What's proved
 The claims on `render` are in rendering.stet, and the words that they use are defined in rules.stet.
 They're about calls that return, so they don't rule out running out of memory or stack.
@@ -130,19 +186,26 @@ They're about calls that return, so they don't rule out running out of memory or
 - It doesn't depend on the characters of withheld values. Replace any that are omitted, generalized,
   masked or removed with their clause, and each message's text and each entry's fate stay the same.
   That's as long as the categories and the printed descriptions stay the same, and masked values
-  repeat in the same places. It says nothing of how long rendering takes.
+  repeat in the same places. The same goes for the values found in outside text, as long as the finds
+  have the same text between them. It says nothing of how long rendering takes.
 - Each message's text has its shown values, and the stand-ins and general phrases of its entries on
-  the withheld list, each exactly as it is and all in order. So mending never changes one.
-- Two masked values have the same stand-in exactly when they're equal, and different stand-ins are
-  spelled differently.
-- The withheld list has an entry for each place where a value isn't shown, and no others. Each has
-  its own message's index, and the fate that the policy and the clauses call for.
+  the withheld list, each exactly as it is and all in order. So mending never changes one. Shown
+  outside text is there with each find replaced, and with no other change.
+- Wherever a value of the document that the policy doesn't show can be found in shown outside text,
+  all of it is replaced. Each find is such a place, none lies inside another, and of values with the
+  same text it's the one that the rules above choose.
+- Two masked values have the same stand-in exactly when they're equal, inside outside text or not,
+  and different stand-ins are spelled differently. Each category's numbers count from 1, in the
+  order of the withheld list.
+- The withheld list has an entry for each place where a value isn't shown, one for each replacement,
+  and no others. Each has its own message's index, and the fate that the policy and the clauses call
+  for. A message's entries are in reading order.
 
 **Of the steps on the way:**
 - A policy gives each category the treatment that it listed last, and omits the rest.
-- `tag`, `described_as`, `add`, `clause` and `list` keep all that they're given.
+- `tag`, `described_as`, `as_outside_text`, `add`, `clause` and `list` keep all that they're given.
 - Rendering asks for a value's characters only if the policy shows its category, apart from comparing
-  masked values to number them.
+  masked values to number them, and seeking values in outside text.
 - When a clause's own value or one of its `depends_on` is omitted, or a list in it has no item left,
   none of the clause's text is passed on to be mended, apart from whitespace.
 - All the wording outside lost clauses and items is passed on, whitespace aside, with a list's
@@ -170,7 +233,8 @@ They're about calls that return, so they don't rule out running out of memory or
 - Which lines continue others, and where their marks and line breaks end up. Generated wrapped prose
   is compared with the same prose on one line.
 - That a line gets no stray mark when one that's joined to it had some as written.
-- That stand-ins count from 1 in order of appearance, and that a digit never runs into one.
+- That the wording around outside text is mended as it is around a shown value with the replaced text.
+- That the withheld list has the messages in order, and that a digit never runs into a stand-in.
 - Which signs and possessives go with an omitted value, which is also compared with a model.
 - Passing capitals on, turning string literals into messages, printing an entry, and `text()`.
 - The time that large and deeply nested documents take is printed by test/large.stet, but has no limit.
