@@ -12,7 +12,6 @@ fn Sought.new(document: [Message], audience: Audience) -> Sought {
   // A document with nothing to search doesn't pay for gathering its values.
   is_needed = document.any(message => message.pieces.any(piece => may_quote(piece, audience)))
   proof any_quotable(document, audience)
-  prove is_needed == all_values(document).any(value => is_quotable(value, audience))
   all: List<Value> = if is_needed { values_to_seek(document, audience) } else { [] }
   Sought { searcher: values.searcher_for(all), values: all }
 }

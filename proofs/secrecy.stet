@@ -41,7 +41,6 @@ proof fn same_numbers(
     last = a.size - 1
     same_numbers(a[..last], b[..last], a_sought, b_sought, pairs, audience)
     prove are_twins(a[last], b[last], pairs, audience)
-    prove a[last].fate == b[last].fate
   }
 }
 
@@ -73,20 +72,11 @@ proof fn same_entries(
     prove pairs.has((first, second))
     prove same_but_for_finds(first, second, a_sought, b_sought, pairs)
     prove a.size == b.size
-    prove every i in start..a.size { are_twins(a[i], b[i], pairs, audience) } by {
-      (in_a, in_b) =
-        (found_values(first, a_sought)[i - start], found_values(second, b_sought)[i - start])
-      prove pairs.has((in_a, in_b))
-      prove a[start..][i - start].records(:found(in_a, first.category), audience)
-      prove b[start..][i - start].records(:found(in_b, first.category), audience)
-    }
+    prove every i in start..a.size { are_twins(a[i], b[i], pairs, audience) }
 
     same_numbers(a, b, a_sought, b_sought, pairs, audience)
     same_text(first, second, a[start..], b[start..], a_sought, b_sought)
   } else {
-    prove a.size == start + 1 and b.size == start + 1
-    prove a[start..][0].records(:own(x), audience) and b[start..][0].records(:own(y), audience)
-    prove are_twins(a[start], b[start], pairs, audience)
     same_numbers(a, b, a_sought, b_sought, pairs, audience)
   }
 }

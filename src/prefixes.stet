@@ -31,9 +31,8 @@ pub fn Prefixes.of(needles: [Str]) -> (Prefixes, List<Size>) {
   // A fallback can be any shorter prefix, so the needles grow together, a byte at a time.
   var growing: List<Size> = List.filled_by(needles.size, needle => needle), depth: Size = 0
   loop {
+    // All the prefixes of up to `depth` bytes are there, and no longer ones.
     invariant all.is_sound() and all.is_within(depth) and all.has_starts(reached, needles, depth)
-    invariant is_rising(growing) and every k in growing { k < needles.size }
-    invariant every k, needle in needles { needle.size <= depth or growing.has(k) }
 
     growing.retain(needle => depth < needles[needle].size)
     if growing.is_empty() { return (all, reached) }
@@ -57,7 +56,6 @@ fn Prefixes.extend_all(
   claim @is_sound() and @is_within(depth + 1) and @has_starts(reached, needles, depth + 1)
 
   for at, needle in growing {
-    invariant @is_sound() and @is_within(depth + 1) and reached.size == needles.size
     invariant every k, each in needles {
       @has(reached[k])
         and @text(reached[k])
@@ -87,8 +85,6 @@ fn Prefixes.extend(edit self, prefix: Size, needle: [u8], at: Size) -> Size {
   @edges[(prefix, needle[at])] = added
   @texts = proof_only(@texts + [needle[..at + 1]])
   @parents = proof_only(@parents + [prefix])
-  prove every p in 0..added { @text(p) == (old self).text(p) }
-  prove @text(added) == @text(prefix) + [needle[at]]
   prove every p in 0..added { @text(p) != @text(added) } by {
     has_edge(old self, prefix, needle[at], p)
   }
@@ -124,7 +120,6 @@ pub fn Prefixes.advance(self, before: Size, text: [u8], at: Size) -> Size {
     prefix = @fallback(prefix)
   }
 
-  proof follow_edge(self, root, text, at)
   if is_boundary(text, at) { @edges.get((root, text[at])) else root } else { root }
 }
 

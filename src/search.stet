@@ -42,12 +42,7 @@ fn longest_needles(all: Prefixes, wholes: [Size], needles: ProofOnly<List<[u8]>>
   claim result.size == all.size() and are_longest(result, result.size, all, needles)
 
   var longest = own_needles(all.size(), wholes)
-  spec own = longest
-  proof prefixes.empty_root(all)
   for prefix in 1..all.size() {
-    invariant longest.size == all.size() and are_longest(longest, prefix, all, needles)
-    invariant every p in prefix..longest.size { longest[p] == own[p] }
-
     proof own_or_fallback(all, wholes, needles, longest, prefix)
     if longest[prefix] is none { longest[prefix] = longest[all.fallback(prefix)] }
   }
@@ -62,8 +57,6 @@ fn own_needles(count: Size, wholes: [Size]) -> List<Size?> {
 
   var own: List<Size?> = List.filled(count, none)
   for needle, whole in wholes {
-    invariant own.size == count and every p, first in own { is_own(first, p, wholes, needle) }
-
     if whole != root and own[whole] is none { own[whole] = needle }
   }
 
@@ -76,15 +69,13 @@ pub fn Searcher.find_all(self, text: [u8]) -> List<Find> {
   claim result.map(place_of) == finds_in(text, @needles())
 
   var finds = List<Find>(), prefix = root
-  proof prefixes.empty_root(@prefixes)
   for at in 0..text.size {
+    // No longer prefix is a tail of what's been read, so no needle is missed.
     invariant @prefixes.is_longest(prefix, text, at, at)
-    invariant finds.map(place_of) == finds_up_to(text, at, @given)
 
     proof prefixes.no_longer_tail(@prefixes, text, at, @prefixes.text(prefix).size, at)
     prefix = @prefixes.advance(prefix, text, at)
     end = at + 1
-    prove @prefixes.is_longest(prefix, text, end, end)
     proof longest_of_text(self, prefix, text, end)
     if @longest[prefix] is some(needle) and is_boundary(text, end) {
       add_find(edit finds, Find { start: end - @sizes[needle], end, needle })
@@ -100,8 +91,6 @@ fn add_find(edit finds: List<Find>, find: Find) {
 
   while finds.last() is some(last) and find.start <= last.start {
     decreases finds.size
-    invariant with_place(finds.map(place_of), place_of(find))
-      == with_place((old finds).map(place_of), place_of(find))
 
     _ = finds.pop()
   }

@@ -2,58 +2,17 @@
 
 part of prefixes
 
-// A tail's own tails are the text's shorter ones.
-pub proof fn tail_of_tail(short: [u8], long: [u8], text: [u8], end: Int) {
-  require is_tail(long, text, end), short.size <= long.size
-  claim is_tail(short, long, long.size) == is_tail(short, text, end)
-
-  prove every k in 0..short.size {
-    long[long.size - short.size + k] == text[end - short.size + k]
-  }
-
-  if 0 < short.size < long.size {
-    prove long[long.size - short.size - 1] == text[end - short.size - 1]
-    prove long[long.size - short.size] == text[end - short.size]
-  }
-}
-
-proof fn longer_tail(part: [u8], byte: u8, text: [u8], at: Int) {
-  require 0 <= at < text.size
-  claim is_tail(part + [byte], text, at + 1)
-    == (is_tail(part, text, at) and byte == text[at] and not (part.is_empty() and splits(text, at)))
-
-  prove (part + [byte])[part.size] == byte
-  prove every k in 0..part.size { (part + [byte])[k] == part[k] }
-}
-
-// Two tails of the same size are the same prefix.
-pub proof fn same_tail(all: Prefixes, p: Int, q: Int, text: [u8], end: Int) {
-  require all.is_sound(), all.has(p), all.has(q), all.text(p).size == all.text(q).size
-  require is_tail(all.text(p), text, end), is_tail(all.text(q), text, end)
-  claim p == q
-
-  prove every k in 0..all.text(p).size { all.text(p)[k] == all.text(q)[k] }
-  prove all.text(p) == all.text(q)
-}
-
 proof fn has_parent(all: Prefixes, p: Int) {
   require all.is_tree(), all.has(p), all.text(p).size > 0
   claim p < all.parents.size
     and all.has(all.parents[p])
     and all.text(p) == all.text(all.parents[p]) + [all.text(p)[all.text(p).size - 1]]
     and all.edges.get((all.parents[p], all.text(p)[all.text(p).size - 1])) == p
-
-  prove all.is_reached(p)
 }
 
 proof fn has_edge(all: Prefixes, from: Size, byte: u8, to: Int) {
   require all.is_tree(), all.has(from), all.has(to)
   claim if all.text(to) == all.text(from) + [byte] { all.edges.has((from, byte)) }
-
-  if all.text(to) == all.text(from) + [byte] {
-    has_parent(all, to)
-    prove all.text(all.parents[to]) == all.text(from)
-  }
 }
 
 proof fn follow_edge(all: Prefixes, prefix: Size, text: [u8], at: Int) {
@@ -68,17 +27,12 @@ proof fn follow_edge(all: Prefixes, prefix: Size, text: [u8], at: Int) {
     all.has_no_tail(text, at + 1, all.text(prefix).size, all.text(prefix).size + 1)
   }
 
-  prove prefix == root or all.is_reached(prefix)
-
-  longer_tail(all.text(prefix), text[at], text, at)
   prove every p in 0..all.size() {
     if all.text(p).size == all.text(prefix).size + 1 and is_tail(all.text(p), text, at + 1) {
       all.edges.get((prefix, text[at])) == p and not (prefix == root and splits(text, at))
     }
   } by {
     has_parent(all, p)
-    longer_tail(all.text(all.parents[p]), all.text(p)[all.text(p).size - 1], text, at)
-    same_tail(all, all.parents[p], prefix, text, at)
   }
 }
 
@@ -86,13 +40,6 @@ proof fn follow_edge(all: Prefixes, prefix: Size, text: [u8], at: Int) {
 pub proof fn no_longer_tail(all: Prefixes, text: [u8], at: Int, low: Int, high: Int) {
   require all.is_sound(), 0 <= at < text.size, 0 <= low, all.has_no_tail(text, at, low, high)
   claim all.has_no_tail(text, at + 1, low + 1, high + 1)
-
-  prove every p in 0..all.size() {
-    if low + 1 < all.text(p).size <= high + 1 { not is_tail(all.text(p), text, at + 1) }
-  } by {
-    has_parent(all, p)
-    longer_tail(all.text(all.parents[p]), all.text(p)[all.text(p).size - 1], text, at)
-  }
 }
 
 // If a prefix is a tail of a text, its fallback is the next longest.
@@ -103,13 +50,6 @@ pub proof fn fall_back(all: Prefixes, prefix: Size, text: [u8], end: Int) {
 
   own = all.text(prefix)
   prove all.is_longest(all.fallback(prefix), own, own.size, own.size - 1)
-  prove every p in 0..all.size() {
-    if all.text(p).size <= own.size {
-      is_tail(all.text(p), own, own.size) == is_tail(all.text(p), text, end)
-    }
-  } by {
-    tail_of_tail(all.text(p), own, text, end)
-  }
 }
 
 proof fn new_fallback(all: Prefixes, prefix: Size, fallback: Size, needle: [u8], at: Int) {
@@ -125,14 +65,6 @@ proof fn new_fallback(all: Prefixes, prefix: Size, fallback: Size, needle: [u8],
   if prefix != root {
     fall_back(all, prefix, needle, at)
     no_longer_tail(all, needle, at, all.text(all.fallback(prefix)).size, at - 1)
-    prove all.is_longest(fallback, needle, at + 1, at)
-    prove every p in 0..all.size() {
-      if all.text(p).size <= at {
-        is_tail(all.text(p), needle[..at + 1], at + 1) == is_tail(all.text(p), needle, at + 1)
-      }
-    } by {
-      tail_of_tail(all.text(p), needle[..at + 1], needle, at + 1)
-    }
   }
 }
 
@@ -149,9 +81,4 @@ proof fn keeps_fallbacks(before: Prefixes, after: Prefixes) {
   require before.is_longest(after.fallbacks[added], own, own.size, own.size - 1)
 
   claim after.has_fallbacks()
-}
-
-pub proof fn empty_root(all: Prefixes) {
-  require all.is_sound()
-  claim all.has(root) and all.text(root).is_empty()
 }

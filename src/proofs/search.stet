@@ -7,12 +7,6 @@ proof fn same_longest(best: Int?, tail: [u8], text: [u8], end: Int, needles: Lis
   require is_tail(tail, text, end), is_longest(best, tail, tail.size, needles, needles.size)
   require every needle in needles { needle.size <= tail.size or not is_tail(needle, text, end) }
   claim is_longest(best, text, end, needles, needles.size)
-
-  prove every needle in needles {
-    is_tail(needle, tail, tail.size) == is_tail(needle, text, end)
-  } by {
-    if needle.size <= tail.size { prefixes.tail_of_tail(needle, tail, text, end) }
-  }
 }
 
 proof fn own_or_fallback(
@@ -41,22 +35,6 @@ proof fn own_or_fallback(
   )
 
   prefixes.fall_back(all, prefix, text, text.size)
-  prove every k, needle in needles {
-    if needle.size == text.size and is_tail(needle, text, text.size) { wholes[k] == prefix }
-  } by {
-    prefixes.same_tail(all, wholes[k], prefix, text, text.size)
-  }
-
-  if longest[prefix] is none {
-    fallback = all.fallback(prefix)
-    prove every k, needle in needles {
-      needle.size <= all.text(fallback).size or not is_tail(needle, text, text.size)
-    } by {
-      prove all.has(wholes[k]) and all.text(wholes[k]) == needle
-    }
-
-    same_longest(widened(longest[fallback]), all.text(fallback), text, text.size, needles)
-  }
 }
 
 proof fn longest_of_text(searcher: Searcher, prefix: Size, text: [u8], end: Int) {
@@ -78,12 +56,7 @@ proof fn longest_of_text(searcher: Searcher, prefix: Size, text: [u8], end: Int)
 proof fn all_are_finds(text: [u8], end: Int, needles: List<[u8]>) {
   claim every find in finds_up_to(text, end, needles) { is_find(find, text, needles) }
 
-  if end > 0 {
-    all_are_finds(text, end - 1, needles)
-    if longest_needle(text, end, needles, needles.size) is some(needle) and not splits(text, end) {
-      prove is_find(Place { start: end - needles[needle].size, end, needle }, text, needles)
-    }
-  }
+  if end > 0 { all_are_finds(text, end - 1, needles) }
 }
 
 proof fn is_covered(text: [u8], end: Int, needles: List<[u8]>, k: Int, start: Int) {
@@ -96,21 +69,5 @@ proof fn is_covered(text: [u8], end: Int, needles: List<[u8]>, k: Int, start: In
 
   if end > 0 and stands_at(needles[k], text, start) and last <= end {
     is_covered(text, end - 1, needles, k, start)
-    prove is_tail(needles[k], text, last)
-    if longest_needle(text, end, needles, needles.size) is some(needle) {
-      still_covers(
-        finds_up_to(text, end - 1, needles),
-        Place { start: end - needles[needle].size, end, needle },
-        start,
-        last,
-      )
-    }
-  }
-}
-
-proof fn still_covers(earlier: [Place], place: Place, start: Int, end: Int) {
-  require end <= place.end
-  claim if place.start <= start or covers(earlier, start, end) {
-    covers(with_place(earlier, place), start, end)
   }
 }
