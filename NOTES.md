@@ -1,9 +1,9 @@
 # Notes
 
 ## Open questions
-- **Which wins, of two values with the same text and treatment that are both only named or depended
-  on?** The first in the document. Named values stand where their outside text does, in the order
-  given, and a clause's `depends_on` come after its body, as they do in the call.
+- **How are stand-ins numbered if two categories have the same noun,** or if one's noun is the name of
+  another that's masked without one? They share one count, as in "reference 1" for a case and
+  "reference 2" for an order. Counting each from 1 would give two values one stand-in, against rule 3.
 
 ## Rules that must always hold
 1. A value that's withheld from me puts none of its characters in my version. The version may depend
@@ -20,15 +20,20 @@
 7. A list has separators only between the items that I can see.
 8. No value of the document that my policy withholds can be found in the parts of outside text that
    reach me unreplaced.
+9. A noun never changes which values I'm shown, or which clauses and list items I lose.
+10. My text and my withheld list spell each stand-in alike.
 
 ## Other rules
 - An omitted value that isn't in any clause goes alone, and the punctuation around it is mended.
 - Two values are equal if they have the same category and exactly the same text.
 - Audiences don't share stand-ins. Each version counts from 1.
-- Stand-ins are numbered for each category in order of appearance, counting only what the version prints.
+- Stand-ins are numbered for each noun in order of appearance, counting only what the version prints. A category that's masked without a noun has its name for one.
+- Two nouns are the same only if they have exactly the same text, so "Konto" and "konto" each count from 1.
 - A space is put between a stand-in and a digit that follows it directly, so "account 1" can't read as "account 12". Nothing else is kept off it, so `"{sum}.00"` gives "amount 1.00".
 - Nothing is escaped, so outside text that says "[account 1]" itself reads like a replacement.
 - `depends_on` loses its clause only if the policy omits the value, which is on the withheld list only where it's printed or found.
+- Of values with the same text and treatment that are all only named or depended on, the first in the document is the one that's found. Named values stand where their outside text does, in the order given, and a clause's `depends_on` come after its body.
+- A noun has no say in which of several values with the same text is found.
 - Each outside text is searched alone. A value that's spread over two isn't found, and a letter of the wording beside one doesn't stop a find.
 - A value is blank if it has only whitespace of any script, or zero-width characters. Any other is sought with all of its spaces.
 - Marking outside text again adds to the values that it names. Those are sought even if the outside text is itself only named or depended on.
@@ -63,4 +68,4 @@
 - In the wording, a dot that doesn't run into a word counts as a full stop, unless README.md calls its word an abbreviation. "E.g." is one, but "5p.m." and "Co." right after a shown "Tel" aren't whole words.
 - The first thing that's lost after an abbreviation decides whether it ends its sentence, even past a pause, brackets or quotes. A list's lost item counts, and an empty clause doesn't.
 - Only "." and "。" would double an abbreviation's dot. An ellipsis stays, as "?" does.
-- A category's name can't be blank. Making one that is panics.
+- A category's name or a noun can't be blank. Making one that is panics, unless the compiler has already refused it.
