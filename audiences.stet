@@ -20,6 +20,8 @@ import ./src/signs
 import ./src/tokens { Edge, Gap, Initial, Span }
 import ./src/values
 
+pub type Noun = values.Noun
+
 pub type Category = values.Category
 pub type Treatment = policy.Treatment
 pub type Audience = policy.Audience

@@ -56,7 +56,16 @@ pub fn render(document: [Message], audience: Audience) -> Version {
     }
   }
 
-  // Each category's stand-ins count from 1, in the list's order.
+  // They also read alike exactly then, even if their categories have the same noun.
+  claim every a in result.withheld {
+    every b in result.withheld {
+      if a.fate is :masked(a_name) and b.fate is :masked(b_name) {
+        (spelled(a_name) == spelled(b_name)) == a.value.is_same_as(b.value)
+      }
+    }
+  }
+
+  // Each noun's stand-ins count from 1, in the list's order.
   claim is_numbered(result.withheld)
 
   // Each entry has its own message's index, and the fate that the policy and the clauses give it.
@@ -196,9 +205,10 @@ pub proof fn withheld_values_are_replaced(
   search.finds_are_right(outside.expose(), values.texts_of(sought))
 }
 
-// Different stand-ins are spelled differently, even if a category's name ends in a number.
+// Stand-ins with different nouns or numbers are spelled differently, even if a noun ends in a
+// number.
 pub proof fn stand_ins_read_differently(a: StandIn, b: StandIn) {
-  claim (spelled(a) == spelled(b)) == (a == b)
+  claim (spelled(a) == spelled(b)) == (noun_of(a) == noun_of(b) and a.number == b.number)
 
   (a_digits, b_digits) = (signed_decimal(a.number), signed_decimal(b.number))
   if spelled(a) == spelled(b) {
@@ -217,8 +227,12 @@ type Ledger { stand_ins: values.StandIns, withheld: List<Withheld> }
 spec fn has_counted(stand_ins: values.StandIns, entries: [Withheld]) -> Bool {
   opaque
 
-  (every value: Value { stand_ins.number_of(value) == number_in(entries, value) })
-    and every category: Category { stand_ins.count_of(category) == count_in(entries, category) }
+  (every noun: Text { stand_ins.count_of(noun) == count_in(entries, noun) })
+    and every value: Value {
+      every noun: Noun? {
+        stand_ins.number_of(value, noun) == number_in(entries, value, noun)
+      }
+    }
 }
 
 fn Ledger.present_all(

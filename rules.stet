@@ -285,27 +285,33 @@ spec fn Withheld.records(self, due: Due, audience: Audience) -> Bool {
   }
 }
 
-// Whether each masked value has the number that it had before, or else its category's next.
+// Whether each masked value has the number that it had before, or else its noun's next.
 spec fn is_numbered(entries: [Withheld]) -> Bool {
   last = entries.last() else return true
   earlier = entries[..entries.size - 1]
-  expected = number_in(earlier, last.value) else (count_in(earlier, last.value.category) + 1)
+  :masked(stand_in) = last.fate else return is_numbered(earlier)
+  next = count_in(earlier, noun_of(stand_in)) + 1
   is_numbered(earlier)
-    and if last.fate is :masked(stand_in) { stand_in.number == expected } else { true }
+    and stand_in.number == (number_in(earlier, last.value, stand_in.noun) else next)
 }
 
-spec fn number_in(entries: [Withheld], value: Value) -> Int? {
+spec fn number_in(entries: [Withheld], value: Value, noun: Noun?) -> Int? {
   last = try entries.last()
-  if last.fate is :masked(stand_in) and last.value.is_same_as(value) { return stand_in.number }
-  number_in(entries[..entries.size - 1], value)
+  if last.fate is :masked(stand_in) and last.value.is_same_as(value) and stand_in.noun == noun {
+    return stand_in.number
+  }
+
+  number_in(entries[..entries.size - 1], value, noun)
 }
 
-// How many different values of a category are masked.
-spec fn count_in(entries: [Withheld], category: Category) -> Int {
+// How many different values have a stand-in that prints this noun.
+spec fn count_in(entries: [Withheld], noun: Str) -> Int {
   last = entries.last() else return 0
   earlier = entries[..entries.size - 1]
-  is_new = last.fate is :masked(_) and number_in(earlier, last.value) is none
-  count_in(earlier, category) + if is_new and last.value.category == category { 1 } else { 0 }
+  is_new = last.fate is :masked(stand_in)
+    and noun_of(stand_in) == noun
+    and number_in(earlier, last.value, stand_in.noun) is none
+  count_in(earlier, noun) + if is_new { 1 } else { 0 }
 }
 
 // What's printed in the values' places. One that isn't shown goes by its entry, as does a find.
@@ -356,7 +362,11 @@ spec fn words_for(fate: Fate) -> [u8] {
 }
 
 spec fn spelled(stand_in: StandIn) -> [u8] {
-  stand_in.category.name.bytes + [' '] + signed_decimal(stand_in.number)
+  noun_of(stand_in).bytes + [' '] + signed_decimal(stand_in.number)
+}
+
+spec fn noun_of(stand_in: StandIn) -> Str {
+  if stand_in.noun is some(noun) { noun } else { stand_in.category.name }
 }
 
 // Whether leaving some of `all` out gives `parts`.

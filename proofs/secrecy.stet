@@ -32,9 +32,11 @@ proof fn same_numbers(
   require are_interchangeable(pairs, a_sought, b_sought, audience), in_step(a, b, pairs, audience)
   require is_numbered(a), is_numbered(b)
   claim read_alike(a, b)
-  claim every category: Category { count_in(a, category) == count_in(b, category) }
+  claim every noun: Text { count_in(a, noun) == count_in(b, noun) }
   claim every (x, y) in pairs {
-    if audience.treatment(x.category) is :mask { number_in(a, x) == number_in(b, y) }
+    if audience.treatment(x.category) is :mask {
+      every noun: Noun? { number_in(a, x, noun) == number_in(b, y, noun) }
+    }
   }
 
   if a.size > 0 {

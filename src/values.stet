@@ -4,8 +4,8 @@
 
 import ./search { Searcher }
 
-// A kind of value. Its name is also the noun in its stand-ins, as in "account 2", so two categories
-// with the same name are one category.
+// A kind of value. Its name is the noun in its stand-ins, as in "account 2", unless a policy gives
+// another. Two categories with the same name are one category.
 pub data Category { name: Text } where not name.is_blank()
 
 pub fn Category.new(name: Str) -> Category {
@@ -99,68 +99,81 @@ pub spec fn Value.is_same_as(self, other: Value) -> Bool {
   @category == other.category and @text == other.text
 }
 
-// What a masked value is called, such as "account 2".
-pub data StandIn { category: Category, number: Int }
+// What an audience calls a category in its stand-ins.
+pub type Noun = Text where not it.is_blank()
+
+// What a masked value is called, such as "account 2". It has a `noun` if the policy gave one.
+pub data StandIn { category: Category, number: Int, noun: Noun? = none }
 
 pub StandIn is Shown {
-  fn text(self) -> Text { "{@category.name} {@number}" }
+  fn text(self) -> Text { "{printed_noun(@category, @noun)} {@number}" }
 }
 
-// The stand-ins that one version of a document has given out. Each category counts from 1 in order
-// of appearance, so a number says nothing about the characters behind it.
-pub type StandIns { numbers: Map<Identity, Int>, counts: Map<Category, Int> }
+fn printed_noun(category: Category, noun: Noun?) -> Str {
+  if noun is some(given) { given } else { category.name }
+}
+
+// The stand-ins that one version of a document has given out. Each noun counts from 1 in order of
+// appearance, so a number says nothing about the characters behind it. Categories that print the
+// same noun share its count, or two of their values would read alike.
+pub type StandIns { numbers: Map<Identity, Int>, counts: Map<Text, Int> }
   claim every identity, number in @numbers {
-    1 <= number <= (@counts.get(identity.category) else 0)
+    1 <= number <= (@counts.get(identity.counted_as()) else 0)
   }
   claim every _, count in @counts { count >= 0 }
   claim every a, a_number in @numbers {
     every b, b_number in @numbers {
-      if a.category == b.category and a_number == b_number { a == b }
+      if a.counted_as() == b.counted_as() and a_number == b_number { a == b }
     }
   }
 
-type Identity { category: Category, text: Text }
+type Identity { category: Category, text: Text, noun: Noun? }
+
+fn Identity.counted_as(self) -> Str { printed_noun(@category, @noun) }
 
 pub fn StandIns.new() -> StandIns { StandIns { numbers: Map(), counts: Map() } }
 
-// Returns the value's stand-in, which is a new one if the value hasn't been seen before.
-pub fn StandIns.assign(edit self, value: Value) -> StandIn {
-  claim @has_given(value, result)
+// Returns the value's stand-in, which is a new one if the value hasn't been seen with this noun.
+pub fn StandIns.assign(edit self, value: Value, noun: Noun? = none) -> StandIn {
+  claim @has_given(value, result) and result.noun == noun
   claim every other: Value {
     every stand_in: StandIn {
       if (old self).has_given(other, stand_in) { @has_given(other, stand_in) }
     }
   }
 
-  // A new value gets its category's next number, and nothing else changes.
-  spec is_new = (old self).number_of(value) is none
-  claim result.number == ((old self).number_of(value) else (old self).count_of(value.category) + 1)
+  // A new value gets its noun's next number, and nothing else changes.
+  spec earlier = (old self).number_of(value, noun)
+  spec counted = printed_noun(value.category, noun)
+  claim result.number == (earlier else (old self).count_of(counted) + 1)
   claim every other: Value {
-    other.is_same_as(value) or @number_of(other) == (old self).number_of(other)
+    every other_noun: Noun? {
+      (other.is_same_as(value) and other_noun == noun)
+        or @number_of(other, other_noun) == (old self).number_of(other, other_noun)
+    }
   }
 
-  claim every kind: Category {
-    @count_of(kind)
-      == (old self).count_of(kind) + if is_new and kind == value.category { 1 } else { 0 }
+  claim every word: Text {
+    @count_of(word)
+      == (old self).count_of(word) + if earlier is none and word == counted { 1 } else { 0 }
   }
 
   category = value.category
-  identity = Identity { category, text: value.text }
-  if @numbers.get(identity) is some(known) { return StandIn { category, number: known } }
+  identity = Identity { category, text: value.text, noun }
+  if @numbers.get(identity) is some(known) { return StandIn { category, number: known, noun } }
 
-  number = (@counts.get(category) else 0) + 1
-  @counts[category] = number
+  number = (@counts.get(identity.counted_as()) else 0) + 1
+  @counts[identity.counted_as()] = number
   @numbers[identity] = number
-  StandIn { category, number }
+  StandIn { category, number, noun }
 }
 
 pub spec fn StandIns.has_given(self, value: Value, stand_in: StandIn) -> Bool {
-  stand_in.category == value.category
-    and @numbers.get(Identity { category: value.category, text: value.text }) == stand_in.number
+  stand_in.category == value.category and @number_of(value, stand_in.noun) == stand_in.number
 }
 
-pub spec fn StandIns.number_of(self, value: Value) -> Int? {
-  @numbers.get(Identity { category: value.category, text: value.text })
+pub spec fn StandIns.number_of(self, value: Value, noun: Noun?) -> Int? {
+  @numbers.get(Identity { category: value.category, text: value.text, noun })
 }
 
-pub spec fn StandIns.count_of(self, category: Category) -> Int { @counts.get(category) else 0 }
+pub spec fn StandIns.count_of(self, noun: Str) -> Int { @counts.get(noun) else 0 }

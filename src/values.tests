@@ -16,3 +16,17 @@ test "stand-ins read differently even if a category's name ends in a number" {
 
   expect names.size == 5 * 120
 }
+
+test "a noun takes the place of the category's name" {
+  var stand_ins = StandIns.new()
+  names = ["x", "y", "x"].map(text => "{stand_ins.assign(account.tag(text), "Konto")}")
+  expect names == ["Konto 1", "Konto 2", "Konto 1"]
+}
+
+test "categories that print the same noun share its count" {
+  var stand_ins = StandIns.new()
+  expect "{stand_ins.assign(order.tag("x"), "account")}" == "account 1"
+  expect "{stand_ins.assign(account.tag("x"))}" == "account 2"
+  expect "{stand_ins.assign(Category("card").tag("x"), "account")}" == "account 3"
+  expect "{stand_ins.assign(order.tag("x"), "account")}" == "account 1"
+}
