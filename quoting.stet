@@ -42,13 +42,13 @@ fn values_to_seek(document: [Message], audience: Audience) -> List<Value> {
 
     invariant omitted == done.filter(each => sought_as(each, audience) is some(:omit))
     invariant generalized == done.filter(each => sought_as(each, audience) is some(:generalize(_)))
-    invariant masked == done.filter(each => sought_as(each, audience) is some(:mask))
+    invariant masked == done.filter(each => sought_as(each, audience) is some(:mask | :mask_as(_)))
 
     if value.is_blank() { continue }
     match audience.treatment(value.category) {
       :omit => omitted.push(value)
       :generalize(_) => generalized.push(value)
-      :mask => masked.push(value)
+      :mask | :mask_as(_) => masked.push(value)
       :show => {}
     }
   }

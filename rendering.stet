@@ -322,7 +322,7 @@ fn Ledger.present(
     == unshown(values_of(old @withheld) + [value], audience)
   claim every entry in @withheld[start..] { entry.message == message }
   claim record_all(@withheld[start..], due_for(:kept(value), sought.values, audience), audience)
-  claim (result is :stand_in(_)) == (audience.treatment(value.category) is :mask)
+  claim (result is :stand_in(_)) == (audience.treatment(value.category) is :mask | :mask_as(_))
   claim result is :stand_in(_) | :value(_)
   claim tokens.fixed_in_span(result)
     == printed_for(:kept(value), @withheld[start..], sought.values, audience)
@@ -389,6 +389,7 @@ fn Ledger.withhold(
 ) -> Fate {
   fate: Fate = match audience.treatment(value.category) {
     :mask => :masked(@stand_ins.assign(value))
+    :mask_as(noun) => :masked(@stand_ins.assign(value, noun))
     :generalize(usual_phrase) => :generalized(value.description else usual_phrase)
     :omit => :omitted
     :show => never

@@ -184,7 +184,7 @@ spec fn sought_in(document: [Message], audience: Audience) -> [Value] {
 spec fn by_precedence(all: [Value], audience: Audience) -> [Value] {
   all.filter(value => sought_as(value, audience) is some(:omit))
     + all.filter(value => sought_as(value, audience) is some(:generalize(_)))
-    + all.filter(value => sought_as(value, audience) is some(:mask))
+    + all.filter(value => sought_as(value, audience) is some(:mask | :mask_as(_)))
 }
 
 spec fn sought_as(value: Value, audience: Audience) -> Treatment? {
@@ -277,7 +277,9 @@ spec fn Withheld.records(self, due: Due, audience: Audience) -> Bool {
   }
 
   has_its_value and match @fate {
-    :masked(stand_in) => treatment is :mask and stand_in.category == @value.category
+    :masked(stand_in) => stand_in.category == @value.category
+      and treatment
+        == if stand_in.noun is some(noun) { Treatment.mask_as(noun) } else { Treatment.mask }
     :generalized(phrase) =>
       treatment is :generalize(usual) and phrase == (@value.description else usual)
     :omitted => treatment is :omit
@@ -433,7 +435,9 @@ spec fn are_interchangeable(
     a.category == b.category and match audience.treatment(a.category) {
       :show => same_but_for_finds(a, b, a_sought, b_sought, pairs)
       :generalize(_) => a.description == b.description
-      :mask => every (other_a, other_b) in pairs { a.is_same_as(other_a) == b.is_same_as(other_b) }
+      :mask | :mask_as(_) => every (other_a, other_b) in pairs {
+        a.is_same_as(other_a) == b.is_same_as(other_b)
+      }
       :omit => true
     }
   }

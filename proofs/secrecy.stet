@@ -14,7 +14,8 @@ spec fn are_twins(a: Withheld, b: Withheld, pairs: [(Value, Value)], audience: A
     and a.value.category == b.value.category
     and if a.fate is :masked(x) and b.fate is :masked(y) {
       x.category == y.category
-        and audience.treatment(a.value.category) is :mask
+        and x.noun == y.noun
+        and audience.treatment(a.value.category) is :mask | :mask_as(_)
         and pairs.has((a.value, b.value))
     } else {
       a.fate == b.fate
@@ -34,7 +35,7 @@ proof fn same_numbers(
   claim read_alike(a, b)
   claim every noun: Text { count_in(a, noun) == count_in(b, noun) }
   claim every (x, y) in pairs {
-    if audience.treatment(x.category) is :mask {
+    if audience.treatment(x.category) is :mask | :mask_as(_) {
       every noun: Noun? { number_in(a, x, noun) == number_in(b, y, noun) }
     }
   }

@@ -1,10 +1,11 @@
 // Says who may see what. Nothing here knows about a value's characters.
 
-import ./values { Category }
+import ./values { Category, Noun }
 
-// What an audience gets in place of a value. `generalize` holds a phrase, such as "an account", for
-// the values that have no description of their own.
-pub type Treatment = show | mask | generalize(Text) | omit
+// What an audience gets in place of a value. `mask_as` is `mask` with a noun for the stand-ins, in
+// place of the category's name. `generalize` holds a phrase, such as "an account", for the values
+// that have no description of their own.
+pub type Treatment = show | mask | mask_as(Noun) | generalize(Text) | omit
 
 // A kind of reader, with a policy that gives a treatment for each category.
 pub type Audience { pub readonly name: Text, policy: Map<Category, Treatment> }
