@@ -10,7 +10,7 @@ const edges = [
   "'s",
 ]
 
-type Source = shown | stand_in | phrase | description
+type Source = shown | stand_in | noun | phrase | description
 
 // Returns a value, a policy for it, and what that prints, which starts with `text`.
 fn printing(text: Str, source: Source) -> (Message, Audience, Text) {
@@ -18,6 +18,7 @@ fn printing(text: Str, source: Source) -> (Message, Audience, Text) {
   (value, treatment, printed): (Value, Treatment, Text) = match source {
     :shown => (category.tag(text), :show, text)
     :stand_in => (category.tag("secret"), :mask, "{text} 1")
+    :noun => (category.tag("secret"), :mask_as(text), "{text} 1")
     :phrase => (category.tag("secret"), :generalize(text), text)
     :description => (category.tag("secret").described_as(text), :generalize("other"), text)
   }
@@ -65,6 +66,16 @@ test "the wording around outside text is mended as around a shown value with the
   for gap in gaps() {
     expect render(["{gap}{outside}{gap}.", "Start{gap}{outside}{gap}end"], reader).messages
       == render(["{gap}{plain}{gap}.", "Start{gap}{plain}{gap}end"], reader).messages
+  }
+}
+
+test "the wording around a noun is mended as around a category's name" {
+  text = "{each(edges)}kept{each(edges)}"
+  (named, plain_reader, _) = printing(text, :stand_in)
+  (renamed, reader, _) = printing(text, :noun)
+  for gap in gaps() {
+    expect render(["{gap}{renamed}{gap}.", "Start{gap}{renamed}{gap}end"], reader).messages
+      == render(["{gap}{named}{gap}.", "Start{gap}{named}{gap}end"], plain_reader).messages
   }
 }
 

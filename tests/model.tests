@@ -7,7 +7,10 @@ import audiences { Audience, Category, Message, Treatment, Value, clause, list, 
 type Kind = user | host | order
 type Id = Int where 0 <= it <= 2
 type Rule = show | mask | generalize | omit
-data Rules { user: Rule, host: Rule, order: Rule }
+data Rules { user: Rule, host: Rule, order: Rule, nouns: [Noun?; 3] = [none; 3] }
+
+// What a kind is called if it's masked. It can be another kind's noun or name.
+type Noun = user | host | item
 
 type Pick = Int where 0 <= it < marks.size
 
@@ -92,15 +95,19 @@ fn Rules.of(self, kind: Kind) -> Rule {
 }
 
 fn Rules.audience(self) -> Audience {
-  Audience("reader", Kind.all.map(kind => (Category(kind.name), treatment(@of(kind)))))
+  Audience("reader", Kind.all.map(kind => (Category(kind.name), @treatment(kind))))
 }
 
-table treatment(rule: Rule) -> Treatment {
-  :show       => :show
-  :mask       => :mask
-  :generalize => :generalize("general0")
-  :omit       => :omit
+fn Rules.treatment(self, kind: Kind) -> Treatment {
+  match @of(kind) {
+    :show => :show
+    :mask => if @nouns[Int(kind)] is some(noun) { :mask_as(noun.name) } else { :mask }
+    :generalize => :generalize("general0")
+    :omit => :omit
+  }
 }
+
+fn Rules.noun_for(self, kind: Kind) -> Str { @nouns[Int(kind)]?.name else kind.name }
 
 // Builds the real message. The values that the rules don't show get `disguise` added to their text.
 // Unless `can_quote`, outside text isn't marked.
@@ -197,8 +204,9 @@ fn Model.withhold(edit self, kind: Kind, text: Str, place: Str) -> Text {
     :generalize => ("generalized to ", "general0")
     :mask => {
       @masked.push_unique((kind, text))
-      place_in_kind = @masked.filter(seen => seen.0 == kind).find_where(seen => seen.1 == text)
-      ("masked as ", "{kind} {1 + (place_in_kind else panic("it's there"))}")
+      noun = @rules.noun_for(kind)
+      place_in_noun = @masked.filter(seen => @rules.noun_for(seen.0) == noun).find((kind, text))
+      ("masked as ", "{noun} {1 + (place_in_noun else panic("it's there"))}")
     }
   }
 
@@ -346,6 +354,21 @@ test "outside text is replaced as it is in the model" (
     host,
     order,
   })
+}
+
+// Generated documents seldom mask two kinds that have one noun, so this tries every choice of
+// nouns.
+test "stand-ins are numbered as they are in the model, whichever nouns are shared" {
+  choices: [Noun?; 4] = [none, :user, :host, :item]
+  nouns = [each(choices), each(choices), each(choices)]
+  quote = Quote { kind: :user, first: 2, more: [(:space, 1), (:marks, 0)], names: [(:order, 2)] }
+  expect_as_modeled(
+    [
+      [:value(:host, 0), :clause([:value(:order, 1)], :user), :quote(quote)],
+      [:value(:user, 0), :value(:order, 0), :value(:host, 1), :value(:host, 0), :value(:order, 1)],
+    ],
+    Rules { user: each(Rule.all), host: :mask, order: :mask, nouns },
+  )
 }
 
 fn usual_list(take items: List<List<Node>>) -> Node { :list(items, Separators {}) }
