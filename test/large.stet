@@ -4,13 +4,22 @@ import audiences { Audience, Category, Message, clause, list, render, untagged }
 const account = Category("account")
 const host = Category("host")
 const error = Category("error")
+const order = Category("order")
+const ticket = Category("ticket")
 const size = 200_000
 const quotes_size = 50_000
 const depth = 1000
 
 fn check(shape: Str, document: [Message], expected: Str) {
+  public = Audience("public", [
+    (account, :mask),
+    (error, :show),
+    (order, :mask_as("reference")),
+    (ticket, :mask_as("reference")),
+  ])
+
   start = Clock.monotonic()
-  version = render(document, Audience("public", [(account, :mask), (error, :show)]))
+  version = render(document, public)
   Console.print("{shape}: {Clock.monotonic() - start}")
   if version.text() != expected { panic("the text is wrong for {shape}") }
 }
@@ -66,6 +75,19 @@ fn main() {
   check("deep nesting in the last item", [effects], "{"a ".repeat(depth)}end")
 
   check_outside_text()
+  check_nouns()
+}
+
+fn check_nouns() {
+  links: List<Message> = List.filled_by(size, n => {
+    "{order.tag("A{n}")}, {ticket.tag("B{n}")}: {error.tag("see A{n}").as_outside_text()}"
+  })
+
+  expected = List.filled_by(size, n => {
+    "reference {2 * n + 1}, reference {2 * n + 2}: see [reference {2 * n + 1}]"
+  })
+
+  check("two categories with one noun", links, expected.join("\n"))
 }
 
 fn check_outside_text() {
