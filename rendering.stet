@@ -105,6 +105,7 @@ pub fn render(document: [Message], audience: Audience) -> Version {
     // The claims above hold for the messages that are done.
     invariant messages.size == index
     invariant every entry in ledger.withheld { entry.message < index }
+    invariant have_their_nouns(ledger.withheld, audience)
 
     // Each of them has its own entries.
     invariant every i in 0..index {
@@ -144,10 +145,13 @@ pub fn render(document: [Message], audience: Audience) -> Version {
       prove entries_for(added, i).is_empty()
     }
 
+    proof more_nouns(earlier, added, message.choices(audience), sought.values, audience)
+
     messages.push(punctuation.mend(signs.remove(spans)))
     proof fewer_parts(messages[index], fixed, parts)
   }
 
+  proof one_stand_in_each(ledger, audience)
   Version { messages, withheld: ledger.withheld }
 }
 

@@ -277,14 +277,17 @@ spec fn Withheld.records(self, due: Due, audience: Audience) -> Bool {
   }
 
   has_its_value and match @fate {
-    :masked(stand_in) => stand_in.category == @value.category
-      and treatment
-        == if stand_in.noun is some(noun) { Treatment.mask_as(noun) } else { Treatment.mask }
+    :masked(stand_in) => treatment == mask_for(stand_in) and stand_in.category == @value.category
     :generalized(phrase) =>
       treatment is :generalize(usual) and phrase == (@value.description else usual)
     :omitted => treatment is :omit
     :removed_with_clause => treatment is not :omit
   }
+}
+
+// The treatment that gives a stand-in its noun, or its lack of one.
+spec fn mask_for(stand_in: StandIn) -> Treatment {
+  if stand_in.noun is some(noun) { :mask_as(noun) } else { :mask }
 }
 
 // Whether each masked value has the number that it had before, or else its noun's next.

@@ -32,6 +32,43 @@ proof fn one_more_choice(
   }
 }
 
+spec fn have_their_nouns(entries: [Withheld], audience: Audience) -> Bool {
+  opaque
+
+  every entry in entries {
+    if entry.fate is :masked(stand_in) {
+      audience.treatment(entry.value.category) == mask_for(stand_in)
+    }
+  }
+}
+
+proof fn more_nouns(
+  entries: [Withheld],
+  added: [Withheld],
+  choices: [Step],
+  sought: [Value],
+  audience: Audience,
+) {
+  require have_their_nouns(entries, audience), is_account_of(added, choices, sought, audience)
+  claim have_their_nouns(entries + added, audience)
+}
+
+// A ledger keeps a number for each value and noun. A policy gives each value just one noun, so the
+// value has just one stand-in.
+proof fn one_stand_in_each(ledger: Ledger, audience: Audience) {
+  require have_their_nouns(ledger.withheld, audience)
+  claim every a in ledger.withheld {
+    every b in ledger.withheld {
+      if a.fate is :masked(a_name) and b.fate is :masked(b_name) {
+        (a_name == b_name) == a.value.is_same_as(b.value)
+          and (spelled(a_name) == spelled(b_name)) == a.value.is_same_as(b.value)
+      }
+    }
+  } by {
+    if a.fate is :masked(x) and b.fate is :masked(y) { stand_ins_read_differently(x, y) }
+  }
+}
+
 // The mending also protects a list's items that were written as punctuation, which the claims on
 // `render` leave out. This says that leaving them out does no harm.
 proof fn fewer_parts(text: [u8], all: List<[u8]>, parts: List<[u8]>) {
