@@ -7,6 +7,7 @@ part selection
 part quoting
 part rendering
 part rules
+part proofs/nouns
 part proofs/printing
 part proofs/selection
 part proofs/secrecy

@@ -209,6 +209,25 @@ pub proof fn withheld_values_are_replaced(
   search.finds_are_right(outside.expose(), values.texts_of(sought))
 }
 
+// Giving, changing or dropping a noun changes nothing in which values are kept and shown, which
+// wording is left, or what outside text is searched for.
+pub proof fn nouns_change_no_selection(document: [Message], a: Audience, b: Audience) {
+  require same_but_for_nouns(a, b)
+  claim every message in document {
+    every piece in message.pieces {
+      choices(piece, a) == choices(piece, b) and outline(piece, a) == outline(piece, b)
+    }
+  } by {
+    choices_ignore_nouns(piece, a, b)
+    outline_ignores_nouns(piece, a, b)
+  }
+
+  claim every choice: Step { is_shown(choice, a) == is_shown(choice, b) }
+  claim sought_in(document, a) == sought_in(document, b)
+
+  search_ignores_nouns(document, a, b)
+}
+
 // Stand-ins with different nouns or numbers are spelled differently, even if a noun ends in a
 // number.
 pub proof fn stand_ins_read_differently(a: StandIn, b: StandIn) {

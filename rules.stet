@@ -469,3 +469,13 @@ spec fn read_alike(a: [Withheld], b: [Withheld]) -> Bool {
       and a[i].value.category == b[i].value.category
   }
 }
+
+spec fn same_but_for_nouns(a: Audience, b: Audience) -> Bool {
+  every category: Category {
+    without_noun(a.treatment(category)) == without_noun(b.treatment(category))
+  }
+}
+
+spec fn without_noun(treatment: Treatment) -> Treatment {
+  if treatment is :mask_as(_) { :mask } else { treatment }
+}
