@@ -68,6 +68,7 @@ To interpolate a type of your own, implement the trait `Part` for it.
 |-|-|
 | `:show` | The value, exactly as it was tagged, apart from the replacements in outside text. |
 | `:mask` | A stand-in, such as "account 2". |
+| `:mask_as("Konto")` | A stand-in with this noun, such as "Konto 2". See [Nouns for stand-ins](#nouns-for-stand-ins). |
 | `:generalize("an account")` | The value's own description, or else this phrase. |
 | `:omit` | Nothing. **This is what a category gets if the policy doesn't list it.** |
 
@@ -94,6 +95,39 @@ it. So `"Order #{id} was refunded (${sum})."` leaves "Order was refunded." That'
 other symbol stays, as do the "US" of `"US${sum}"`, an `'s` that runs on into a longer word, and a
 mark that a space sets off or that touches the edge of a lost clause. Put those in the value's clause.
 Nothing is ever taken from a shown value, a stand-in or a general phrase.
+
+### Nouns for stand-ins
+A stand-in has its category's name, unless the audience's policy gives it a noun.
+
+```stet
+import local/audiences { Audience, Category, Message, render }
+
+const fraud_case = Category("fraud_case")
+const account = Category("account")
+
+fn main() {
+  report: List<Message> = ["Under {fraud_case.tag("FC-77")}, we froze {account.tag("DE89")}."]
+  support = Audience("support", [(fraud_case, :mask), (account, :mask)])
+  customer = Audience("customer", [(fraud_case, :mask_as("reference")), (account, :mask)])
+
+  Console.print(render(report, support).text())
+  version = render(report, customer)
+  Console.print(version.text())
+  Console.print("{version.withheld[0]}")
+}
+```
+```text
+Under fraud_case 1, we froze account 1.
+Under reference 1, we froze account 1.
+fraud_case: masked as reference 1
+```
+
+A noun is any text that isn't blank. It's printed exactly as given, in messages, in outside text and
+on the withheld list, so it gets no capital and is never mended or searched. An entry's `stand_in`
+has it as `noun`, which is none for plain `:mask`.
+
+Categories that print the same noun share one count, so that different values never read alike. If
+the customer called accounts "reference" too, they'd read "Under reference 1, we froze reference 2."
 
 ### Outside text
 Text that you didn't write, such as a bank's answer, may repeat the values that you withhold. Mark it,
@@ -195,7 +229,8 @@ They're about calls that return, so they don't rule out running out of memory or
   all of it is replaced. Each find is such a place, none lies inside another, and of values with the
   same text it's the one that the rules above choose.
 - Two masked values have the same stand-in exactly when they're equal, inside outside text or not,
-  and different stand-ins are spelled differently. Each category's numbers count from 1, in the
+  and different stand-ins are spelled differently, even if categories share a noun. Each has the
+  noun that the policy gives, or else its category's name. Each noun's numbers count from 1, in the
   order of the withheld list.
 - The withheld list has an entry for each place where a value isn't shown, one for each replacement,
   and no others. Each has its own message's index, and the fate that the policy and the clauses call
@@ -203,6 +238,8 @@ They're about calls that return, so they don't rule out running out of memory or
 
 **Of the steps on the way:**
 - A policy gives each category the treatment that it listed last, and omits the rest.
+- Policies that differ only in their nouns keep and show the same values, pass on the same wording,
+  whitespace aside, and search outside text for the same values.
 - `tag`, `described_as`, `as_outside_text`, `add`, `clause` and `list` keep all that they're given.
 - Rendering asks for a value's characters only if the policy shows its category, apart from comparing
   masked values to number them, and seeking values in outside text.
@@ -234,9 +271,10 @@ They're about calls that return, so they don't rule out running out of memory or
   is compared with the same prose on one line.
 - That a line gets no stray mark when one that's joined to it had some as written.
 - That the wording around outside text is mended as it is around a shown value with the replaced text.
+- That the wording around a noun is mended as it is around a category's name with the same text.
 - That the withheld list has the messages in order, and that a digit never runs into a stand-in.
 - Which signs and possessives go with an omitted value, which is also compared with a model.
 - Passing capitals on, turning string literals into messages, printing an entry, and `text()`.
 - The time that large and deeply nested documents take is printed by test/large.stet, but has no limit.
 
-One rule is checked at run time: a category's name can't be blank.
+One rule is checked at run time: a category's name or a noun can't be blank.
