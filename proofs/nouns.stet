@@ -18,9 +18,6 @@ proof fn remains_ignore_nouns(piece: Piece, a: Audience, b: Audience) {
     prove every item in series.items { left_of(item, a) == left_of(item, b) } by {
       remains_ignore_nouns(item, a, b)
     }
-
-    prove series.items.count(item => stays_in_list(left_of(item, a)))
-      == series.items.count(item => stays_in_list(left_of(item, b)))
   }
 }
 
@@ -58,7 +55,6 @@ proof fn outline_ignores_nouns(piece: Piece, a: Audience, b: Audience) {
     prove every item in series.items {
       left_of(item, a) == left_of(item, b) and outline(item, a) == outline(item, b)
     } by {
-      remains_ignore_nouns(item, a, b)
       outline_ignores_nouns(item, a, b)
     }
 
@@ -76,9 +72,7 @@ proof fn search_ignores_nouns(document: [Message], a: Audience, b: Audience) {
   require same_but_for_nouns(a, b)
   claim sought_in(document, a) == sought_in(document, b)
 
-  unfold sought_in
   precedence_ignores_nouns(known_in(document), a, b)
-  prove every value: Value { is_quotable(value, a) == is_quotable(value, b) }
 }
 
 proof fn precedence_ignores_nouns(all: [Value], a: Audience, b: Audience) {
