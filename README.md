@@ -214,53 +214,60 @@ it's named or found, since each find's entry has a copy of it.
 
 ## What's proved
 The claims on `render` are in rendering.stet, and the words that they use are defined in rules.stet.
-They're about calls that return, so they don't rule out running out of memory or stack.
+They go from the messages that `render` is given to the `Version` that it returns. So it's only tested
+that a string literal keeps your values tagged, and that printing an entry doesn't print its value.
+Nothing is proved about time, panics, or running out of memory or stack.
 
 **Of the version that `render` returns:**
-- It doesn't depend on the characters of withheld values. Replace any that are omitted, generalized,
-  masked or removed with their clause, and each message's text and each entry's fate stay the same.
-  That's as long as the categories and the printed descriptions stay the same, and masked values
-  repeat in the same places. The same goes for the values found in outside text, as long as the finds
-  have the same text between them. It says nothing of how long rendering takes.
-- Each message's text has its shown values, and the stand-ins and general phrases of its entries on
-  the withheld list, each exactly as it is and all in order. So mending never changes one. Shown
-  outside text is there with each find replaced, and with no other change.
-- Wherever a value of the document that the policy doesn't show can be found in shown outside text,
-  all of it is replaced. Each find is such a place, none lies inside another, and of values with the
-  same text it's the one that the rules above choose.
-- Two masked values have the same stand-in exactly when they're equal, inside outside text or not,
-  and different stand-ins are spelled differently, even if categories share a noun. Each has the
-  noun that the policy gives, or else its category's name. Each noun's numbers count from 1, in the
-  order of the withheld list.
-- The withheld list has an entry for each place where a value isn't shown, one for each replacement,
-  and no others. Each has its own message's index, and the fate that the policy and the clauses call
-  for. A message's entries are in reading order.
+- **Withheld values leave no trace of their characters.** Change their text, and each message's text
+  and each entry's fate stay the same. A version can still tell their categories, the descriptions
+  that it prints, which masked values are equal, and where a value was found in outside text.
+- **Mending never changes a value.** Each message has its shown values, stand-ins and general phrases,
+  whole and in order. Shown outside text has its replacements, and no other change. This doesn't cover
+  the wording beside a value, such as a minus sign.
+- **Withheld values are replaced in shown outside text,** wherever the rules under
+  [Outside text](#outside-text) find them, and nowhere else. Those rules also settle overlaps and ties.
+  They don't find other spellings, or a value that runs on from a word or a number, as "4417" does in
+  `%204417`.
+- **Two masked values have the same stand-in exactly when they're equal,** inside outside text or not.
+  Different stand-ins never have the same characters, even if categories share a noun. They can still
+  read alike if two nouns look alike, or with the wording beside them, as "fraud " and "case 1" read
+  like "fraud case 1".
+- **A stand-in has the policy's noun,** or else its category's name, both in the text and on the withheld
+  list. Each noun's numbers count from 1, in that list's order.
+- **The withheld list is complete.** It has an entry for each place where a value is written but isn't
+  shown, one for each replacement, and no others. Each has the right message and fate, and a message's
+  entries are in reading order.
 
-**Of the steps on the way:**
+**Before the mending:**
 - A policy gives each category the treatment that it listed last, and omits the rest.
-- Policies that differ only in their nouns keep and show the same values, pass on the same wording,
-  whitespace aside, and search outside text for the same values.
-- `tag`, `described_as`, `as_outside_text`, `add`, `clause` and `list` keep all that they're given.
-- Rendering asks for a value's characters only if the policy shows its category, apart from comparing
-  masked values to number them, and seeking values in outside text.
-- When a clause's own value or one of its `depends_on` is omitted, or a list in it has no item left,
-  none of the clause's text is passed on to be mended, apart from whitespace.
-- All the wording outside lost clauses and items is passed on, whitespace aside, with a list's
-  separators only between the items that are left. Which characters are too little to keep an item is
-  only tested.
-- Once a line has been read as words and marks, mending leaves it no stray mark if it had none as it
-  was written. A stray mark is a pause or a stop at the start of the line or after a pause, a stop or
-  an opening bracket or quote, a pause at the end of the line or before a closing one, or an empty
-  pair of brackets or quotes. So a line that has `"hi,"` or `e.g.,` in its wording isn't covered. A
-  pause right after a list's item isn't stray for following a stop, only a full stop is stray after an
-  abbreviation whose sentence goes on, and a value counts as a word, whatever marks are in it. This
-  doesn't prove that mending keeps the marks that are still needed, such as a list's separators.
-- For that claim, a line and those that continue it count as one, and each has to have had no stray
-  mark. If any of them ended with a pause, the whole may too, but has no other stray mark. None of
-  their line breaks is put back before a pause or a stop.
+- `tag`, `described_as`, `as_outside_text`, `add`, `clause` and `list` keep all that they're given. That
+  `tag` adds no description of its own is only tested.
+- Rendering calls `expose()` only on values whose category the policy shows.
+- A clause is lost whole if one of its own values or its `depends_on` is omitted, or a list in it has
+  no item left. Only whitespace can be left of it.
+- All the wording outside lost clauses and items is kept, whitespace aside, and a list has separators
+  only between the items that are left. Which characters are too little to keep an item is only tested.
+- A noun never changes which values are shown, which clauses and items are lost, or what outside text
+  is searched for.
+
+**Of the mending:** a line that was written with no stray mark is left with none. A *pause* is a comma,
+a colon, a semicolon or a dash, and a *stop* is a mark that ends a sentence. These are stray:
+- a pause or a stop at the start of a line, or after a pause, a stop or an opening bracket or quote
+- a pause at the end of a line, or before a closing bracket or quote
+- an empty pair of brackets or quotes
+
+That proof has these limits:
+- It doesn't say that the words and marks which you still need are kept, or that a character is rightly
+  read as a mark or as part of a word. Those are only tested. A value always counts as a word.
+- It allows a list's separator after a stop, and any mark but a full stop after an abbreviation whose
+  sentence goes on.
+- It leaves out a line that's written with a stray mark, and `"hi,"` and `e.g.,` count as having one.
+- A line and those that [continue it](#wrapped-lines) count as one, which may end with a pause if any
+  of them did. None of their line breaks ends up before a pause or a stop.
 
 ## What's only tested
-- That the wording which is passed on reaches the finished text, and that nothing is added to it.
+- That the wording which is kept gets through the mending, and that nothing is added to it.
   Generated documents, with separators of every kind, are compared with a plain model by their letters.
 - Reading text as words and marks, which marks stay, and the spaces and lines around a gap. Generated
   prose, with nested clauses, lists, brackets and quotes, is compared with a model mark for mark.
