@@ -1,9 +1,7 @@
 # Notes
 
 ## Open questions
-- **How are stand-ins numbered if two categories have the same noun,** or if one's noun is the name of
-  another that's masked without one? They share one count, as in "reference 1" for a case and
-  "reference 2" for an order. Counting each from 1 would give two values one stand-in, against rule 3.
+None.
 
 ## Rules that must always hold
 1. A value that's withheld from me puts none of its characters in my version. The version may depend
@@ -28,6 +26,7 @@
 - Two values are equal if they have the same category and exactly the same text.
 - Audiences don't share stand-ins. Each version counts from 1.
 - Stand-ins are numbered for each noun in order of appearance, counting only what the version prints. A category that's masked without a noun has its name for one.
+- Categories with one noun share a count, even if that noun is just the name of one of them.
 - Two nouns are the same only if they have exactly the same text, so "Konto" and "konto" each count from 1.
 - A space is put between a stand-in and a digit that follows it directly, so "account 1" can't read as "account 12". Nothing else is kept off it, so `"{sum}.00"` gives "amount 1.00".
 - Nothing is escaped, so outside text that says "[account 1]" itself reads like a replacement.
