@@ -181,3 +181,18 @@ test "a version doesn't change when the found values do" (a: Text, b: Text, c: T
     expect texts(["{name}'s{said}{clause(" for {name}")}."]) == ["{replacement}."]
   }
 }
+
+test "a value is found right after an escape, which is kept" {
+  naming = [person.tag("Ann Lee"), account.tag("2044"), account.tag("4417")]
+  json: Message = "{outside(`refused\nAnn Lee, \u003cAnn Lee, user%3DAnn Lee`, naming)}"
+  expect texts([json]) == [`refused\n[omitted], \u003c[omitted], user%3D[omitted]`]
+  expect entries([json]).size == 3
+
+  version = render(["{outside("card%204417", naming)}"], support())
+  expect version.text() == "card%20[account 1]"
+  expect version.withheld.map(entry => entry.value.expose()) == ["4417"]
+
+  others = `card%2044170, 004417, \xAnn Lee, \nAnn Leeds`
+  expect texts(["{outside(others, naming)}"]) == [others]
+  expect entries(["{outside(others, naming)}"]).is_empty()
+}
