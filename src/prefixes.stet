@@ -142,6 +142,20 @@ pub spec fn splits(text: [u8], at: Int) -> Bool {
   }
 }
 
+pub spec fn has_escape_before(text: [u8], at: Int) -> Bool {
+  (text.get(at - 2) == '\\' and text.get(at - 1) is some('b' | 'f' | 'n' | 'r' | 't'))
+    or (text.get(at - 3) == '%' and has_hex_pair(text, at - 2))
+    or (text.get(at - 6) == '\\'
+      and text.get(at - 5) == 'u'
+      and has_hex_pair(text, at - 4)
+      and has_hex_pair(text, at - 2))
+}
+
+spec fn has_hex_pair(text: [u8], at: Int) -> Bool {
+  text.get(at) is some('0'..='9' | 'a'..='f' | 'A'..='F')
+    and text.get(at + 1) is some('0'..='9' | 'a'..='f' | 'A'..='F')
+}
+
 // Whether `part` is a tail of the text up to `end`. The empty text always is.
 pub spec fn is_tail(part: [u8], text: [u8], end: Int) -> Bool {
   appears_at(text, part, end - part.size) and (part.is_empty() or not splits(text, end - part.size))

@@ -6,7 +6,7 @@
 
 part proofs/search
 
-import ./prefixes { Prefixes, is_boundary, is_tail, root, splits }
+import ./prefixes { Prefixes, has_escape_before, is_boundary, is_tail, root, splits }
 
 // Where a needle stands in a text, in bytes. `needle` is its index.
 pub data Find { start: Size, end: Size, needle: Size }
@@ -138,7 +138,7 @@ pub spec fn Searcher.needles(self) -> List<[u8]> { @given }
 pub spec fn stands_at(needle: [u8], text: [u8], start: Int) -> Bool {
   needle.size > 0
     and appears_at(text, needle, start)
-    and not splits(text, start)
+    and (not splits(text, start) or has_escape_before(text, start))
     and not splits(text, start + needle.size)
 }
 

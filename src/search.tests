@@ -25,7 +25,7 @@ fn found_plainly(text: Str, needles: [Str]) -> List<Find> {
       end = start + sought.size
       if sought.is_empty() or needles[..needle].has(sought) { continue }
       if text.bytes[start..].starts_with(sought)
-          and not is_in_run(text, start)
+          and (not is_in_run(text, start) or escape_ends(text).has(start))
           and not is_in_run(text, end) {
         all.push(Find { start, end, needle })
       }
@@ -42,6 +42,20 @@ fn found_plainly(text: Str, needles: [Str]) -> List<Find> {
 fn is_in_run(text: Str, at: Int) -> Bool {
   pair = text.bytes.slice(at - 1, at + 1) else return false
   pair.all(byte => byte is 'a'..='z' | 'A'..='Z') or pair.all(byte => byte is '0'..='9')
+}
+
+fn escape_ends(text: Str) -> List<Int> {
+  var ends = List<Int>()
+  for at in 0..text.size {
+    match text.bytes[at..] {
+      ['\\', 'b' | 'f' | 'n' | 'r' | 't', ..] => ends.push(at + 2)
+      ['\\', 'u', a, b, c, d, ..] if [a, b, c, d].parse_digits(16) is not none => ends.push(at + 6)
+      ['%', a, b, ..] if [a, b].parse_digits(16) is not none => ends.push(at + 3)
+      else => {}
+    }
+  }
+
+  ends
 }
 
 fn expect_as_found_plainly(text: Str, needles: [Str]) {
@@ -78,5 +92,52 @@ test "that holds for any two short needles, and a longer one that has both" {
   for between in ["", "a", "-", "1"] {
     text = "{first}{between}{second}-{first}{second}{between}{first}{first}"
     expect_as_found_plainly(text, [first, both, second])
+  }
+}
+
+// Escapes, parts of them, and near misses.
+const fragments: List<Text> = [
+  `\b`,
+  `\f`,
+  `\n`,
+  `\r`,
+  `\t`,
+  `\u00aF`,
+  `\u2020`,
+  "%20",
+  "%aF",
+  `\`,
+  `\u`,
+  "%",
+  `\x`,
+  `\N`,
+  `\U2020`,
+  "%2g",
+  "20",
+  "aF",
+  "n",
+  " ",
+]
+
+type Fragment = Int where 0 <= it < fragments.size
+
+test "it holds among escapes, even for needles that start inside one" (
+  picks: List<Fragment>,
+  cuts: List<Cut>,
+) {
+  text = picks.map(pick => fragments[pick]).join("")
+  needles = cuts.map(cut => {
+    part = text[Int(cut.start) % (text.size + 1)..].first_bytes(Int(cut.size) % 12)
+    part + if cut.more is some(pick) { characters[pick] } else { "" }
+  })
+
+  expect_as_found_plainly(text, needles.map(needle => needle[..]))
+}
+
+test "a needle that nearly matches hides no find after an escape, wherever it starts" {
+  before = each(fragments) + each(fragments)
+  for needle in ["20", "aF"] {
+    text = "{before}{needle} "
+    for start in 0..before.size { expect_as_found_plainly(text, ["{text[start..]}!", needle]) }
   }
 }
