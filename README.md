@@ -165,6 +165,8 @@ mark doesn't affect equality. Wording and unmarked values are never searched.
 
 A value is found where its exact characters stand, unless that would split two ASCII letters or two
 ASCII digits at either end. So "4417" is found in "acct4417", but not in "44170".
+- A find may also start right after an escape, as in `refused\nAnn Lee` and `card%204417`. That's `\b`,
+  `\f`, `\n`, `\r`, `\t`, `\u` and four hex digits, or `%` and two. The escape is kept, and nothing is decoded.
 - A find becomes the value's stand-in, its general wording or "omitted", in square brackets. Every
   other character stays, no clause or list item is lost, and replacements aren't searched again.
 - A find that lies wholly inside a longer one is ignored. Those that partly overlap are each replaced.
@@ -175,6 +177,8 @@ ASCII digits at either end. So "4417" is found in "acct4417", but not in "44170"
 
 These are the limits:
 - **Other spellings aren't found,** such as "DE893704", "ANN LEE" or a name that's wrapped over two lines.
+- **A value that runs on from a word or a number isn't found,** such as "DE89" in `IBANDE89`, or "4417"
+  in `004417`.
 - **Values that the document doesn't know aren't found.** Name all that the text may have.
 - **Whoever writes outside text and then reads the version can test a guess,** since a right one is
   replaced. Don't show such text to the people who can choose it.
@@ -228,7 +232,7 @@ Nothing is proved about time, panics, or running out of memory or stack.
 - **Withheld values are replaced in shown outside text,** wherever the rules under
   [Outside text](#outside-text) find them, and nowhere else. Those rules also settle overlaps and ties.
   They don't find other spellings, or a value that runs on from a word or a number, as "4417" does in
-  `%204417`.
+  `004417`.
 - **Two masked values have the same stand-in exactly when they're equal,** inside outside text or not.
   Different stand-ins never have the same characters, even if categories share a noun. They can still
   read alike if two nouns look alike, or with the wording beside them, as "fraud " and "case 1" read

@@ -1,15 +1,29 @@
 // Follows a text a byte at a time, and knows the longest prefix of a needle that's a tail of what
-// it has read. A text's tail is any ending of it that starts at a boundary.
+// it has read. A text's tail is any ending of it that starts where a rule allows.
 
 part proofs/prefixes
 
-// Each prefix has a number. `edges` leads to those that are a byte longer, and its fallback is the
-// longest other prefix among its tails.
+// A find may start at a boundary, or right after an escape. The two rules are followed apart,
+// because a prefix has to tell by its own bytes where its tails start. One that starts at the
+// boundary inside "%20" couldn't tell that an escape ends two bytes later.
+pub type Rule = boundary | escape
+
+// Each prefix has a number. `edges` leads to those that are a byte longer, and its fallback for a
+// rule is the longest other prefix among its tails.
 pub type Prefixes {
-  fallbacks: List<Size>,
+  fallbacks: List<Fallbacks>,
   edges: Map<(Size, u8), Size>,
   texts: ProofOnly<List<List<u8>>>,
   parents: ProofOnly<List<Size>>,
+}
+
+type Fallbacks { boundary: Size = root, escape: Size = root }
+
+fn Fallbacks.under(self, rule: Rule) -> Size {
+  match rule {
+    :boundary => @boundary
+    :escape => @escape
+  }
 }
 
 // The empty prefix.
@@ -20,7 +34,7 @@ pub fn Prefixes.of(needles: [Str]) -> (Prefixes, List<Size>) {
   claim result.0.is_sound() and result.0.spells(result.1, needles.map(needle => needle.bytes))
 
   var all = Prefixes {
-    fallbacks: [root],
+    fallbacks: [Fallbacks {}],
     edges: Map(),
     texts: proof_only([[]]),
     parents: proof_only([root]),
@@ -78,10 +92,10 @@ fn Prefixes.extend(edit self, prefix: Size, needle: [u8], at: Size) -> Size {
 
   if @edges.get((prefix, needle[at])) is some(known) { return known }
 
-  fallback = if prefix == root { root } else { @advance(@fallback(prefix), needle, at) }
-  proof new_fallback(self, prefix, fallback, needle, at)
+  boundary = @next_fallback(prefix, needle, at, :boundary)
+  escape = @next_fallback(prefix, needle, at, :escape)
   added = @size()
-  @fallbacks.push(fallback)
+  @fallbacks.push(Fallbacks { boundary, escape })
   @edges[(prefix, needle[at])] = added
   @texts = proof_only(@texts + [needle[..at + 1]])
   @parents = proof_only(@parents + [prefix])
@@ -90,40 +104,79 @@ fn Prefixes.extend(edit self, prefix: Size, needle: [u8], at: Size) -> Size {
   }
 
   prove @is_tree()
-  proof keeps_fallbacks(old self, self)
+  proof keeps_fallbacks(old self, self, :boundary)
+  proof keeps_fallbacks(old self, self, :escape)
   added
+}
+
+// The fallback for the prefix that has one more byte of a needle.
+fn Prefixes.next_fallback(self, prefix: Size, needle: [u8], at: Size, rule: Rule) -> Size {
+  proved require @is_sound() and at < needle.size and @has(prefix) and @text(prefix) == needle[..at]
+  claim @is_longest(result, needle[..at + 1], at + 1, at, rule)
+
+  fallback = if prefix == root { root } else { @advance(@fallback(prefix, rule), needle, at, rule) }
+  proof new_fallback(self, prefix, fallback, needle, at, rule)
+  fallback
 }
 
 pub fn Prefixes.size(self) -> Size { @fallbacks.size }
 
-pub fn Prefixes.fallback(self, prefix: Size) -> Size { @fallbacks[prefix] }
+pub fn Prefixes.fallback(self, prefix: Size, rule: Rule) -> Size { @fallbacks[prefix].under(rule) }
 
 // Returns the prefix after one more byte of a text.
-pub fn Prefixes.advance(self, before: Size, text: [u8], at: Size) -> Size {
+pub fn Prefixes.advance(self, before: Size, text: [u8], at: Size, rule: Rule) -> Size {
   proved require @is_sound()
     and at < text.size
     and @has(before)
-    and is_tail(@text(before), text, at)
-  claim @is_longest(result, text, at + 1, @text(before).size + 1)
+    and is_tail(@text(before), text, at, rule)
+  claim @is_longest(result, text, at + 1, @text(before).size + 1, rule)
 
   var prefix = before
   while prefix != root {
     invariant @has(prefix)
-      and is_tail(@text(prefix), text, at)
+      and is_tail(@text(prefix), text, at, rule)
       and @text(prefix).size <= @text(before).size
-    invariant @has_no_tail(text, at + 1, @text(prefix).size + 1, @text(before).size + 1)
+    invariant @has_no_tail(text, at + 1, @text(prefix).size + 1, @text(before).size + 1, rule)
 
-    proof follow_edge(self, prefix, text, at)
+    proof follow_edge(self, prefix, text, at, rule)
     if @edges.get((prefix, text[at])) is some(next) { return next }
-    proof fall_back(self, prefix, text, at)
-    proof no_longer_tail(self, text, at, @text(@fallback(prefix)).size, @text(prefix).size - 1)
-    prefix = @fallback(prefix)
+    proof fall_back(self, prefix, text, at, rule)
+    proof no_longer_tail(
+      self,
+      text,
+      at,
+      @text(@fallback(prefix, rule)).size,
+      @text(prefix).size - 1,
+      rule,
+    )
+    prefix = @fallback(prefix, rule)
   }
 
-  if is_boundary(text, at) { @edges.get((root, text[at])) else root } else { root }
+  if rule.allows_start(text, at) { @edges.get((root, text[at])) else root } else { root }
 }
 
-// Whether a find may start or end here, which it can't between two ASCII letters or two digits.
+fn Rule.allows_start(self, text: [u8], at: Size) -> Bool {
+  require at <= text.size
+  claim result == may_start(text, at, self)
+
+  match self {
+    :boundary => is_boundary(text, at)
+    :escape => at == 0 or ends_with_escape(text[..at])
+  }
+}
+
+fn ends_with_escape(text: [u8]) -> Bool {
+  match text {
+    [.., '\\', 'b' | 'f' | 'n' | 'r' | 't'] => true
+    [.., '%', a, b] => is_hex(a) and is_hex(b)
+    [.., '\\', 'u', a, b, c, d] => is_hex(a) and is_hex(b) and is_hex(c) and is_hex(d)
+    else => false
+  }
+}
+
+fn is_hex(byte: u8) -> Bool { byte.to_digit(16) is not none }
+
+// A boundary is any place that isn't between two ASCII letters or two digits.
 pub fn is_boundary(text: [u8], at: Size) -> Bool {
   claim result == not splits(text, at)
 
@@ -156,9 +209,18 @@ spec fn has_hex_pair(text: [u8], at: Int) -> Bool {
     and text.get(at + 1) is some('0'..='9' | 'a'..='f' | 'A'..='F')
 }
 
+// Either rule allows the start of the text, so that a prefix is its own tail.
+spec fn may_start(text: [u8], at: Int, rule: Rule) -> Bool {
+  match rule {
+    :boundary => not splits(text, at)
+    :escape => at == 0 or has_escape_before(text, at)
+  }
+}
+
 // Whether `part` is a tail of the text up to `end`. The empty text always is.
-pub spec fn is_tail(part: [u8], text: [u8], end: Int) -> Bool {
-  appears_at(text, part, end - part.size) and (part.is_empty() or not splits(text, end - part.size))
+pub spec fn is_tail(part: [u8], text: [u8], end: Int, rule: Rule) -> Bool {
+  appears_at(text, part, end - part.size)
+    and (part.is_empty() or may_start(text, end - part.size, rule))
 }
 
 pub spec fn Prefixes.has(self, prefix: Int) -> Bool { 0 <= prefix < @fallbacks.size }
@@ -178,24 +240,38 @@ spec fn Prefixes.has_starts(self, reached: [Size], needles: [Str], depth: Int) -
 }
 
 // Whether no prefix of more than `low` bytes, and at most `high`, is a tail.
-pub spec fn Prefixes.has_no_tail(self, text: [u8], end: Int, low: Int, high: Int) -> Bool {
+pub spec fn Prefixes.has_no_tail(
+  self,
+  text: [u8],
+  end: Int,
+  low: Int,
+  high: Int,
+  rule: Rule,
+) -> Bool {
   every p in 0..@fallbacks.size {
-    not (low < @text(p).size <= high and is_tail(@text(p), text, end))
+    not (low < @text(p).size <= high and is_tail(@text(p), text, end, rule))
   }
 }
 
 // Whether this is the longest prefix of at most `limit` bytes that's a tail.
-pub spec fn Prefixes.is_longest(self, prefix: Int, text: [u8], end: Int, limit: Int) -> Bool {
+pub spec fn Prefixes.is_longest(
+  self,
+  prefix: Int,
+  text: [u8],
+  end: Int,
+  limit: Int,
+  rule: Rule,
+) -> Bool {
   @has(prefix)
     and @text(prefix).size <= limit
-    and is_tail(@text(prefix), text, end)
-    and @has_no_tail(text, end, @text(prefix).size, limit)
+    and is_tail(@text(prefix), text, end, rule)
+    and @has_no_tail(text, end, @text(prefix).size, limit, rule)
 }
 
 pub spec fn Prefixes.is_sound(self) -> Bool {
   opaque
 
-  @is_tree() and @has_fallbacks()
+  @is_tree() and @has_fallbacks(:boundary) and @has_fallbacks(:escape)
 }
 
 // Each edge adds its byte, one leads to each prefix but the root, and no prefix is there twice.
@@ -219,9 +295,10 @@ spec fn Prefixes.is_reached(self, prefix: Int) -> Bool {
     and @edges.get((parent, byte)) == prefix
 }
 
-spec fn Prefixes.has_fallbacks(self) -> Bool {
+spec fn Prefixes.has_fallbacks(self, rule: Rule) -> Bool {
   every p in 1..@fallbacks.size {
-    @fallbacks[p] < p and @is_longest(@fallbacks[p], @text(p), @text(p).size, @text(p).size - 1)
+    @fallbacks[p].under(rule) < p
+      and @is_longest(@fallbacks[p].under(rule), @text(p), @text(p).size, @text(p).size - 1, rule)
   }
 }
 

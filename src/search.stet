@@ -6,22 +6,23 @@
 
 part proofs/search
 
-import ./prefixes { Prefixes, has_escape_before, is_boundary, is_tail, root, splits }
+import ./prefixes { Prefixes, Rule, has_escape_before, is_boundary, is_tail, root, splits }
 
 // Where a needle stands in a text, in bytes. `needle` is its index.
 pub data Find { start: Size, end: Size, needle: Size }
 
-// `sizes` are the needles'. For each prefix, `longest` has the longest needle among its tails.
+// `sizes` are the needles'. For each rule, a list has the longest needle among each prefix's tails.
 pub type Searcher {
   prefixes: Prefixes,
   sizes: List<Size>,
-  longest: List<Size?>,
+  longest_at_boundary: List<Size?>,
+  longest_after_escape: List<Size?>,
   given: ProofOnly<List<[u8]>>,
 }
   claim @prefixes.is_sound() and has_needles(@prefixes, @given)
   claim @sizes.size == @given.size and every k, size in @sizes { size == @given[k].size }
-  claim @longest.size == @prefixes.size()
-    and are_longest(@longest, @longest.size, @prefixes, @given)
+  claim are_longest(@longest_at_boundary, @prefixes.size(), @prefixes, @given, :boundary)
+  claim are_longest(@longest_after_escape, @prefixes.size(), @prefixes, @given, :escape)
 
 // An empty needle is never found. Of equal ones, only the first is.
 pub fn Searcher.new(needles: [Str]) -> Searcher {
@@ -30,21 +31,27 @@ pub fn Searcher.new(needles: [Str]) -> Searcher {
 
   (all, wholes) = Prefixes.of(needles)
   Searcher {
-    longest: longest_needles(all, wholes, proof_only(given)),
+    longest_at_boundary: longest_needles(all, wholes, proof_only(given), :boundary),
+    longest_after_escape: longest_needles(all, wholes, proof_only(given), :escape),
     prefixes: all,
     sizes: needles.map(needle => needle.size),
     given: proof_only(given),
   }
 }
 
-fn longest_needles(all: Prefixes, wholes: [Size], needles: ProofOnly<List<[u8]>>) -> List<Size?> {
+fn longest_needles(
+  all: Prefixes,
+  wholes: [Size],
+  needles: ProofOnly<List<[u8]>>,
+  rule: Rule,
+) -> List<Size?> {
   proved require all.is_sound() and all.spells(wholes, needles)
-  claim result.size == all.size() and are_longest(result, result.size, all, needles)
+  claim result.size == all.size() and are_longest(result, result.size, all, needles, rule)
 
   var longest = own_needles(all.size(), wholes)
   for prefix in 1..all.size() {
-    proof own_or_fallback(all, wholes, needles, longest, prefix)
-    if longest[prefix] is none { longest[prefix] = longest[all.fallback(prefix)] }
+    proof own_or_fallback(all, wholes, needles, longest, prefix, rule)
+    if longest[prefix] is none { longest[prefix] = longest[all.fallback(prefix, rule)] }
   }
 
   longest
@@ -63,26 +70,54 @@ fn own_needles(count: Size, wholes: [Size]) -> List<Size?> {
   own
 }
 
-// Returns each place where a needle stands between two boundaries, unless it lies wholly inside a
-// longer one. They're in order, and may overlap in part.
+// Returns each place where a needle starts at a boundary or after an escape, and ends at a
+// boundary, unless it lies wholly inside a longer one. They're in order, and may overlap in part.
 pub fn Searcher.find_all(self, text: [u8]) -> List<Find> {
   claim result.map(place_of) == finds_in(text, @needles())
 
-  var finds = List<Find>(), prefix = root
+  var finds = List<Find>(), at_boundary = root, after_escape = root
   for at in 0..text.size {
     // No longer prefix is a tail of what's been read, so no needle is missed.
-    invariant @prefixes.is_longest(prefix, text, at, at)
+    invariant @prefixes.is_longest(at_boundary, text, at, at, :boundary)
+    invariant @prefixes.is_longest(after_escape, text, at, at, :escape)
 
-    proof prefixes.no_longer_tail(@prefixes, text, at, @prefixes.text(prefix).size, at)
-    prefix = @prefixes.advance(prefix, text, at)
+    at_boundary = @follow(at_boundary, text, at, :boundary)
+    after_escape = @follow(after_escape, text, at, :escape)
     end = at + 1
-    proof longest_of_text(self, prefix, text, end)
-    if @longest[prefix] is some(needle) and is_boundary(text, end) {
+    longest = @longer(@longest(at_boundary, :boundary), @longest(after_escape, :escape))
+    if longest is some(needle) and is_boundary(text, end) {
       add_find(edit finds, Find { start: end - @sizes[needle], end, needle })
     }
   }
 
   finds
+}
+
+fn Searcher.follow(self, before: Size, text: [u8], at: Size, rule: Rule) -> Size {
+  proved require at < text.size and @prefixes.is_longest(before, text, at, at, rule)
+  claim @prefixes.is_longest(result, text, at + 1, at + 1, rule)
+  claim widened(@longest(result, rule))
+    == longest_needle(text, at + 1, @needles(), @needles().size, rule)
+
+  proof prefixes.no_longer_tail(@prefixes, text, at, @prefixes.text(before).size, at, rule)
+  prefix = @prefixes.advance(before, text, at, rule)
+  proof longest_of_text(self, prefix, text, at + 1, rule)
+  prefix
+}
+
+fn Searcher.longest(self, prefix: Size, rule: Rule) -> Size? {
+  match rule {
+    :boundary => @longest_at_boundary[prefix]
+    :escape => @longest_after_escape[prefix]
+  }
+}
+
+fn Searcher.longer(self, first: Size?, second: Size?) -> Size? {
+  if first is some(a) and second is some(b) and @sizes[a] < @sizes[b] {
+    b
+  } else {
+    first else second
+  }
 }
 
 // A find takes the place of those that lie inside it.
@@ -180,7 +215,7 @@ spec fn finds_up_to(text: [u8], end: Int, needles: List<[u8]>) -> [Place] {
 
   if end <= 0 { return [] }
   earlier = finds_up_to(text, end - 1, needles)
-  needle = longest_needle(text, end, needles, needles.size) else return earlier
+  needle = longest_by_either_rule(text, end, needles) else return earlier
   if splits(text, end) { return earlier }
   with_place(earlier, Place { start: end - needles[needle].size, end, needle })
 }
@@ -197,35 +232,60 @@ spec fn with_place(earlier: [Place], place: Place) -> [Place] {
   }
 }
 
-spec fn longest_needle(text: [u8], end: Int, needles: List<[u8]>, count: Int) -> Int? {
+spec fn longest_by_either_rule(text: [u8], end: Int, needles: List<[u8]>) -> Int? {
+  at_boundary = longest_needle(text, end, needles, needles.size, :boundary)
+  after_escape = longest_needle(text, end, needles, needles.size, :escape) else return at_boundary
+  if at_boundary is some(k) and needles[k].size >= needles[after_escape].size {
+    k
+  } else {
+    after_escape
+  }
+}
+
+spec fn longest_needle(text: [u8], end: Int, needles: List<[u8]>, count: Int, rule: Rule) -> Int? {
   require count <= needles.size
-  claim is_longest(result, text, end, needles, count)
+  claim is_longest(result, text, end, needles, count, rule)
 
   if count <= 0 { return none }
-  (best, last) = (longest_needle(text, end, needles, count - 1), needles[count - 1])
+  (best, last) = (longest_needle(text, end, needles, count - 1, rule), needles[count - 1])
   size = if best is some(k) { needles[k].size } else { 0 }
-  if last.size > size and is_tail(last, text, end) { count - 1 } else { best }
+  if last.size > size and is_tail(last, text, end, rule) { count - 1 } else { best }
 }
 
 // Whether it's the first of the longest tails, among the first `count` needles.
-spec fn is_longest(best: Int?, text: [u8], end: Int, needles: List<[u8]>, count: Int) -> Bool {
+spec fn is_longest(
+  best: Int?,
+  text: [u8],
+  end: Int,
+  needles: List<[u8]>,
+  count: Int,
+  rule: Rule,
+) -> Bool {
   require count <= needles.size
 
-  b = best
-    else return every k in 0..count { needles[k].is_empty() or not is_tail(needles[k], text, end) }
+  b = best else return every k in 0..count {
+    needles[k].is_empty() or not is_tail(needles[k], text, end, rule)
+  }
+
   0 <= b < count
     and needles[b].size > 0
-    and is_tail(needles[b], text, end)
+    and is_tail(needles[b], text, end, rule)
     and every k in 0..count {
-      if is_tail(needles[k], text, end) {
+      if is_tail(needles[k], text, end, rule) {
         needles[k].size < needles[b].size or (needles[k].size == needles[b].size and b <= k)
       }
     }
 }
 
-spec fn are_longest(longest: [Size?], count: Int, all: Prefixes, needles: List<[u8]>) -> Bool {
+spec fn are_longest(
+  longest: [Size?],
+  count: Int,
+  all: Prefixes,
+  needles: List<[u8]>,
+  rule: Rule,
+) -> Bool {
   count <= longest.size and every p in 0..count {
-    is_longest(widened(longest[p]), all.text(p), all.text(p).size, needles, needles.size)
+    is_longest(widened(longest[p]), all.text(p), all.text(p).size, needles, needles.size, rule)
   }
 }
 

@@ -3,10 +3,21 @@
 part of search
 
 // A text has the same longest needle as one of its tails, if no longer needle is a tail too.
-proof fn same_longest(best: Int?, tail: [u8], text: [u8], end: Int, needles: List<[u8]>) {
-  require is_tail(tail, text, end), is_longest(best, tail, tail.size, needles, needles.size)
-  require every needle in needles { needle.size <= tail.size or not is_tail(needle, text, end) }
-  claim is_longest(best, text, end, needles, needles.size)
+proof fn same_longest(
+  best: Int?,
+  tail: [u8],
+  text: [u8],
+  end: Int,
+  needles: List<[u8]>,
+  rule: Rule,
+) {
+  require is_tail(tail, text, end, rule),
+    is_longest(best, tail, tail.size, needles, needles.size, rule)
+  require every needle in needles {
+    needle.size <= tail.size or not is_tail(needle, text, end, rule)
+  }
+
+  claim is_longest(best, text, end, needles, needles.size, rule)
 }
 
 proof fn own_or_fallback(
@@ -15,6 +26,7 @@ proof fn own_or_fallback(
   needles: List<[u8]>,
   longest: [Size?],
   prefix: Size,
+  rule: Rule,
 ) {
   spec text = all.text(prefix)
 
@@ -22,34 +34,37 @@ proof fn own_or_fallback(
     all.spells(wholes, needles),
     longest.size == all.size(),
     0 < prefix < longest.size
-  require are_longest(longest, prefix, all, needles),
+  require are_longest(longest, prefix, all, needles, rule),
     is_own(longest[prefix], prefix, wholes, wholes.size)
 
-  claim all.fallback(prefix) < prefix
+  claim all.fallback(prefix, rule) < prefix
   claim is_longest(
-    widened(longest[if longest[prefix] is none { all.fallback(prefix) } else { prefix }]),
+    widened(longest[if longest[prefix] is none { all.fallback(prefix, rule) } else { prefix }]),
     text,
     text.size,
     needles,
     needles.size,
+    rule,
   )
 
-  prefixes.fall_back(all, prefix, text, text.size)
+  prefixes.fall_back(all, prefix, text, text.size, rule)
 }
 
-proof fn longest_of_text(searcher: Searcher, prefix: Size, text: [u8], end: Int) {
+proof fn longest_of_text(searcher: Searcher, prefix: Size, text: [u8], end: Int, rule: Rule) {
   spec needles = searcher.needles()
 
-  require searcher.prefixes.is_longest(prefix, text, end, end)
+  require searcher.prefixes.is_longest(prefix, text, end, end, rule)
 
-  claim widened(searcher.longest[prefix]) == longest_needle(text, end, needles, needles.size)
+  claim widened(searcher.longest(prefix, rule))
+    == longest_needle(text, end, needles, needles.size, rule)
 
   same_longest(
-    widened(searcher.longest[prefix]),
+    widened(searcher.longest(prefix, rule)),
     searcher.prefixes.text(prefix),
     text,
     end,
     needles,
+    rule,
   )
 }
 
