@@ -196,3 +196,18 @@ test "a value is found right after an escape, which is kept" {
   expect texts(["{outside(others, naming)}"]) == [others]
   expect entries(["{outside(others, naming)}"]).is_empty()
 }
+
+test "a value is sought without the spaces at its ends, but is listed with them" {
+  said = outside("to Ann Lee. Ann Lee paid Ann Leeds", [person.tag(" Ann Lee ")])
+  version = render(["{said}"], support())
+  expect version.text() == "to [omitted]. [omitted] paid Ann Leeds"
+  expect version.withheld.map(entry => entry.value.expose()) == [" Ann Lee ", " Ann Lee "]
+}
+
+test "values that differ only in those spaces tie, though they aren't equal" {
+  both: Message = "{account.tag("DE89 ")} and {account.tag("DE89")}"
+  expect texts(["{both}: {outside("DE89 is closed")}"])
+    == ["account 1 and account 2: [account 1] is closed"]
+  expect texts(["{both}: {outside("DE89 is closed", [person.tag("DE89\n")])}"])
+    == ["account 1 and account 2: [omitted] is closed"]
+}
