@@ -64,7 +64,18 @@ data Separators { usual: Separator = :comma, last: Separator = :word_and }
 
 // Outside text, which has the texts of values with marks between them. So it can be, hold or
 // overlap any other.
-data Quote { kind: Kind, first: Id, more: List<(Joint, Id)>, names: List<(Kind, Id)> }
+data Quote { kind: Kind, first: Id, more: List<(Joint, Id)>, names: List<Name> }
+
+// A named value can have blank characters at its ends, which aren't sought.
+data Name { kind: Kind, id: Id, before: Padding = :nothing, after: Padding = :nothing }
+
+table Padding | written: Str {
+  nothing     | ""
+  space       | " "
+  unusual     | "\u{feff}\u{a0}\r\n"
+}
+
+fn Name.text(self) -> Text { "{@before.written}value{@id}{@after.written}" }
 
 table Joint | written: Str {
   space     | " "
@@ -121,7 +132,7 @@ fn compose(nodes: [Node], rules: Rules, disguise: Str, can_quote: Bool = false) 
       :quote(quote) => {
         extra = if rules.of(quote.kind) is :show { "" } else { disguise }
         value = Category(quote.kind.name).tag("{extra}{quote.text()}{extra}")
-        naming = quote.names.map(((kind, id)) => tagged(kind, id, disguise))
+        naming = quote.names.map(name => Category(name.kind.name).tag(name.text()))
         "{if can_quote { value.as_outside_text(naming) } else { value }}"
       }
       :clause(body, needed) => {
@@ -214,7 +225,8 @@ fn Model.withhold(edit self, kind: Kind, text: Str, place: Str) -> Text {
   words
 }
 
-data Known { kind: Kind, text: Text, is_written: Bool = false }
+// `text` is what's sought, and `padded` is a named value's whole text.
+data Known { kind: Kind, text: Text, padded: Text? = none, is_written: Bool = false }
 
 fn known_in(nodes: [Node]) -> List<Known> {
   var all = List<Known>()
@@ -224,7 +236,9 @@ fn known_in(nodes: [Node]) -> List<Known> {
       :value(kind, id) => all.push(Known { kind, text: "value{id}", is_written: true })
       :quote(quote) => {
         all.push(Known { kind: quote.kind, text: quote.text(), is_written: true })
-        for (kind, id) in quote.names { all.push(Known { kind, text: "value{id}" }) }
+        for name in quote.names {
+          all.push(Known { kind: name.kind, text: "value{name.id}", padded: name.text() })
+        }
       }
       :clause(body, needed) => {
         all.append(known_in(body))
@@ -248,7 +262,8 @@ fn Model.visit_quote(edit self, quote: Quote) {
     best =
       here.min_by(value => (-value.text.size, -Int(@rules.of(value.kind)), not value.is_written))
     if best is some(value) and at + value.text.size > covered {
-      quoted.add("[{@withhold(value.kind, value.text, ", found in {quote.kind}")}]")
+      whole = value.padded else value.text
+      quoted.add("[{@withhold(value.kind, whole, ", found in {quote.kind}")}]")
       covered = at + value.text.size
     }
 
@@ -361,7 +376,13 @@ test "outside text is replaced as it is in the model" (
 test "stand-ins are numbered as they are in the model, whichever nouns are shared" {
   choices: [Noun?; 4] = [none, :user, :host, :item]
   nouns = [each(choices), each(choices), each(choices)]
-  quote = Quote { kind: :user, first: 2, more: [(:space, 1), (:marks, 0)], names: [(:order, 2)] }
+  quote = Quote {
+    kind: :user,
+    first: 2,
+    more: [(:space, 1), (:marks, 0)],
+    names: [Name { kind: :order, id: 2 }],
+  }
+
   expect_as_modeled(
     [
       [:value(:host, 0), :clause([:value(:order, 1)], :user), :quote(quote)],

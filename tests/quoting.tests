@@ -211,3 +211,17 @@ test "values that differ only in those spaces tie, though they aren't equal" {
   expect texts(["{both}: {outside("DE89 is closed", [person.tag("DE89\n")])}"])
     == ["account 1 and account 2: [omitted] is closed"]
 }
+
+test "at a value's ends, every blank character is left out of the search, and no other" {
+  for code in 0..=0xffff {
+    c = Char.of(u32(code)) else continue
+    said = outside("(A B) ({c}A B{c}{c})", [person.tag("{c}A B{c}{c}")])
+    expected = if "{c}".is_blank() {
+      "([omitted]) ({c}[omitted]{c}{c})"
+    } else {
+      "(A B) ([omitted])"
+    }
+
+    expect texts(["{said}"]) == [expected]
+  }
+}
