@@ -34,7 +34,7 @@ None.
 - Of values with the same text and treatment that are all only named or depended on, the first in the document is the one that's found. Named values stand where their outside text does, in the order given, and a clause's `depends_on` come after its body.
 - A noun has no say in which of several values with the same text is found.
 - Each outside text is searched alone. A value that's spread over two isn't found, and a letter of the wording beside one doesn't stop a find.
-- A value is blank if it has only whitespace of any script, or zero-width characters. Any other is sought with all of its spaces.
+- The blank characters are whitespace of any script, and the zero-width ones. A value is blank if it has no others.
 - Marking outside text again adds to the values that it names. Those are sought even if the outside text is itself only named or depended on.
 - A clause with nothing left in it disappears too, and a list that was empty to begin with counts as omitted.
 - A list's item from which nothing was omitted stays, even if it's only punctuation or whitespace, and the mending leaves that punctuation alone. An empty clause in it isn't an omission, but an empty list is.

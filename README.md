@@ -165,13 +165,15 @@ mark doesn't affect equality. Wording and unmarked values are never searched.
 
 A value is found where its exact characters stand, unless that would split two ASCII letters or two
 ASCII digits at either end. So "4417" is found in "acct4417", but not in "44170".
+- A value is sought without the blank characters at its two ends, and only that much is replaced. It
+  keeps them for equality, where it's shown, and on the withheld list.
 - A find may also start right after an escape, as in `refused\nAnn Lee` and `card%204417`. That's `\b`,
   `\f`, `\n`, `\r`, `\t`, `\u` and four hex digits, or `%` and two. The escape is kept, and nothing is decoded.
 - A find becomes the value's stand-in, its general wording or "omitted", in square brackets. Every
   other character stays, no clause or list item is lost, and replacements aren't searched again.
 - A find that lies wholly inside a longer one is ignored. Those that partly overlap are each replaced.
-- If several values have the same text, omitting beats generalizing, which beats masking. Then the
-  first that's written in the document wins, before any that's only named or depended on.
+- If several values are sought by the same text, omitting beats generalizing, which beats masking. Then
+  the first that's written in the document wins, before any that's only named or depended on.
 - Each replacement has an entry on the withheld list, whose `found_in` is the outside text's
   category. A named value that's never found gets no entry and no number.
 
@@ -232,7 +234,7 @@ Nothing is proved about time, panics, or running out of memory or stack.
 - **Withheld values are replaced in shown outside text,** wherever the rules under
   [Outside text](#outside-text) find them, and nowhere else. Those rules also settle overlaps and ties.
   They don't find other spellings, or a value that runs on from a word or a number, as "4417" does in
-  `004417`.
+  `004417`. Taking the blanks off a value's ends is only tested.
 - **Two masked values have the same stand-in exactly when they're equal,** inside outside text or not.
   Different stand-ins never have the same characters, even if categories share a noun. They can still
   read alike if two nouns look alike, or with the wording beside them, as "fraud " and "case 1" read

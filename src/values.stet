@@ -2,6 +2,7 @@
 // Searcher, which just tells where they stand. That's what lets rendering claim that it never reads
 // a withheld value. So keep it small, and give a Value no way to be printed or encoded.
 
+import unicode
 import ./search { Searcher }
 
 // A kind of value. Its name is the noun in its stand-ins, as in "account 2", unless a policy gives
@@ -69,7 +70,15 @@ pub fn Value.is_blank(self) -> Bool { @text.is_blank() }
 pub fn searcher_for(all: [Value]) -> Searcher {
   claim result.needles() == texts_of(all)
 
-  Searcher.new(all.map(value => value.text[..]))
+  Searcher.new(all.map(value => trimmed(value.text)))
+}
+
+// A value is sought without the blank characters at its ends. They're those of `Str.is_blank`.
+pub fn trimmed(text: Str) -> Str {
+  unicode.trim_where(
+    text,
+    c => c.is_space() or c is '\u{200b}'..='\u{200d}' | '\u{2060}' | '\u{feff}',
+  )
 }
 
 // Adds some values to a list, unmarked, along with all that they name.
@@ -84,7 +93,7 @@ pub fn gather(more: [Value], edit all: List<Value>) {
 
 pub spec fn all_unmarked(all: [Value]) -> [Value] { all.map(value => value.unmarked()) }
 
-pub spec fn texts_of(all: [Value]) -> List<[u8]> { all.map(value => value.expose().bytes) }
+pub spec fn texts_of(all: [Value]) -> List<[u8]> { all.map(value => trimmed(value.expose()).bytes) }
 
 // A value, and then those that it names, each with those that it names in turn.
 pub spec fn with_names(value: Value) -> [Value] {

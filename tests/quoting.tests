@@ -1,6 +1,7 @@
 // Outside text is shown without the document's withheld values.
 
 import audiences { Audience, Category, Message, Treatment, Value, clause, list, render }
+import unicode
 
 const error = Category("error")
 const order = Category("order")
@@ -178,7 +179,8 @@ test "a version doesn't change when the found values do" (a: Text, b: Text, c: T
   (id, server, name) = (account.tag("A{a}"), host.tag("B{b}"), person.tag("C{c}"))
   for (value, replacement) in [(id, "[account 1]"), (server, "[a server]"), (name, "[omitted]")] {
     said = outside(value.expose(), [id, server])
-    expect texts(["{name}'s{said}{clause(" for {name}")}."]) == ["{replacement}."]
+    (_, blanks) = unicode.split_suffix_where(value.expose(), last => "{last}".is_blank())
+    expect texts(["{name}'s{said}{clause(" for {name}")}."]) == ["{replacement}{blanks}."]
   }
 }
 
