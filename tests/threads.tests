@@ -1,6 +1,6 @@
 // Outside texts can name one another, as the replies of a mail thread do.
 
-import audiences { Message, Value, render }
+import audiences { Audience, Category, Message, Value, clause, render }
 import ./helpers { omitted, reader, rendered, shown }
 
 const ann = omitted.tag("Ann Lee")
@@ -31,4 +31,57 @@ test "a thread of 200 replies is rendered" {
 
 test "its last reply is searched for a name that only the first one gave" {
   expect rendered("{thread(1)[199]}") == "Reply 199 to [omitted]"
+}
+
+// There are few of each, so that values often tie. Two kinds are masked, and one is generalized.
+type Kind = account | card | host
+type Id = Int where 0 <= it <= 2
+
+// A value that's marked once for each list in `markings`, which picks earlier values to name.
+data Draft { kind: Kind, text: Id, description: Id?, markings: List<List<u8>> }
+
+fn Draft.plain(self) -> Value {
+  value = Category(@kind.name).tag("{@text}")
+  if @description is some(id) { value.described_as("host of type {id}") } else { value }
+}
+
+// The drafts that this one names, at any depth, in the order in which they're first met.
+fn visit(drafts: [Draft], at: Int, edit met: List<Int>) {
+  if at == 0 { return }
+  for pick in drafts[at].markings.flat_map(picks => picks) {
+    named = Int(pick) % at
+    if met.has(named) { continue }
+    met.push(named)
+    visit(drafts, named, edit met)
+  }
+}
+
+test "outside text holds each value once, and is searched as if its clause depended on them all" (
+  drafts: List<Draft>,
+) {
+  audience = Audience("reader", [
+    (shown, :show),
+    (Category("account"), :mask),
+    (Category("card"), :mask),
+    (Category("host"), :generalize("a host")),
+  ])
+
+  var made = List<Value>()
+  for at, draft in drafts {
+    var value = draft.plain(), met: List<Int> = [at]
+    for picks in draft.markings {
+      if at > 0 {
+        value = value.as_outside_text(picks.map(pick => made[Int(pick) % at]))
+      }
+    }
+
+    visit(drafts, at, edit met)
+    nested = shown.tag("0 1 2").as_outside_text([value])
+    direct = clause("{shown.tag("0 1 2").as_outside_text()}", met.map(i => drafts[i].plain()))
+    expect render(["{nested}"], audience).text() == render(["{direct}"], audience).text()
+
+    different = Set.of(met.map(i => (drafts[i].kind, drafts[i].text, drafts[i].description)))
+    expect held_by(nested) == different.size
+    made.push(value)
+  }
 }
