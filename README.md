@@ -218,6 +218,10 @@ account and 100 characters of it take about 0.1 s. Getting ready to search takes
 memory for each byte of the sought values. A value counts toward the document's size each time that
 it's named or found, since each find's entry has a copy of it.
 
+Outside text keeps one copy of each value that it names, whether directly or through other outside
+text. A thread of 200 short replies that each name all the earlier ones takes about 0.03 s and 10 MB.
+Its memory grows with the square of its length, and the time to build it with the cube.
+
 ## What's proved
 The claims on `render` are in rendering.stet, and the words that they use are defined in rules.stet.
 They go from the messages that `render` is given to the `Version` that it returns. So it's only tested
@@ -247,8 +251,9 @@ Nothing is proved about time, panics, or running out of memory or stack.
 
 **Before the mending:**
 - A policy gives each category the treatment that it listed last, and omits the rest.
-- `tag`, `described_as`, `as_outside_text`, `add`, `clause` and `list` keep all that they're given. That
-  `tag` adds no description of its own is only tested.
+- `tag`, `described_as`, `as_outside_text`, `add`, `clause` and `list` keep all that they're given, in
+  order, except that a value which is named again is kept only the first time. It's only tested that this
+  changes no tie, and that `tag` adds no description of its own.
 - Rendering calls `expose()` only on values whose category the policy shows.
 - A clause is lost whole if one of its own values or its `depends_on` is omitted, or a list in it has
   no item left. Only whitespace can be left of it.

@@ -62,20 +62,20 @@ type Known { written: List<Value> = [], unwritten: List<Value> = [] }
 
 fn Known.add_all(edit self, pieces: [Piece]) {
   claim @written == old @written + values.all_unmarked(pieces.flat_map(values_in))
-  claim @unwritten == old @unwritten + values.all_unmarked(pieces.flat_map(unwritten_in))
+  claim @unwritten == old @unwritten + pieces.flat_map(unwritten_in)
 
   for piece in pieces { @add(piece) }
 }
 
 fn Known.add(edit self, piece: Piece) {
   claim @written == old @written + values.all_unmarked(values_in(piece))
-  claim @unwritten == old @unwritten + values.all_unmarked(unwritten_in(piece))
+  claim @unwritten == old @unwritten + unwritten_in(piece)
 
   match piece {
     :wording(_) => {}
     :value(value) => {
       @written.push(value.unmarked())
-      values.gather(value.named(), edit @unwritten)
+      @unwritten.extend(value.named())
     }
     :clause(inner) => {
       @add_all(inner.pieces)

@@ -156,7 +156,7 @@ spec fn all_values(document: [Message]) -> [Value] {
 spec fn unwritten_in(piece: Piece) -> [Value] {
   match piece {
     :wording(_) => []
-    :value(value) => value.named().flat_map(values.with_names)
+    :value(value) => value.named()
     :clause(inner) =>
       inner.pieces.flat_map(unwritten_in) + inner.depends_on.flat_map(values.with_names)
     :series(series) => series.items.flat_map(unwritten_in)
@@ -166,7 +166,7 @@ spec fn unwritten_in(piece: Piece) -> [Value] {
 // Every value of a document, with the written ones first.
 spec fn known_in(document: [Message]) -> [Value] {
   values.all_unmarked(all_values(document))
-    + values.all_unmarked(document.flat_map(message => message.pieces.flat_map(unwritten_in)))
+    + document.flat_map(message => message.pieces.flat_map(unwritten_in))
 }
 
 spec fn is_quotable(value: Value, audience: Audience) -> Bool {

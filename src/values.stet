@@ -44,11 +44,36 @@ pub fn Value.described_as(take self, description: Str) -> Value {
 // print to those.
 pub fn Value.as_outside_text(take self, naming: [Value] = []) -> Value {
   claim result.is_same_as(self) and result.description == @description
-  claim result.is_outside_text() and result.named() == @named() + naming
+  claim result.is_outside_text()
+    and result.named() == with_new([], @named() + naming.flat_map(with_names))
 
-  var names = copy @named()
-  names.extend(naming)
-  Value { ..self, names: Box.of(names) }
+  // Only the first of a value's copies could be found. Keeping the rest, or keeping the names
+  // nested, would double the size of each reply in a thread that names the earlier ones.
+  var names = Set<Value>()
+  names.reserve(@named().size + naming.size)
+  add_new(edit names, @named())
+  for at, value in naming {
+    invariant names.keys() == with_new(with_new([], @named()), naming[..at].flat_map(with_names))
+
+    proof with_more(with_new([], @named()), naming[..at].flat_map(with_names), with_names(value))
+    proof with_more(names.keys(), [value.unmarked()], value.named())
+    names.put(value.unmarked())
+    add_new(edit names, value.named())
+  }
+
+  proof with_more([], @named(), naming.flat_map(with_names))
+  Value { ..self, names: Box.of(names.into_list()) }
+}
+
+// This is `Set.extend`, with a claim about the order.
+fn add_new(edit names: Set<Value>, more: [Value]) {
+  claim names.keys() == with_new((old names).keys(), more)
+
+  for at, value in more {
+    invariant names.keys() == with_new((old names).keys(), more[..at])
+
+    names.add(value)
+  }
 }
 
 // Returns an equal value that isn't outside text, and so names no others.
@@ -60,7 +85,8 @@ pub fn Value.unmarked(self) -> Value {
 
 pub fn Value.is_outside_text(self) -> Bool { @names is not none }
 
-// Returns the values that were named with outside text.
+// Returns the values that were named with outside text, and those that they named in turn. Each is
+// there once, unmarked.
 pub fn Value.named(self) -> [Value] {
   if @names is some(names) { names.value } else { [] }
 }
@@ -83,11 +109,11 @@ pub fn trimmed(text: Str) -> Str {
 
 // Adds some values to a list, unmarked, along with all that they name.
 pub fn gather(more: [Value], edit all: List<Value>) {
-  claim all == old all + all_unmarked(more.flat_map(with_names))
+  claim all == old all + more.flat_map(with_names)
 
   for value in more {
     all.push(value.unmarked())
-    if value.names is some(names) { gather(names.value, edit all) }
+    all.extend(value.named())
   }
 }
 
@@ -95,10 +121,21 @@ pub spec fn all_unmarked(all: [Value]) -> [Value] { all.map(value => value.unmar
 
 pub spec fn texts_of(all: [Value]) -> List<[u8]> { all.map(value => trimmed(value.expose()).bytes) }
 
-// A value, and then those that it names, each with those that it names in turn.
-pub spec fn with_names(value: Value) -> [Value] {
-  names = value.names else return [value]
-  [value] + names.value.flat_map(with_names)
+pub spec fn with_names(value: Value) -> [Value] { [value.unmarked()] + value.named() }
+
+// Adds each value that isn't there yet, in order.
+spec fn with_new(known: [Value], more: [Value]) -> [Value] {
+  claim every value: Value { result.has(value) == (known.has(value) or more.has(value)) }
+
+  last = more.last() else return known
+  earlier = with_new(known, more[..more.size - 1])
+  if earlier.has(last) { earlier } else { earlier + [last] }
+}
+
+proof fn with_more(known: [Value], first: [Value], second: [Value]) {
+  claim with_new(known, first + second) == with_new(with_new(known, first), second)
+
+  if second.size > 0 { with_more(known, first, second[..second.size - 1]) }
 }
 
 // Returns the characters that were tagged, whoever may see them.

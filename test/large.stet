@@ -1,5 +1,5 @@
 // Renders documents that are large in each direction, checks the results and prints the times.
-import audiences { Audience, Category, Message, clause, list, render, untagged }
+import audiences { Audience, Category, Message, Value, clause, list, render, untagged }
 
 const account = Category("account")
 const host = Category("host")
@@ -9,6 +9,7 @@ const ticket = Category("ticket")
 const size = 200_000
 const quotes_size = 50_000
 const depth = 1000
+const replies = 200
 
 fn check(shape: Str, document: [Message], expected: Str) {
   public = Audience("public", [
@@ -76,6 +77,20 @@ fn main() {
 
   check_outside_text()
   check_nouns()
+  check_thread()
+}
+
+fn check_thread() {
+  start = Clock.monotonic()
+  var known: List<Value> = [host.tag("db7")], thread = List<Message>()
+  for n in 0..replies {
+    reply = error.tag("Reply {n} on db7").as_outside_text(known)
+    thread.push("{reply}")
+    known.push(reply)
+  }
+
+  Console.print("building a mail thread: {Clock.monotonic() - start}")
+  check("a mail thread", thread, List.filled_by(replies, n => "Reply {n} on [omitted]").join("\n"))
 }
 
 fn check_nouns() {
