@@ -1,7 +1,7 @@
 // An en dash can be a minus, which stays with its number.
 
-import audiences { clause, list }
-import ./helpers { omitted, rendered, shown }
+import audiences { Message, clause, list, untagged }
+import ./helpers { account, general, omitted, rendered, shown }
 
 const x = omitted.tag("secret")
 
@@ -19,4 +19,113 @@ test "an amount keeps a minus that's written as an en dash" {
 
 test "a dash that a space sets off from the number is no minus" {
   expect rendered("{x} – {shown.tag("5")} left") == "5 left"
+}
+
+fn numbers() -> List<Message> {
+  five = shown.tag("5")
+  [
+    "5",
+    "٥",
+    "½",
+    ".5",
+    "€5",
+    "{five}",
+    "${five}",
+    "{account.tag("A")}",
+    "{general.tag("A")}",
+    clause("{five}"),
+    "{clause("$")}{clause("")}5",
+    list(["{five}", "{x}"]),
+  ]
+}
+
+// Each place where a sign is a minus.
+fn places(signed: Message) -> List<Message> {
+  [
+    " {signed}",
+    "\n{signed}",
+    "\u{a0}{signed}",
+    "{clause("{x} ")}{signed}",
+    "({signed})",
+    " \"{signed}\"",
+    " »{signed}«",
+    "{clause("{x}=")}„{signed}“",
+    "{clause("{x} (")}{signed}{clause("{x})")}",
+    "{clause("{x} \"")}{signed}{clause("{x}\"")}",
+    " {clause("")}{signed}",
+    list([signed]),
+    list(["{x}", signed]),
+    list(["a{clause("{x}")}", signed], ","),
+    list(["a {clause("{x}")}", signed], ""),
+  ]
+}
+
+const surroundings: List<Message> = [
+  "",
+  "a",
+  " ",
+  ",",
+  ": ",
+  "; ",
+  ". ",
+  " —",
+  "\n",
+  "(",
+  ")",
+  "{x}",
+  "{x}:",
+  ", {x}",
+  "({x})",
+  clause("On {x}"),
+  clause("on {x}"),
+  list(["a", "{x}"]),
+]
+
+type Pick = Int where 0 <= it < surroundings.size
+
+fn composed(picks: [Pick]) -> Message {
+  var message = untagged("")
+  for pick in picks { message.add(surroundings[pick]) }
+  message
+}
+
+fn expect_minus_to_stay(before: Message, number: Message, after: Message) {
+  with_hyphen = places("-{number}")
+  for at, place in places("–{number}") {
+    text = rendered("{before}{place}{after}")
+    expect text.contains("–{rendered(number)}")
+    expect text == rendered("{before}{with_hyphen[at]}{after}").replace("-", "–")
+  }
+}
+
+test "a minus stays on its number as a hyphen does, whatever is lost around it" (
+  before: List<Pick>,
+  number: u8,
+  after: List<Pick>,
+) {
+  all = numbers()
+  expect_minus_to_stay(composed(before), all[Int(number) % all.size], composed(after))
+}
+
+test "that holds for each kind of number, after each kind of loss" {
+  expect_minus_to_stay(each(surroundings), each(numbers()), "")
+}
+
+test "any other en dash before a number is a pause, as an em dash is" {
+  (five, unit) = (shown.tag("5"), clause("{x} km"))
+  others: List<(Message, Message)> = [
+    ("({x})", "5"),
+    ("\"{x}\"", "{five}"),
+    (clause("\"{x}\""), "5"),
+    (unit, "5"),
+    ("{x}", "5"),
+    ("{x}: ", "$$5"),
+    ("{x}: ", "a"),
+    ("{x}: ", "{x}{five}"),
+    ("{x}: ", list(["{x}", "{five}"])),
+  ]
+
+  for (before, after) in others {
+    expect rendered("{before}–{after}") == rendered("{before}—{after}").replace("—", "–")
+  }
 }
