@@ -44,6 +44,7 @@ None.
 - A list's item is mended at its edges as a line is at its ends, so its own marks never replace a separator.
 - Of two pauses that meet at a gap, a semicolon beats a colon, a colon a dash, and a dash a comma. A full stop beats all.
 - A stop inside brackets ends the sentence only if a space and a lost capital come after it, so `"(See b.) {x}."` leaves "(See b.)."
+- The number after a minus starts with a numeral of any script, such as "5" or "½", or with a point and then one.
 - A dot or a hyphen doesn't go with the omitted value that it touches, so `"{x}-{y}"` leaves "-".
 - `¿`, `¡` and the commas and stops of Arabic and Hindi are read as words, and stay. So are `1)` and `##` at the start of a line.
 - An `'s` runs on into a longer word if a letter, a digit, an accent or `_` is printed right after it.

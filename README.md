@@ -96,6 +96,14 @@ other symbol stays, as do the "US" of `"US${sum}"`, an `'s` that runs on into a 
 mark that a space sets off or that touches the edge of a lost clause. Put those in the value's clause.
 Nothing is ever taken from a shown value, a stand-in or a general phrase.
 
+### Minus signs
+An en dash is a minus if, as written, it starts a line or a list's item, or follows whitespace or an
+opening bracket or quote, and a number or a printed value comes right after it, with or without a
+currency symbol. A minus stays, as "-" does, so `"{name}: –{sum} EUR"` leaves "–250.00 EUR".
+
+That's the limit. Any other en dash is punctuation, and can go with an omission, as it does in
+`"{name}:–{sum}"`, `"{name}: – {sum}"` and `"{name}: –US${sum}"`. To be sure of a sign, tag it with its number.
+
 ### Nouns for stand-ins
 A stand-in has its category's name, unless the audience's policy gives it a noun.
 
@@ -291,6 +299,7 @@ That proof has these limits:
 - That the wording around outside text is mended as it is around a shown value with the replaced text.
 - That the wording around a noun is mended as it is around a category's name with the same text.
 - That the withheld list has the messages in order, and that a digit never runs into a stand-in.
+- Which en dashes are minus signs, and that they stay. Each is compared with a "-" among generated losses.
 - Which signs and possessives go with an omitted value, which is also compared with a model.
 - Passing capitals on, turning string literals into messages, printing an entry, and `text()`.
 - The time that large and deeply nested documents take is printed by test/large.stet, but has no limit.

@@ -14,11 +14,12 @@ part proofs/secrecy
 
 import type_parts { Nothing }
 import unicode
+import ./src/dashes
 import ./src/policy
 import ./src/punctuation
 import ./src/search
 import ./src/signs
-import ./src/tokens { Edge, Gap, Initial, Span }
+import ./src/tokens { Border, Edge, Gap, Initial, Loss, Span }
 import ./src/values
 
 pub type Noun = values.Noun

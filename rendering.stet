@@ -147,7 +147,7 @@ pub fn render(document: [Message], audience: Audience) -> Version {
 
     proof more_nouns(earlier, added, message.choices(audience), sought.values, audience)
 
-    messages.push(punctuation.mend(signs.remove(spans)))
+    messages.push(punctuation.mend(signs.remove(dashes.mark(spans))))
     proof fewer_parts(messages[index], fixed, parts)
   }
 

@@ -85,7 +85,7 @@ fn select_items(series: Series, audience: Audience) -> List<Step> {
       initial: Initial? = if is_first { initial_of(item) } else { :other }
       if initial is not none { is_first = false }
       steps.append(removal(item))
-      steps.push(:gap(Gap { of: :item, initial }))
+      steps.push(:gap(gap_of(sketch(item), :item, initial)))
       continue
     }
 
@@ -267,9 +267,16 @@ fn gap_for(piece: Piece) -> List<Step> {
   text = sketch(piece)
   before = text[..text.size - text.trim_start().size]
   after = text[text.trim_end().size..]
-  gap = Gap { of: if piece is :clause(_) { :clause } else { :value }, initial: initial_of(piece) }
+  gap = gap_of(text, if piece is :clause(_) { :clause } else { :value }, initial_of(piece))
 
   [:wording(if before.has('\n') { before } else { "" }), :gap(gap), :wording(after)]
+}
+
+// `text` is the sketch of what's lost.
+fn gap_of(text: Str, of: Loss, initial: Initial?) -> Gap {
+  last = text.bytes.last() else return Gap { of, initial }
+  end: Border = if last.is_space() or tokens.ends_with_opening(text) { :opening } else { :other }
+  Gap { of, initial, start: :other, end }
 }
 
 // What a piece begins with, as it was written. It's none if the piece has nothing but whitespace

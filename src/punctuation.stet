@@ -2,7 +2,7 @@
 // message that lost nothing comes out as it was written.
 
 import unicode
-import ./tokens { Gap, Kind, Line, Span, Token, fixed_in_line, fixed_in_span, fixed_in_token }
+import ./tokens { Kind, Line, Span, Token, fixed_in_line, fixed_in_span, fixed_in_token }
 
 pub fn mend(spans: [Span]) -> Text {
   // Every value and stand-in comes through whole, and in its order.
@@ -52,7 +52,9 @@ fn continues(line: Line, above: Line) -> Bool {
 
   for token in line.tokens {
     if token.kind is not :gap or token.edges.starts_item { return false }
-    if token.first_loss is some(loss) { return loss == Gap { of: :clause, initial: :lower_case } }
+    if token.first_loss is some(loss) {
+      return loss.of is :clause and loss.initial is some(:lower_case)
+    }
   }
 
   false

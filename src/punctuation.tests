@@ -1,8 +1,8 @@
 // The claim on stray marks says nothing about a passage if any of its lines had one as written.
 // These tests cover the other lines of such a passage.
 
-const lost_value = Span.gap(Gap { of: :value, initial: :other })
-const lost_clause = Span.gap(Gap { of: :clause, initial: :lower_case })
+const lost_value = Span.gap(tokens.Gap { of: :value, initial: :other })
+const lost_clause = Span.gap(tokens.Gap { of: :clause, initial: :lower_case })
 
 const wordings: List<Text> = [
   " a", ",", ";", ".", "?", " (", ")", " \"", "\"", " p.m.", " e.g.", " ",

@@ -3,13 +3,17 @@
 import unicode
 
 // A stretch of a rendered message. Only wording is split, since a value's punctuation is its own.
-pub type Span = wording(Text) | value(Text) | stand_in(Text) | gap(Gap) | edge(Edge)
+pub type Span = wording(Text) | value(Text) | stand_in(Text) | gap(Gap) | edge(Edge) | minus
 
 // Where one of a list's items starts or ends.
 pub type Edge = start | end
 
 // Where something was removed. It has no `initial` if that was only whitespace and opening marks.
-pub data Gap { of: Loss, initial: Initial? = none }
+// `start` and `end` are what was written at its two ends, and are none if it was empty.
+pub data Gap { of: Loss, initial: Initial? = none, start: Border? = none, end: Border? = none }
+
+// What a dash touches. An `opening` is anything that a minus can follow.
+pub type Border = opening | other
 
 // What some text begins with, past whitespace and opening marks. Only the wording's letters have a
 // case, so a value is always `other`.
@@ -23,6 +27,9 @@ pub type Loss = value | clause | item
 // quotes are opening or closing. A dot is an abbreviation's, in a sentence that goes on.
 pub type Kind = word | value | stand_in | gap | pause | stop | dot | opening | closing
 
+// What a token was written as, where its kind and its text don't tell.
+pub type Role = ordinary | minus
+
 // `space` is the whitespace that comes before the token. It `inherits_capital` if it stands where
 // an omission took one. `first_loss` is the first gap with an initial since the token before. That
 // may be this token itself, or a list's item, which leaves no token. A mark `has_moved` if the
@@ -31,6 +38,7 @@ pub data Token {
   space: Text,
   kind: Kind,
   text: Text,
+  role: Role = :ordinary,
   inherits_capital: Bool = false,
   first_loss: Gap? = none,
   has_moved: Bool = false,
@@ -65,6 +73,7 @@ pub fn split(spans: [Span]) -> List<Line> {
       }
       :value(text) => line.add_token(:value, text)
       :stand_in(text) => line.add_token(:stand_in, text)
+      :minus => line.add_token(:word, "–", :minus)
       :gap(gap) => {
         if gap.initial is some(:capital) { line.trailing_capital = true }
         if gap.initial is not none and line.trailing_loss is none { line.trailing_loss = gap }
@@ -131,12 +140,12 @@ fn end_line(edit line: Line) -> Line {
   replace(edit line, Line { line_break: if is_crlf { "\r\n" } else { "\n" } })
 }
 
-fn Line.add_token(edit self, kind: Kind, text: Str) {
+fn Line.add_token(edit self, kind: Kind, text: Str, role: Role = :ordinary) {
   space = replace(edit @trailing_space, "")
   inherits_capital = replace(edit @trailing_capital, false)
   first_loss = @trailing_loss.take()
   edges = replace(edit @trailing_edges, Edges {})
-  @tokens.push(Token { space, kind, text, inherits_capital, first_loss, edges })
+  @tokens.push(Token { space, kind, text, role, inherits_capital, first_loss, edges })
 }
 
 fn Line.add_char(edit self, c: Char) {
@@ -149,7 +158,7 @@ fn Line.add_char(edit self, c: Char) {
   kind = usual_kind(c)
   can_run_on = kind is :word | :pause or (kind is :stop and @trailing_loss is none)
   if can_run_on and @trailing_space.is_empty() {
-    if edit @tokens.last() is some(last) and last.kind == kind {
+    if edit @tokens.last() is some(last) and last.kind == kind and last.role is :ordinary {
       last.text.push_char(c)
       @trailing_loss = none
       @trailing_edges = Edges {}
@@ -186,6 +195,20 @@ pub fn is_filler(c: Char) -> Bool {
 
 // Whether a character can come before a sentence's first letter.
 pub fn can_lead_sentence(c: Char) -> Bool { c.is_space() or usual_kind(c) is :opening }
+
+// Whether a character is an opening bracket, or a quote that opens in some language.
+pub fn may_open(c: Char) -> Bool { usual_kind(c) is :opening or c is '»' | '›' }
+
+// Whether a text's last character would be read as an opening bracket or quote, if a word followed.
+pub fn ends_with_opening(text: Str) -> Bool {
+  if not (text.last_bytes(4).chars.last() is some(last) and may_open(last)) { return false }
+
+  var line = Line {}, depth = 0
+  for c in text.chars { line.add_char(c) }
+  line.add_token(:word, "–")
+  read_in_context(turn_guillemets(line.tokens, edit depth)) is [.., mark, _]
+    and mark.kind is :opening
+}
 
 // The stop that a text ends with, apart from whitespace and quotes.
 pub fn final_stop(text: Str, past_brackets: Bool) -> Char? {
@@ -370,6 +393,10 @@ fn kind_in_context(previous: read Token?, token: Token, rest: [Token], open_quot
         and token.text.bytes.all(byte => byte is '.' | ':' | '!' | '?') => :word
     :word if token.text is "-" | "--" and is_spaced and previous is not none and touching is none =>
       :pause
+    :word
+      if token.role is :minus
+        and previous?.kind is some(:closing)
+        and not (is_spaced or token.edges.starts_item) => :pause
     :opening if token.text == "<" and touching is none => :word
     :closing if token.text == ">" and (is_spaced or starts_arrow(previous)) => :word
     else => token.kind
