@@ -139,3 +139,17 @@ test "in a row of fields, a label goes with its value only if they share an item
   expect rendered(list(["Sender: {ann}", "recipient: {x}"], ", ")) == "Sender: Ann"
   expect rendered(list(["Sender: {ann}", "recipient: {bo}"], ", ")) == "Sender: Ann, recipient: Bo"
 }
+
+test "a lost item's whitespace still separates the text around it" {
+  (paid, left) = (shown.tag("250"), shown.tag("12"))
+  expect rendered("{list(["Paid {paid}", "fee {x}\n"])}{left} items left")
+    == "Paid 250\n12 items left"
+  expect rendered("{list(["a", "b on {x} "])}failed") == "a failed"
+  expect rendered("Errors:{list(["\n{x}", "b"])}") == "Errors:\nb"
+}
+
+test "between two items that are left, a separator stands alone unless it's empty" {
+  items: List<Message> = ["{shown.tag("250")}", "fee {x}\n", "{shown.tag("12")}"]
+  expect rendered(list(items)) == "250 and 12"
+  expect rendered(list(items, "", "")) == "250\n12"
+}
