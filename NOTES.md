@@ -20,6 +20,10 @@ None.
    reach me unreplaced.
 9. A noun never changes which values I'm shown, or which clauses and list items I lose.
 10. My text and my withheld list spell each stand-in alike.
+11. No withheld value reaches me in outside text just because an escape comes before it, or it was
+    tagged with spaces around it.
+12. A number that I'm shown keeps its minus, and a lost list item never joins text that its whitespace
+    kept apart.
 
 ## Other rules
 - An omitted value that isn't in any clause goes alone, and the punctuation around it is mended.
@@ -55,7 +59,10 @@ None.
 - A pause stays if the lines that continue it are lost and have no mark, so `"Tried a,\n{clause("then {x}")}"` leaves "Tried a,".
 - A lost clause that begins with a list can continue a line, going by its first item's letter. A lost list by itself counts as a value, and can't.
 - Brackets, quotes and the end of a list's item are mended across the break before a continuing line, so a pair that's emptied there goes.
-- A line break at the start of a lost clause or list, and whitespace at its end, still separate the text around it. Unusual whitespace there, such as a no-break space, becomes a space.
+- A line break at the start of a lost clause, list or item, and whitespace at its end, still separate the text around it. Unusual whitespace there, such as a no-break space, becomes a space.
+- That goes for each item of a list with none left too. But between two items that are left, a separator that isn't empty stands alone.
+- A lost item's whitespace is closed up as a lost clause's is, but a pause that ends the line before it stays, and so does a mark that starts the next item. `"Errors: {list(["{x}\n", "b"])}"` leaves `"Errors:\nb"`.
+- A lost item passes its sentence's capital on past its own line break.
 - If an omission takes a sentence's capital, or its opening words up to a comma, the next word is capitalized. That's never done to a value, a stand-in, a name such as "iPhone" or "config.yaml" (a hyphen doesn't make one), or a word whose brackets or quotes open after the gap. A name that's spelled like a word does get it, so "open()" can become "Open()".
 - A sentence's capital is its first letter as written, past any spaces, opening brackets and quotes. It can be in a list's first item, but a capital in a later item isn't passed on.
 - A straight quote with a space on both sides is never read as opening, so `" {x} "` leaves its quotes. Curly ones go.

@@ -211,9 +211,10 @@ A line continues the one before it if that one isn't blank, and it opens, past i
 a lost clause that began with a lower-case letter of the wording. A pause or a stop that would be left
 at its start moves to the end of the text above, and the next word gets a capital only if it would on
 one line. So `"It failed\n{clause("on {host}")}, and was dropped."` leaves
-`"It failed,\nand was dropped."`, as it does if the line break starts the clause.
+`"It failed,\nand was dropped."`, as it does if the line break starts the clause. A line also continues
+if it opens with the lost items at the end of a list, and they leave whitespace.
 
-That's the limit. A line that opens with a bullet, a value, a capital, a list's item or a bracket
+That's the limit. A line that opens with a bullet, a value, a capital, any other item or a bracket
 outside the clause is mended on its own, so `"Failed on a,\n{host}."` leaves "Failed on a,". A closing
 bracket or quote doesn't move up. To avoid all of these, wrap the text after you render it.
 
@@ -291,6 +292,7 @@ That proof has these limits:
 - Reading text as words and marks, which marks stay, and the spaces and lines around a gap. Generated
   prose, with nested clauses, lists, brackets and quotes, is compared with a model mark for mark.
   Wording with marks that don't pair up has to read as if a lost aside had never been written.
+- The whitespace that a list's lost items leave. Generated lists are compared with the same items as clauses.
 - Which words are abbreviations, and when one ends its sentence. Each is compared with a plain word,
   before generated losses and marks.
 - Which lines continue others, and where their marks and line breaks end up. Generated wrapped prose

@@ -298,6 +298,7 @@ fn Ledger.present_all(
     match take step {
       :wording(wording) => spans.push(:wording(wording))
       :verbatim(wording) => spans.push(:value(wording))
+      :spacing(space) => spans.push(:spacing(space))
       :kept(value) => spans.push(@present(value, sought, audience, message))
       :removed(value) => @record_removal(value, audience, message)
       :gap(gap) => spans.push(:gap(gap))

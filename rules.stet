@@ -113,7 +113,7 @@ spec fn Series.outline(self, count: Int, audience: Audience) -> [u8] {
 
 spec fn outline_of(step: Step) -> [u8] {
   match step {
-    :wording(text) | :verbatim(text) => without_spaces(text)
+    :wording(text) | :verbatim(text) | :spacing(text) => without_spaces(text)
     :kept(_) => [value_mark]
     :removed(_) | :gap(_) | :edge(_) => []
   }
@@ -136,7 +136,7 @@ spec fn value_of(step: Step) -> [Value] {
 
 spec fn is_invisible(step: Step) -> Bool {
   match step {
-    :wording(text) => text.bytes.all(byte => byte.is_space())
+    :wording(text) | :spacing(text) => text.bytes.all(byte => byte.is_space())
     :verbatim(_) | :kept(_) => false
     :removed(_) | :gap(_) | :edge(_) => true
   }

@@ -5,8 +5,16 @@ part of audiences
 
 // A message for one audience, flattened into reading order. Every value is kept or removed, and
 // a gap marks each place where text is missing. The mending doesn't touch wording that's
-// `verbatim`. Each item that stays in a list has an edge on either side.
-type Step = wording(Text) | verbatim(Text) | kept(Value) | removed(Value) | gap(Gap) | edge(Edge)
+// `verbatim`. Each item that stays in a list has an edge on either side, and `spacing` is the
+// whitespace that a lost one leaves.
+type Step =
+  | wording(Text)
+  | verbatim(Text)
+  | spacing(Text)
+  | kept(Value)
+  | removed(Value)
+  | gap(Gap)
+  | edge(Edge)
 
 fn select_all(pieces: [Piece], audience: Audience) -> List<Step> {
   claim keeps_nothing_omitted(result, audience)
@@ -70,7 +78,7 @@ fn select_items(series: Series, audience: Audience) -> List<Step> {
 
   all_left = series.items.map(item => remains(item, audience))
   var steps = List<Step>(), to_come = all_left.count(left => left.is_enough_for_item())
-  var is_first = true
+  var is_first = true, follows_separator = false
   for at, item in series.items {
     invariant steps.flat_map(value_of) == series.items[..at].flat_map(values_in)
     invariant steps.filter(is_value)
@@ -85,7 +93,7 @@ fn select_items(series: Series, audience: Audience) -> List<Step> {
       initial: Initial? = if is_first { initial_of(item) } else { :other }
       if initial is not none { is_first = false }
       steps.append(removal(item))
-      steps.push(:gap(gap_of(sketch(item), :item, initial)))
+      steps.append(gap_for_item(item, initial, follows_separator))
       continue
     }
 
@@ -94,9 +102,9 @@ fn select_items(series: Series, audience: Audience) -> List<Step> {
     to_come -= 1
     prove to_come == series.items[at + 1..].count(each => stays_in_list(left_of(each, audience)))
     prove steps.flat_map(outline_of) == series.outline(at, audience) + outline(item, audience)
-    if to_come > 0 {
-      steps.push(:wording(if to_come == 1 { series.last_separator } else { series.separator }))
-    }
+    separator = if to_come == 1 { series.last_separator[..] } else { series.separator[..] }
+    if to_come > 0 { steps.push(:wording(separator)) }
+    follows_separator = to_come > 0 and not separator.is_empty()
   }
 
   steps
@@ -135,7 +143,7 @@ fn is_more_than_signs(step: Step) -> Bool {
     :wording(text) | :verbatim(text) =>
       text.chars.any(c => not (signs.could_remove(c) or tokens.is_filler(c)))
     :kept(_) => true
-    :removed(_) | :gap(_) | :edge(_) => false
+    :spacing(_) | :removed(_) | :gap(_) | :edge(_) => false
   }
 }
 
@@ -265,12 +273,47 @@ fn gap_for(piece: Piece) -> List<Step> {
   claim result.filter(is_value).is_empty() and result.flat_map(outline_of).is_empty()
 
   text = sketch(piece)
-  before = text[..text.size - text.trim_start().size]
-  after = text[text.trim_end().size..]
   gap = gap_of(text, if piece is :clause(_) { :clause } else { :value }, initial_of(piece))
-
-  [:wording(if before.has('\n') { before } else { "" }), :gap(gap), :wording(after)]
+  var steps: List<Step> = [:wording(space_before(text)), :gap(gap)]
+  if piece is :series(series) { steps.append(gaps_between(series.items.map(sketch), gap)) }
+  steps.push(:wording(space_after(text)))
+  steps
 }
+
+// The whitespace between the items of a list that's lost. The list's gap is repeated after each, as
+// it has to touch the signs on both sides.
+fn gaps_between(sketches: [Text], whole: Gap) -> List<Step> {
+  claim result.all(is_invisible)
+  claim result.filter(is_value).is_empty() and result.flat_map(outline_of).is_empty()
+
+  var steps = List<Step>()
+  for at in 1..sketches.size {
+    space = space_after(sketches[at - 1]) + space_before(sketches[at])
+    if space.is_empty() { continue }
+    steps.extend([:spacing(space), :gap(Gap { of: :item }), :gap(Gap { ..whole, initial: :other })])
+  }
+
+  steps
+}
+
+// An item leaves the same whitespace as a clause, unless a separator already stands there.
+fn gap_for_item(item: Piece, initial: Initial?, follows_separator: Bool) -> List<Step> {
+  claim result.all(is_invisible)
+  claim result.filter(is_value).is_empty() and result.flat_map(outline_of).is_empty()
+
+  text = sketch(item)
+  (before, after) = (space_before(text), space_after(text))
+  gap = Step.gap(gap_of(text, :item, initial))
+  if follows_separator or (before.is_empty() and after.is_empty()) { return [gap] }
+  [:spacing(before), gap, :spacing(after)]
+}
+
+fn space_before(text: Str) -> Str {
+  space = text[..text.size - text.trim_start().size]
+  if space.has('\n') { space } else { "" }
+}
+
+fn space_after(text: Str) -> Str { text[text.trim_end().size..] }
 
 // `text` is the sketch of what's lost.
 fn gap_of(text: Str, of: Loss, initial: Initial?) -> Gap {

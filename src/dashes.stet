@@ -47,7 +47,7 @@ fn mark_wording(text: Str, first_border: Border, rest: [Span]) -> List<Span> {
 // It's none if nothing was written there.
 fn end_of(span: Span) -> Border? {
   match span {
-    :wording(text) => border_of(try text.last_bytes(4).chars.last())
+    :wording(text) | :spacing(text) => border_of(try text.last_bytes(4).chars.last())
     :value(_) | :stand_in(_) | :minus => :other
     :gap(gap) => gap.end
     :edge(:start) => :opening
@@ -65,7 +65,7 @@ fn beginning(spans: [Span]) -> Text {
   var text = ""
   for span in spans {
     match span {
-      :wording(more) => text.add(more.first_bytes(longest_beginning))
+      :wording(more) | :spacing(more) => text.add(more.first_bytes(longest_beginning))
       :value(_) | :stand_in(_) => return text + "0"
       :gap(gap) if gap.start is none => {}
       :edge(_) => {}

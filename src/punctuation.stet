@@ -43,12 +43,19 @@ pub fn mend(spans: [Span]) -> Text {
   tokens.join(lines)
 }
 
-// A line continues the one above if it opens with a lost clause that began in lower case.
+// A line continues the one above if it opens with a lost clause that began in lower case,
+// or with lost items that no other item follows there.
 fn continues(line: Line, above: Line) -> Bool {
   if above.tokens.is_empty() or (above.tokens is [only] and is_bullet(only)) { return false }
 
   // A list's item can start with its line break.
   if above.trailing_edges.starts_item { return false }
+
+  // The marks after a list belong with the last item that's left.
+  if line.tokens.first() is some(first) and tokens.is_lost_item(first) {
+    next = line.tokens.first_where(token => token.kind is not :gap or token.edges.starts_item)
+    return not (next?.edges.starts_item else false)
+  }
 
   for token in line.tokens {
     if token.kind is not :gap or token.edges.starts_item { return false }

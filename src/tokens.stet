@@ -3,7 +3,15 @@
 import unicode
 
 // A stretch of a rendered message. Only wording is split, since a value's punctuation is its own.
-pub type Span = wording(Text) | value(Text) | stand_in(Text) | gap(Gap) | edge(Edge) | minus
+// `spacing` is the whitespace that a list's lost item leaves, on either side of its gap.
+pub type Span =
+  | wording(Text)
+  | spacing(Text)
+  | value(Text)
+  | stand_in(Text)
+  | gap(Gap)
+  | edge(Edge)
+  | minus
 
 // Where one of a list's items starts or ends.
 pub type Edge = start | end
@@ -19,8 +27,9 @@ pub type Border = opening | other
 // case, so a value is always `other`.
 pub type Initial = capital | lower_case | other
 
-// A list with no item left counts as a value. An item's gap needs no mending, since a list puts its
-// separators only between the others, but the text on its two sides still doesn't touch.
+// A list with no item left counts as a value. An item's gap needs no mending unless it leaves
+// whitespace, since a list puts its separators only between the others. The text on its two sides
+// still doesn't touch.
 pub type Loss = value | clause | item
 
 // A pause is a comma, a colon, a semicolon or a dash, and a stop ends a sentence. Brackets and
@@ -28,11 +37,11 @@ pub type Loss = value | clause | item
 pub type Kind = word | value | stand_in | gap | pause | stop | dot | opening | closing
 
 // What a token was written as, where its kind and its text don't tell.
-pub type Role = ordinary | minus
+pub type Role = ordinary | minus | lost_item
 
 // `space` is the whitespace that comes before the token. It `inherits_capital` if it stands where
 // an omission took one. `first_loss` is the first gap with an initial since the token before. That
-// may be this token itself, or a list's item, which leaves no token. A mark `has_moved` if the
+// may be this token itself, or a list's item that left no token. A mark `has_moved` if the
 // mending took it up to an earlier line.
 pub data Token {
   space: Text,
@@ -65,11 +74,15 @@ pub fn split(spans: [Span]) -> List<Line> {
   var lines = List<Line>(), line = Line {}
   for at, span in spans {
     match span {
-      :wording(text) => for c in text.chars {
+      :wording(text) | :spacing(text) => for c in text.chars {
         invariant lines.flat_map(fixed_in_line) + fixed_in_line(line)
           == spans[..at].flat_map(fixed_in_span)
 
-        if c == '\n' { lines.push(end_line(edit line)) } else { line.add_char(c) }
+        if c == '\n' {
+          lines.push(end_line(edit line, keeps_capital: span is :spacing(_)))
+        } else {
+          line.add_char(c)
+        }
       }
       :value(text) => line.add_token(:value, text)
       :stand_in(text) => line.add_token(:stand_in, text)
@@ -77,7 +90,11 @@ pub fn split(spans: [Span]) -> List<Line> {
       :gap(gap) => {
         if gap.initial is some(:capital) { line.trailing_capital = true }
         if gap.initial is not none and line.trailing_loss is none { line.trailing_loss = gap }
-        if gap.of is not :item { line.add_token(:gap, "") }
+        if gap.of is not :item {
+          line.add_token(:gap, "")
+        } else if spans[..at].last_where(earlier => earlier is not :edge(_)) is some(:spacing(_)) {
+          line.add_token(:gap, "", :lost_item)
+        }
       }
       :edge(:start) => line.trailing_edges.starts_item = true
       :edge(:end) => line.trailing_edges = Edges { follows_item: true }
@@ -94,6 +111,7 @@ pub fn split(spans: [Span]) -> List<Line> {
   var closings = Map<Family, Int>()
   for edit each in reverse lines {
     each.tokens = find_abbreviations(settle_openings(each.tokens, edit closings))
+    if each.tokens.any(is_lost_item) { each.spare_marks() }
   }
 
   lines
@@ -133,12 +151,62 @@ fn starts_with_digit(text: Str) -> Bool {
   text.decode_char(0) is some((c, _)) and unicode.is_digit(c)
 }
 
-// Returns the line, and starts the next in its place.
-fn end_line(edit line: Line) -> Line {
+// Returns the line, and starts the next in its place. A lost item's line break `keeps_capital` for
+// the next item.
+fn end_line(edit line: Line, keeps_capital: Bool) -> Line {
   is_crlf = line.trailing_space.ends_with("\r")
   if is_crlf { _ = line.trailing_space.pop() }
-  replace(edit line, Line { line_break: if is_crlf { "\r\n" } else { "\n" } })
+  trailing_capital = keeps_capital and line.owes_capital()
+  replace(edit line, Line { line_break: if is_crlf { "\r\n" } else { "\n" }, trailing_capital })
 }
+
+// Whether the line ends in a sentence that has lost its capital, and has no word left so far.
+fn Line.owes_capital(self) -> Bool {
+  var has_lost_capital = @trailing_capital
+  for token in reverse @tokens {
+    if token.kind is not :gap { return has_lost_capital and token.kind is :stop }
+    if token.inherits_capital { has_lost_capital = true }
+  }
+
+  has_lost_capital
+}
+
+// A lost item has a token just so that its whitespace is closed up. This takes that away where it
+// would cost a mark: one that starts the next item, or a pause that's left at the end of the line.
+fn Line.spare_marks(edit self) {
+  claim fixed_in_line(self) == fixed_in_line(old self)
+
+  var kept = List<Token>()
+  for token in @tokens {
+    is_at_risk = token.edges.starts_item and token.kind is :pause | :stop
+    space = if is_at_risk { pop_lost_items(edit kept, token.space) } else { token.space }
+    kept.push(Token { ..token, space })
+  }
+
+  if kept.last_where(token => not is_lost_item(token))?.kind is some(:pause)
+      and kept.last()?.kind is some(:gap) {
+    _ = pop_lost_items(edit kept, "")
+    @trailing_space = ""
+  }
+
+  @tokens = kept
+}
+
+// Returns the first of the spaces around them.
+fn pop_lost_items(edit tokens: List<Token>, take space: Text) -> Text {
+  claim tokens.flat_map(fixed_in_token) == (old tokens).flat_map(fixed_in_token)
+
+  while tokens.last() is some(last) and is_lost_item(last) {
+    decreases tokens.size
+
+    if not last.space.is_empty() or tokens.size == 1 { space = last.space }
+    _ = tokens.pop()
+  }
+
+  space
+}
+
+pub fn is_lost_item(token: Token) -> Bool { token.kind is :gap and token.role is :lost_item }
 
 fn Line.add_token(edit self, kind: Kind, text: Str, role: Role = :ordinary) {
   space = replace(edit @trailing_space, "")
