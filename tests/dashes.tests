@@ -1,4 +1,5 @@
-// An en dash can be a minus, which stays with its number.
+// An en dash can be a minus, which stays with its number. It or a colon can also link two values,
+// and go with them.
 
 import audiences { Message, clause, list, untagged }
 import ./helpers { account, general, omitted, rendered, shown }
@@ -128,4 +129,26 @@ test "any other en dash before a number is a pause, as an em dash is" {
   for (before, after) in others {
     expect rendered("{before}–{after}") == rendered("{before}—{after}").replace("—", "–")
   }
+}
+
+const three = shown.tag("3")
+const nine = shown.tag("9")
+
+test "a range's dash goes if either value is omitted" {
+  expect rendered("Rows {three}, {x}–{nine} failed.") == "Rows 3, 9 failed."
+  expect rendered("Rows {three}–{x}, {nine} failed.") == "Rows 3, 9 failed."
+  expect rendered("Range {x}–{nine}") == "Range 9"
+  expect rendered("Rows {x}–{x} failed.") == "Rows failed."
+}
+
+test "a colon between two values goes if both are omitted" {
+  expect rendered("Host {x}:{x} is down.") == "Host is down."
+  expect rendered("Connect to {x}:{shown.tag("5432")} failed.") == "Connect to :5432 failed."
+  expect rendered("Host {three}:{x} is down.") == "Host 3: is down."
+}
+
+test "one stays where printed text would run together" {
+  expect rendered("{three}–{x}–{nine}") == "3–9"
+  expect rendered("a{x}:{x}b") == "a:b"
+  expect rendered("{three}–{x}(a) and (b){x}–{nine}") == "3–(a) and (b)–9"
 }
