@@ -152,3 +152,82 @@ test "one stays where printed text would run together" {
   expect rendered("a{x}:{x}b") == "a:b"
   expect rendered("{three}–{x}(a) and (b){x}–{nine}") == "3–(a) and (b)–9"
 }
+
+// The ways to lose the value before a link, and the one after it.
+fn lost_starts() -> List<Message> {
+  [
+    "{x}",
+    "#{x}",
+    clause("{x}"),
+    clause("row {x}"),
+    clause("{x} at {three}"),
+    list(["{x}"]),
+    list([]),
+  ]
+}
+
+fn lost_ends() -> List<Message> {
+  ["{x}", "{x}%", clause("{x}"), clause("{x} km"), clause("{nine} at {x}"), list(["{x}"]), list([])]
+}
+
+fn expect_links_to_go(before: Message, after: Message) {
+  printed: List<Message> = ["{nine}", "{account.tag("A")}", clause("{nine}"), list(["{nine}"])]
+  var links = List<(Message, Message, Message)>()
+  for lost in lost_starts() {
+    for other in printed + lost_ends() { links.push((lost, "–", other)) }
+    for other in lost_ends() { links.push((lost, ":", other)) }
+  }
+
+  for lost in lost_ends() {
+    for other in printed { links.push((other, "–", lost)) }
+  }
+
+  for (start, link, end) in links {
+    expect rendered("{before}{start}{link}{end}{after}") == rendered("{before}{start}{end}{after}")
+  }
+}
+
+// Each of these sets a range off from the text on that side.
+const lead_ins: List<Message> = [" ", "\n", ", ", "; ", ": ", " — ", " (", "\n- "]
+const lead_outs: List<Message> = [" ", "\n", ", ", "; ", ": ", " — ", ")", ". ", ","]
+
+test "a range that's set off reads as if its link had never been written" (
+  before: List<Pick>,
+  lead_in: u8,
+  lead_out: u8,
+  after: List<Pick>,
+) {
+  expect_links_to_go(
+    "{composed(before)}{lead_ins[Int(lead_in) % lead_ins.size]}",
+    "{lead_outs[Int(lead_out) % lead_outs.size]}b){composed(after)}",
+  )
+}
+
+test "that holds between any two marks" {
+  expect_links_to_go("Rows 1{each(lead_ins)}", "{each(lead_outs)}12)")
+}
+
+test "a link also goes with a value in a lost item" {
+  expect rendered("{list(["1, ", "{x}"], "")}–{nine}") == "1, 9"
+  expect rendered("{list(["1", "\n{x}"])}–{nine}") == "1\n9"
+  expect rendered("{three}–{list(["{x} ", "9"])}") == "3 9"
+  expect rendered("{three}–{list(["{x}", "\n9"])}") == "3\n9"
+  expect rendered("{three}–{list(["{x}", ", 9"])}") == "3, 9"
+  expect rendered("{list(["1", "{x}"])}–{list(["{x}", "9"])}") == "1–9"
+}
+
+test "a comma, a value's own whitespace, or that past emptied brackets, keeps the text apart" {
+  expect rendered("Rows {three},{x}–{nine}") == "Rows 3,9"
+  expect rendered("{shown.tag("Rows ")}{x}–{nine}") == "Rows 9"
+  expect rendered("{three}–{x}{shown.tag(" rows")}") == "3 rows"
+  expect rendered("{three}–{x}({x}) rows") == "3 rows"
+}
+
+test "a mark that doesn't touch two values is no link, and nor is a list's separator" {
+  expect rendered("a, {x}–b") == "a–b"
+  expect rendered("a, {x}– {nine}") == "a– 9"
+  expect rendered("a, {clause("{x}_")}–{nine}") == "a–9"
+  expect rendered("{three}–{clause(" {x}")} b") == "3– b"
+  expect rendered("{three}–{nine} {x} b") == "3–9 b"
+  expect rendered(list(["a {clause("{x}")}", "{x}", "b"], "–")) == "a–b"
+}
