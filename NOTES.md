@@ -1,7 +1,8 @@
 # Notes
 
 ## Open questions
-None.
+- **Does a range's dash go if its value is only lost with a clause,** and isn't itself omitted? It does,
+  and so does such a colon. Otherwise `"Rows {a}, {clause("{x} at {b}")}–{c}"` would invent a range.
 
 ## Rules that must always hold
 1. A value that's withheld from me puts none of its characters in my version. The version may depend
@@ -49,6 +50,8 @@ None.
 - Of two pauses that meet at a gap, a semicolon beats a colon, a colon a dash, and a dash a comma. A full stop beats all.
 - A stop inside brackets ends the sentence only if a space and a lost capital come after it, so `"(See b.) {x}."` leaves "(See b.)."
 - The number after a minus starts with a numeral of any script, such as "5" or "½", or with a point and then one.
+- A list's separator, a mark between two lists that both have items left, and one at an item's edge aren't directly between two values.
+- Whitespace, even a shown value's own, or a pause is enough to keep text apart where a range's dash goes, so `"{a},{x}–{b}"` leaves "3,9". A symbol isn't, so `"rows={x}–{b}"` leaves "rows=–9".
 - A dot or a hyphen doesn't go with the omitted value that it touches, so `"{x}-{y}"` leaves "-".
 - `¿`, `¡` and the commas and stops of Arabic and Hindi are read as words, and stay. So are `1)` and `##` at the start of a line.
 - An `'s` runs on into a longer word if a letter, a digit, an accent or `_` is printed right after it.

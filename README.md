@@ -104,6 +104,15 @@ currency symbol. A minus stays, as "-" does, so `"{name}: –{sum} EUR"` leaves 
 That's the limit. Any other en dash is punctuation, and can go with an omission, as it does in
 `"{name}:–{sum}"`, `"{name}: – {sum}"` and `"{name}: –US${sum}"`. To be sure of a sign, tag it with its number.
 
+### Ranges
+An en dash that's written directly between two values, with no space, goes if either is omitted, and
+such a colon goes if both are. So `"Rows {a}, {b}–{c} failed."` can leave "Rows 3, 9 failed.", and
+`"Host {host}:{port} is down."` can leave "Host is down." One is kept where printed text would otherwise
+run together, so `"{a}–{b}–{c}"` can leave "3–9".
+
+That's the limit. A dash with wording or a sign beside it, as in `"{low}–9"` or `"${low}–${high}"`, is
+mended like any other, and can be left between two figures. Put such a range in a clause.
+
 ### Nouns for stand-ins
 A stand-in has its category's name, unless the audience's policy gives it a noun.
 
@@ -302,6 +311,8 @@ That proof has these limits:
 - That the wording around a noun is mended as it is around a category's name with the same text.
 - That the withheld list has the messages in order, and that a digit never runs into a stand-in.
 - Which en dashes are minus signs, and that they stay. Each is compared with a "-" among generated losses.
+- Which dashes and colons go with the values beside them. A broken range is compared with the same values
+  written without the mark.
 - Which signs and possessives go with an omitted value, which is also compared with a model.
 - Passing capitals on, turning string literals into messages, printing an entry, and `text()`.
 - The time that large and deeply nested documents take is printed by test/large.stet, but has no limit.

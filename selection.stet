@@ -317,9 +317,25 @@ fn space_after(text: Str) -> Str { text[text.trim_end().size..] }
 
 // `text` is the sketch of what's lost.
 fn gap_of(text: Str, of: Loss, initial: Initial?) -> Gap {
-  last = text.bytes.last() else return Gap { of, initial }
-  end: Border = if last.is_space() or tokens.ends_with_opening(text) { :opening } else { :other }
-  Gap { of, initial, start: :other, end }
+  if text.is_empty() { return Gap { of, initial } }
+
+  end: Border = if tokens.ends_with_opening(text) {
+    :opening
+  } else {
+    border_of(text[text.size - 1], of)
+  }
+
+  Gap { of, initial, start: border_of(text[0], of), end }
+}
+
+fn border_of(byte: u8, of: Loss) -> Border {
+  if byte.is_space() {
+    :opening
+  } else if byte == '_' or of is :value {
+    :lost_value
+  } else {
+    :other
+  }
 }
 
 // What a piece begins with, as it was written. It's none if the piece has nothing but whitespace
@@ -345,10 +361,10 @@ fn first_initial(pieces: [Piece]) -> Initial? {
   none
 }
 
-// A piece's wording with a mark for each value, which is enough to tell what's at its edges.
+// A piece's wording with a "_" for each value, which is enough to tell what's at its edges.
 fn sketch(piece: Piece) -> Text {
   match piece {
-    :wording(text) => Text.from_chars(text.char_list().map(plain_space))
+    :wording(text) => Text.from_chars(text.char_list().map(sketched))
     :clause(inner) => sketch_all(inner.pieces)
     :series(series) if not series.items.is_empty() => sketch_all(series.items)
     :value(_) | :series(_) => "_"
@@ -362,7 +378,9 @@ fn sketch_all(pieces: [Piece]) -> Text {
   text
 }
 
-// Turns unusual whitespace, such as a no-break space, into the kind that `trim` knows.
-fn plain_space(c: Char) -> Char {
+// Turns unusual whitespace, such as a no-break space, into the kind that `trim` knows, and the
+// wording's own "_" into another symbol.
+fn sketched(c: Char) -> Char {
+  if c == '_' { return '~' }
   if c.is_space() and c is not '\t' | '\r' | '\n' { ' ' } else { c }
 }

@@ -1,20 +1,24 @@
-// Picks out the en dashes that are minus signs. That goes by the message as it was written, so this
-// runs before any sign is removed.
+// Picks out the en dashes that are minus signs, and the dashes and colons that link lost values.
+// Both go by the message as it was written, so this runs before any sign is removed.
 
 import unicode
-import ./tokens { Border, Span, fixed_in_span }
+import ./tokens { Border, Gap, Span, fixed_in_span }
 
 pub fn mark(take spans: List<Span>) -> List<Span> {
   claim result.flat_map(fixed_in_span) == spans.flat_map(fixed_in_span)
 
-  if not spans.any(span => span is :wording(text) and text.contains("–")) { return spans }
+  if not spans.any(span => span is :wording(text) and (text == ":" or text.contains("–"))) {
+    return spans
+  }
 
   var marked = List<Span>(), before = Border.opening
   for at, span in spans {
-    if span is :wording(text) {
-      marked.append(mark_wording(text, before, spans[at + 1..]))
-    } else {
-      marked.push(span)
+    rest = spans[at + 1..]
+    match span {
+      :wording(text) if is_broken_link(before, text, rest) and not is_separator(spans, at) =>
+        marked.push(:link(text))
+      :wording(text) if text.contains("–") => marked.append(mark_minuses(before, text, rest))
+      else => marked.push(span)
     }
 
     before = end_of(span) else before
@@ -23,10 +27,25 @@ pub fn mark(take spans: List<Span>) -> List<Span> {
   marked
 }
 
-fn mark_wording(text: Str, first_border: Border, rest: [Span]) -> List<Span> {
-  claim result.flat_map(fixed_in_span).is_empty()
+fn is_broken_link(before: Border, text: Str, rest: [Span]) -> Bool {
+  if text is not "–" | ":" { return false }
 
-  if not text.contains("–") { return [:wording(text)] }
+  next = rest.first_where(span => start_of(span) is not none) else return false
+  match (before, start_of(next)) {
+    (:lost_value, some(:lost_value)) => true
+    (:lost_value, some(:value)) | (:value, some(:lost_value)) => text == "–"
+    else => false
+  }
+}
+
+// A list's separator stands between two items that are left, whatever is lost beside it.
+fn is_separator(spans: [Span], at: Size) -> Bool {
+  spans.get(at - 1) is some(:edge(:end))
+    and spans.get(at + 1) is some(:edge(:start) | :gap(Gap { of: :item, .. }))
+}
+
+fn mark_minuses(first_border: Border, text: Str, rest: [Span]) -> List<Span> {
+  claim result.flat_map(fixed_in_span).is_empty()
 
   extended = text + beginning(rest)
   var parts = List<Span>(), before = first_border, done = 0
@@ -44,11 +63,21 @@ fn mark_wording(text: Str, first_border: Border, rest: [Span]) -> List<Span> {
   parts
 }
 
-// It's none if nothing was written there.
+// These two return none if nothing was written there.
+fn start_of(span: Span) -> Border? {
+  match span {
+    :wording("") | :spacing("") | :edge(:start) => none
+    :wording(_) | :spacing(_) | :edge(:end) | :minus | :link(_) => :other
+    :value(_) | :stand_in(_) => :value
+    :gap(gap) => gap.start
+  }
+}
+
 fn end_of(span: Span) -> Border? {
   match span {
     :wording(text) | :spacing(text) => border_of(try text.last_bytes(4).chars.last())
-    :value(_) | :stand_in(_) | :minus => :other
+    :minus | :link(_) => :other
+    :value(_) | :stand_in(_) => :value
     :gap(gap) => gap.end
     :edge(:start) => :opening
     :edge(:end) => none
@@ -69,7 +98,7 @@ fn beginning(spans: [Span]) -> Text {
       :value(_) | :stand_in(_) => return text + "0"
       :gap(gap) if gap.start is none => {}
       :edge(_) => {}
-      :gap(_) | :minus => break
+      :gap(_) | :minus | :link(_) => break
     }
 
     if text.size >= longest_beginning { break }

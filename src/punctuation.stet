@@ -2,7 +2,7 @@
 // message that lost nothing comes out as it was written.
 
 import unicode
-import ./tokens { Kind, Line, Span, Token, fixed_in_line, fixed_in_span, fixed_in_token }
+import ./tokens { Kind, Line, Span, Token, fixed_in_line, fixed_in_span, fixed_in_token, is_link }
 
 pub fn mend(spans: [Span]) -> Text {
   // Every value and stand-in comes through whole, and in its order.
@@ -133,7 +133,9 @@ fn mend_passage(lines: [Line]) -> Line? {
   Line { line_break, tokens: mender.kept, trailing_space }
 }
 
-fn may_need_mending(token: Token) -> Bool { token.kind is :gap | :dot or token.inherits_capital }
+fn may_need_mending(token: Token) -> Bool {
+  token.kind is :gap | :dot or token.inherits_capital or is_link(token)
+}
 
 fn ends_with_pause(line: [Token]) -> Bool { line.last()?.kind is some(:pause) }
 
@@ -260,7 +262,7 @@ fn Mender.add(edit self, token: Token) {
 
   // A lost item needs no other mending, but can bring a full stop up to an abbreviation.
   if token.first_loss is not none and @would_double_dot(token) { return @add_stop(token) }
-  if @seam is none and token.kind is not :gap { return @keep(token) }
+  if @seam is none and token.kind is not :gap and not is_link(token) { return @keep(token) }
 
   match token.kind {
     :gap => @drop(token)
@@ -292,6 +294,7 @@ fn Mender.add_pause(edit self, pause: Token) {
   follows_stop = last_unquoted(@kept)?.kind is some(:stop) and not pause.edges.follows_item
   last = @kept.last() else return @drop(pause)
   if last.kind is :opening or follows_stop { return @drop(pause) }
+  if is_link(pause) and are_apart(last, @space_before(pause), pause) { return @drop(pause) }
   if last.kind is :pause and strength(last) >= strength(pause) { return @drop(pause) }
 
   // The stronger pause takes the weaker one's place, which may be right after an item.
@@ -302,6 +305,8 @@ fn Mender.add_pause(edit self, pause: Token) {
 
 fn strength(pause: Token) -> Int {
   match pause.text {
+    "–" if is_link(pause) => -2
+    ":" if is_link(pause) => -1
     ";" | "；" => 3
     ":" | "：" => 2
     "," | "，" | "、" => 0
@@ -357,8 +362,19 @@ fn is_pair(first: Token, closing: Token) -> Bool {
 }
 
 fn Mender.add_word(edit self, word: Token) {
+  if @kept.last() is some(last) and is_link(last) and are_apart(last, @space_before(word), word) {
+    @drop_pauses()
+  }
+
   space = if @last_kind() is none | some(:opening) { "" } else { @space_before(word) }
   @keep(Token { ..word, space })
+}
+
+// A link stays only if there's no whitespace on either side of it, not even a value's own.
+fn are_apart(first: Token, space: Str, second: Token) -> Bool {
+  not space.is_empty()
+    or (first.text.last_bytes(4).chars.last() is some(end) and end.is_space())
+    or (second.text.chars.first() is some(start) and start.is_space())
 }
 
 // Leaves alone what may be a name whose spelling matters, such as "iPhone" or "config.yaml".

@@ -3,7 +3,9 @@
 import unicode
 
 // A stretch of a rendered message. Only wording is split, since a value's punctuation is its own.
-// `spacing` is the whitespace that a list's lost item leaves, on either side of its gap.
+// `spacing` is the whitespace that a list's lost item leaves, on either side of its gap. A `link`
+// is a dash or a colon that goes with the values beside it, unless it's all that keeps some text
+// apart.
 pub type Span =
   | wording(Text)
   | spacing(Text)
@@ -12,6 +14,7 @@ pub type Span =
   | gap(Gap)
   | edge(Edge)
   | minus
+  | link(Text)
 
 // Where one of a list's items starts or ends.
 pub type Edge = start | end
@@ -21,7 +24,7 @@ pub type Edge = start | end
 pub data Gap { of: Loss, initial: Initial? = none, start: Border? = none, end: Border? = none }
 
 // What a dash touches. An `opening` is anything that a minus can follow.
-pub type Border = opening | other
+pub type Border = opening | value | lost_value | other
 
 // What some text begins with, past whitespace and opening marks. Only the wording's letters have a
 // case, so a value is always `other`.
@@ -37,7 +40,7 @@ pub type Loss = value | clause | item
 pub type Kind = word | value | stand_in | gap | pause | stop | dot | opening | closing
 
 // What a token was written as, where its kind and its text don't tell.
-pub type Role = ordinary | minus | lost_item
+pub type Role = ordinary | minus | link | lost_item
 
 // `space` is the whitespace that comes before the token. It `inherits_capital` if it stands where
 // an omission took one. `first_loss` is the first gap with an initial since the token before. That
@@ -87,12 +90,14 @@ pub fn split(spans: [Span]) -> List<Line> {
       :value(text) => line.add_token(:value, text)
       :stand_in(text) => line.add_token(:stand_in, text)
       :minus => line.add_token(:word, "–", :minus)
+      :link(mark) => line.add_token(:pause, mark, :link)
       :gap(gap) => {
         if gap.initial is some(:capital) { line.trailing_capital = true }
         if gap.initial is not none and line.trailing_loss is none { line.trailing_loss = gap }
         if gap.of is not :item {
           line.add_token(:gap, "")
-        } else if spans[..at].last_where(earlier => earlier is not :edge(_)) is some(:spacing(_)) {
+        } else if spans[..at].last_where(earlier => earlier is not :edge(_))
+            is some(:spacing(_) | :link(_)) {
           line.add_token(:gap, "", :lost_item)
         }
       }
@@ -171,20 +176,23 @@ fn Line.owes_capital(self) -> Bool {
   has_lost_capital
 }
 
-// A lost item has a token just so that its whitespace is closed up. This takes that away where it
+// A lost item has a token just to close up its whitespace or a link. This takes that away where it
 // would cost a mark: one that starts the next item, or a pause that's left at the end of the line.
 fn Line.spare_marks(edit self) {
   claim fixed_in_line(self) == fixed_in_line(old self)
 
   var kept = List<Token>()
   for token in @tokens {
-    is_at_risk = token.edges.starts_item and token.kind is :pause | :stop
+    is_at_risk = token.edges.starts_item
+      and token.kind is :pause | :stop
+      and before_lost_items(kept)?.role is not some(:link)
     space = if is_at_risk { pop_lost_items(edit kept, token.space) } else { token.space }
     kept.push(Token { ..token, space })
   }
 
-  if kept.last_where(token => not is_lost_item(token))?.kind is some(:pause)
-      and kept.last()?.kind is some(:gap) {
+  follows_pause =
+    before_lost_items(kept) is some(mark) and mark.kind is :pause and not is_link(mark)
+  if follows_pause and kept.last()?.kind is some(:gap) {
     _ = pop_lost_items(edit kept, "")
     @trailing_space = ""
   }
@@ -205,6 +213,12 @@ fn pop_lost_items(edit tokens: List<Token>, take space: Text) -> Text {
 
   space
 }
+
+fn before_lost_items(tokens: [Token]) -> read Token? {
+  tokens.last_where(token => not is_lost_item(token))
+}
+
+pub fn is_link(token: Token) -> Bool { token.kind is :pause and token.role is :link }
 
 pub fn is_lost_item(token: Token) -> Bool { token.kind is :gap and token.role is :lost_item }
 

@@ -230,4 +230,5 @@ test "a mark that doesn't touch two values is no link, and nor is a list's separ
   expect rendered("{three}–{clause(" {x}")} b") == "3– b"
   expect rendered("{three}–{nine} {x} b") == "3–9 b"
   expect rendered(list(["a {clause("{x}")}", "{x}", "b"], "–")) == "a–b"
+  expect rendered("{list([list(["{three}–", "{x}"])])}{nine}") == "3–9"
 }
