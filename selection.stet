@@ -93,7 +93,7 @@ fn select_items(series: Series, audience: Audience) -> List<Step> {
       initial: Initial? = if is_first { initial_of(item) } else { :other }
       if initial is not none { is_first = false }
       steps.append(removal(item))
-      steps.append(gap_for_item(item, initial, follows_separator))
+      steps.append(gap_for_item(sketch(item), initial, follows_separator))
       continue
     }
 
@@ -297,11 +297,11 @@ fn gaps_between(sketches: [Text], whole: Gap) -> List<Step> {
 }
 
 // An item leaves the same whitespace as a clause, unless a separator already stands there.
-fn gap_for_item(item: Piece, initial: Initial?, follows_separator: Bool) -> List<Step> {
-  claim result.all(is_invisible)
+// `text` is its sketch.
+fn gap_for_item(text: Str, initial: Initial?, follows_separator: Bool) -> List<Step> {
+  claim result.all(is_invisible) and result.flat_map(value_of).is_empty()
   claim result.filter(is_value).is_empty() and result.flat_map(outline_of).is_empty()
 
-  text = sketch(item)
   (before, after) = (space_before(text), space_after(text))
   gap = Step.gap(gap_of(text, :item, initial))
   if follows_separator or (before.is_empty() and after.is_empty()) { return [gap] }

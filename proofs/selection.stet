@@ -112,6 +112,13 @@ proof fn same_gap(a: Piece, b: Piece) {
 
   same_sketch(a, b)
   same_initial(a, b)
+  if a is :series(x) and b is :series(y) {
+    prove every i in 0..x.items.size { sketch(x.items[i]) == sketch(y.items[i]) } by {
+      same_sketch(x.items[i], y.items[i])
+    }
+
+    prove x.items.map(sketch) == y.items.map(sketch)
+  }
 }
 
 proof fn same_between_edges(a: List<Step>, b: List<Step>) {
@@ -238,6 +245,11 @@ proof fn same_items(a: Series, b: Series, audience: Audience) {
   }
 
   prove every n in 0..=a.items.size {
+    select_items.given(a, audience).after(n).follows_separator
+      == select_items.given(b, audience).after(n).follows_separator
+  }
+
+  prove every n in 0..=a.items.size {
     same_steps(
       select_items.given(a, audience).after(n).steps,
       select_items.given(b, audience).after(n).steps,
@@ -280,17 +292,21 @@ proof fn same_items(a: Series, b: Series, audience: Audience) {
         same_initial(x, y)
         same_removal(x, y)
         same_joined(before_a, before_b, all_removed(x), all_removed(y))
-        spec gap = Step.gap(Gap {
-          of: :item,
-          initial: if select_items.given(a, audience).after(n - 1).is_first {
-            initial_of(x)
-          } else {
-            :other
-          },
-        })
+        same_sketch(x, y)
+        spec initial: Initial? = if select_items.given(a, audience).after(n - 1).is_first {
+          initial_of(x)
+        } else {
+          :other
+        }
 
-        prove select_items.given(a, audience).after(n).steps == before_a + all_removed(x) + [gap]
-        prove select_items.given(b, audience).after(n).steps == before_b + all_removed(y) + [gap]
+        spec gap = gap_for_item(
+          sketch(x),
+          initial,
+          select_items.given(a, audience).after(n - 1).follows_separator,
+        )
+        same_joined(before_a + all_removed(x), before_b + all_removed(y), gap, gap)
+        prove select_items.given(a, audience).after(n).steps == before_a + all_removed(x) + gap
+        prove select_items.given(b, audience).after(n).steps == before_b + all_removed(y) + gap
       }
     }
   }

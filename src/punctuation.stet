@@ -362,6 +362,8 @@ fn is_pair(first: Token, closing: Token) -> Bool {
 }
 
 fn Mender.add_word(edit self, word: Token) {
+  claim @fixed() == (old self).fixed() + fixed_in_token(word)
+
   if @kept.last() is some(last) and is_link(last) and are_apart(last, @space_before(word), word) {
     @drop_pauses()
   }
