@@ -57,6 +57,14 @@ fn main() {
   for _ in 0..size { abbreviations.add(" p.m. {hidden},") }
   check("nothing but abbreviations", [abbreviations], "Start{" p.m.,".repeat(size)}")
 
+  var ranges = untagged("Start")
+  for _ in 0..size { ranges.add(", {hidden}–{hidden}:{hidden} –5") }
+  check("broken ranges and minus signs", [ranges], "Start{", –5".repeat(size)}")
+
+  rows: List<Message> =
+    List.filled_by(size, n => if n < size / 2 { "{hidden} " } else { "{hidden}\n" })
+  check("lost items with whitespace", ["1{list(rows + ["2"])}{list(rows)}3"], "1\n2\n3")
+
   var wrapped = untagged("Start")
   for _ in 0..size {
     wrapped.add("\n{clause("on {hidden}")}\n{clause("at {hidden}")}, a")
