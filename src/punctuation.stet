@@ -316,6 +316,8 @@ fn strength(pause: Token) -> Int {
 
 // A stop stays only if it has a sentence to end.
 fn Mender.add_stop(edit self, stop: Token) {
+  claim if stop.kind is :stop { @fixed() == (old self).fixed() }
+
   if @is_at_item_start() { return @drop(stop) }
   @drop_pauses()
   if @last_kind() is none | some(:opening) or @has_ended_sentence() or @is_redundant(stop) {
@@ -348,6 +350,8 @@ fn Mender.is_redundant(self, stop: Token) -> Bool {
 
 // Brackets or quotes with nothing left in them go too, which widens the gap.
 fn Mender.add_closing(edit self, closing: Token) {
+  claim if closing.kind is :closing { @fixed() == (old self).fixed() }
+
   @drop_pauses()
   if not (@kept.last() is some(last) and is_pair(last, closing)) { return @keep(closing) }
   opening = @kept.remove(@kept.size - 1)

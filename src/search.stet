@@ -77,7 +77,7 @@ pub fn Searcher.find_all(self, text: [u8]) -> List<Find> {
 
   var finds = List<Find>(), at_boundary = root, after_escape = root
   for at in 0..text.size {
-    // No longer prefix is a tail of what's been read, so no needle is missed.
+    // Under each rule, no longer prefix is a tail of what's been read, so no needle is missed.
     invariant @prefixes.is_longest(at_boundary, text, at, at, :boundary)
     invariant @prefixes.is_longest(after_escape, text, at, at, :escape)
 
@@ -99,7 +99,6 @@ fn Searcher.follow(self, before: Size, text: [u8], at: Size, rule: Rule) -> Size
   claim widened(@longest(result, rule))
     == longest_needle(text, at + 1, @needles(), @needles().size, rule)
 
-  proof prefixes.no_longer_tail(@prefixes, text, at, @prefixes.text(before).size, at, rule)
   prefix = @prefixes.advance(before, text, at, rule)
   proof longest_of_text(self, prefix, text, at + 1, rule)
   prefix

@@ -69,11 +69,7 @@ pub fn Value.as_outside_text(take self, naming: [Value] = []) -> Value {
 fn add_new(edit names: Set<Value>, more: [Value]) {
   claim names.keys() == with_new((old names).keys(), more)
 
-  for at, value in more {
-    invariant names.keys() == with_new((old names).keys(), more[..at])
-
-    names.add(value)
-  }
+  for value in more { names.add(value) }
 }
 
 // Returns an equal value that isn't outside text, and so names no others.
