@@ -292,6 +292,8 @@ That proof has these limits:
 - It allows a list's separator after a stop, and any mark but a full stop after an abbreviation whose
   sentence goes on.
 - It leaves out a line that's written with a stray mark, and `"hi,"` and `e.g.,` count as having one.
+- It doesn't count a list's lost item as a word where that would cost a mark. So a pause can be left
+  before such an item's line break, and the next item can keep a mark that it starts with.
 - A line and those that [continue it](#wrapped-lines) count as one, which may end with a pause if any
   of them did. None of their line breaks ends up before a pause or a stop.
 
