@@ -367,6 +367,9 @@ fn is_pair(first: Token, closing: Token) -> Bool {
 
 fn Mender.add_word(edit self, word: Token) {
   claim @fixed() == (old self).fixed() + fixed_in_token(word)
+  claim if word.kind is :word | :value | :stand_in | :opening and is_clean_so_far(old @kept) {
+    is_clean_so_far(@kept)
+  }
 
   if @kept.last() is some(last) and is_link(last) and are_apart(last, @space_before(word), word) {
     @drop_pauses()
