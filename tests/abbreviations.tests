@@ -1,9 +1,7 @@
 // An abbreviation before a gap ends its sentence only if what was lost began with a capital.
 
 import audiences { Message, clause, list, untagged }
-import ./helpers { omitted, rendered, shown }
-
-const x = omitted.tag("secret")
+import ./helpers { omitted, rendered, shown, x }
 
 test "a sentence goes on after an abbreviation" {
   on = clause(" on {x}")

@@ -2,9 +2,7 @@
 // model, so it can try wording that isn't tidy prose.
 
 import audiences { Message, clause, untagged }
-import ./helpers { omitted, rendered }
-
-const x = omitted.tag("secret")
+import ./helpers { rendered, x }
 
 const tidy: List<Text> = [
   "word", "(word)", "\"word\"", "'word'", "“word”", "<word>", "[0, 1)", "a->b", "a=>b", "«a\nb»",

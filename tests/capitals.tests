@@ -1,8 +1,6 @@
 import audiences { Message, clause, list, untagged }
 import unicode
-import ./helpers { account, omitted, rendered, shown }
-
-const x = omitted.tag("secret")
+import ./helpers { account, rendered, shown, x }
 
 test "a list's lost first item passes its capital on" {
   expect rendered("Sorry. {list(["Call {x}", "retry", "wait"])}.") == "Sorry. Retry and wait."

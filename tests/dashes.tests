@@ -2,9 +2,7 @@
 // and go with them.
 
 import audiences { Message, clause, list, untagged }
-import ./helpers { account, general, omitted, rendered, shown }
-
-const x = omitted.tag("secret")
+import ./helpers { account, general, rendered, shown, x }
 
 test "an amount keeps a minus that's written as an en dash" {
   (sum, five) = (shown.tag("250.00"), shown.tag("5"))

@@ -1,7 +1,5 @@
 import audiences { Fate, Message, Value, clause, list, render, untagged }
-import ./helpers { account, omitted, reader, rendered, shown }
-
-const x = omitted.tag("secret")
+import ./helpers { account, reader, rendered, shown, x }
 
 test "a list joins the items that are left" {
   expect rendered(list(["a", "b", "c"])) == "a, b and c"

@@ -2,9 +2,7 @@
 
 import audiences { clause, untagged }
 import unicode
-import ./helpers { omitted, rendered, shown }
-
-const x = omitted.tag("secret")
+import ./helpers { rendered, shown, x }
 
 // From the weakest to the strongest.
 const pauses: List<List<Text>> = [

@@ -1,14 +1,12 @@
 // An audience can have its own nouns for stand-ins.
 
-import audiences { Audience, Category, Message, StandIn, Treatment, Value, clause, render }
+import audiences { Audience, Category, Message, StandIn, Treatment, clause, render }
 import sim
 import tasks
+import ./helpers { account, entries, error, outside, person, texts }
 
-const error = Category("error")
 const fraud_case = Category("fraud_case")
 const analyst = Category("analyst")
-const account = Category("account")
-const person = Category("person")
 
 const fc_77 = fraud_case.tag("FC-77")
 const fc_12 = fraud_case.tag("FC-12")
@@ -26,24 +24,14 @@ fn customer(exceptions: [(Category, Treatment)] = []) -> Audience {
   Audience("customer", usual + exceptions)
 }
 
-fn outside(text: Str, naming: [Value] = []) -> Value { error.tag(text).as_outside_text(naming) }
-
-fn texts(document: [Message], exceptions: [(Category, Treatment)] = []) -> List<Text> {
-  render(document, customer(exceptions)).messages
-}
-
-fn entries(document: [Message], exceptions: [(Category, Treatment)] = []) -> List<Text> {
-  render(document, customer(exceptions)).withheld.map(entry => "{entry.message} {entry}")
-}
-
 fn linked_cases() -> List<Message> {
   ["{analyst.tag("Bo")} linked {fc_77} to {fc_12}.", "{fc_77} blocks {account.tag("DE89")}."]
 }
 
 test "a stand-in has the policy's noun, or else its category's name" {
-  expect texts(linked_cases())
+  expect texts(linked_cases(), customer())
     == ["colleague 1 linked reference 1 to reference 2.", "reference 1 blocks account 1."]
-  expect entries(linked_cases())[3..]
+  expect entries(linked_cases(), customer())[3..]
     == ["1 fraud_case: masked as reference 1", "1 account: masked as account 1"]
 
   withheld = render(linked_cases(), customer()).withheld
@@ -67,9 +55,9 @@ test "a noun belongs to its audience alone" {
 
 test "a replacement in outside text has the noun, and so does outside text that's masked" {
   document: List<Message> = ["{outside("FC-12 reopens FC-77", [fc_12])}", "See {fc_77}."]
-  expect texts(document) == ["[reference 1] reopens [reference 2]", "See reference 2."]
-  expect entries(document)[0] == "0 fraud_case: masked as reference 1, found in error"
-  expect texts(document, [(error, :mask_as("reply"))]) == ["reply 1", "See reference 1."]
+  expect texts(document, customer()) == ["[reference 1] reopens [reference 2]", "See reference 2."]
+  expect entries(document, customer())[0] == "0 fraud_case: masked as reference 1, found in error"
+  expect texts(document, customer([(error, :mask_as("reply"))])) == ["reply 1", "See reference 1."]
 }
 
 test "a noun gets no capital and isn't mended, and no digit runs into its number" {
@@ -77,7 +65,7 @@ test "a noun gets no capital and isn't mended, and no digit runs into its number
     "{ann}, {fc_77} was closed{clause(" by {person.tag("Cy")}")}.",
     "{fc_77}5",
   ]
-  expect texts(document, [(fraud_case, :mask_as("ref. no."))])
+  expect texts(document, customer([(fraud_case, :mask_as("ref. no."))]))
     == ["ref. no. 1 was closed.", "ref. no. 1 5"]
 }
 
@@ -87,15 +75,15 @@ test "a noun isn't searched, and a lost clause takes none of its numbers" {
     "{outside("FC-77 reference", [fc_77, person.tag("reference")])}",
   ]
 
-  expect texts(document) == ["", "[reference 1] [omitted]"]
-  expect entries(document)[1] == "0 fraud_case: removed with its clause"
+  expect texts(document, customer()) == ["", "[reference 1] [omitted]"]
+  expect entries(document, customer())[1] == "0 fraud_case: removed with its clause"
 }
 
 test "a later entry wins whole, with its noun or its lack of one" {
   document: List<Message> = ["See {fc_77}."]
-  expect texts(document, [(fraud_case, :mask_as("file"))]) == ["See file 1."]
-  expect texts(document, [(fraud_case, :mask)]) == ["See fraud_case 1."]
-  expect texts(document, [(fraud_case, :show)]) == ["See FC-77."]
+  expect texts(document, customer([(fraud_case, :mask_as("file"))])) == ["See file 1."]
+  expect texts(document, customer([(fraud_case, :mask)])) == ["See fraud_case 1."]
+  expect texts(document, customer([(fraud_case, :show)])) == ["See FC-77."]
 }
 
 test "a blank noun is refused, as a blank name of a category is" {
@@ -110,13 +98,13 @@ test "a blank noun is refused, as a blank name of a category is" {
 }
 
 test "categories with the same noun share a count, so different values never read alike" {
-  expect texts(linked_cases(), [(analyst, :mask_as("reference"))])
+  expect texts(linked_cases(), customer([(analyst, :mask_as("reference"))]))
     == ["reference 1 linked reference 2 to reference 3.", "reference 2 blocks account 1."]
 
   document: List<Message> = ["{outside("FC-12", [fc_12])}", "{account.tag("FC-77")} isn't {fc_77}."]
-  expect texts(document, [(account, :mask_as("reference"))])
+  expect texts(document, customer([(account, :mask_as("reference"))]))
     == ["[reference 1]", "reference 2 isn't reference 3."]
-  expect entries(document, [(account, :mask_as("reference"))]) == [
+  expect entries(document, customer([(account, :mask_as("reference"))])) == [
     "0 fraud_case: masked as reference 1, found in error",
     "1 account: masked as reference 2",
     "1 fraud_case: masked as reference 3",
@@ -125,14 +113,18 @@ test "categories with the same noun share a count, so different values never rea
 
 test "a noun shares a count with a category's name only if that's printed too" {
   document: List<Message> = ["{fc_77}, {account.tag("DE89")}, {fc_12}"]
-  expect texts(document, [(fraud_case, :mask_as("account"))]) == ["account 1, account 2, account 3"]
-  expect texts(document, [(fraud_case, :mask_as("Account"))]) == ["Account 1, account 1, Account 2"]
-  expect texts(document, [(fraud_case, :mask_as("account")), (account, :mask_as("fraud_case"))])
-    == ["account 1, fraud_case 1, account 2"]
+  expect texts(document, customer([(fraud_case, :mask_as("account"))]))
+    == ["account 1, account 2, account 3"]
+  expect texts(document, customer([(fraud_case, :mask_as("Account"))]))
+    == ["Account 1, account 1, Account 2"]
+  expect texts(document, customer([
+    (fraud_case, :mask_as("account")),
+    (account, :mask_as("fraud_case")),
+  ])) == ["account 1, fraud_case 1, account 2"]
 }
 
 test "of two masked values with the same text, the first is found, with a noun or without" {
   (said, twin) = (outside("FC-77"), account.tag("FC-77"))
-  expect texts(["{said}", "{fc_77} {twin}"])[0] == "[reference 1]"
-  expect texts(["{said}", "{twin} {fc_77}"])[0] == "[account 1]"
+  expect texts(["{said}", "{fc_77} {twin}"], customer())[0] == "[reference 1]"
+  expect texts(["{said}", "{twin} {fc_77}"], customer())[0] == "[account 1]"
 }

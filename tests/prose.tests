@@ -3,9 +3,7 @@
 // separator only between two of them, and brackets or a full stop only around or after some.
 
 import audiences { Message, clause, list, untagged }
-import ./helpers { account, general, omitted, rendered, shown }
-
-const x = omitted.tag("secret")
+import ./helpers { account, general, rendered, shown, x }
 
 // These go from the weakest to the strongest.
 table Separator | written: Str {

@@ -1,7 +1,5 @@
 import audiences { Message, clause, list, untagged }
-import ./helpers { omitted, rendered, shown }
-
-const x = omitted.tag("secret")
+import ./helpers { rendered, shown, x }
 
 test "spaces close up" {
   expect rendered("Card {x} was declined.") == "Card was declined."

@@ -1,9 +1,7 @@
 // Tries the ways that a sentence can end beside a gap, in the wording and in a shown value.
 
 import audiences { Message, clause, untagged }
-import ./helpers { omitted, rendered, shown }
-
-const x = omitted.tag("secret")
+import ./helpers { rendered, shown, x }
 
 const stops: List<Text> = [".", "!", "?", "?!", "…", "。", "！", "？"]
 const wrappers = [("", ""), ("\"", "\""), ("“", "”"), ("(", ")"), ("(\"", "\")")]

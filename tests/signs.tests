@@ -1,7 +1,5 @@
 import audiences { Message, clause, list, untagged }
-import ./helpers { account, general, omitted, rendered, shown }
-
-const x = omitted.tag("secret")
+import ./helpers { account, general, omitted, rendered, shown, x }
 
 test "a possessive goes with its omitted value" {
   expect rendered("We charged {x}'s card.") == "We charged card."

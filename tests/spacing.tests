@@ -1,9 +1,7 @@
 // A list's lost item leaves the whitespace that a lost clause would, and changes nothing else.
 
 import audiences { Message, clause, list, untagged }
-import ./helpers { omitted, rendered }
-
-const x = omitted.tag("secret")
+import ./helpers { rendered, x }
 
 table Space | written: Str {
   nothing   | ""

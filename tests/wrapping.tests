@@ -1,9 +1,7 @@
 // A line continues the one before it if it opens with a lost clause that began in lower case.
 
 import audiences { Message, clause, list, untagged }
-import ./helpers { omitted, rendered, shown }
-
-const x = omitted.tag("secret")
+import ./helpers { rendered, shown, x }
 
 // A clause that's lost, and that begins with these words.
 fn lost(words: Str) -> Message { clause("{untagged(words)} {x}") }
