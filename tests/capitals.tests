@@ -2,6 +2,23 @@ import audiences { Message, clause, list, untagged }
 import unicode
 import ./helpers { account, rendered, shown, x }
 
+test "a sentence that loses its beginning passes its capital on" {
+  expect rendered("{clause("On {x}, ")}the job failed.") == "The job failed."
+  expect rendered("Sorry. {clause("On {x}")}, it's down.") == "Sorry. It's down."
+  expect rendered("It said \"no.\" {x}, try again.") == "It said \"no.\" Try again."
+  expect rendered("{x}, your card expired.") == "Your card expired."
+  expect rendered("- {clause("À {x} ")}échec") == "- Échec"
+}
+
+test "no capital is made up, or put on a value or a name" {
+  expect rendered("{clause("on {x}, ")}the job failed") == "the job failed"
+  expect rendered("Ask {clause("Dr. {x} or ")}the desk") == "Ask the desk"
+  expect rendered("Banks, e.g. {x}, yours") == "Banks, e.g. yours"
+  expect rendered("{clause("On {x}, ")}{shown.tag("root")} failed") == "root failed"
+  expect rendered("{clause("On {x}, ")}config.yaml is gone") == "config.yaml is gone"
+  expect rendered("{clause("On {x}, ")}iPhone sync failed") == "iPhone sync failed"
+}
+
 test "a list's lost first item passes its capital on" {
   expect rendered("Sorry. {list(["Call {x}", "retry", "wait"])}.") == "Sorry. Retry and wait."
   expect rendered("- {list(["", "Call {x}", "ask {x}", "wait"])}") == "- Wait"

@@ -1,8 +1,13 @@
 // Whatever the audience gets in a value's place has to come through the mending as it is.
 
 import audiences { Audience, Category, Message, Treatment, Value, clause, list, render, untagged }
+import ./helpers { rendered, shown, x }
 
-const hidden = Category("hidden").tag("secret")
+test "text away from a gap, and a shown value beside one, stay as they are" {
+  expect rendered("a ,, ()  b {x} c  ..") == "a ,, ()  b c  .."
+  expect rendered("{shown.tag(" (a, ")}{x}{shown.tag(", b) ")}") == " (a, , b) "
+  expect rendered("{shown.tag("Acme Inc.")} {x}, and others") == "Acme Inc., and others"
+}
 
 // The mending would change each of these beside some gap, if it were wording.
 const edges = [
@@ -28,18 +33,18 @@ fn printing(text: Str, source: Source) -> (Message, Audience, Text) {
 
 fn gaps() -> List<Message> {
   [
-    "{hidden}",
-    " {hidden} ",
-    ", {hidden}, ",
-    "{hidden}. ",
-    "({hidden}",
-    "{hidden})",
-    "\"{hidden}\"",
-    "\n{hidden}\n",
-    clause("On {hidden}, "),
-    "\n{clause("on {hidden}")}, ",
-    " etc. {hidden}. ",
-    list(["Call {hidden}"]),
+    "{x}",
+    " {x} ",
+    ", {x}, ",
+    "{x}. ",
+    "({x}",
+    "{x})",
+    "\"{x}\"",
+    "\n{x}\n",
+    clause("On {x}, "),
+    "\n{clause("on {x}")}, ",
+    " etc. {x}. ",
+    list(["Call {x}"]),
   ]
 }
 
@@ -61,8 +66,7 @@ test "no gap beside it changes a shown value, a stand-in or a general phrase" {
 test "the wording around outside text is mended as around a shown value with the replaced text" {
   (first, last) = (each(edges), each(edges))
   (plain, reader, _) = printing("{first}[omitted]{last}", :shown)
-  outside =
-    Category("thing").tag("{first}4417{last}").as_outside_text([hidden.category.tag("4417")])
+  outside = Category("thing").tag("{first}4417{last}").as_outside_text([x.category.tag("4417")])
   for gap in gaps() {
     expect render(["{gap}{outside}{gap}.", "Start{gap}{outside}{gap}end"], reader).messages
       == render(["{gap}{plain}{gap}.", "Start{gap}{plain}{gap}end"], reader).messages
@@ -95,7 +99,7 @@ test "each one is printed whole, however many gaps and marks are around it" (
     message.add(match piece {
       :value => value
       :value_in_clause => clause(value)
-      :value_in_list => list(["{hidden}", value])
+      :value_in_list => list(["{x}", value])
       :gap(pick) => all_gaps[Int(pick) % all_gaps.size]
       :mark(edge) => untagged(edges[edge])
     })

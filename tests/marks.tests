@@ -85,3 +85,17 @@ test "a single quote after a gap doesn't open if it can be an apostrophe or clos
     == "Bo's is „Ann's“. It's ours."
   expect rendered("Er sagte ‚Nein {x}‘{clause(" zu {x}")}.") == "Er sagte ‚Nein‘."
 }
+
+test "marks that aren't punctuation are left alone" {
+  expect rendered("Read {x} .env now") == "Read .env now"
+  expect rendered("Got, {x} -5") == "Got, -5"
+  expect rendered("a < {x} > b") == "a < > b"
+  expect rendered("https://{x}/help") == "https:///help"
+}
+
+test "the punctuation of other languages is mended too" {
+  expect rendered("文件“{x}”不存在，{x}。") == "文件不存在。"
+  expect rendered("Le compte « {x} » est clos : {x} !") == "Le compte est clos !"
+  expect rendered("Konto „{x}“ fehlt.") == "Konto fehlt."
+  expect rendered("‚Nein,‘ {x} sagte er.") == "‚Nein,‘ sagte er."
+}

@@ -3,6 +3,36 @@
 import audiences { Message, clause, untagged }
 import ./helpers { rendered, shown, x }
 
+test "a stop goes with its sentence" {
+  expect rendered("Failed. {clause("Is {x} up")}? Retry.") == "Failed. Retry."
+  expect rendered("{clause("Call {x}")}. Retry.") == "Retry."
+  expect rendered("It said \"no.\" {clause("Call {x}")}.") == "It said \"no.\""
+  expect rendered("{shown.tag("Disk full.")} {clause("Call {x}")}.") == "Disk full."
+}
+
+test "a shown value that ends with a dot doesn't cost a question its mark" {
+  company = shown.tag("Acme Inc.")
+  expect rendered("Did you pay {company}{clause(" on {x}")}? Call us.")
+    == "Did you pay Acme Inc.? Call us."
+  expect rendered("Thanks, {company} ({x})!") == "Thanks, Acme Inc.!"
+}
+
+test "a lost sentence leaves no stop, however the one before it ended" {
+  call = clause("Call {x}")
+  expect rendered("{shown.tag("Disk full.\n")}{call}.") == "Disk full.\n"
+  expect rendered("{shown.tag("It said \"no.\"")} {call}.") == "It said \"no.\""
+  expect rendered("{shown.tag("磁盘已满。")}{clause("请联系{x}")}。") == "磁盘已满。"
+  expect rendered("(See b.) {call}. Retry.") == "(See b.) Retry."
+}
+
+test "a sentence keeps its stop after an abbreviation in brackets" {
+  expect rendered("Pay it (by card, etc.){clause(" to {x}")}.") == "Pay it (by card, etc.)."
+}
+
+test "a stop is still one before a shown value that starts with whitespace" {
+  expect rendered("Declined: {x}.{shown.tag("\n  at pay()")}") == "Declined.\n  at pay()"
+}
+
 const stops: List<Text> = [".", "!", "?", "?!", "…", "。", "！", "？"]
 const wrappers = [("", ""), ("\"", "\""), ("“", "”"), ("(", ")"), ("(\"", "\")")]
 

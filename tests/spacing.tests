@@ -1,7 +1,50 @@
-// A list's lost item leaves the whitespace that a lost clause would, and changes nothing else.
+// The spaces, line breaks and lines around a gap.
 
 import audiences { Message, clause, list, untagged }
 import ./helpers { rendered, x }
+
+test "spaces close up" {
+  expect rendered("Card {x} was declined.") == "Card was declined."
+  expect rendered("Card {x} {x}{x} was declined {x}.") == "Card was declined."
+  expect rendered("{x} a {x} ") == "a"
+  expect rendered("a{x} b {x}c") == "a b c"
+}
+
+test "a line that's emptied goes, with its bullet" {
+  expect rendered("a\n{x}\nb") == "a\nb"
+  expect rendered("a\r\n  ({x}).\r\nb\r\n") == "a\r\nb\r\n"
+  expect rendered("Hosts:\n- {x}\n- b\n* {x}") == "Hosts:\n- b"
+  expect rendered("{x}\na\n{x}\n") == "a\n"
+  expect rendered("{x}, ") == ""
+}
+
+test "a line that has something left keeps its indentation and its bullet" {
+  expect rendered("a {x}\n  {x} b\n  - {x}: c, {x}\nd") == "a\n  b\n  - c\nd"
+}
+
+test "a paragraph that's emptied leaves no extra blank line" {
+  expect rendered("a\n\n{x}\n{x}\n\nb") == "a\n\nb"
+  expect rendered("{x}\n\na\n\n{x}") == "a"
+  expect rendered("a\n\n{x}\n") == "a\n"
+  expect rendered("a\n{x}\n\nb") == "a\n\nb"
+}
+
+test "a clause's own spaces and line breaks still separate what's around it" {
+  expect rendered("The payment{clause(", from {x}, ")}failed.") == "The payment failed."
+  expect rendered("Ann{clause(" ({x})")}'s card") == "Ann's card"
+  expect rendered("Errors:{clause("\n- on {x}")}\n- late") == "Errors:\n- late"
+  expect rendered("Failed{clause(" on {x}\n")}Retry.") == "Failed\nRetry."
+  expect rendered("a\n{clause("On {x}\n")}\nb") == "a\n\nb"
+}
+
+test "a lost clause's whitespace counts whatever piece of it that's in, and whatever kind it is" {
+  indent = untagged("  ")
+  expect rendered("Failed{clause(" on {x}\n{indent}")}Retry.") == "Failed\n  Retry."
+  expect rendered("Failed{clause(" on:\n{list(["- {x}\n"])}")}Retry.") == "Failed\nRetry."
+  expect rendered("The payment{clause(", from {x},\u{a0}")}failed.") == "The payment failed."
+}
+
+// A list's lost item leaves the whitespace that a lost clause would, and changes nothing else.
 
 table Space | written: Str {
   nothing   | ""
