@@ -66,7 +66,7 @@ test "a sound line gets no stray mark, though a line that's joined to it has one
   expect_sound_lines_stay_sound(picks)
 }
 
-test "that holds for any two parts before a line break, and any three after it" {
+test "a sound line gets no stray mark, with any two parts before its line break and three after" {
   above: List<Pick> = [each(0..parts.size), each(0..parts.size)]
   for first in 0..parts.size {
     for second in 0..parts.size {

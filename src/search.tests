@@ -86,7 +86,7 @@ fn short_texts() -> List<Text> {
   texts
 }
 
-test "that holds for any two short needles, and a longer one that has both" {
+test "any two short needles, and a longer one that has both, are found as by a plain search" {
   (first, second) = (each(short_texts()), each(short_texts()))
   both = "-{first}{second}-"
   for between in ["", "a", "-", "1"] {
@@ -121,7 +121,7 @@ const fragments: List<Text> = [
 
 type Fragment = Int where 0 <= it < fragments.size
 
-test "it holds among escapes, even for needles that start inside one" (
+test "needles are found among escapes as by a plain search, even if they start inside one" (
   picks: List<Fragment>,
   cuts: List<Cut>,
 ) {

@@ -31,7 +31,7 @@ test "a name's capital counts as a sentence's, and an omitted value has none" {
   expect rendered("We close at 5 p.m. {x}, call us.") == "We close at 5 p.m., call us."
 }
 
-test "other dots are full stops" {
+test "a dot that isn't an abbreviation's is a full stop" {
   expect rendered("it failed. {clause("on {x}")}, we retried.") == "it failed. We retried."
   expect rendered("It took 5 ms. {x}, please retry.") == "It took 5 ms. Please retry."
   expect rendered("Use a host, e.g. {x}, db7.") == "Use a host, e.g. db7."
@@ -135,7 +135,7 @@ test "an abbreviation is mended as a plain word is, with one full stop at most" 
   expect_as_plain_word(abbreviations[pick], if is_quoted { "”" } else { "" }, first, more)
 }
 
-test "that holds for every abbreviation, before every loss and mark, and a second loss" {
+test "every abbreviation is mended as a plain word, before every loss and mark and a second loss" {
   (abbreviation, loss) = (each(abbreviations), each(Loss.all))
   for mark in 0..=marks.size {
     first = Stretch { loss, mark: Mark.of(mark), has_word: false }

@@ -46,7 +46,7 @@ test "a lost aside leaves no trace, whatever comes before it" (phrases: List<(Te
   expect_no_trace(phrases)
 }
 
-test "that holds for every two terms" {
+test "a lost aside leaves no trace after any two terms" {
   (first, link) = (each(0..terms.size), each(0..links.size))
   for second in 0..terms.size { expect_no_trace([(first, link), (second, link)]) }
 }

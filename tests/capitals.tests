@@ -25,7 +25,7 @@ test "a list's lost first item passes its capital on" {
   expect rendered(list(["({clause("Call {x}")})", "retry", "wait"])) == "Retry and wait"
 }
 
-test "so does a whole list, and a clause that begins with one" {
+test "a lost list passes its capital on, as does a lost clause that begins with one" {
   expect rendered("{list(["Call {x}", "ask {x}"])} then wait.") == "Then wait."
   expect rendered("{clause("{list(["Call {x}"])}, then ")}wait.") == "Wait."
   expect rendered("Sorry.{clause(" {list(["Call {x}"])}, then")} wait.") == "Sorry. Wait."
@@ -108,7 +108,7 @@ test "a lost capital goes to the sentence's first word that's left, and changes 
   expect_capital_to_pass(layers)
 }
 
-test "that holds for every opening of three layers" {
+test "a lost capital is passed on from every opening of three layers" {
   expect_capital_to_pass([each(Layer.all), each(Layer.all), each(Layer.all)])
 }
 

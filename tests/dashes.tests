@@ -106,11 +106,11 @@ test "a minus stays on its number as a hyphen does, whatever is lost around it" 
   expect_minus_to_stay(composed(before), all[Int(number) % all.size], composed(after))
 }
 
-test "that holds for each kind of number, after each kind of loss" {
+test "a minus stays on each kind of number, after each kind of loss" {
   expect_minus_to_stay(each(surroundings), each(numbers()), "")
 }
 
-test "any other en dash before a number is a pause, as an em dash is" {
+test "an en dash that isn't a minus is a pause, as an em dash is" {
   (five, unit) = (shown.tag("5"), clause("{x} km"))
   others: List<(Message, Message)> = [
     ("({x})", "5"),
@@ -145,7 +145,7 @@ test "a colon between two values goes if both are omitted" {
   expect rendered("Host {three}:{x} is down.") == "Host 3: is down."
 }
 
-test "one stays where printed text would run together" {
+test "a range's dash or colon stays where printed text would run together" {
   expect rendered("{three}–{x}–{nine}") == "3–9"
   expect rendered("a{x}:{x}b") == "a:b"
   expect rendered("{three}–{x}(a) and (b){x}–{nine}") == "3–(a) and (b)–9"
@@ -201,7 +201,7 @@ test "a range that's set off reads as if its link had never been written" (
   )
 }
 
-test "that holds between any two marks" {
+test "a broken range loses its link between any two marks" {
   expect_links_to_go("Rows 1{each(lead_ins)}", "{each(lead_outs)}12)")
 }
 

@@ -86,7 +86,7 @@ test "the wording around a noun is mended as around a category's name" {
 type Edge = Int where 0 <= it < edges.size
 type Piece = value | value_in_clause | value_in_list | gap(u8) | mark(Edge)
 
-test "each one is printed whole, however many gaps and marks are around it" (
+test "a value, stand-in or phrase is printed whole, however many gaps and marks are around it" (
   pieces: List<Piece>,
   first: Edge,
   last: Edge,

@@ -52,7 +52,7 @@ test "an item that omissions leave only punctuation gets no separator" {
   expect rendered("Tried {list(["a", "({clause("b on {x}")})", "c"])}.") == "Tried a and c."
 }
 
-test "a list of such items is like an omitted value" {
+test "a list whose items are left only punctuation is like an omitted value" {
   version = render([sent([x, x, x])], reader())
   expect version.text() == "Sent."
   expect version.withheld.map(entry => entry.fate) == List.filled(6, Fate.omitted)

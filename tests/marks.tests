@@ -75,7 +75,7 @@ test "a bullet goes with its emptied line, but a number stays" {
   expect rendered("a\n*{x}\n2. {x}\nb") == "a\n*\n2.\nb"
 }
 
-test "neither abbreviation calls for a capital" {
+test "neither \"e.g.\" nor \"i.e.\" calls for a capital" {
   short = each("e.g.", "i.e.")
   expect rendered("A bank, {untagged(short)} {x}, yours") == "A bank, {short} yours"
 }

@@ -181,7 +181,7 @@ fn expect_sentence_as_modeled(take phrase: Phrase) {
 }
 
 // Random phrases seldom have a certain pair of marks around a gap, so this tries them all.
-test "that holds for every link between every two small terms, inside any brackets or quotes" {
+test "every link between two small terms is mended as in the model, inside any brackets or quotes" {
   (outer, inner) = (each(Wrapper.all), each(Wrapper.all))
   terms: List<Term> = [
     :word,
@@ -205,7 +205,7 @@ test "that holds for every link between every two small terms, inside any bracke
   }
 }
 
-test "it holds for a gap at either edge of an item, in any place in a list" {
+test "a gap at either edge of an item is mended as in the model, in any place in a list" {
   (mark, wrapper) = (each(Separator.all), each(Wrapper.all))
   lost = Term.clause(alone(:omitted))
   var items: List<Phrase> = [alone(:word)]
@@ -224,7 +224,7 @@ test "it holds for a gap at either edge of an item, in any place in a list" {
   }
 }
 
-test "it holds for brackets or quotes that open right after a lost clause" {
+test "brackets or quotes that open right after a lost clause are mended as in the model" {
   (outer, inner) = (each(Wrapper.all), each(Wrapper.all))
 
   // Nothing tells the second quote of `"{label}"{x}""` from one that closes the first.

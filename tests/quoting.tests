@@ -97,7 +97,7 @@ test "of values with the same text, omitting beats generalizing, which beats mas
     == "no [omitted]"
 }
 
-test "then a written value wins, and then the first that's named or depended on" {
+test "of tied values with one treatment, a written one wins, and then the first of the rest" {
   (a, b) = (account.tag("7"), street.tag("7"))
   expect texts(["{outside("7", [a])}", "{b}"], support()) == ["[street 1]", "street 1"]
   expect texts([clause("{outside("7")}", [a]), "{b}"], support()) == ["[street 1]", "street 1"]
@@ -142,7 +142,7 @@ test "a value that's named in a lost clause is still sought" {
   ]
 }
 
-test "so is one that's named by outside text that isn't printed, and that text itself" {
+test "outside text that isn't printed is sought, and so are the values that it names" {
   inner = street.tag("Lee Road").as_outside_text([account.tag("4417")])
   expected = "[street 1], [account 1]"
   expect texts(["{outside("Lee Road, 4417", [inner])}"], support()) == [expected]
@@ -202,7 +202,7 @@ test "a value is sought without the spaces at its ends, but is listed with them"
   expect version.withheld.map(entry => entry.value.expose()) == [" Ann Lee ", " Ann Lee "]
 }
 
-test "values that differ only in those spaces tie, though they aren't equal" {
+test "values that differ only in the spaces at their ends tie, though they aren't equal" {
   both: Message = "{account.tag("DE89 ")} and {account.tag("DE89")}"
   expect texts(["{both}: {outside("DE89 is closed")}"], support())
     == ["account 1 and account 2: [account 1] is closed"]

@@ -127,7 +127,7 @@ test "a version reads as if each mark were part of its omitted value, whatever t
   expect_marks_to_go(template, fragments[secret], in_clauses.map(at => Int(at)))
 }
 
-test "that holds for all that can stand on the two sides of a gap" {
+test "only an omitted value's own marks go, whatever stands on the two sides of a gap" {
   gap = each("X", "L", "C")
   for a in fragments {
     for b in fragments {

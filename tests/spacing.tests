@@ -107,7 +107,7 @@ test "a list's lost items leave the whitespace that lost clauses do" (
   )
 }
 
-test "that holds for any two items" {
+test "any two items leave the whitespace that they would as clauses" {
   first = Item { before: each(Space.all), is_lost: each(true, false), after: each(Space.all) }
   for before in Space.all {
     for after in Space.all {

@@ -29,7 +29,7 @@ test "a thread of 200 replies is rendered" {
   expect version.withheld.size == 200
 }
 
-test "its last reply is searched for a name that only the first one gave" {
+test "a thread's last reply is searched for a name that only the first one gave" {
   expect rendered("{thread(1)[199]}") == "Reply 199 to [omitted]"
 }
 

@@ -17,7 +17,7 @@ test "a mark moves to the end of the line that it continues" {
     == "We wrote to Ann.\nThanks."
 }
 
-test "it meets a mark that's already there by the usual rules" {
+test "a mark that moves up meets one that's already there by the usual rules" {
   expect rendered("It failed on a,\n{lost("and on")}.") == "It failed on a."
   expect rendered("Can you retry at 5 p.m.\n{lost("on")}? Thanks.")
     == "Can you retry at 5 p.m.?\nThanks."
@@ -25,7 +25,7 @@ test "it meets a mark that's already there by the usual rules" {
   expect rendered("It failed.\n{lost("on")}, we retried.") == "It failed.\nWe retried."
 }
 
-test "any other line is mended on its own" {
+test "a line that continues no other is mended on its own" {
   expect rendered("Payment failed\n{x}, please retry.") == "Payment failed\nPlease retry."
   expect rendered("Payment failed\n{lost("See")}\n{lost("or")}.\nRetry.")
     == "Payment failed\nRetry."
@@ -168,7 +168,7 @@ test "wrapped prose has the marks and capitals that it would have on one line" (
   expect_as_on_one_line(endings[ending], if has_emptied_line { 1 } else { 0 }, opening)
 }
 
-test "that holds after every ending, for every two marks with a loss between them" {
+test "wrapping changes no mark after any ending, for any two marks with a loss between them" {
   (ending, mark) = (each(endings), each(0..marks.size))
   for emptied_lines in 0..3 {
     expect_as_on_one_line(ending, emptied_lines, Opening { mark })
