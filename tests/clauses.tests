@@ -1,5 +1,5 @@
 import audiences { Message, clause, list, render, untagged }
-import ./helpers { account, general, omitted, reader, rendered, shown }
+import ./helpers { account, general, omitted, person, reader, rendered, shown }
 
 const host = omitted.tag("db7")
 const code = shown.tag("E42")
@@ -27,6 +27,12 @@ test "a value in an interpolated message counts for the clause around it" {
 test "a clause can depend on a value that it doesn't print" {
   expect rendered("Failed.{clause(" Restart that host.", depends_on: [code, host])}") == "Failed."
   expect rendered("Failed.{clause(" Look it up.", depends_on: [code])}") == "Failed. Look it up."
+}
+
+test "a value that's only depended on isn't listed as withheld" {
+  version = render(["Failed.{clause(" Call her.", depends_on: [person.tag("Ann")])}"], reader())
+  expect version.text() == "Failed."
+  expect version.withheld.is_empty()
 }
 
 test "any one of the values that a clause depends on takes it along" {

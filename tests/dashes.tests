@@ -1,8 +1,8 @@
 // An en dash can be a minus, which stays with its number. It or a colon can also link two values,
 // and go with them.
 
-import audiences { Message, clause, list, untagged }
-import ./helpers { account, general, rendered, shown, x }
+import audiences { Message, clause, list, render, untagged }
+import ./helpers { account, general, reader, rendered, shown, x }
 
 test "an amount keeps a minus that's written as an en dash" {
   (sum, five) = (shown.tag("250.00"), shown.tag("5"))
@@ -145,6 +145,19 @@ test "a colon between two values goes if both are omitted" {
   expect rendered("Host {three}:{x} is down.") == "Host 3: is down."
 }
 
+test "a range's dash goes with a value that's lost with its clause" {
+  message: Message = "Rows {three}, {clause("{x} at {shown.tag("4")}")}–{nine}"
+  version = render([message], reader())
+  expect version.text() == "Rows 3, 9"
+  expect version.withheld.map(entry => "{entry.value.expose()} {entry.fate}")
+    == ["secret omitted", "4 removed_with_clause"]
+}
+
+test "a range of times loses its dash and its colons together" {
+  expect rendered("Open {nine}:{shown.tag("00")}–{x}:{x} daily.") == "Open 9:00 daily."
+  expect rendered("Open {x}:{x}–{x}:{x} daily.") == "Open daily."
+}
+
 test "a range's dash or colon stays where printed text would run together" {
   expect rendered("{three}–{x}–{nine}") == "3–9"
   expect rendered("a{x}:{x}b") == "a:b"
@@ -229,4 +242,9 @@ test "a mark that doesn't touch two values is no link, and nor is a list's separ
   expect rendered("{three}–{nine} {x} b") == "3–9 b"
   expect rendered(list(["a {clause("{x}")}", "{x}", "b"], "–")) == "a–b"
   expect rendered("{list([list(["{three}–", "{x}"])])}{nine}") == "3–9"
+}
+
+test "a mark between two lists that have items left is no link" {
+  expect rendered("{list(["a {clause("{x}")}"])}–{list(["{nine}"])}") == "a–9"
+  expect rendered("{list(["a {clause("{x}")}"])}–{list(["{x}", "{nine}"])}") == "a–9"
 }

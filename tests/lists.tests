@@ -25,6 +25,10 @@ test "an item that's only a lost clause gets no separator" {
   expect rendered(list(["a", "b{clause(" on {x}")}", "c"])) == "a, b and c"
 }
 
+test "an item that's a shown value with no text gets its separator" {
+  expect rendered(list(["a", "{shown.tag("")}", "b"])) == "a,  and b"
+}
+
 test "the values of lost items are listed as withheld" {
   version = render([list(["{shown.tag("E1")} on {x}", "{account.tag("A")}"])], reader())
   expect version.withheld.map(entry => "{entry}")

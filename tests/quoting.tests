@@ -120,6 +120,28 @@ test "an omitted find takes no list item or sign along" {
   expect texts(["Tried {items}."], support()) == ["Tried [omitted] and $[account 1]."]
 }
 
+test "outside text keeps the minus before it" {
+  document: List<Message> = ["{person.tag("Ann")}: –{outside("4417", [account.tag("4417")])}"]
+  expect texts(document, support()) == ["–[account 1]"]
+  expect entries(document, support())
+    == ["0 person: omitted", "0 account: masked as account 1, found in error"]
+}
+
+test "a range from outside text to an omitted value loses its dash" {
+  document: List<Message> = [
+    "Rows {order.tag("3")}, {outside("4417")}–{person.tag("4417")} failed.",
+  ]
+  expect texts(document, support()) == ["Rows 3, [omitted] failed."]
+  expect entries(document, support()) == ["0 person: omitted, found in error", "0 person: omitted"]
+}
+
+test "outside text that already reads like a replacement is left as it is" {
+  document: List<Message> = ["{account.tag("DE89")}: {outside("[account 2] paid DE89")}"]
+  version = render(document, support())
+  expect version.text() == "account 1: [account 2] paid [account 1]"
+  expect version.withheld.map(entry => entry.value.expose()) == ["DE89", "DE89"]
+}
+
 test "neither replacements nor unmarked values are searched, and the mark doesn't affect equality" {
   (one, word) = (account.tag("1"), account.tag("account"))
   message: Message = "{one} and {word}: {error.tag("1 account")}, {outside("1 account")}"

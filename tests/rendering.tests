@@ -24,6 +24,11 @@ test "stand-ins hold across a document, and start again in the next" {
   expect render(["Closed {b}."], support).text() == "Closed account 1."
 }
 
+test "a decimal point isn't kept off a stand-in" {
+  expect render(["Paid {account.tag("A-1")}.00"], treating_accounts(:mask)).text()
+    == "Paid account 1.00"
+}
+
 test "a version lists each place where it withheld a value, without printing the value" {
   a = account.tag("A-1")
   document: List<Message> = ["{email.tag("ann@example.com")} owns {a}.", "Fine.", "Closed {a}."]

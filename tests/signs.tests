@@ -15,6 +15,10 @@ test "a sign goes with its omitted value" {
   expect rendered("@{x}, it's done.\n- ₹{x}") == "It's done."
 }
 
+test "the letters before a currency symbol stay" {
+  expect rendered("Paid US${x} today.") == "Paid US today."
+}
+
 test "a mark stays unless it touches an omitted value" {
   expect rendered("#{account.tag("A")}'s fee is ${shown.tag("5")}.") == "#account 1's fee is $5."
   expect rendered("#{general.tag("A")}%") == "#something%"

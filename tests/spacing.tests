@@ -1,7 +1,7 @@
 // The spaces, line breaks and lines around a gap.
 
 import audiences { Message, clause, list, untagged }
-import ./helpers { rendered, x }
+import ./helpers { rendered, shown, x }
 
 test "spaces close up" {
   expect rendered("Card {x} was declined.") == "Card was declined."
@@ -128,6 +128,11 @@ test "a lost item's whitespace costs the text around it no mark" {
   expect rendered(list(["{x} ", "…4417"])) == "…4417"
   expect rendered(list(["– {x}\n", "– b\n", "– {x}\n"], "", "")) == "– b\n"
   expect rendered("See ({list(["{x} ", "b"])}).") == "See (b)."
+}
+
+test "lost items take their lines along, and the line after them keeps its minus" {
+  items = list(["\n- {x}", "\n- {shown.tag("b")}", "\n- {x}"])
+  expect rendered("Items:{items}\nTotal: –{shown.tag("5")}") == "Items:\n- b\nTotal: –5"
 }
 
 test "a mark after the list moves up past the lines that its lost items leave" {

@@ -33,6 +33,10 @@ test "a line that continues no other is mended on its own" {
   expect rendered("Payment failed\n\n{lost("see")}. Retry.") == "Payment failed\n\nRetry."
 }
 
+test "an emptied line that opened with a value leaves the pause above it" {
+  expect rendered("Failed on a,\n{x}.") == "Failed on a,"
+}
+
 test "a capital passes over the line break" {
   expect rendered("Sorry. {lost("On")}\n{lost("at")} it's down.") == "Sorry.\nIt's down."
   expect rendered("- {lost("On")}\n  {lost("at")} it's down.") == "  It's down."
