@@ -14,6 +14,7 @@ part proofs/secrecy
 
 import type_parts { Nothing }
 import unicode
+import ./src/characters
 import ./src/dashes
 import ./src/policy
 import ./src/punctuation

@@ -1,5 +1,5 @@
 // Defines the words that the claims use. None of this runs. It's written from the README's rules,
-// and mustn't call the selection that it judges. The two share only `tokens.is_filler`.
+// and mustn't call the selection that it judges. The two share only `characters.is_filler`.
 
 part of audiences
 
@@ -45,7 +45,7 @@ spec fn stays_in_list(item: Remains) -> Bool {
 
 // Every text in a program is within the limit, which only a proof's can pass.
 spec fn says_something(text: Str) -> Bool {
-  text.size <= Size.max_items() and not text.chars.all(tokens.is_filler)
+  text.size <= Size.max_items() and not text.chars.all(characters.is_filler)
 }
 
 // Omissions matter only where there's no content.

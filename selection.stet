@@ -141,7 +141,7 @@ fn shielded(take item: List<Step>) -> List<Step> {
 fn is_more_than_signs(step: Step) -> Bool {
   match step {
     :wording(text) | :verbatim(text) =>
-      text.chars.any(c => not (signs.could_remove(c) or tokens.is_filler(c)))
+      text.chars.any(c => not (signs.could_remove(c) or characters.is_filler(c)))
     :kept(_) => true
     :spacing(_) | :removed(_) | :gap(_) | :edge(_) => false
   }
@@ -195,7 +195,7 @@ fn remains(piece: Piece, audience: Audience) -> Remains {
 }
 
 fn remains_of_wording(text: Str) -> Remains {
-  Remains { has_text: true, has_content: not text.chars.all(tokens.is_filler) }
+  Remains { has_text: true, has_content: not text.chars.all(characters.is_filler) }
 }
 
 // A clause needs its dependencies and all of its values and lists, but not its inner clauses.
@@ -342,7 +342,7 @@ fn border_of(byte: u8, of: Loss) -> Border {
 // and opening marks, so that what follows it decides.
 fn initial_of(piece: Piece) -> Initial? {
   match piece {
-    :wording(text) => case_of(try text.chars.first_where(c => not tokens.can_lead_sentence(c)))
+    :wording(text) => case_of(try text.chars.first_where(c => not characters.can_lead_sentence(c)))
     :value(_) => :other
     :clause(inner) => first_initial(inner.pieces)
     :series(series) => first_initial(series.items)

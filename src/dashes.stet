@@ -2,6 +2,7 @@
 // Both go by the message as it was written, so this runs before any sign is removed.
 
 import unicode
+import ./characters
 import ./tokens { Border, Gap, Span, fixed_in_span }
 
 pub fn mark(take spans: List<Span>) -> List<Span> {
@@ -75,7 +76,7 @@ fn start_of(span: Span) -> Border? {
 
 fn end_of(span: Span) -> Border? {
   match span {
-    :wording(text) | :spacing(text) => border_of(try text.last_bytes(4).chars.last())
+    :wording(text) | :spacing(text) => border_of(try characters.last_of(text))
     :minus | :link(_) => :other
     :value(_) | :stand_in(_) => :value
     :gap(gap) => gap.end
@@ -86,7 +87,7 @@ fn end_of(span: Span) -> Border? {
 
 // Any quote may be an opening one. `tokens.split` takes the minus back if it isn't.
 fn border_of(c: Char) -> Border {
-  if tokens.may_open(c) or c.is_space() { :opening } else { :other }
+  if characters.may_open(c) or c.is_space() { :opening } else { :other }
 }
 
 // Enough of what was written to tell a number, with a 0 for each printed value.

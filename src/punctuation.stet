@@ -2,6 +2,7 @@
 // message that lost nothing comes out as it was written.
 
 import unicode
+import ./characters
 import ./tokens { Kind, Line, Span, Token, fixed_in_line, fixed_in_span, fixed_in_token, is_link }
 
 pub fn mend(spans: [Span]) -> Text {
@@ -382,7 +383,7 @@ fn Mender.add_word(edit self, word: Token) {
 // A link stays only if there's no whitespace on either side of it, not even a value's own.
 fn are_apart(first: Token, space: Str, second: Token) -> Bool {
   not space.is_empty()
-    or (first.text.last_bytes(4).chars.last() is some(end) and end.is_space())
+    or (characters.last_of(first.text) is some(end) and end.is_space())
     or (second.text.chars.first() is some(start) and start.is_space())
 }
 
@@ -467,7 +468,7 @@ fn final_stop(kept: [Token], past_brackets: Bool) -> Char? {
   last = try kept.last_where(
     token => not (token.is_quote() or (past_brackets and token.kind is :closing))
   )
-  if last.kind is :stop | :value { tokens.final_stop(last.text, past_brackets) } else { none }
+  if last.kind is :stop | :value { characters.final_stop(last.text, past_brackets) } else { none }
 }
 
 fn last_unquoted(kept: [Token]) -> edit Token? { kept.last_where(token => not token.is_quote()) }

@@ -1,6 +1,7 @@
 // Splits a rendered message into lines of words and punctuation, and joins those up again.
 
 import unicode
+import ./characters
 
 // A stretch of a rendered message. Only wording is split, since a value's punctuation is its own.
 // `spacing` is the whitespace that a list's lost item leaves, on either side of its gap. A `link`
@@ -237,7 +238,7 @@ fn Line.add_char(edit self, c: Char) {
 
   // Each bracket or quote is a token, but a run such as "?!" or "::" is just one. Stops with a lost
   // item between them stay apart, as the first may be an abbreviation's.
-  kind = usual_kind(c)
+  kind = characters.usual_kind(c)
   can_run_on = kind is :word | :pause or (kind is :stop and @trailing_loss is none)
   if can_run_on and @trailing_space.is_empty() {
     if edit @tokens.last() is some(last) and last.kind == kind and last.role is :ordinary {
@@ -251,55 +252,15 @@ fn Line.add_char(edit self, c: Char) {
   @add_token(kind, "{c}")
 }
 
-// Every quote counts as opening until its context has been read.
-fn usual_kind(c: Char) -> Kind {
-  match c {
-    ',' | ';' | ':' | '—' | '–' | '、' | '，' | '；' | '：' => :pause
-    '.' | '!' | '?' | '…' | '。' | '！' | '？' => :stop
-    '"' | '\'' | '`' | '“' | '”' | '‘' | '’' => :opening
-    '<' | '«' | '‹' => :opening
-    '>' | '»' | '›' => :closing
-    else => match unicode.category(c) {
-      :open_punctuation => :opening
-      :close_punctuation => :closing
-      else => :word
-    }
-  }
-}
-
-// Whether a character says nothing by itself: it's whitespace, one of the marks above, or any other
-// dash or quote.
-pub fn is_filler(c: Char) -> Bool {
-  c.is_space()
-    or usual_kind(c) is not :word
-    or unicode.category(c) is :dash_punctuation | :initial_punctuation | :final_punctuation
-}
-
-// Whether a character can come before a sentence's first letter.
-pub fn can_lead_sentence(c: Char) -> Bool { c.is_space() or usual_kind(c) is :opening }
-
-// Whether a character is an opening bracket, or a quote that opens in some language.
-pub fn may_open(c: Char) -> Bool { usual_kind(c) is :opening or c is '»' | '›' }
-
 // Whether a text's last character would be read as an opening bracket or quote, if a word followed.
 pub fn ends_with_opening(text: Str) -> Bool {
-  if not (text.last_bytes(4).chars.last() is some(last) and may_open(last)) { return false }
+  if not (characters.last_of(text) is some(last) and characters.may_open(last)) { return false }
 
   var line = Line {}, depth = 0
   for c in text.chars { line.add_char(c) }
   line.add_token(:word, "–")
   read_in_context(turn_guillemets(line.tokens, edit depth)) is [.., mark, _]
     and mark.kind is :opening
-}
-
-// The stop that a text ends with, apart from whitespace and quotes.
-pub fn final_stop(text: Str, past_brackets: Bool) -> Char? {
-  (rest, _) = unicode.split_suffix_where(
-    text,
-    c => c.is_space() or usual_kind(c) is :opening or (past_brackets and usual_kind(c) is :closing),
-  )
-  last = try rest.last_bytes(4).chars.last()
-  if usual_kind(last) is :stop { last } else { none }
 }
 
 pub fn Token.is_quote(self) -> Bool {
@@ -377,7 +338,7 @@ fn ends_with_abbreviation(tokens: [Token]) -> Bool {
 
   // In "{name}Co." it's only the end of a word.
   if word.space.is_empty() and tokens.get(tokens.size - 3) is some(before) {
-    if before.text.last_bytes(4).chars.last() is some(c) and not is_filler(c) { return false }
+    if characters.last_of(before.text) is some(c) and not characters.is_filler(c) { return false }
   }
 
   is_abbreviation(word.text)
