@@ -3,13 +3,14 @@
 
 import unicode
 import ./characters
+import ./lost_items
 import ./tokens { Kind, Line, Span, Token, fixed_in_line, fixed_in_span, fixed_in_token, is_link }
 
 pub fn mend(spans: [Span]) -> Text {
   // Every value and stand-in comes through whole, and in its order.
   claim tokens.has_in_order(result, spans.flat_map(fixed_in_span))
 
-  written = tokens.split(spans)
+  written = lost_items.settle(tokens.split(spans))
   var lines = List<Line>(), follows_emptied_line = false, start = 0
   for at, line in written {
     invariant 0 <= start <= at and (start == at or at < written.size)
@@ -44,19 +45,14 @@ pub fn mend(spans: [Span]) -> Text {
   tokens.join(lines)
 }
 
-// A line continues the one above if it opens with a lost clause that began in lower case,
-// or with lost items that no other item follows there.
+// A line continues the one above if it opens with a lost clause that began in lower case.
 fn continues(line: Line, above: Line) -> Bool {
   if above.tokens.is_empty() or (above.tokens is [only] and is_bullet(only)) { return false }
 
   // A list's item can start with its line break.
   if above.trailing_edges.starts_item { return false }
 
-  // The marks after a list belong with the last item that's left.
-  if line.tokens.first() is some(first) and tokens.is_lost_item(first) {
-    next = line.tokens.first_where(token => token.kind is not :gap or token.edges.starts_item)
-    return not (next?.edges.starts_item else false)
-  }
+  if lost_items.continues(line) is some(answer) { return answer }
 
   for token in line.tokens {
     if token.kind is not :gap or token.edges.starts_item { return false }

@@ -61,10 +61,12 @@ pub data Token {
 // The edges of a list's items that come right before a token.
 pub data Edges { follows_item: Bool = false, starts_item: Bool = false }
 
-// `line_break` is the one before this line, and is empty for the first. `trailing_capital` is one
-// that was lost after the last token. Like all that's trailing, it goes to the next that's added.
+// `line_break` is the one before this line, and is empty for the first. The line
+// `starts_in_spacing` if a lost item left that break. `trailing_capital` is one that was lost after
+// the last token. Like all that's trailing, it goes to the next that's added.
 pub data Line {
   line_break: Text = "",
+  starts_in_spacing: Bool = false,
   tokens: List<Token> = [],
   trailing_space: Text = "",
   trailing_capital: Bool = false,
@@ -83,7 +85,7 @@ pub fn split(spans: [Span]) -> List<Line> {
           == spans[..at].flat_map(fixed_in_span)
 
         if c == '\n' {
-          lines.push(end_line(edit line, keeps_capital: span is :spacing(_)))
+          lines.push(end_line(edit line, starts_in_spacing: span is :spacing(_)))
         } else {
           line.add_char(c)
         }
@@ -117,7 +119,6 @@ pub fn split(spans: [Span]) -> List<Line> {
   var closings = Map<Family, Int>()
   for edit each in reverse lines {
     each.tokens = find_abbreviations(settle_openings(each.tokens, edit closings))
-    if each.tokens.any(is_lost_item) { each.spare_marks() }
   }
 
   lines
@@ -157,71 +158,14 @@ fn starts_with_digit(text: Str) -> Bool {
   text.decode_char(0) is some((c, _)) and unicode.is_digit(c)
 }
 
-// Returns the line, and starts the next in its place. A lost item's line break `keeps_capital` for
-// the next item.
-fn end_line(edit line: Line, keeps_capital: Bool) -> Line {
+// Returns the line, and starts the next in its place.
+fn end_line(edit line: Line, starts_in_spacing: Bool) -> Line {
   is_crlf = line.trailing_space.ends_with("\r")
   if is_crlf { _ = line.trailing_space.pop() }
-  trailing_capital = keeps_capital and line.owes_capital()
-  replace(edit line, Line { line_break: if is_crlf { "\r\n" } else { "\n" }, trailing_capital })
-}
-
-// Whether the line ends in a sentence that has lost its capital, and has no word left so far.
-fn Line.owes_capital(self) -> Bool {
-  var has_lost_capital = @trailing_capital
-  for token in reverse @tokens {
-    if token.kind is not :gap { return has_lost_capital and token.kind is :stop }
-    if token.inherits_capital { has_lost_capital = true }
-  }
-
-  has_lost_capital
-}
-
-// A lost item has a token just to close up its whitespace or a link. This takes that away where it
-// would cost a mark: one that starts the next item, or a pause that's left at the end of the line.
-fn Line.spare_marks(edit self) {
-  claim fixed_in_line(self) == fixed_in_line(old self)
-
-  var kept = List<Token>()
-  for token in @tokens {
-    is_at_risk = token.edges.starts_item
-      and token.kind is :pause | :stop
-      and before_lost_items(kept)?.role is not some(:link)
-    space = if is_at_risk { pop_lost_items(edit kept, token.space) } else { token.space }
-    kept.push(Token { ..token, space })
-  }
-
-  follows_pause =
-    before_lost_items(kept) is some(mark) and mark.kind is :pause and not is_link(mark)
-  if follows_pause and kept.last()?.kind is some(:gap) {
-    _ = pop_lost_items(edit kept, "")
-    @trailing_space = ""
-  }
-
-  @tokens = kept
-}
-
-// Returns the first of the spaces around them.
-fn pop_lost_items(edit tokens: List<Token>, take space: Text) -> Text {
-  claim tokens.flat_map(fixed_in_token) == (old tokens).flat_map(fixed_in_token)
-
-  while tokens.last() is some(last) and is_lost_item(last) {
-    decreases tokens.size
-
-    if not last.space.is_empty() or tokens.size == 1 { space = last.space }
-    _ = tokens.pop()
-  }
-
-  space
-}
-
-fn before_lost_items(tokens: [Token]) -> read Token? {
-  tokens.last_where(token => not is_lost_item(token))
+  replace(edit line, Line { line_break: if is_crlf { "\r\n" } else { "\n" }, starts_in_spacing })
 }
 
 pub fn is_link(token: Token) -> Bool { token.kind is :pause and token.role is :link }
-
-pub fn is_lost_item(token: Token) -> Bool { token.kind is :gap and token.role is :lost_item }
 
 fn Line.add_token(edit self, kind: Kind, text: Str, role: Role = :ordinary) {
   space = replace(edit @trailing_space, "")
