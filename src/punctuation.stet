@@ -2,6 +2,7 @@
 // message that lost nothing comes out as it was written.
 
 import unicode
+import ./abbreviations
 import ./characters
 import ./lost_items
 import ./tokens { Kind, Line, Span, Token, fixed_in_line, fixed_in_span, fixed_in_token, is_link }
@@ -398,8 +399,7 @@ fn is_in_ordinary_word(c: Char) -> Bool {
 }
 
 fn starts_sentence_after(kept: [Token], past_brackets: Bool) -> Bool {
-  // A stop after one of these is an abbreviation's.
-  if kept is [.., word, _] and word.text is "e.g" | "i.e" { return false }
+  if kept is [.., word, _] and abbreviations.is_lead_in(word.text) { return false }
   kept.is_empty() or final_stop(kept, past_brackets) is not none
 }
 

@@ -1,6 +1,7 @@
 // Splits a rendered message into lines of words and punctuation, and joins those up again.
 
 import unicode
+import ./abbreviations
 import ./characters
 
 // A stretch of a rendered message. Only wording is split, since a value's punctuation is its own.
@@ -118,7 +119,7 @@ pub fn split(spans: [Span]) -> List<Line> {
 
   var closings = Map<Family, Int>()
   for edit each in reverse lines {
-    each.tokens = find_abbreviations(settle_openings(each.tokens, edit closings))
+    each.tokens = abbreviations.mark_dots(settle_openings(each.tokens, edit closings))
   }
 
   lines
@@ -262,53 +263,6 @@ fn settle_openings(take tokens: List<Token>, edit closings: Map<Family, Int>) ->
   }
 
   tokens
-}
-
-// The stop of an abbreviation is just a dot, unless what's lost after it began with a capital.
-fn find_abbreviations(take tokens: List<Token>) -> List<Token> {
-  claim result.flat_map(fixed_in_token) == (old tokens).flat_map(fixed_in_token)
-
-  for at in 0..tokens.size {
-    if tokens[at].kind is not :stop or not ends_with_abbreviation(tokens[..at + 1]) { continue }
-    if not starts_with_lost_capital(tokens[at + 1..]) { tokens[at].kind = :dot }
-  }
-
-  tokens
-}
-
-fn ends_with_abbreviation(tokens: [Token]) -> Bool {
-  [.., word, stop] = tokens else return false
-  if word.kind is not :word or stop.text != "." or not stop.space.is_empty() { return false }
-
-  // In "{name}Co." it's only the end of a word.
-  if word.space.is_empty() and tokens.get(tokens.size - 3) is some(before) {
-    if characters.last_of(before.text) is some(c) and not characters.is_filler(c) { return false }
-  }
-
-  is_abbreviation(word.text)
-}
-
-// The word comes without its last dot.
-fn is_abbreviation(word: Str) -> Bool {
-  match word {
-    "etc" | "Inc" | "Ltd" | "Corp" | "Co" | "Dr" | "Mr" | "Mrs" | "Ms" => true
-    // These lead in to what follows them, so "e.g. {a}, b" has no use for its comma.
-    "e.g" | "i.e" => false
-    else => word.has('.') and word.split('.').all(is_single_letter)
-  }
-}
-
-fn is_single_letter(text: Str) -> Bool {
-  (letter, size) = text.decode_char(0) else return false
-  unicode.is_letter(letter) and text[size..].chars.all(c => unicode.category(c) is :nonspacing_mark)
-}
-
-// Pauses, brackets and quotes may come before the loss.
-fn starts_with_lost_capital(tokens: [Token]) -> Bool {
-  next = tokens.first_where(
-    token => token.first_loss is not none or token.kind is not :gap | :pause | :opening | :closing
-  ) else return false
-  next.first_loss is some(loss) and loss.initial is some(:capital)
 }
 
 // Settles each token's kind, and makes one word of something like "config.yaml".
