@@ -5,6 +5,7 @@ import unicode
 import ./abbreviations
 import ./characters
 import ./lost_items
+import ./pairs
 import ./tokens { Kind, Line, Span, Token, fixed_in_line, fixed_in_span, fixed_in_token, is_link }
 
 pub fn mend(spans: [Span]) -> Text {
@@ -226,14 +227,17 @@ fn Mender.add_line(edit self, take line: List<Token>) {
 }
 
 fn Mender.is_in_emptied_quote(self) -> Bool {
-  @seam is not none and @kept.last() is some(last) and last.kind is :opening and last.is_quote()
+  @seam is not none
+    and @kept.last() is some(last)
+    and last.kind is :opening
+    and pairs.is_quote(last)
 }
 
 // Whether these tokens start with a mark and then a closing quote, which has no mark of its own.
 fn ends_quote(rest: [Token]) -> Bool {
   [mark, quote, ..] = rest else return false
   if rest.get(2)?.kind is some(:stop | :pause) { return false }
-  mark.kind is :stop | :pause and quote.kind is :closing and quote.is_quote()
+  mark.kind is :stop | :pause and quote.kind is :closing and pairs.is_quote(quote)
 }
 
 fn Mender.add(edit self, token: Token) {
@@ -360,7 +364,7 @@ fn Mender.add_closing(edit self, closing: Token) {
 
 // A bracket and a quote aren't a pair, or the inch mark of `({x}")` would take the bracket along.
 fn is_pair(first: Token, closing: Token) -> Bool {
-  first.kind is :opening and first.family() == closing.family()
+  first.kind is :opening and pairs.family(first) == pairs.family(closing)
 }
 
 fn Mender.add_word(edit self, word: Token) {
@@ -462,12 +466,14 @@ fn Mender.has_ended_sentence(self) -> Bool {
 // The stop that the text so far ends with, even one inside quotes or at the end of a shown value.
 fn final_stop(kept: [Token], past_brackets: Bool) -> Char? {
   last = try kept.last_where(
-    token => not (token.is_quote() or (past_brackets and token.kind is :closing))
+    token => not (pairs.is_quote(token) or (past_brackets and token.kind is :closing))
   )
   if last.kind is :stop | :value { characters.final_stop(last.text, past_brackets) } else { none }
 }
 
-fn last_unquoted(kept: [Token]) -> edit Token? { kept.last_where(token => not token.is_quote()) }
+fn last_unquoted(kept: [Token]) -> edit Token? {
+  kept.last_where(token => not pairs.is_quote(token))
+}
 
 // The claims above are written in terms of these definitions.
 
@@ -491,7 +497,7 @@ spec fn is_stray(first: Token?, second: Token?) -> Bool {
       or (first is some(a)
         and second is some(b)
         and a.kind is :opening
-        and a.family() == b.family())
+        and pairs.family(a) == pairs.family(b))
     none => first?.kind is some(:pause)
     else => false
   }

@@ -21,7 +21,7 @@ fn has_stray_at(line: [Token], at: Int) -> Bool {
     (:opening | :pause, :pause | :stop) | (:stop, :stop) | (:pause, :closing) => true
     (:stop, :pause) => not mark.edges.follows_item
     (:dot, :stop) => mark.text is "." | "。"
-    (:opening, :closing) => before.family() == mark.family()
+    (:opening, :closing) => pairs.family(before) == pairs.family(mark)
     else => false
   }
 }

@@ -3,6 +3,7 @@
 import unicode
 import ./abbreviations
 import ./characters
+import ./pairs
 
 // A stretch of a rendered message. Only wording is split, since a value's punctuation is its own.
 // `spacing` is the whitespace that a list's lost item leaves, on either side of its gap. A `link`
@@ -114,12 +115,12 @@ pub fn split(spans: [Span]) -> List<Line> {
 
   var depth = 0
   for edit each in lines {
-    each.tokens = read_in_context(turn_guillemets(each.tokens, edit depth))
+    each.tokens = read_in_context(pairs.turn_guillemets(each.tokens, edit depth))
   }
 
-  var closings = Map<Family, Int>()
+  var closings = Map<pairs.Family, Int>()
   for edit each in reverse lines {
-    each.tokens = abbreviations.mark_dots(settle_openings(each.tokens, edit closings))
+    each.tokens = abbreviations.mark_dots(pairs.settle_openings(each.tokens, edit closings))
   }
 
   lines
@@ -204,65 +205,8 @@ pub fn ends_with_opening(text: Str) -> Bool {
   var line = Line {}, depth = 0
   for c in text.chars { line.add_char(c) }
   line.add_token(:word, "–")
-  read_in_context(turn_guillemets(line.tokens, edit depth)) is [.., mark, _]
+  read_in_context(pairs.turn_guillemets(line.tokens, edit depth)) is [.., mark, _]
     and mark.kind is :opening
-}
-
-pub fn Token.is_quote(self) -> Bool {
-  @kind is :opening | :closing and @family() is :single_quote | :double_quote
-}
-
-// A bracket or a quote pairs only with one of its own family. "[0, 1)" and "`a'" are pairs.
-pub type Family = bracket | angle_bracket | single_quote | double_quote | guillemet
-
-pub fn Token.family(self) -> Family {
-  match @text {
-    "<" | ">" => :angle_bracket
-    "'" | "`" | "‘" | "’" | "‚" => :single_quote
-    "\"" | "“" | "”" | "„" => :double_quote
-    "«" | "»" | "‹" | "›" => :guillemet
-    else => :bracket
-  }
-}
-
-// French writes « a », and German writes »a«. `depth` counts the quotations that are open, and is
-// negative if they're German. A » that a space follows opens nothing, as in "Home » Help".
-fn turn_guillemets(take tokens: List<Token>, edit depth: Int) -> List<Token> {
-  claim result.flat_map(fixed_in_token) == (old tokens).flat_map(fixed_in_token)
-
-  for at in 0..tokens.size {
-    if tokens[at].kind is not :opening | :closing or tokens[at].family() is not :guillemet {
-      continue
-    }
-
-    if tokens[at].kind is :opening {
-      if depth < 0 { tokens[at].kind = :closing }
-      depth += 1
-    } else if depth > 0 {
-      depth -= 1
-    } else if tokens.get(at + 1) is some(next) and next.space.is_empty() {
-      tokens[at].kind = :opening
-      depth -= 1
-    }
-  }
-
-  tokens
-}
-
-// An opening that nothing closes is just a symbol, as in "<5" or ":(". This works backward, and
-// `closings` counts the later ones that have no partner yet.
-fn settle_openings(take tokens: List<Token>, edit closings: Map<Family, Int>) -> List<Token> {
-  claim result.flat_map(fixed_in_token) == (old tokens).flat_map(fixed_in_token)
-
-  for edit token in reverse tokens {
-    if token.kind is :closing { closings.increment(token.family()) }
-    if token.kind is :opening {
-      edit unpaired = closings.get_or_insert(token.family(), 0)
-      if unpaired > 0 { unpaired -= 1 } else { token.kind = :word }
-    }
-  }
-
-  tokens
 }
 
 // Settles each token's kind, and makes one word of something like "config.yaml".
@@ -273,12 +217,7 @@ fn read_in_context(tokens: [Token]) -> List<Token> {
   for at, token in tokens {
     open_quote = open_quotes.last() else ""
     kind = kind_in_context(settled.last(), token, tokens[at + 1..], open_quote)
-    if token.is_quote() {
-      // The apostrophe of "the Smiths' dog" doesn't close a double quote.
-      is_apostrophe = token.text is "'" | "’" and open_quote is not "'" | "‘"
-      if kind is :opening { open_quotes.push(token.text) }
-      if kind is :closing and not is_apostrophe { _ = open_quotes.pop() }
-    }
+    if pairs.is_quote(token) { pairs.track_quote(edit open_quotes, token.text, kind) }
 
     if kind is :word and token.space.is_empty() {
       if edit settled.last() is some(last) and last.kind is :word {
@@ -296,7 +235,6 @@ fn read_in_context(tokens: [Token]) -> List<Token> {
 fn kind_in_context(previous: read Token?, token: Token, rest: [Token], open_quote: Str) -> Kind {
   claim (result is :value | :stand_in) == (token.kind is :value | :stand_in)
 
-  is_quoting = not open_quote.is_empty()
   touching: Kind? = if rest.first() is some(after) and after.space.is_empty() {
     after.kind
   } else {
@@ -306,24 +244,9 @@ fn kind_in_context(previous: read Token?, token: Token, rest: [Token], open_quot
   runs_into_word = touching is some(:word | :value | :stand_in)
   is_spaced = not token.space.is_empty()
 
-  if token.is_quote() {
-    starts_word =
-      is_spaced or previous is none or (previous is some(before) and leads_in(before, is_quoting))
-    if starts_word and touching is not none { return :opening }
-
-    if previous is some(before) and touching is some(kind) {
-      if opens_without_space(before, token.text, kind, rest, open_quote) { return :opening }
-    }
-
-    // These show by their shape that they open, even if a space follows. But in German they close,
-    // and may do so right after a comma.
-    has_opening_shape = token.text is "“" | "‘" | "„" | "‚" and open_quote is not "„" | "‚"
-    if has_opening_shape and (is_spaced or previous?.kind is none | some(:opening)) {
-      return :opening
-    }
-
-    is_apostrophe = token.text is "'" | "’" and runs_into_word and can_follow_apostrophe(rest[0])
-    return if is_apostrophe { :word } else { :closing }
+  if pairs.is_quote(token) {
+    if pairs.opens_quotation(previous, token, touching, rest, open_quote) { return :opening }
+    return if runs_into_word and pairs.is_apostrophe(token, rest[0]) { :word } else { :closing }
   }
 
   match token.kind {
@@ -349,50 +272,6 @@ fn starts_visibly(text: Str) -> Bool { text.decode_char(0) is some((c, _)) and n
 
 fn starts_arrow(token: read Token?) -> Bool {
   token is some(shaft) and shaft.kind is :word and shaft.text.last_bytes(1) is "-" | "="
-}
-
-// A quote can open with no space before it, as it does in Chinese or after a gap. This goes by what
-// it's `touching` on its other side, and by whether there's one to close it.
-fn opens_without_space(
-  before: Token,
-  quote: Str,
-  touching: Kind,
-  rest: [Token],
-  open_quote: Str,
-) -> Bool {
-  runs_into_word = touching is :word | :value | :stand_in
-  if not (runs_into_word or touching is :gap | :opening) { return false }
-
-  match quote {
-    "„" | "‚" => true
-    "“" => open_quote != "„"
-    "‘" => open_quote != "‚"
-    "'" if runs_into_word and before.kind is not :word => false
-    "'" | "\"" | "`" => quote != open_quote
-      and not could_belong_to(before, quote)
-      and rest.any(later => later.text == quote)
-    else => false
-  }
-}
-
-// Whether a quote could be the inch mark or the apostrophe of what comes before it.
-fn could_belong_to(before: Token, quote: Str) -> Bool {
-  if before.kind is :value | :stand_in { return true }
-  last = before.text.chars.last() else return false
-  if quote == "'" { takes_apostrophe(last) } else { last.is_digit() }
-}
-
-fn can_follow_apostrophe(token: Token) -> Bool {
-  token.kind is not :word or (token.text.decode_char(0) is some((c, _)) and takes_apostrophe(c))
-}
-
-// Beside a Chinese character or a symbol, the same mark is a quote.
-fn takes_apostrophe(c: Char) -> Bool { c.is_digit() or unicode.is_lower(c) or unicode.is_upper(c) }
-
-// Whether a quotation can start right after this token, as it does in `key="value"` and `a,"b"`.
-fn leads_in(token: Token, is_quoting: Bool) -> Bool {
-  is_separator = token.kind is :pause or (token.kind is :word and token.text.ends_with("="))
-  token.kind is :opening or (is_separator and not is_quoting)
 }
 
 // The claims above are written in terms of these definitions. Text is fixed if it's a value's or a
