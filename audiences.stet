@@ -15,6 +15,7 @@ part proofs/secrecy
 import type_parts { Nothing }
 import unicode
 import ./src/characters
+import ./src/context
 import ./src/dashes
 import ./src/policy
 import ./src/punctuation

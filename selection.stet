@@ -319,7 +319,7 @@ fn space_after(text: Str) -> Str { text[text.trim_end().size..] }
 fn gap_of(text: Str, of: Loss, initial: Initial?) -> Gap {
   if text.is_empty() { return Gap { of, initial } }
 
-  end: Border = if tokens.ends_with_opening(text) {
+  end: Border = if context.ends_with_opening(text) {
     :opening
   } else {
     border_of(text[text.size - 1], of)

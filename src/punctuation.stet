@@ -4,6 +4,7 @@
 import unicode
 import ./abbreviations
 import ./characters
+import ./context
 import ./lost_items
 import ./pairs
 import ./tokens { Kind, Line, Span, Token, fixed_in_line, fixed_in_span, fixed_in_token, is_link }
@@ -12,7 +13,7 @@ pub fn mend(spans: [Span]) -> Text {
   // Every value and stand-in comes through whole, and in its order.
   claim tokens.has_in_order(result, spans.flat_map(fixed_in_span))
 
-  written = lost_items.settle(tokens.split(spans))
+  written = lines_of(spans)
   var lines = List<Line>(), follows_emptied_line = false, start = 0
   for at, line in written {
     invariant 0 <= start <= at and (start == at or at < written.size)
@@ -46,6 +47,8 @@ pub fn mend(spans: [Span]) -> Text {
 
   tokens.join(lines)
 }
+
+fn lines_of(spans: [Span]) -> List<Line> { lost_items.settle(context.settle(tokens.split(spans))) }
 
 // A line continues the one above if it opens with a lost clause that began in lower case.
 fn continues(line: Line, above: Line) -> Bool {

@@ -36,7 +36,7 @@ fn expect_sound_lines_stay_sound(picks: [List<Pick>]) {
     spans.append(line.map(pick => parts[pick]))
   }
 
-  lines = tokens.split(spans)
+  lines = lines_of(spans)
   for at in 1..lines.size {
     (above, line, joined) = (mended(lines[..at]), lines[at].tokens, mended(lines[..at + 1]))
     expect continues(lines[at], lines[at - 1])

@@ -1,9 +1,7 @@
 // Splits a rendered message into lines of words and punctuation, and joins those up again.
 
 import unicode
-import ./abbreviations
 import ./characters
-import ./pairs
 
 // A stretch of a rendered message. Only wording is split, since a value's punctuation is its own.
 // `spacing` is the whitespace that a list's lost item leaves, on either side of its gap. A `link`
@@ -76,6 +74,7 @@ pub data Line {
   trailing_edges: Edges = Edges {},
 }
 
+// Each token gets the kind that its characters usually have, which `context.settle` may change.
 pub fn split(spans: [Span]) -> List<Line> {
   claim result.flat_map(fixed_in_line) == spans.flat_map(fixed_in_span)
 
@@ -112,17 +111,6 @@ pub fn split(spans: [Span]) -> List<Line> {
   }
 
   lines.push(line)
-
-  var depth = 0
-  for edit each in lines {
-    each.tokens = read_in_context(pairs.turn_guillemets(each.tokens, edit depth))
-  }
-
-  var closings = Map<pairs.Family, Int>()
-  for edit each in reverse lines {
-    each.tokens = abbreviations.mark_dots(pairs.settle_openings(each.tokens, edit closings))
-  }
-
   lines
 }
 
@@ -169,7 +157,7 @@ fn end_line(edit line: Line, starts_in_spacing: Bool) -> Line {
 
 pub fn is_link(token: Token) -> Bool { token.kind is :pause and token.role is :link }
 
-fn Line.add_token(edit self, kind: Kind, text: Str, role: Role = :ordinary) {
+pub fn Line.add_token(edit self, kind: Kind, text: Str, role: Role = :ordinary) {
   space = replace(edit @trailing_space, "")
   inherits_capital = replace(edit @trailing_capital, false)
   first_loss = @trailing_loss.take()
@@ -177,7 +165,7 @@ fn Line.add_token(edit self, kind: Kind, text: Str, role: Role = :ordinary) {
   @tokens.push(Token { space, kind, text, role, inherits_capital, first_loss, edges })
 }
 
-fn Line.add_char(edit self, c: Char) {
+pub fn Line.add_char(edit self, c: Char) {
   claim fixed_in_line(self) == fixed_in_line(old self)
 
   if c.is_space() { return @trailing_space.push_char(c) }
@@ -196,82 +184,6 @@ fn Line.add_char(edit self, c: Char) {
   }
 
   @add_token(kind, "{c}")
-}
-
-// Whether a text's last character would be read as an opening bracket or quote, if a word followed.
-pub fn ends_with_opening(text: Str) -> Bool {
-  if not (characters.last_of(text) is some(last) and characters.may_open(last)) { return false }
-
-  var line = Line {}, depth = 0
-  for c in text.chars { line.add_char(c) }
-  line.add_token(:word, "–")
-  read_in_context(pairs.turn_guillemets(line.tokens, edit depth)) is [.., mark, _]
-    and mark.kind is :opening
-}
-
-// Settles each token's kind, and makes one word of something like "config.yaml".
-fn read_in_context(tokens: [Token]) -> List<Token> {
-  claim result.flat_map(fixed_in_token) == tokens.flat_map(fixed_in_token)
-
-  var settled = List<Token>(), open_quotes = List<Text>()
-  for at, token in tokens {
-    open_quote = open_quotes.last() else ""
-    kind = kind_in_context(settled.last(), token, tokens[at + 1..], open_quote)
-    if pairs.is_quote(token) { pairs.track_quote(edit open_quotes, token.text, kind) }
-
-    if kind is :word and token.space.is_empty() {
-      if edit settled.last() is some(last) and last.kind is :word {
-        last.text.add(token.text)
-        continue
-      }
-    }
-
-    settled.push(Token { ..token, kind })
-  }
-
-  settled
-}
-
-fn kind_in_context(previous: read Token?, token: Token, rest: [Token], open_quote: Str) -> Kind {
-  claim (result is :value | :stand_in) == (token.kind is :value | :stand_in)
-
-  touching: Kind? = if rest.first() is some(after) and after.space.is_empty() {
-    after.kind
-  } else {
-    none
-  }
-
-  runs_into_word = touching is some(:word | :value | :stand_in)
-  is_spaced = not token.space.is_empty()
-
-  if pairs.is_quote(token) {
-    if pairs.opens_quotation(previous, token, touching, rest, open_quote) { return :opening }
-    return if runs_into_word and pairs.is_apostrophe(token, rest[0]) { :word } else { :closing }
-  }
-
-  match token.kind {
-    // The marks in ".env", "3.5" and "https://" aren't punctuation.
-    :stop | :pause
-      if runs_into_word
-        and starts_visibly(rest[0].text)
-        and token.text.bytes.all(byte => byte is '.' | ':' | '!' | '?') => :word
-    :word if token.text is "-" | "--" and is_spaced and previous is not none and touching is none =>
-      :pause
-    :word
-      if token.role is :minus
-        and previous?.kind is some(:closing)
-        and not (is_spaced or token.edges.starts_item) => :pause
-    :opening if token.text == "<" and touching is none => :word
-    :closing if token.text == ">" and (is_spaced or starts_arrow(previous)) => :word
-    else => token.kind
-  }
-}
-
-// A value can be empty, or have whitespace of its own.
-fn starts_visibly(text: Str) -> Bool { text.decode_char(0) is some((c, _)) and not c.is_space() }
-
-fn starts_arrow(token: read Token?) -> Bool {
-  token is some(shaft) and shaft.kind is :word and shaft.text.last_bytes(1) is "-" | "="
 }
 
 // The claims above are written in terms of these definitions. Text is fixed if it's a value's or a
