@@ -16,11 +16,9 @@ import type_parts { Nothing }
 import unicode
 import ./src/characters
 import ./src/context
-import ./src/dashes
 import ./src/policy
 import ./src/punctuation
 import ./src/search
-import ./src/signs
 import ./src/tokens { Border, Edge, Gap, Initial, Loss, Span }
 import ./src/values
 

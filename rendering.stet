@@ -147,7 +147,7 @@ pub fn render(document: [Message], audience: Audience) -> Version {
 
     proof more_nouns(earlier, added, message.choices(audience), sought.values, audience)
 
-    messages.push(punctuation.mend(signs.remove(dashes.mark(spans))))
+    messages.push(punctuation.mend(spans))
     proof fewer_parts(messages[index], fixed, parts)
   }
 
@@ -298,11 +298,13 @@ fn Ledger.present_all(
     match take step {
       :wording(wording) => spans.push(:wording(wording))
       :verbatim(wording) => spans.push(:value(wording))
-      :spacing(space) => spans.push(:spacing(space))
       :kept(value) => spans.push(@present(value, sought, audience, message))
       :removed(value) => @record_removal(value, audience, message)
       :gap(gap) => spans.push(:gap(gap))
       :edge(edge) => spans.push(:edge(edge))
+      :lost_item(gap) => spans.push(:lost_item(gap))
+      :spacing(space) => spans.push(:spacing(space))
+      :shield => spans.push(:shield)
     }
 
     spec added = @withheld[earlier.size..]

@@ -115,7 +115,7 @@ spec fn outline_of(step: Step) -> [u8] {
   match step {
     :wording(text) | :verbatim(text) | :spacing(text) => without_spaces(text)
     :kept(_) => [value_mark]
-    :removed(_) | :gap(_) | :edge(_) => []
+    :removed(_) | :gap(_) | :edge(_) | :lost_item(_) | :shield => []
   }
 }
 
@@ -138,7 +138,7 @@ spec fn is_invisible(step: Step) -> Bool {
   match step {
     :wording(text) | :spacing(text) => text.bytes.all(byte => byte.is_space())
     :verbatim(_) | :kept(_) => false
-    :removed(_) | :gap(_) | :edge(_) => true
+    :removed(_) | :gap(_) | :edge(_) | :lost_item(_) | :shield => true
   }
 }
 

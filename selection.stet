@@ -3,18 +3,22 @@
 
 part of audiences
 
+import ./src/signs
+
 // A message for one audience, flattened into reading order. Every value is kept or removed, and
 // a gap marks each place where text is missing. The mending doesn't touch wording that's
-// `verbatim`. Each item that stays in a list has an edge on either side, and `spacing` is the
-// whitespace that a lost one leaves.
+// `verbatim`. Each item that stays in a list has an edge on either side. The other cases are
+// those of a Span.
 type Step =
   | wording(Text)
   | verbatim(Text)
-  | spacing(Text)
   | kept(Value)
   | removed(Value)
   | gap(Gap)
   | edge(Edge)
+  | lost_item(Gap)
+  | spacing(Text)
+  | shield
 
 fn select_all(pieces: [Piece], audience: Audience) -> List<Step> {
   claim keeps_nothing_omitted(result, audience)
@@ -134,7 +138,7 @@ fn between_edges(take item: List<Step>) -> List<Step> {
 // "and". So an item like that is kept from touching its neighbors.
 fn shielded(take item: List<Step>) -> List<Step> {
   if item.any(is_more_than_signs) { return item }
-  shield: List<Step> = [:gap(Gap { of: :item })]
+  shield: List<Step> = [:shield]
   shield + item + shield
 }
 
@@ -143,7 +147,7 @@ fn is_more_than_signs(step: Step) -> Bool {
     :wording(text) | :verbatim(text) =>
       text.chars.any(c => not (signs.could_remove(c) or characters.is_filler(c)))
     :kept(_) => true
-    :spacing(_) | :removed(_) | :gap(_) | :edge(_) => false
+    :spacing(_) | :removed(_) | :gap(_) | :edge(_) | :lost_item(_) | :shield => false
   }
 }
 
@@ -290,7 +294,7 @@ fn gaps_between(sketches: [Text], whole: Gap) -> List<Step> {
   for at in 1..sketches.size {
     space = space_after(sketches[at - 1]) + space_before(sketches[at])
     if space.is_empty() { continue }
-    steps.extend([:spacing(space), :gap(Gap { of: :item }), :gap(Gap { ..whole, initial: :other })])
+    steps.extend([:spacing(space), :gap(Gap { ..whole, of: :rest_of_list, initial: :other })])
   }
 
   steps
@@ -303,7 +307,7 @@ fn gap_for_item(text: Str, initial: Initial?, follows_separator: Bool) -> List<S
   claim result.filter(is_value).is_empty() and result.flat_map(outline_of).is_empty()
 
   (before, after) = (space_before(text), space_after(text))
-  gap = Step.gap(gap_of(text, :item, initial))
+  gap = Step.lost_item(gap_of(text, :item, initial))
   if follows_separator or (before.is_empty() and after.is_empty()) { return [gap] }
   [:spacing(before), gap, :spacing(after)]
 }

@@ -16,7 +16,7 @@ pub fn mark(take spans: List<Span>) -> List<Span> {
   for at, span in spans {
     rest = spans[at + 1..]
     match span {
-      :wording(text) if is_broken_link(before, text, rest) and not is_separator(spans, at) =>
+      :wording(text) if is_broken_link(before, text, rest) and not is_between_items(spans, at) =>
         marked.push(:link(text))
       :wording(text) if text.contains("–") => marked.append(mark_minuses(before, text, rest))
       else => marked.push(span)
@@ -39,10 +39,11 @@ fn is_broken_link(before: Border, text: Str, rest: [Span]) -> Bool {
   }
 }
 
-// A list's separator stands between two items that are left, whatever is lost beside it.
-fn is_separator(spans: [Span], at: Size) -> Bool {
+// A mark between an item that's left and another item belongs to them, and not to the values at
+// their edges. It may be their list's separator, or wording that joins two lists.
+fn is_between_items(spans: [Span], at: Size) -> Bool {
   spans.get(at - 1) is some(:edge(:end))
-    and spans.get(at + 1) is some(:edge(:start) | :gap(Gap { of: :item, .. }))
+    and spans.get(at + 1) is some(:edge(:start) | :lost_item(_))
 }
 
 fn mark_minuses(first_border: Border, text: Str, rest: [Span]) -> List<Span> {
@@ -67,10 +68,10 @@ fn mark_minuses(first_border: Border, text: Str, rest: [Span]) -> List<Span> {
 // These two return none if nothing was written there.
 fn start_of(span: Span) -> Border? {
   match span {
-    :wording("") | :spacing("") | :edge(:start) => none
+    :wording("") | :spacing("") | :edge(:start) | :shield => none
     :wording(_) | :spacing(_) | :edge(:end) | :minus | :link(_) => :other
     :value(_) | :stand_in(_) => :value
-    :gap(gap) => gap.start
+    :gap(gap) | :lost_item(gap) => gap.start
   }
 }
 
@@ -79,9 +80,9 @@ fn end_of(span: Span) -> Border? {
     :wording(text) | :spacing(text) => border_of(try characters.last_of(text))
     :minus | :link(_) => :other
     :value(_) | :stand_in(_) => :value
-    :gap(gap) => gap.end
+    :gap(gap) | :lost_item(gap) => gap.end
     :edge(:start) => :opening
-    :edge(:end) => none
+    :edge(:end) | :shield => none
   }
 }
 
@@ -97,9 +98,9 @@ fn beginning(spans: [Span]) -> Text {
     match span {
       :wording(more) | :spacing(more) => text.add(more.first_bytes(longest_beginning))
       :value(_) | :stand_in(_) => return text + "0"
-      :gap(gap) if gap.start is none => {}
-      :edge(_) => {}
-      :gap(_) | :minus | :link(_) => break
+      :gap(gap) | :lost_item(gap) => if gap.start is not none { break }
+      :edge(_) | :shield => {}
+      :minus | :link(_) => break
     }
 
     if text.size >= longest_beginning { break }

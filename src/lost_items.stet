@@ -1,7 +1,25 @@
 // Says how a list's lost item is mended differently from a lost clause. A list puts its separators
 // only between the items that are left, so a lost one has no marks to take, only whitespace.
 
-import ./tokens { Line, Token, fixed_in_line, fixed_in_token, is_link }
+import ./tokens { Gap, Line, Span, Token, fixed_in_line, fixed_in_span, fixed_in_token, is_link }
+
+// The mending only works beside a gap, and a lost item needs one only if it comes after something
+// to close up: a lost item's whitespace, or a link. A shield in such a place is a gap too.
+pub fn place_gaps(take spans: List<Span>) -> List<Span> {
+  claim result.flat_map(fixed_in_span) == (old spans).flat_map(fixed_in_span)
+
+  var needs_gap = false
+  for edit span in spans {
+    if needs_gap {
+      if span is :lost_item(gap) { span = :gap(gap) }
+      if span is :shield { span = :gap(Gap { of: :item }) }
+    }
+
+    if span is not :edge(_) { needs_gap = span is :spacing(_) | :link(_) }
+  }
+
+  spans
+}
 
 // Keeps lost items from costing the text around them a capital or a mark.
 pub fn settle(take lines: List<Line>) -> List<Line> {
@@ -84,9 +102,9 @@ fn before_lost_items(kept: [Token]) -> read Token? {
 // A line that opens with lost items continues the one above unless another item follows them there,
 // since the marks after a list belong with the last item that's left. It's none for any other line.
 pub fn continues(line: Line) -> Bool? {
-  if not is_lost_item(try line.tokens.first()) { return none }
+  if line.tokens.first()?.role is not some(:lost(:item | :rest_of_list)) { return none }
   next = line.tokens.first_where(token => token.kind is not :gap or token.edges.starts_item)
   not (next?.edges.starts_item else false)
 }
 
-fn is_lost_item(token: Token) -> Bool { token.kind is :gap and token.role is :lost_item }
+fn is_lost_item(token: Token) -> Bool { token.kind is :gap and token.role is :lost(:item) }

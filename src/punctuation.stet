@@ -5,11 +5,13 @@ import unicode
 import ./abbreviations
 import ./characters
 import ./context
+import ./dashes
 import ./lost_items
 import ./pairs
+import ./signs
 import ./tokens { Kind, Line, Span, Token, fixed_in_line, fixed_in_span, fixed_in_token, is_link }
 
-pub fn mend(spans: [Span]) -> Text {
+pub fn mend(take spans: List<Span>) -> Text {
   // Every value and stand-in comes through whole, and in its order.
   claim tokens.has_in_order(result, spans.flat_map(fixed_in_span))
 
@@ -48,7 +50,13 @@ pub fn mend(spans: [Span]) -> Text {
   tokens.join(lines)
 }
 
-fn lines_of(spans: [Span]) -> List<Line> { lost_items.settle(context.settle(tokens.split(spans))) }
+// Reads a message as lines of words, marks and gaps.
+fn lines_of(take spans: List<Span>) -> List<Line> {
+  claim result.flat_map(fixed_in_line) == spans.flat_map(fixed_in_span)
+
+  prepared = lost_items.place_gaps(signs.remove(dashes.mark(spans)))
+  lost_items.settle(context.settle(tokens.split(prepared)))
+}
 
 // A line continues the one above if it opens with a lost clause that began in lower case.
 fn continues(line: Line, above: Line) -> Bool {

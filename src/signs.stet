@@ -27,7 +27,7 @@ pub fn remove(take spans: List<Span>) -> List<Span> {
 // Whether a character could go with an omitted value, if there were one in the right place.
 pub fn could_remove(c: Char) -> Bool { is_currency(c) or c is '#' | '@' | '%' | '\'' | '’' | 's' }
 
-fn is_omitted_value(span: Span) -> Bool { span is :gap(gap) and gap.of is :value }
+fn is_omitted_value(span: Span) -> Bool { span is :gap(gap) and gap.of is :value | :rest_of_list }
 
 // Wording comes in pieces, which may be empty or end halfway through a word.
 fn join_wording(take spans: List<Span>) -> List<Span> {

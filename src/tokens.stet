@@ -4,16 +4,18 @@ import unicode
 import ./characters
 
 // A stretch of a rendered message. Only wording is split, since a value's punctuation is its own.
-// `spacing` is the whitespace that a list's lost item leaves, on either side of its gap. A `link`
-// is a dash or a colon that goes with the values beside it, unless it's all that keeps some text
-// apart.
 pub type Span =
   | wording(Text)
-  | spacing(Text)
   | value(Text)
   | stand_in(Text)
   | gap(Gap)
   | edge(Edge)
+  // A list's lost item, and the whitespace that it leaves. See lost_items.stet.
+  | lost_item(Gap)
+  | spacing(Text)
+  // Keeps an omitted value from taking the signs on the other side.
+  | shield
+  // These two are picked out of the wording by dashes.stet.
   | minus
   | link(Text)
 
@@ -31,17 +33,16 @@ pub type Border = opening | value | lost_value | other
 // case, so a value is always `other`.
 pub type Initial = capital | lower_case | other
 
-// A list with no item left counts as a value. An item's gap needs no mending unless it leaves
-// whitespace, since a list puts its separators only between the others. The text on its two sides
-// still doesn't touch.
-pub type Loss = value | clause | item
+// What a gap stands for. A list with no item left counts as a value. If its items leave whitespace
+// between them, the `rest_of_list` has another gap after that.
+pub type Loss = value | clause | item | rest_of_list
 
 // A pause is a comma, a colon, a semicolon or a dash, and a stop ends a sentence. Brackets and
 // quotes are opening or closing. A dot is an abbreviation's, in a sentence that goes on.
 pub type Kind = word | value | stand_in | gap | pause | stop | dot | opening | closing
 
 // What a token was written as, where its kind and its text don't tell.
-pub type Role = ordinary | minus | link | lost_item
+pub type Role = ordinary | minus | link | lost(Loss)
 
 // `space` is the whitespace that comes before the token. It `inherits_capital` if it stands where
 // an omission took one. `first_loss` is the first gap with an initial since the token before. That
@@ -96,15 +97,11 @@ pub fn split(spans: [Span]) -> List<Line> {
       :minus => line.add_token(:word, "–", :minus)
       :link(mark) => line.add_token(:pause, mark, :link)
       :gap(gap) => {
-        if gap.initial is some(:capital) { line.trailing_capital = true }
-        if gap.initial is not none and line.trailing_loss is none { line.trailing_loss = gap }
-        if gap.of is not :item {
-          line.add_token(:gap, "")
-        } else if spans[..at].last_where(earlier => earlier is not :edge(_))
-            is some(:spacing(_) | :link(_)) {
-          line.add_token(:gap, "", :lost_item)
-        }
+        line.note_loss(gap)
+        line.add_token(:gap, "", :lost(gap.of))
       }
+      :lost_item(gap) => line.note_loss(gap)
+      :shield => {}
       :edge(:start) => line.trailing_edges.starts_item = true
       :edge(:end) => line.trailing_edges = Edges { follows_item: true }
     }
@@ -156,6 +153,11 @@ fn end_line(edit line: Line, starts_in_spacing: Bool) -> Line {
 }
 
 pub fn is_link(token: Token) -> Bool { token.kind is :pause and token.role is :link }
+
+fn Line.note_loss(edit self, gap: Gap) {
+  if gap.initial is some(:capital) { @trailing_capital = true }
+  if gap.initial is not none and @trailing_loss is none { @trailing_loss = gap }
+}
 
 pub fn Line.add_token(edit self, kind: Kind, text: Str, role: Role = :ordinary) {
   space = replace(edit @trailing_space, "")
