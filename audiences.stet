@@ -4,6 +4,7 @@ pub module
 
 part messages
 part selection
+part leftovers
 part quoting
 part rendering
 part rules
@@ -19,7 +20,7 @@ import ./src/context
 import ./src/policy
 import ./src/punctuation
 import ./src/search
-import ./src/tokens { Border, Edge, Gap, Initial, Loss, Span }
+import ./src/tokens { Border, Edge, Gap, Initial, Loss, Span, Written }
 import ./src/values
 
 pub type Noun = values.Noun

@@ -136,9 +136,21 @@ spec fn value_of(step: Step) -> [Value] {
 
 spec fn is_invisible(step: Step) -> Bool {
   match step {
-    :wording(text) | :spacing(text) => text.bytes.all(byte => byte.is_space())
+    :wording(text) | :spacing(text) => is_whitespace(text)
     :verbatim(_) | :kept(_) => false
     :removed(_) | :gap(_) | :edge(_) | :lost_item(_) | :shield => true
+  }
+}
+
+spec fn is_whitespace(text: [u8]) -> Bool { text.all(byte => byte.is_space()) }
+
+// A piece's wording, and the places of its values.
+spec fn parts_in(piece: Piece) -> [Written] {
+  match piece {
+    :wording(text) => [:wording(text)]
+    :clause(inner) => inner.pieces.flat_map(parts_in)
+    :series(series) if not series.items.is_empty() => series.items.flat_map(parts_in)
+    :value(_) | :series(_) => [:value]
   }
 }
 

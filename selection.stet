@@ -53,8 +53,8 @@ fn select(piece: Piece, audience: Audience) -> List<Step> {
 
   // A proof sees only this function's claims, and proofs/selection.stet needs to know its calls.
   claim match piece {
-    _ if is_lost(piece, audience) =>
-      gap_for(piece) returns _ and result == all_removed(piece) + gap_for(piece)
+    _ if is_lost(piece, audience) => Leftover.of(piece).steps() returns _
+      and result == all_removed(piece) + Leftover.of(piece).steps()
     :wording(text) => result == [:wording(text)]
     :value(value) => result == [:kept(value)]
     :clause(inner) =>
@@ -63,7 +63,7 @@ fn select(piece: Piece, audience: Audience) -> List<Step> {
       select_items(series, audience) returns _ and result == select_items(series, audience)
   }
 
-  if is_lost(piece, audience) { return removal(piece) + gap_for(piece) }
+  if is_lost(piece, audience) { return removal(piece) + Leftover.of(piece).steps() }
 
   match piece {
     :wording(text) => [:wording(text)]
@@ -97,7 +97,7 @@ fn select_items(series: Series, audience: Audience) -> List<Step> {
       initial: Initial? = if is_first { initial_of(item) } else { :other }
       if initial is not none { is_first = false }
       steps.append(removal(item))
-      steps.append(gap_for_item(sketch(item), initial, follows_separator))
+      steps.append(Leftover.of_item(item, initial, follows_separator).steps())
       continue
     }
 
@@ -268,123 +268,4 @@ fn removal(piece: Piece) -> List<Step> {
     :clause(inner) => inner.pieces.flat_map(removal)
     :series(series) => series.items.flat_map(removal)
   }
-}
-
-// A line break at the start of a clause, and any whitespace at its end, also separate the text on
-// its two sides. So they stay, for the mending to keep or drop.
-fn gap_for(piece: Piece) -> List<Step> {
-  claim result.all(is_invisible)
-  claim result.filter(is_value).is_empty() and result.flat_map(outline_of).is_empty()
-
-  text = sketch(piece)
-  gap = gap_of(text, if piece is :clause(_) { :clause } else { :value }, initial_of(piece))
-  var steps: List<Step> = [:wording(space_before(text)), :gap(gap)]
-  if piece is :series(series) { steps.append(gaps_between(series.items.map(sketch), gap)) }
-  steps.push(:wording(space_after(text)))
-  steps
-}
-
-// The whitespace between the items of a list that's lost. The list's gap is repeated after each, as
-// it has to touch the signs on both sides.
-fn gaps_between(sketches: [Text], whole: Gap) -> List<Step> {
-  claim result.all(is_invisible)
-  claim result.filter(is_value).is_empty() and result.flat_map(outline_of).is_empty()
-
-  var steps = List<Step>()
-  for at in 1..sketches.size {
-    space = space_after(sketches[at - 1]) + space_before(sketches[at])
-    if space.is_empty() { continue }
-    steps.extend([:spacing(space), :gap(Gap { ..whole, of: :rest_of_list, initial: :other })])
-  }
-
-  steps
-}
-
-// An item leaves the same whitespace as a clause, unless a separator already stands there.
-// `text` is its sketch.
-fn gap_for_item(text: Str, initial: Initial?, follows_separator: Bool) -> List<Step> {
-  claim result.all(is_invisible) and result.flat_map(value_of).is_empty()
-  claim result.filter(is_value).is_empty() and result.flat_map(outline_of).is_empty()
-
-  (before, after) = (space_before(text), space_after(text))
-  gap = Step.lost_item(gap_of(text, :item, initial))
-  if follows_separator or (before.is_empty() and after.is_empty()) { return [gap] }
-  [:spacing(before), gap, :spacing(after)]
-}
-
-fn space_before(text: Str) -> Str {
-  space = text[..text.size - text.trim_start().size]
-  if space.has('\n') { space } else { "" }
-}
-
-fn space_after(text: Str) -> Str { text[text.trim_end().size..] }
-
-// `text` is the sketch of what's lost.
-fn gap_of(text: Str, of: Loss, initial: Initial?) -> Gap {
-  if text.is_empty() { return Gap { of, initial } }
-
-  end: Border = if context.ends_with_opening(text) {
-    :opening
-  } else {
-    border_of(text[text.size - 1], of)
-  }
-
-  Gap { of, initial, start: border_of(text[0], of), end }
-}
-
-fn border_of(byte: u8, of: Loss) -> Border {
-  if byte.is_space() {
-    :opening
-  } else if byte == '_' or of is :value {
-    :lost_value
-  } else {
-    :other
-  }
-}
-
-// What a piece begins with, as it was written. It's none if the piece has nothing but whitespace
-// and opening marks, so that what follows it decides.
-fn initial_of(piece: Piece) -> Initial? {
-  match piece {
-    :wording(text) => case_of(try text.chars.first_where(c => not characters.can_lead_sentence(c)))
-    :value(_) => :other
-    :clause(inner) => first_initial(inner.pieces)
-    :series(series) => first_initial(series.items)
-  }
-}
-
-fn case_of(c: Char) -> Initial {
-  if unicode.is_upper(c) { :capital } else if unicode.is_lower(c) { :lower_case } else { :other }
-}
-
-fn first_initial(pieces: [Piece]) -> Initial? {
-  for piece in pieces {
-    if initial_of(piece) is some(initial) { return initial }
-  }
-
-  none
-}
-
-// A piece's wording with a "_" for each value, which is enough to tell what's at its edges.
-fn sketch(piece: Piece) -> Text {
-  match piece {
-    :wording(text) => Text.from_chars(text.char_list().map(sketched))
-    :clause(inner) => sketch_all(inner.pieces)
-    :series(series) if not series.items.is_empty() => sketch_all(series.items)
-    :value(_) | :series(_) => "_"
-  }
-}
-
-fn sketch_all(pieces: [Piece]) -> Text {
-  var text = ""
-  for piece in pieces { text.add(sketch(piece)) }
-
-  text
-}
-
-// Turns unusual whitespace, such as a no-break space, into the kind that `trim` knows, and the
-// wording's own "_" into another symbol.
-fn sketched(c: Char) -> Char {
-  if c == '_' { return '~' }
-  if c.is_space() and c is not '\t' | '\r' | '\n' { ' ' } else { c }
 }

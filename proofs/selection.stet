@@ -21,25 +21,21 @@ proof fn same_joined(a: [Step], b: [Step], more_a: [Step], more_b: [Step]) {
   claim same_steps(a + more_a, b + more_b)
 }
 
-proof fn same_sketch(a: Piece, b: Piece) {
+proof fn same_parts(a: Piece, b: Piece) {
   require same_shape(a, b)
-  claim sketch(a) == sketch(b)
+  claim parts_in(a) == parts_in(b)
 
-  unfold sketch
-
-  // A clause's sketch is made of its pieces'.
-  if a is :clause(x) and b is :clause(y) { same_sketches(x.pieces, y.pieces) }
+  if a is :clause(x) and b is :clause(y) { all_same_parts(x.pieces, y.pieces) }
 
   // A list's items go the same way.
-  if a is :series(x) and b is :series(y) { same_sketches(x.items, y.items) }
+  if a is :series(x) and b is :series(y) { all_same_parts(x.items, y.items) }
 }
 
-proof fn same_sketches(a: [Piece], b: [Piece]) {
+proof fn all_same_parts(a: [Piece], b: [Piece]) {
   require same_shapes(a, b)
-  claim if sketch_all(a) returns x and sketch_all(b) returns y { x == y }
+  claim a.flat_map(parts_in) == b.flat_map(parts_in)
 
-  unfold sketch_all
-  prove every i in 0..a.size { sketch(a[i]) == sketch(b[i]) }
+  prove every i in 0..a.size { parts_in(a[i]) == parts_in(b[i]) } by { same_parts(a[i], b[i]) }
 }
 
 proof fn same_initial(a: Piece, b: Piece) {
@@ -106,18 +102,18 @@ proof fn all_same_categories(a: [Piece], b: [Piece]) {
   }
 }
 
-proof fn same_gap(a: Piece, b: Piece) {
+proof fn same_leftover(a: Piece, b: Piece) {
   require same_shape(a, b)
-  claim gap_for(a) == gap_for(b)
+  claim Leftover.of(a) == Leftover.of(b)
 
-  same_sketch(a, b)
+  same_parts(a, b)
   same_initial(a, b)
   if a is :series(x) and b is :series(y) {
-    prove every i in 0..x.items.size { sketch(x.items[i]) == sketch(y.items[i]) } by {
-      same_sketch(x.items[i], y.items[i])
+    prove every i in 0..x.items.size { flattened(x.items[i]) == flattened(y.items[i]) } by {
+      same_parts(x.items[i], y.items[i])
     }
 
-    prove x.items.map(sketch) == y.items.map(sketch)
+    prove x.items.map(flattened) == y.items.map(flattened)
   }
 }
 
@@ -133,11 +129,11 @@ proof fn same_selection(a: Piece, b: Piece, audience: Audience) {
   unfold select
   same_left(a, b, audience)
   same_removal(a, b)
-  same_gap(a, b)
+  same_leftover(a, b)
   if a is :clause(x) and b is :clause(y) { same_selections(x.pieces, y.pieces, audience) }
   if a is :series(x) and b is :series(y) { same_items(x, y, audience) }
   if is_lost(a, audience) {
-    same_joined(all_removed(a), all_removed(b), gap_for(a), gap_for(b))
+    same_joined(all_removed(a), all_removed(b), Leftover.of(a).steps(), Leftover.of(b).steps())
   }
 }
 
@@ -292,18 +288,18 @@ proof fn same_items(a: Series, b: Series, audience: Audience) {
         same_initial(x, y)
         same_removal(x, y)
         same_joined(before_a, before_b, all_removed(x), all_removed(y))
-        same_sketch(x, y)
+        same_parts(x, y)
         spec initial: Initial? = if select_items.given(a, audience).after(n - 1).is_first {
           initial_of(x)
         } else {
           :other
         }
 
-        spec gap = gap_for_item(
-          sketch(x),
+        spec gap = Leftover.of_item(
+          x,
           initial,
           select_items.given(a, audience).after(n - 1).follows_separator,
-        )
+        ).steps()
         same_joined(before_a + all_removed(x), before_b + all_removed(y), gap, gap)
         prove select_items.given(a, audience).after(n).steps == before_a + all_removed(x) + gap
         prove select_items.given(b, audience).after(n).steps == before_b + all_removed(y) + gap

@@ -4,7 +4,7 @@
 import ./abbreviations
 import ./characters
 import ./pairs
-import ./tokens { Kind, Line, Token, fixed_in_line, fixed_in_token }
+import ./tokens { Kind, Line, Token, Written, fixed_in_line, fixed_in_token }
 
 pub fn settle(take lines: List<Line>) -> List<Line> {
   claim result.flat_map(fixed_in_line) == (old lines).flat_map(fixed_in_line)
@@ -22,12 +22,12 @@ pub fn settle(take lines: List<Line>) -> List<Line> {
   lines
 }
 
-// Whether a text's last character would be read as an opening bracket or quote, if a word followed.
-pub fn ends_with_opening(text: Str) -> Bool {
-  if not (characters.last_of(text) is some(last) and characters.may_open(last)) { return false }
+// Whether some lost text ends with what would be an opening bracket or quote, if a word followed.
+pub fn ends_with_opening(written: [Written]) -> Bool {
+  [.., :wording(ending)] = written else return false
+  if not (characters.last_of(ending) is some(last) and characters.may_open(last)) { return false }
 
-  var line = Line {}, depth = 0
-  for c in text.chars { line.add_char(c) }
+  var line = tokens.split_lost(written), depth = 0
   line.add_token(:word, "–")
   read_in_context(pairs.turn_guillemets(line.tokens, edit depth)) is [.., mark, _]
     and mark.kind is :opening

@@ -37,6 +37,9 @@ pub type Initial = capital | lower_case | other
 // between them, the `rest_of_list` has another gap after that.
 pub type Loss = value | clause | item | rest_of_list
 
+// A part of what was lost, as it was written. An empty list counts as a value.
+pub type Written = wording(Str) | value
+
 // A pause is a comma, a colon, a semicolon or a dash, and a stop ends a sentence. Brackets and
 // quotes are opening or closing. A dot is an abbreviation's, in a sentence that goes on.
 pub type Kind = word | value | stand_in | gap | pause | stop | dot | opening | closing
@@ -111,6 +114,19 @@ pub fn split(spans: [Span]) -> List<Line> {
   lines
 }
 
+// Splits some lost text as if it were one line. Its values aren't read, so each is just a symbol.
+pub fn split_lost(written: [Written]) -> Line {
+  var line = Line {}
+  for part in written {
+    match part {
+      :wording(text) => for c in text.chars { line.add_char(c) }
+      :value => line.add_char('*')
+    }
+  }
+
+  line
+}
+
 pub fn join(lines: [Line]) -> Text {
   claim has_in_order(result, lines.flat_map(fixed_in_line))
 
@@ -167,7 +183,7 @@ pub fn Line.add_token(edit self, kind: Kind, text: Str, role: Role = :ordinary) 
   @tokens.push(Token { space, kind, text, role, inherits_capital, first_loss, edges })
 }
 
-pub fn Line.add_char(edit self, c: Char) {
+fn Line.add_char(edit self, c: Char) {
   claim fixed_in_line(self) == fixed_in_line(old self)
 
   if c.is_space() { return @trailing_space.push_char(c) }
