@@ -16,11 +16,11 @@ part proofs/secrecy
 import type_parts { Nothing }
 import unicode
 import ./src/characters
-import ./src/context
+import ./src/dashes
 import ./src/policy
 import ./src/punctuation
 import ./src/search
-import ./src/tokens { Border, Edge, Gap, Initial, Loss, Span, Written }
+import ./src/tokens { Edge, Gap, Initial, Loss, Span, Written }
 import ./src/values
 
 pub type Noun = values.Noun

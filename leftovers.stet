@@ -127,29 +127,11 @@ fn add_space(edit space: Text, more: Str) {
 }
 
 fn gap_of(written: [Written], of: Loss, initial: Initial?) -> Gap {
-  if written.is_empty() { return Gap { of, initial } }
-
-  start: Border = match written[0] {
-    :wording(text) => border_of(text.chars.first(), of)
-    :value => :lost_value
-  }
-
-  end: Border = match written[written.size - 1] {
-    _ if context.ends_with_opening(written) => :opening
-    :wording(text) => border_of(characters.last_of(text), of)
-    :value => :lost_value
-  }
-
-  Gap { of, initial, start, end }
-}
-
-fn border_of(outermost: Char?, of: Loss) -> Border {
-  if outermost is some(c) and c.is_space() {
-    :opening
-  } else if of is :value {
-    :lost_value
-  } else {
-    :other
+  Gap {
+    of,
+    initial,
+    start: dashes.start_of_lost(written, of),
+    end: dashes.end_of_lost(written, of),
   }
 }
 

@@ -1,7 +1,8 @@
 // Says how a list's lost item is mended differently from a lost clause. A list puts its separators
 // only between the items that are left, so a lost one has no marks to take, only whitespace.
 
-import ./tokens { Gap, Line, Span, Token, fixed_in_line, fixed_in_span, fixed_in_token, is_link }
+import ./dashes { is_link }
+import ./tokens { Gap, Line, Span, Token, fixed_in_line, fixed_in_span, fixed_in_token }
 
 // The mending only works beside a gap, and a lost item needs one only if it comes after something
 // to close up: a lost item's whitespace, or a link. A shield in such a place is a gap too.

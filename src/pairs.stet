@@ -1,7 +1,7 @@
 // Tells which brackets and quotes open, which close, and which belong together.
 
 import unicode
-import ./tokens { Kind, Token, fixed_in_token }
+import ./tokens { Kind, Token, fixed_in_token, touching_kind }
 
 // A bracket or a quote pairs only with one of its own family. "[0, 1)" and "`a'" are pairs.
 pub type Family = bracket | angle_bracket | single_quote | double_quote | guillemet
@@ -99,7 +99,11 @@ pub fn track_quote(edit open_quotes: List<Text>, quote: Str, kind: Kind) {
 
 // French writes « a », and German writes »a«. `depth` counts the quotations that are open, and is
 // negative if they're German. A » that a space follows opens nothing, as in "Home » Help".
-pub fn turn_guillemets(take tokens: List<Token>, edit depth: Int) -> List<Token> {
+pub fn turn_guillemets(
+  take tokens: List<Token>,
+  edit depth: Int,
+  beyond: Kind? = none,
+) -> List<Token> {
   claim result.flat_map(fixed_in_token) == (old tokens).flat_map(fixed_in_token)
 
   for at in 0..tokens.size {
@@ -112,7 +116,7 @@ pub fn turn_guillemets(take tokens: List<Token>, edit depth: Int) -> List<Token>
       depth += 1
     } else if depth > 0 {
       depth -= 1
-    } else if tokens.get(at + 1) is some(next) and next.space.is_empty() {
+    } else if touching_kind(tokens[at + 1..], beyond) is not none {
       tokens[at].kind = :opening
       depth -= 1
     }

@@ -5,11 +5,11 @@ import unicode
 import ./abbreviations
 import ./characters
 import ./context
-import ./dashes
+import ./dashes { is_link }
 import ./lost_items
 import ./pairs
 import ./signs
-import ./tokens { Kind, Line, Span, Token, fixed_in_line, fixed_in_span, fixed_in_token, is_link }
+import ./tokens { Kind, Line, Span, Token, fixed_in_line, fixed_in_span, fixed_in_token }
 
 pub fn mend(take spans: List<Span>) -> Text {
   // Every value and stand-in comes through whole, and in its order.
@@ -307,7 +307,7 @@ fn Mender.add_pause(edit self, pause: Token) {
   follows_stop = last_unquoted(@kept)?.kind is some(:stop) and not pause.edges.follows_item
   last = @kept.last() else return @drop(pause)
   if last.kind is :opening or follows_stop { return @drop(pause) }
-  if is_link(pause) and are_apart(last, @space_before(pause), pause) { return @drop(pause) }
+  if is_link(pause) and dashes.are_apart(last, @space_before(pause), pause) { return @drop(pause) }
   if last.kind is :pause and strength(last) >= strength(pause) { return @drop(pause) }
 
   // The stronger pause takes the weaker one's place, which may be right after an item.
@@ -316,15 +316,19 @@ fn Mender.add_pause(edit self, pause: Token) {
   @keep(Token { ..pause, edges })
 }
 
-fn strength(pause: Token) -> Int {
-  match pause.text {
-    "–" if is_link(pause) => -2
-    ":" if is_link(pause) => -1
-    ";" | "；" => 3
-    ":" | "：" => 2
-    "," | "，" | "、" => 0
-    else => 1
+// These go from the weakest to the strongest.
+type Pause = comma | dash | colon | semicolon
+
+// Any ordinary pause is stronger than a link.
+fn strength(token: Token) -> (Bool, Int) {
+  pause: Pause = match token.text {
+    ";" | "；" => :semicolon
+    ":" | "：" => :colon
+    "," | "，" | "、" => :comma
+    else => :dash
   }
+
+  (not is_link(token), Int(pause))
 }
 
 // A stop stays only if it has a sentence to end.
@@ -384,19 +388,14 @@ fn Mender.add_word(edit self, word: Token) {
     is_clean_so_far(@kept)
   }
 
-  if @kept.last() is some(last) and is_link(last) and are_apart(last, @space_before(word), word) {
+  if @kept.last() is some(last)
+      and is_link(last)
+      and dashes.are_apart(last, @space_before(word), word) {
     @drop_pauses()
   }
 
   space = if @last_kind() is none | some(:opening) { "" } else { @space_before(word) }
   @keep(Token { ..word, space })
-}
-
-// A link stays only if there's no whitespace on either side of it, not even a value's own.
-fn are_apart(first: Token, space: Str, second: Token) -> Bool {
-  not space.is_empty()
-    or (characters.last_of(first.text) is some(end) and end.is_space())
-    or (second.text.chars.first() is some(start) and start.is_space())
 }
 
 // Leaves alone what may be a name whose spelling matters, such as "iPhone" or "config.yaml".

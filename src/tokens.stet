@@ -2,6 +2,7 @@
 
 import unicode
 import ./characters
+import ./dashes
 
 // A stretch of a rendered message. Only wording is split, since a value's punctuation is its own.
 pub type Span =
@@ -24,10 +25,12 @@ pub type Edge = start | end
 
 // Where something was removed. It has no `initial` if that was only whitespace and opening marks.
 // `start` and `end` are what was written at its two ends, and are none if it was empty.
-pub data Gap { of: Loss, initial: Initial? = none, start: Border? = none, end: Border? = none }
-
-// What a dash touches. An `opening` is anything that a minus can follow.
-pub type Border = opening | value | lost_value | other
+pub data Gap {
+  of: Loss,
+  initial: Initial? = none,
+  start: dashes.Border? = none,
+  end: dashes.Border? = none,
+}
 
 // What some text begins with, past whitespace and opening marks. Only the wording's letters have a
 // case, so a value is always `other`.
@@ -115,7 +118,7 @@ pub fn split(spans: [Span]) -> List<Line> {
 }
 
 // Splits some lost text as if it were one line. Its values aren't read, so each is just a symbol.
-pub fn split_lost(written: [Written]) -> Line {
+pub fn split_lost(written: [Written]) -> List<Token> {
   var line = Line {}
   for part in written {
     match part {
@@ -124,7 +127,14 @@ pub fn split_lost(written: [Written]) -> Line {
     }
   }
 
-  line
+  line.tokens
+}
+
+// The kind of the first of these tokens, if no space comes before it. `beyond` is what touches the
+// end of their text, which for a whole line is nothing.
+pub fn touching_kind(rest: [Token], beyond: Kind?) -> Kind? {
+  next = rest.first() else return beyond
+  if next.space.is_empty() { next.kind } else { none }
 }
 
 pub fn join(lines: [Line]) -> Text {
@@ -168,14 +178,12 @@ fn end_line(edit line: Line, starts_in_spacing: Bool) -> Line {
   replace(edit line, Line { line_break: if is_crlf { "\r\n" } else { "\n" }, starts_in_spacing })
 }
 
-pub fn is_link(token: Token) -> Bool { token.kind is :pause and token.role is :link }
-
 fn Line.note_loss(edit self, gap: Gap) {
   if gap.initial is some(:capital) { @trailing_capital = true }
   if gap.initial is not none and @trailing_loss is none { @trailing_loss = gap }
 }
 
-pub fn Line.add_token(edit self, kind: Kind, text: Str, role: Role = :ordinary) {
+fn Line.add_token(edit self, kind: Kind, text: Str, role: Role = :ordinary) {
   space = replace(edit @trailing_space, "")
   inherits_capital = replace(edit @trailing_capital, false)
   first_loss = @trailing_loss.take()
