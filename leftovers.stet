@@ -41,6 +41,8 @@ fn Leftover.steps(take self) -> List<Step> {
     return [:spacing(before), :lost_item(gap), :spacing(after)]
   }
 
+  if between.is_empty() { return [:wording(before), :gap(gap), :wording(after)] }
+
   // A list's gap is repeated after each space, as it has to touch the signs on both of its sides.
   var steps: List<Step> = [:wording(before), :gap(gap)]
   for space in take between {

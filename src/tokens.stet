@@ -2,7 +2,7 @@
 
 import unicode
 import ./characters
-import ./dashes
+import ./dashes { Border }
 
 // A stretch of a rendered message. Only wording is split, since a value's punctuation is its own.
 pub type Span =
@@ -25,12 +25,7 @@ pub type Edge = start | end
 
 // Where something was removed. It has no `initial` if that was only whitespace and opening marks.
 // `start` and `end` are what was written at its two ends, and are none if it was empty.
-pub data Gap {
-  of: Loss,
-  initial: Initial? = none,
-  start: dashes.Border? = none,
-  end: dashes.Border? = none,
-}
+pub data Gap { of: Loss, initial: Initial? = none, start: Border? = none, end: Border? = none }
 
 // What some text begins with, past whitespace and opening marks. Only the wording's letters have a
 // case, so a value is always `other`.
@@ -82,18 +77,19 @@ pub data Line {
 }
 
 // Each token gets the kind that its characters usually have, which `context.settle` may change.
-pub fn split(spans: [Span]) -> List<Line> {
+pub fn split(take spans: List<Span>) -> List<Line> {
   claim result.flat_map(fixed_in_line) == spans.flat_map(fixed_in_span)
 
   var lines = List<Line>(), line = Line {}
-  for at, span in spans {
-    match span {
+  for at, span in take spans {
+    is_spacing = span is :spacing(_)
+    match take span {
       :wording(text) | :spacing(text) => for c in text.chars {
         invariant lines.flat_map(fixed_in_line) + fixed_in_line(line)
-          == spans[..at].flat_map(fixed_in_span)
+          == (old spans)[..at].flat_map(fixed_in_span)
 
         if c == '\n' {
-          lines.push(end_line(edit line, starts_in_spacing: span is :spacing(_)))
+          lines.push(end_line(edit line, starts_in_spacing: is_spacing))
         } else {
           line.add_char(c)
         }
@@ -183,7 +179,7 @@ fn Line.note_loss(edit self, gap: Gap) {
   if gap.initial is not none and @trailing_loss is none { @trailing_loss = gap }
 }
 
-fn Line.add_token(edit self, kind: Kind, text: Str, role: Role = :ordinary) {
+fn Line.add_token(edit self, kind: Kind, take text: Text, role: Role = :ordinary) {
   space = replace(edit @trailing_space, "")
   inherits_capital = replace(edit @trailing_capital, false)
   first_loss = @trailing_loss.take()
