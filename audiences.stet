@@ -5,7 +5,7 @@ pub module
 part messages
 part selection
 part leftovers
-part quoting
+part outside_text
 part rendering
 part rules
 part proofs/nouns

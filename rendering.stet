@@ -195,7 +195,7 @@ pub proof fn withheld_values_are_replaced(
 ) {
   spec needle = values.trimmed(secret.expose())
 
-  require all_values(document).has(outside), is_quotable(outside, audience)
+  require all_values(document).has(outside), is_shown_outside_text(outside, audience)
   require known_in(document).has(secret), audience.treatment(secret.category) is not :show
   require not secret.expose().is_blank(), search.stands_at(needle, outside.expose(), start)
 
@@ -358,7 +358,7 @@ fn Ledger.present(
 
   if audience.treatment(value.category) is :show {
     if not value.is_outside_text() { return :value(value.expose()) }
-    return :value(@quote(value, sought, audience, message))
+    return :value(@replace_finds(value, sought, audience, message))
   }
 
   fate = @withhold(value, none, audience, message)
@@ -370,7 +370,7 @@ fn Ledger.present(
 }
 
 // Returns outside text with each find replaced.
-fn Ledger.quote(
+fn Ledger.replace_finds(
   edit self,
   outside: Value,
   sought: Sought,
@@ -387,25 +387,25 @@ fn Ledger.quote(
 
   text = outside.expose()
   finds = sought.searcher.find_all(text)
-  var quoted = "", done = 0
+  var shown = "", done = 0
   for at, find in finds {
     invariant (old @withheld).is_prefix_of(@withheld)
       and values_of(@withheld) == values_of(old @withheld)
     invariant every entry in @withheld[start..] { entry.message == message }
     invariant record_all(@withheld[start..], due[..at], audience)
     invariant done == if at == 0 { 0 } else { finds[at - 1].end }
-    invariant quoted.bytes + unreplaced(outside, sought.values, at)
+    invariant shown.bytes + unreplaced(outside, sought.values, at)
       == replaced(outside, @withheld[start..], sought.values)
 
     fate = @withhold(sought.values[find.needle], outside.category, audience, message)
 
     // There's nothing between two finds that overlap.
-    if done < find.start { quoted.add(text[done..find.start]) }
-    quoted.add("[{substitute(fate)}]")
+    if done < find.start { shown.add(text[done..find.start]) }
+    shown.add("[{substitute(fate)}]")
     done = find.end
   }
 
-  quoted + text[done..]
+  shown + text[done..]
 }
 
 // Records a value that the policy doesn't show, and returns the fate that the policy gives it.

@@ -181,7 +181,7 @@ spec fn known_in(document: [Message]) -> [Value] {
     + document.flat_map(message => message.pieces.flat_map(unwritten_in))
 }
 
-spec fn is_quotable(value: Value, audience: Audience) -> Bool {
+spec fn is_shown_outside_text(value: Value, audience: Audience) -> Bool {
   value.is_outside_text() and audience.treatment(value.category) is :show
 }
 
@@ -189,7 +189,7 @@ spec fn is_quotable(value: Value, audience: Audience) -> Bool {
 spec fn sought_in(document: [Message], audience: Audience) -> [Value] {
   opaque
 
-  if not all_values(document).any(value => is_quotable(value, audience)) { return [] }
+  if not all_values(document).any(value => is_shown_outside_text(value, audience)) { return [] }
   by_precedence(known_in(document), audience)
 }
 

@@ -7,7 +7,7 @@ const error = Category("error")
 const order = Category("order")
 const ticket = Category("ticket")
 const size = 200_000
-const quotes_size = 50_000
+const outside_texts = 50_000
 const depth = 1000
 const replies = 200
 
@@ -116,23 +116,23 @@ fn check_nouns() {
 fn check_outside_text() {
   filler =
     " has no funds, so the transfer was refused, and it will not be tried again until tomorrow"
-  failures: List<Message> = List.filled_by(quotes_size, n => {
+  failures: List<Message> = List.filled_by(outside_texts, n => {
     "{account.tag("DE89 37{n}")}: {error.tag("DE89 37{n}{filler}").as_outside_text()}"
   })
 
-  expected = List.filled_by(quotes_size, n => "account {n + 1}: [account {n + 1}]{filler}")
+  expected = List.filled_by(outside_texts, n => "account {n + 1}: [account {n + 1}]{filler}")
   check("many outside texts", failures, expected.join("\n"))
 
-  echoes: List<Message> = List.filled_by(quotes_size, n => {
+  echoes: List<Message> = List.filled_by(outside_texts, n => {
     said = "{n}{filler}"
     "{error.tag(said).as_outside_text()}{host.tag(said).as_outside_text()}"
   })
 
-  check("outside texts that are sought", echoes, List.filled(quotes_size, "[omitted]").join("\n"))
+  check("outside texts that are sought", echoes, List.filled(outside_texts, "[omitted]").join("\n"))
 
   // Each of these matches nearly everywhere, but would split two digits.
   zeros = List.filled_by(2000, n => account.tag("0".repeat(n + 1)))
-  number = "0".repeat(100 * quotes_size)
+  number = "0".repeat(100 * outside_texts)
   check("values that end alike", ["{error.tag(number).as_outside_text(zeros)}"], number)
 
   // Each of these is found nearly everywhere, but inside the longest.

@@ -64,7 +64,7 @@ data Separators { usual: Separator = :comma, last: Separator = :word_and }
 
 // Outside text, which has the texts of values with marks between them. So it can be, hold or
 // overlap any other.
-data Quote { kind: Kind, first: Id, more: List<(Joint, Id)>, names: List<Name> }
+data Outside { kind: Kind, first: Id, more: List<(Joint, Id)>, names: List<Name> }
 
 // A named value can have blank characters at its ends, which aren't sought.
 data Name { kind: Kind, id: Id, before: Padding = :nothing, after: Padding = :nothing }
@@ -85,7 +85,7 @@ table Joint | written: Str {
   marks     | "'s),\n$"
 }
 
-fn Quote.text(self) -> Text {
+fn Outside.text(self) -> Text {
   "value{@first}" + @more.map(((joint, id)) => "{joint.written}value{id}").join("")
 }
 
@@ -93,7 +93,7 @@ type Node =
   | word(Id)
   | mark(Pick)
   | value(Kind, Id)
-  | quote(Quote)
+  | outside(Outside)
   | clause(List<Node>, Kind?)
   | list(List<List<Node>>, Separators)
 
@@ -121,19 +121,24 @@ fn Rules.treatment(self, kind: Kind) -> Treatment {
 fn Rules.noun_for(self, kind: Kind) -> Str { @nouns[Int(kind)]?.name else kind.name }
 
 // Builds the real message. The values that the rules don't show get `disguise` added to their text.
-// Unless `can_quote`, outside text isn't marked.
-fn compose(nodes: [Node], rules: Rules, disguise: Str, can_quote: Bool = false) -> Message {
+// Unless `marks_outside_text`, outside text isn't marked.
+fn compose(
+  nodes: [Node],
+  rules: Rules,
+  disguise: Str,
+  marks_outside_text: Bool = false,
+) -> Message {
   var message = untagged("")
   for node in nodes {
     message.add(match node {
       :word(id) => untagged("word{id}")
       :mark(pick) => untagged(marks[pick])
       :value(kind, id) => "{tagged(kind, id, if rules.of(kind) is :show { "" } else { disguise })}"
-      :quote(quote) => {
-        extra = if rules.of(quote.kind) is :show { "" } else { disguise }
-        value = Category(quote.kind.name).tag("{extra}{quote.text()}{extra}")
-        naming = quote.names.map(name => Category(name.kind.name).tag(name.text()))
-        "{if can_quote { value.as_outside_text(naming) } else { value }}"
+      :outside(outside) => {
+        extra = if rules.of(outside.kind) is :show { "" } else { disguise }
+        value = Category(outside.kind.name).tag("{extra}{outside.text()}{extra}")
+        naming = outside.names.map(name => Category(name.kind.name).tag(name.text()))
+        "{if marks_outside_text { value.as_outside_text(naming) } else { value }}"
       }
       :clause(body, needed) => {
         depends_on: List<Value> = if needed is some(kind) {
@@ -142,10 +147,10 @@ fn compose(nodes: [Node], rules: Rules, disguise: Str, can_quote: Bool = false) 
           []
         }
 
-        clause(compose(body, rules, disguise, can_quote), depends_on)
+        clause(compose(body, rules, disguise, marks_outside_text), depends_on)
       }
       :list(items, separators) => {
-        composed = items.map(item => compose(item, rules, disguise, can_quote))
+        composed = items.map(item => compose(item, rules, disguise, marks_outside_text))
         list(composed, separators.last.written, separators.usual.written)
       }
     })
@@ -159,13 +164,13 @@ fn tagged(kind: Kind, id: Id, disguise: Str) -> Value {
 }
 
 // `letters` is the expected text of the current `message`, without its spaces and punctuation, and
-// `quoted` is exactly what its outside texts become.
+// `replaced` is exactly what its outside texts become.
 type Model {
   rules: Rules,
   known: List<Known>,
   message: Int = 0,
   letters: Text = "",
-  quoted: List<Text> = [],
+  replaced: List<Text> = [],
   withheld: List<Text> = [],
   masked: List<(Kind, Text)> = [],
 }
@@ -176,8 +181,9 @@ fn Model.visit(edit self, nodes: [Node], is_removed: Bool) {
       :word(id) => if not is_removed { @letters.add("word{id}") }
       :mark(_) => {}
       :value(kind, id) => @visit_value(kind, "value{id}", is_removed)
-      :quote(quote) if @rules.of(quote.kind) is :show and not is_removed => @visit_quote(quote)
-      :quote(quote) => @visit_value(quote.kind, quote.text(), is_removed)
+      :outside(outside) if @rules.of(outside.kind) is :show and not is_removed =>
+        @visit_outside(outside)
+      :outside(outside) => @visit_value(outside.kind, outside.text(), is_removed)
       :clause(body, needed) => @visit(body, is_removed or disappears(body, needed, @rules))
       :list(items, separators) => {
         left =
@@ -234,9 +240,9 @@ fn known_in(nodes: [Node]) -> List<Known> {
     match node {
       :word(_) | :mark(_) => {}
       :value(kind, id) => all.push(Known { kind, text: "value{id}", is_written: true })
-      :quote(quote) => {
-        all.push(Known { kind: quote.kind, text: quote.text(), is_written: true })
-        for name in quote.names {
+      :outside(outside) => {
+        all.push(Known { kind: outside.kind, text: outside.text(), is_written: true })
+        for name in outside.names {
           all.push(Known { kind: name.kind, text: "value{name.id}", padded: name.text() })
         }
       }
@@ -251,9 +257,9 @@ fn known_in(nodes: [Node]) -> List<Known> {
   all
 }
 
-fn Model.visit_quote(edit self, quote: Quote) {
-  text = quote.text()
-  var quoted = "", covered = 0
+fn Model.visit_outside(edit self, outside: Outside) {
+  text = outside.text()
+  var replaced = "", covered = 0
   for at in 0..text.size {
     here =
       @known.filter(value => @rules.of(value.kind) is not :show and stands_at(value.text, text, at))
@@ -263,15 +269,15 @@ fn Model.visit_quote(edit self, quote: Quote) {
       here.min_by(value => (-value.text.size, -Int(@rules.of(value.kind)), not value.is_written))
     if best is some(value) and at + value.text.size > covered {
       whole = value.padded else value.text
-      quoted.add("[{@withhold(value.kind, whole, ", found in {quote.kind}")}]")
+      replaced.add("[{@withhold(value.kind, whole, ", found in {outside.kind}")}]")
       covered = at + value.text.size
     }
 
-    if at >= covered { quoted.add(text[at..at + 1]) }
+    if at >= covered { replaced.add(text[at..at + 1]) }
   }
 
-  @letters.add(letters_of(quoted))
-  @quoted.push(quoted)
+  @letters.add(letters_of(replaced))
+  @replaced.push(replaced)
 }
 
 // Every value here starts with a letter and ends with a digit.
@@ -289,7 +295,7 @@ fn disappears(body: [Node], needed: Kind?, rules: Rules) -> Bool {
 
 fn is_omitted(node: Node, rules: Rules) -> Bool {
   (node is :value(kind, _) and rules.of(kind) is :omit)
-    or (node is :quote(quote) and rules.of(quote.kind) is :omit)
+    or (node is :outside(outside) and rules.of(outside.kind) is :omit)
     or (node is :list(items, _) and items.all(item => is_lost_item(item, rules)))
 }
 
@@ -314,7 +320,7 @@ fn is_readable(nodes: [Node], rules: Rules) -> Bool {
     :word(_) => true
     :mark(pick) => symbols.has(marks[pick])
     :value(kind, _) => rules.of(kind) is not :omit
-    :quote(quote) => rules.of(quote.kind) is not :omit
+    :outside(outside) => rules.of(outside.kind) is not :omit
     :clause(body, needed) => not disappears(body, needed, rules) and is_readable(body, rules)
     :list(items, separators) => {
       left = items.filter(item => not is_lost_item(item, rules))
@@ -331,16 +337,18 @@ fn is_nothing(node: Node, rules: Rules) -> Bool {
 }
 
 fn expect_as_modeled(document: [List<Node>], rules: Rules) {
-  version =
-    render(document.map(nodes => compose(nodes, rules, "", can_quote: true)), rules.audience())
+  version = render(
+    document.map(nodes => compose(nodes, rules, "", marks_outside_text: true)),
+    rules.audience(),
+  )
   expect version.messages.size == document.size
 
   var model = Model { rules, known: document.flat_map(nodes => known_in(nodes)) }
   for message, nodes in document {
-    (model.message, model.letters, model.quoted) = (message, "", [])
+    (model.message, model.letters, model.replaced) = (message, "", [])
     model.visit(nodes, false)
     expect letters_of(version.messages[message]) == model.letters
-    for text in model.quoted { expect version.messages[message].contains(text) }
+    for text in model.replaced { expect version.messages[message].contains(text) }
   }
 
   expect version.withheld.map(entry => "{entry.message} {entry.value.expose()} {entry}")
@@ -360,11 +368,11 @@ test "the words, stand-ins and withheld values are the model's" (
 
 // Generated documents seldom show outside text and also withhold some, so these have nothing else.
 test "outside text is replaced as it is in the model" (
-  quotes: List<Quote>,
+  outside_texts: List<Outside>,
   host: Rule,
   order: Rule,
 ) {
-  expect_as_modeled(quotes.map(quote => List.filled(1, Node.quote(quote))), Rules {
+  expect_as_modeled(outside_texts.map(outside => List.filled(1, Node.outside(outside))), Rules {
     user: :show,
     host,
     order,
@@ -376,7 +384,7 @@ test "outside text is replaced as it is in the model" (
 test "stand-ins are numbered as they are in the model, whichever nouns are shared" {
   choices: [Noun?; 4] = [none, :user, :host, :item]
   nouns = [each(choices), each(choices), each(choices)]
-  quote = Quote {
+  outside = Outside {
     kind: :user,
     first: 2,
     more: [(:space, 1), (:marks, 0)],
@@ -385,7 +393,7 @@ test "stand-ins are numbered as they are in the model, whichever nouns are share
 
   expect_as_modeled(
     [
-      [:value(:host, 0), :clause([:value(:order, 1)], :user), :quote(quote)],
+      [:value(:host, 0), :clause([:value(:order, 1)], :user), :outside(outside)],
       [:value(:user, 0), :value(:order, 0), :value(:host, 1), :value(:host, 0), :value(:order, 1)],
     ],
     Rules { user: each(Rule.all), host: :mask, order: :mask, nouns },

@@ -10,20 +10,21 @@ fn Sought.new(document: [Message], audience: Audience) -> Sought {
   claim result.values == sought_in(document, audience)
 
   // A document with nothing to search doesn't pay for gathering its values.
-  is_needed = document.any(message => message.pieces.any(piece => may_quote(piece, audience)))
-  proof any_quotable(document, audience)
+  is_needed =
+    document.any(message => message.pieces.any(piece => has_shown_outside_text(piece, audience)))
+  proof any_shown_outside_text(document, audience)
   all: List<Value> = if is_needed { values_to_seek(document, audience) } else { [] }
   Sought { searcher: values.searcher_for(all), values: all }
 }
 
-fn may_quote(piece: Piece, audience: Audience) -> Bool {
-  claim result == values_in(piece).any(value => is_quotable(value, audience))
+fn has_shown_outside_text(piece: Piece, audience: Audience) -> Bool {
+  claim result == values_in(piece).any(value => is_shown_outside_text(value, audience))
 
   match piece {
     :wording(_) => false
     :value(value) => value.is_outside_text() and audience.treatment(value.category) is :show
-    :clause(inner) => inner.pieces.any(part => may_quote(part, audience))
-    :series(series) => series.items.any(item => may_quote(item, audience))
+    :clause(inner) => inner.pieces.any(part => has_shown_outside_text(part, audience))
+    :series(series) => series.items.any(item => has_shown_outside_text(item, audience))
   }
 }
 
