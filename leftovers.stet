@@ -32,7 +32,7 @@ fn Leftover.of_item(item: Piece, initial: Initial?, follows_separator: Bool) -> 
 }
 
 fn Leftover.steps(take self) -> List<Step> {
-  claim result.all(is_invisible) and result.flat_map(value_of).is_empty()
+  claim result.all(is_invisible) and result.flat_map(step_value).is_empty()
   claim result.filter(is_value).is_empty() and result.flat_map(outline_of).is_empty()
 
   Leftover { gap, before, between, after } = take self

@@ -18,7 +18,7 @@ fn Sought.new(document: [Message], audience: Audience) -> Sought {
 }
 
 fn has_shown_outside_text(piece: Piece, audience: Audience) -> Bool {
-  claim result == values_in(piece).any(value => is_shown_outside_text(value, audience))
+  claim result == written_values(piece).any(value => is_shown_outside_text(value, audience))
 
   match piece {
     :wording(_) => false
@@ -62,14 +62,14 @@ fn values_to_seek(document: [Message], audience: Audience) -> List<Value> {
 type Known { written: List<Value> = [], unwritten: List<Value> = [] }
 
 fn Known.add_all(edit self, pieces: [Piece]) {
-  claim @written == old @written + values.all_unmarked(pieces.flat_map(values_in))
+  claim @written == old @written + values.all_unmarked(pieces.flat_map(written_values))
   claim @unwritten == old @unwritten + pieces.flat_map(unwritten_in)
 
   for piece in pieces { @add(piece) }
 }
 
 fn Known.add(edit self, piece: Piece) {
-  claim @written == old @written + values.all_unmarked(values_in(piece))
+  claim @written == old @written + values.all_unmarked(written_values(piece))
   claim @unwritten == old @unwritten + unwritten_in(piece)
 
   match piece {

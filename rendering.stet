@@ -45,7 +45,7 @@ pub fn render(document: [Message], audience: Audience) -> Version {
   claim before Ledger.present(_, value, _, _, _) { not audience.omits(value.category) }
 
   // The list has every value that the policy doesn't show, once for each place where it stands.
-  claim unshown(values_of(result.withheld), audience) == unshown(all_values(document), audience)
+  claim unshown(listed_values(result.withheld), audience) == unshown(all_values(document), audience)
 
   // Two masked values have the same stand-in exactly when they're equal.
   claim every a in result.withheld {
@@ -99,7 +99,7 @@ pub fn render(document: [Message], audience: Audience) -> Version {
   sought = Sought.new(document, audience)
   var ledger = Ledger { stand_ins: values.StandIns.new(), withheld: [] }, messages = List<Text>()
   for index, message in document {
-    invariant unshown(values_of(ledger.withheld), audience)
+    invariant unshown(listed_values(ledger.withheld), audience)
       == unshown(all_values(document[..index]), audience)
 
     // The claims above hold for the messages that are done.
@@ -269,8 +269,9 @@ fn Ledger.present_all(
   message: Size,
 ) -> List<Span> {
   spec start = (old @withheld).size
-  claim unshown(values_of(@withheld), audience)
-    == unshown(values_of(old @withheld), audience) + unshown(steps.flat_map(value_of), audience)
+  claim unshown(listed_values(@withheld), audience)
+    == unshown(listed_values(old @withheld), audience)
+      + unshown(steps.flat_map(step_value), audience)
   claim (old @withheld).is_prefix_of(@withheld)
   claim every entry in @withheld[start..] { entry.message == message }
   claim is_account_of(@withheld[start..], steps.filter(is_value), sought.values, audience)
@@ -283,8 +284,9 @@ fn Ledger.present_all(
   for at, step in take steps {
     spec done = (old steps)[..at]
 
-    invariant unshown(values_of(@withheld), audience)
-      == unshown(values_of(old @withheld), audience) + unshown(done.flat_map(value_of), audience)
+    invariant unshown(listed_values(@withheld), audience)
+      == unshown(listed_values(old @withheld), audience)
+        + unshown(done.flat_map(step_value), audience)
     invariant (old @withheld).is_prefix_of(@withheld)
     invariant every entry in @withheld[start..] { entry.message == message }
     invariant is_account_of(@withheld[start..], done.filter(is_value), sought.values, audience)
@@ -312,9 +314,10 @@ fn Ledger.present_all(
     prove @withheld == earlier + added
     prove @withheld[start..] == earlier[start..] + added
     prove every entry in added { entry.message == message }
-    prove unshown(values_of(@withheld), audience)
-      == unshown(values_of(earlier), audience) + unshown(value_of(choice), audience)
-    prove (old steps)[..at + 1].flat_map(value_of) == done.flat_map(value_of) + value_of(choice)
+    prove unshown(listed_values(@withheld), audience)
+      == unshown(listed_values(earlier), audience) + unshown(step_value(choice), audience)
+    prove (old steps)[..at + 1].flat_map(step_value)
+      == done.flat_map(step_value) + step_value(choice)
     prove if is_value(choice) {
       (old steps)[..at + 1].filter(is_value) == done.filter(is_value) + [choice]
         and record_all(added, due_for(choice, sought.values, audience), audience)
@@ -347,8 +350,8 @@ fn Ledger.present(
 ) -> Span {
   spec start = (old @withheld).size
   claim (old @withheld).is_prefix_of(@withheld)
-  claim unshown(values_of(@withheld), audience)
-    == unshown(values_of(old @withheld) + [value], audience)
+  claim unshown(listed_values(@withheld), audience)
+    == unshown(listed_values(old @withheld) + [value], audience)
   claim every entry in @withheld[start..] { entry.message == message }
   claim record_all(@withheld[start..], due_for(:kept(value), sought.values, audience), audience)
   claim (result is :stand_in(_)) == (audience.treatment(value.category) is :mask | :mask_as(_))
@@ -380,7 +383,8 @@ fn Ledger.replace_finds(
   spec start = (old @withheld).size
   spec due = due_in(outside, sought.values)
   require outside.is_outside_text()
-  claim (old @withheld).is_prefix_of(@withheld) and values_of(@withheld) == values_of(old @withheld)
+  claim (old @withheld).is_prefix_of(@withheld)
+    and listed_values(@withheld) == listed_values(old @withheld)
   claim every entry in @withheld[start..] { entry.message == message }
   claim record_all(@withheld[start..], due, audience)
   claim result.bytes == replaced(outside, @withheld[start..], sought.values)
@@ -390,7 +394,7 @@ fn Ledger.replace_finds(
   var shown = "", done = 0
   for at, find in finds {
     invariant (old @withheld).is_prefix_of(@withheld)
-      and values_of(@withheld) == values_of(old @withheld)
+      and listed_values(@withheld) == listed_values(old @withheld)
     invariant every entry in @withheld[start..] { entry.message == message }
     invariant record_all(@withheld[start..], due[..at], audience)
     invariant done == if at == 0 { 0 } else { finds[at - 1].end }

@@ -75,7 +75,9 @@ spec fn item_choices(item: Piece, audience: Audience) -> [Step] {
   if stays_in_list(left_of(item, audience)) { choices(item, audience) } else { all_removed(item) }
 }
 
-spec fn all_removed(piece: Piece) -> [Step] { values_in(piece).map(value => Step.removed(value)) }
+spec fn all_removed(piece: Piece) -> [Step] {
+  written_values(piece).map(value => Step.removed(value))
+}
 
 spec fn is_value(step: Step) -> Bool { step is :kept(_) | :removed(_) }
 
@@ -121,16 +123,16 @@ spec fn outline_of(step: Step) -> [u8] {
 
 spec fn without_spaces(text: [u8]) -> [u8] { text.filter(byte => not byte.is_space()) }
 
-spec fn values_in(piece: Piece) -> [Value] {
+spec fn written_values(piece: Piece) -> [Value] {
   match piece {
     :wording(_) => []
     :value(value) => [value]
-    :clause(inner) => inner.pieces.flat_map(values_in)
-    :series(series) => series.items.flat_map(values_in)
+    :clause(inner) => inner.pieces.flat_map(written_values)
+    :series(series) => series.items.flat_map(written_values)
   }
 }
 
-spec fn value_of(step: Step) -> [Value] {
+spec fn step_value(step: Step) -> [Value] {
   if step is :kept(value) | :removed(value) { [value] } else { [] }
 }
 
@@ -161,7 +163,7 @@ spec fn keeps_nothing_omitted(steps: [Step], audience: Audience) -> Bool {
 }
 
 spec fn all_values(document: [Message]) -> [Value] {
-  document.flat_map(message => message.pieces.flat_map(values_in))
+  document.flat_map(message => message.pieces.flat_map(written_values))
 }
 
 // The values that a piece only names or depends on.
@@ -227,7 +229,7 @@ spec fn unreplaced_range(value: Value, sought: [Value], count: Int) -> (Int, Int
 }
 
 // The values that are listed for their own places, and not as finds.
-spec fn values_of(withheld: [Withheld]) -> [Value] {
+spec fn listed_values(withheld: [Withheld]) -> [Value] {
   withheld.filter(entry => entry.found_in is none).map(entry => entry.value)
 }
 

@@ -22,7 +22,7 @@ type Step =
 
 fn select_all(pieces: [Piece], audience: Audience) -> List<Step> {
   claim keeps_nothing_omitted(result, audience)
-  claim result.flat_map(value_of) == pieces.flat_map(values_in)
+  claim result.flat_map(step_value) == pieces.flat_map(written_values)
   claim result.filter(is_value) == pieces.flat_map(piece => choices(piece, audience))
   claim result.flat_map(outline_of) == pieces.flat_map(piece => outline(piece, audience))
 
@@ -36,7 +36,7 @@ fn select(piece: Piece, audience: Audience) -> List<Step> {
   claim keeps_nothing_omitted(result, audience)
 
   // No value is forgotten, repeated or moved.
-  claim result.flat_map(value_of) == values_in(piece)
+  claim result.flat_map(step_value) == written_values(piece)
 
   // Just the values in what's lost are removed.
   claim result.filter(is_value) == choices(piece, audience)
@@ -76,7 +76,7 @@ fn select(piece: Piece, audience: Audience) -> List<Step> {
 // The separators are only put between the items that are left.
 fn select_items(series: Series, audience: Audience) -> List<Step> {
   claim keeps_nothing_omitted(result, audience)
-  claim result.flat_map(value_of) == series.items.flat_map(values_in)
+  claim result.flat_map(step_value) == series.items.flat_map(written_values)
   claim result.filter(is_value) == series.items.flat_map(item => item_choices(item, audience))
   claim result.flat_map(outline_of) == series.outline(series.items.size, audience)
 
@@ -84,7 +84,7 @@ fn select_items(series: Series, audience: Audience) -> List<Step> {
   var steps = List<Step>(), to_come = all_left.count(left => left.is_enough_for_item())
   var is_first = true, follows_separator = false
   for at, item in series.items {
-    invariant steps.flat_map(value_of) == series.items[..at].flat_map(values_in)
+    invariant steps.flat_map(step_value) == series.items[..at].flat_map(written_values)
     invariant steps.filter(is_value)
       == series.items[..at].flat_map(each => item_choices(each, audience))
     invariant steps.flat_map(outline_of) == series.outline(at, audience)
@@ -116,7 +116,7 @@ fn select_items(series: Series, audience: Audience) -> List<Step> {
 
 // The steps for an item that stays, which nothing beside it may take from its separator.
 fn as_item(take selected: List<Step>, left: Remains) -> List<Step> {
-  claim result.flat_map(value_of) == selected.flat_map(value_of)
+  claim result.flat_map(step_value) == selected.flat_map(step_value)
   claim result.filter(is_value) == selected.filter(is_value)
   claim result.flat_map(outline_of) == selected.flat_map(outline_of)
 
@@ -154,7 +154,7 @@ fn is_more_than_signs(step: Step) -> Bool {
 // For an item that was written as punctuation, such as "?", which the mending would otherwise take
 // for stray if it met a gap. The whitespace around it is mended as usual.
 fn as_written(step: Step) -> List<Step> {
-  claim result.flat_map(value_of) == value_of(step)
+  claim result.flat_map(step_value) == step_value(step)
   claim result.filter(is_value) == [step].filter(is_value)
   claim result.flat_map(outline_of) == outline_of(step)
 
@@ -260,7 +260,7 @@ fn removal(piece: Piece) -> List<Step> {
   claim every step in result { step is :removed(_) }
   claim result == all_removed(piece)
   claim result.filter(is_value) == result and result.flat_map(outline_of).is_empty()
-  claim result.flat_map(value_of) == values_in(piece)
+  claim result.flat_map(step_value) == written_values(piece)
 
   match piece {
     :wording(_) => []

@@ -5,14 +5,14 @@ part of audiences
 proof fn any_shown_outside_text(document: [Message], audience: Audience) {
   claim all_values(document).any(value => is_shown_outside_text(value, audience)) == document.any(
     message => message.pieces.any(
-      piece => values_in(piece).any(value => is_shown_outside_text(value, audience))
+      piece => written_values(piece).any(value => is_shown_outside_text(value, audience))
     )
   )
 
   prove every message in document {
-    message.pieces.flat_map(values_in).any(value => is_shown_outside_text(value, audience))
+    message.pieces.flat_map(written_values).any(value => is_shown_outside_text(value, audience))
       == message.pieces.any(
-        piece => values_in(piece).any(value => is_shown_outside_text(value, audience))
+        piece => written_values(piece).any(value => is_shown_outside_text(value, audience))
       )
   }
 }

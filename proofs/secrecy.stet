@@ -62,7 +62,7 @@ proof fn same_entries(
 ) {
   require 0 <= start <= a.size, start <= b.size, in_step(a[..start], b[..start], pairs, audience)
   require are_interchangeable(pairs, a_sought, b_sought, audience), is_numbered(a), is_numbered(b)
-  require blank(x) == blank(y), are_paired([x], [y], pairs)
+  require shape_of(x) == shape_of(y), are_paired([x], [y], pairs)
   require record_all(a[start..], due_for(x, a_sought, audience), audience),
     record_all(b[start..], due_for(y, b_sought, audience), audience)
   require a[start..].all(entry => entry.message == message),
@@ -154,7 +154,7 @@ proof fn same_spans(
 
   if n > 0 {
     same_spans(a, b, x, y, a_sought, b_sought, pairs, audience, message, n - 1)
-    prove blank(x[n - 1]) == blank(y[n - 1])
+    prove shape_of(x[n - 1]) == shape_of(y[n - 1])
     a_before = Ledger.present_all.given(a, x, a_sought, audience, message).after(n - 1).self
     b_before = Ledger.present_all.given(b, y, b_sought, audience, message).after(n - 1).self
     a_after = Ledger.present_all.given(a, x, a_sought, audience, message).after(n).self

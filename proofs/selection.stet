@@ -4,9 +4,9 @@
 part of audiences
 
 // A step with just the category of its value.
-spec type Blank = kept(Category) | removed(Category) | other(Step)
+spec type StepShape = kept(Category) | removed(Category) | other(Step)
 
-spec fn blank(step: Step) -> Blank {
+spec fn shape_of(step: Step) -> StepShape {
   match step {
     :kept(value) => :kept(value.category)
     :removed(value) => :removed(value.category)
@@ -14,7 +14,7 @@ spec fn blank(step: Step) -> Blank {
   }
 }
 
-spec fn same_steps(a: [Step], b: [Step]) -> Bool { a.map(blank) == b.map(blank) }
+spec fn same_steps(a: [Step], b: [Step]) -> Bool { a.map(shape_of) == b.map(shape_of) }
 
 proof fn same_joined(a: [Step], b: [Step], more_a: [Step], more_b: [Step]) {
   require same_steps(a, b), same_steps(more_a, more_b)
@@ -76,12 +76,14 @@ proof fn same_removal(a: Piece, b: Piece) {
   claim same_steps(all_removed(a), all_removed(b))
 
   same_categories(a, b)
-  prove every i in 0..values_in(a).size { values_in(a)[i].category == values_in(b)[i].category }
+  prove every i in 0..written_values(a).size {
+    written_values(a)[i].category == written_values(b)[i].category
+  }
 }
 
 proof fn same_categories(a: Piece, b: Piece) {
   require same_shape(a, b)
-  claim categories(values_in(a)) == categories(values_in(b))
+  claim categories(written_values(a)) == categories(written_values(b))
 
   if a is :clause(x) and b is :clause(y) { all_same_categories(x.pieces, y.pieces) }
 
@@ -91,14 +93,16 @@ proof fn same_categories(a: Piece, b: Piece) {
 
 proof fn all_same_categories(a: [Piece], b: [Piece]) {
   require same_shapes(a, b)
-  claim categories(a.flat_map(values_in)) == categories(b.flat_map(values_in))
+  claim categories(a.flat_map(written_values)) == categories(b.flat_map(written_values))
 
-  prove every i in 0..a.size { categories(values_in(a[i])) == categories(values_in(b[i])) } by {
+  prove every i in 0..a.size {
+    categories(written_values(a[i])) == categories(written_values(b[i]))
+  } by {
     same_categories(a[i], b[i])
   }
 
   prove every n in 0..=a.size {
-    categories(a[..n].flat_map(values_in)) == categories(b[..n].flat_map(values_in))
+    categories(a[..n].flat_map(written_values)) == categories(b[..n].flat_map(written_values))
   }
 }
 
@@ -191,7 +195,7 @@ proof fn same_item(a: List<Step>, b: List<Step>, a_left: Remains, b_left: Remain
 }
 
 proof fn same_as_written(a: Step, b: Step) {
-  require blank(a) == blank(b)
+  require shape_of(a) == shape_of(b)
   claim same_steps(as_written(a), as_written(b))
 
   unfold as_written
