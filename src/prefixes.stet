@@ -8,22 +8,22 @@ part proofs/prefixes
 // boundary inside "%20" couldn't tell that an escape ends two bytes later.
 pub type Rule = boundary | escape
 
-// Each prefix has a number. `edges` leads to those that are a byte longer, and its fallback for a
-// rule is the longest other prefix among its tails.
-pub type Prefixes {
-  fallbacks: List<Fallbacks>,
-  edges: Map<(Size, u8), Size>,
-  texts: ProofOnly<List<List<u8>>>,
-  parents: ProofOnly<List<Size>>,
-}
+pub data PerRule<T> { boundary: T, escape: T }
 
-type Fallbacks { boundary: Size = root, escape: Size = root }
-
-fn Fallbacks.under(self, rule: Rule) -> Size {
+pub fn PerRule.under(self, rule: Rule) -> read T {
   match rule {
     :boundary => @boundary
     :escape => @escape
   }
+}
+
+// Each prefix has a number. `edges` leads to those that are a byte longer, and its fallback for a
+// rule is the longest other prefix among its tails.
+pub type Prefixes {
+  fallbacks: List<PerRule<Size>>,
+  edges: Map<(Size, u8), Size>,
+  texts: ProofOnly<List<List<u8>>>,
+  parents: ProofOnly<List<Size>>,
 }
 
 // The empty prefix.
@@ -34,7 +34,7 @@ pub fn Prefixes.of(needles: [Str]) -> (Prefixes, List<Size>) {
   claim result.0.is_sound() and result.0.spells(result.1, needles.map(needle => needle.bytes))
 
   var all = Prefixes {
-    fallbacks: [Fallbacks {}],
+    fallbacks: [PerRule { boundary: root, escape: root }],
     edges: Map(),
     texts: proof_only([[]]),
     parents: proof_only([root]),
@@ -95,7 +95,7 @@ fn Prefixes.extend(edit self, prefix: Size, needle: [u8], at: Size) -> Size {
   boundary = @next_fallback(prefix, needle, at, :boundary)
   escape = @next_fallback(prefix, needle, at, :escape)
   added = @size()
-  @fallbacks.push(Fallbacks { boundary, escape })
+  @fallbacks.push(PerRule { boundary, escape })
   @edges[(prefix, needle[at])] = added
   @texts = proof_only(@texts + [needle[..at + 1]])
   @parents = proof_only(@parents + [prefix])
@@ -112,7 +112,7 @@ fn Prefixes.extend(edit self, prefix: Size, needle: [u8], at: Size) -> Size {
 // The fallback for the prefix that has one more byte of a needle.
 fn Prefixes.next_fallback(self, prefix: Size, needle: [u8], at: Size, rule: Rule) -> Size {
   proved require @is_sound() and at < needle.size and @has(prefix) and @text(prefix) == needle[..at]
-  claim @is_longest(result, needle[..at + 1], at + 1, at, rule)
+  claim @is_longest_tail(result, needle[..at + 1], at + 1, at, rule)
 
   fallback = if prefix == root { root } else { @advance(@fallback(prefix, rule), needle, at, rule) }
   proof new_fallback(self, prefix, fallback, needle, at, rule)
@@ -129,7 +129,7 @@ pub fn Prefixes.advance(self, before: Size, text: [u8], at: Size, rule: Rule) ->
     and at < text.size
     and @has(before)
     and is_tail(@text(before), text, at, rule)
-  claim @is_longest(result, text, at + 1, @text(before).size + 1, rule)
+  claim @is_longest_tail(result, text, at + 1, @text(before).size + 1, rule)
 
   var prefix = before
   while prefix != root {
@@ -254,7 +254,7 @@ pub spec fn Prefixes.has_no_tail(
 }
 
 // Whether this is the longest prefix of at most `limit` bytes that's a tail.
-pub spec fn Prefixes.is_longest(
+pub spec fn Prefixes.is_longest_tail(
   self,
   prefix: Int,
   text: [u8],
@@ -298,7 +298,13 @@ spec fn Prefixes.is_reached(self, prefix: Int) -> Bool {
 spec fn Prefixes.has_fallbacks(self, rule: Rule) -> Bool {
   every p in 1..@fallbacks.size {
     @fallbacks[p].under(rule) < p
-      and @is_longest(@fallbacks[p].under(rule), @text(p), @text(p).size, @text(p).size - 1, rule)
+      and @is_longest_tail(
+        @fallbacks[p].under(rule),
+        @text(p),
+        @text(p).size,
+        @text(p).size - 1,
+        rule,
+      )
   }
 }
 

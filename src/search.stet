@@ -6,23 +6,23 @@
 
 part proofs/search
 
-import ./prefixes { Prefixes, Rule, has_escape_before, is_boundary, is_tail, root, splits }
+import ./prefixes { PerRule, Prefixes, Rule, has_escape_before, is_boundary, is_tail, root, splits }
 
 // Where a needle stands in a text, in bytes. `needle` is its index.
 pub data Find { start: Size, end: Size, needle: Size }
 
-// `sizes` are the needles'. For each rule, a list has the longest needle among each prefix's tails.
+// A text's match is the longest needle among its tails, or the first of several that are equal.
+// `matches` has each prefix's, and `sizes` are the needles'.
 pub type Searcher {
   prefixes: Prefixes,
   sizes: List<Size>,
-  longest_at_boundary: List<Size?>,
-  longest_after_escape: List<Size?>,
+  matches: PerRule<List<Size?>>,
   given: ProofOnly<List<[u8]>>,
 }
   claim @prefixes.is_sound() and has_needles(@prefixes, @given)
   claim @sizes.size == @given.size and every k, size in @sizes { size == @given[k].size }
-  claim are_longest(@longest_at_boundary, @prefixes.size(), @prefixes, @given, :boundary)
-  claim are_longest(@longest_after_escape, @prefixes.size(), @prefixes, @given, :escape)
+  claim are_matches(@matches.boundary, @prefixes.size(), @prefixes, @given, :boundary)
+  claim are_matches(@matches.escape, @prefixes.size(), @prefixes, @given, :escape)
 
 // An empty needle is never found. Of equal ones, only the first is.
 pub fn Searcher.new(needles: [Str]) -> Searcher {
@@ -31,30 +31,32 @@ pub fn Searcher.new(needles: [Str]) -> Searcher {
 
   (all, wholes) = Prefixes.of(needles)
   Searcher {
-    longest_at_boundary: longest_needles(all, wholes, proof_only(given), :boundary),
-    longest_after_escape: longest_needles(all, wholes, proof_only(given), :escape),
+    matches: PerRule {
+      boundary: match_each_prefix(all, wholes, proof_only(given), :boundary),
+      escape: match_each_prefix(all, wholes, proof_only(given), :escape),
+    },
     prefixes: all,
     sizes: needles.map(needle => needle.size),
     given: proof_only(given),
   }
 }
 
-fn longest_needles(
+fn match_each_prefix(
   all: Prefixes,
   wholes: [Size],
   needles: ProofOnly<List<[u8]>>,
   rule: Rule,
 ) -> List<Size?> {
   proved require all.is_sound() and all.spells(wholes, needles)
-  claim result.size == all.size() and are_longest(result, result.size, all, needles, rule)
+  claim result.size == all.size() and are_matches(result, result.size, all, needles, rule)
 
-  var longest = own_needles(all.size(), wholes)
+  var matches = own_needles(all.size(), wholes)
   for prefix in 1..all.size() {
-    proof own_or_fallback(all, wholes, needles, longest, prefix, rule)
-    if longest[prefix] is none { longest[prefix] = longest[all.fallback(prefix, rule)] }
+    proof own_or_fallback(all, wholes, needles, matches, prefix, rule)
+    if matches[prefix] is none { matches[prefix] = matches[all.fallback(prefix, rule)] }
   }
 
-  longest
+  matches
 }
 
 // For each prefix, the first needle that it's the whole of.
@@ -78,14 +80,14 @@ pub fn Searcher.find_all(self, text: [u8]) -> List<Find> {
   var finds = List<Find>(), at_boundary = root, after_escape = root
   for at in 0..text.size {
     // Under each rule, no longer prefix is a tail of what's been read, so no needle is missed.
-    invariant @prefixes.is_longest(at_boundary, text, at, at, :boundary)
-    invariant @prefixes.is_longest(after_escape, text, at, at, :escape)
+    invariant @prefixes.is_longest_tail(at_boundary, text, at, at, :boundary)
+    invariant @prefixes.is_longest_tail(after_escape, text, at, at, :escape)
 
     at_boundary = @follow(at_boundary, text, at, :boundary)
     after_escape = @follow(after_escape, text, at, :escape)
     end = at + 1
-    longest = @longer(@longest(at_boundary, :boundary), @longest(after_escape, :escape))
-    if longest is some(needle) and is_boundary(text, end) {
+    matched = @longer(@match_of(at_boundary, :boundary), @match_of(after_escape, :escape))
+    if matched is some(needle) and is_boundary(text, end) {
       add_find(edit finds, Find { start: end - @sizes[needle], end, needle })
     }
   }
@@ -94,22 +96,17 @@ pub fn Searcher.find_all(self, text: [u8]) -> List<Find> {
 }
 
 fn Searcher.follow(self, before: Size, text: [u8], at: Size, rule: Rule) -> Size {
-  proved require at < text.size and @prefixes.is_longest(before, text, at, at, rule)
-  claim @prefixes.is_longest(result, text, at + 1, at + 1, rule)
-  claim widened(@longest(result, rule))
-    == longest_needle(text, at + 1, @needles(), @needles().size, rule)
+  proved require at < text.size and @prefixes.is_longest_tail(before, text, at, at, rule)
+  claim @prefixes.is_longest_tail(result, text, at + 1, at + 1, rule)
+  claim widened(@match_of(result, rule))
+    == match_under(text, at + 1, @needles(), @needles().size, rule)
 
   prefix = @prefixes.advance(before, text, at, rule)
-  proof longest_of_text(self, prefix, text, at + 1, rule)
+  proof match_of_text(self, prefix, text, at + 1, rule)
   prefix
 }
 
-fn Searcher.longest(self, prefix: Size, rule: Rule) -> Size? {
-  match rule {
-    :boundary => @longest_at_boundary[prefix]
-    :escape => @longest_after_escape[prefix]
-  }
-}
+fn Searcher.match_of(self, prefix: Size, rule: Rule) -> Size? { @matches.under(rule)[prefix] }
 
 fn Searcher.longer(self, first: Size?, second: Size?) -> Size? {
   if first is some(a) and second is some(b) and @sizes[a] < @sizes[b] {
@@ -214,7 +211,7 @@ spec fn finds_up_to(text: [u8], end: Int, needles: List<[u8]>) -> [Place] {
 
   if end <= 0 { return [] }
   earlier = finds_up_to(text, end - 1, needles)
-  needle = longest_by_either_rule(text, end, needles) else return earlier
+  needle = match_under_either(text, end, needles) else return earlier
   if splits(text, end) { return earlier }
   with_place(earlier, Place { start: end - needles[needle].size, end, needle })
 }
@@ -231,9 +228,9 @@ spec fn with_place(earlier: [Place], place: Place) -> [Place] {
   }
 }
 
-spec fn longest_by_either_rule(text: [u8], end: Int, needles: List<[u8]>) -> Int? {
-  at_boundary = longest_needle(text, end, needles, needles.size, :boundary)
-  after_escape = longest_needle(text, end, needles, needles.size, :escape) else return at_boundary
+spec fn match_under_either(text: [u8], end: Int, needles: List<[u8]>) -> Int? {
+  at_boundary = match_under(text, end, needles, needles.size, :boundary)
+  after_escape = match_under(text, end, needles, needles.size, :escape) else return at_boundary
   if at_boundary is some(k) and needles[k].size >= needles[after_escape].size {
     k
   } else {
@@ -241,18 +238,18 @@ spec fn longest_by_either_rule(text: [u8], end: Int, needles: List<[u8]>) -> Int
   }
 }
 
-spec fn longest_needle(text: [u8], end: Int, needles: List<[u8]>, count: Int, rule: Rule) -> Int? {
+spec fn match_under(text: [u8], end: Int, needles: List<[u8]>, count: Int, rule: Rule) -> Int? {
   require count <= needles.size
-  claim is_longest(result, text, end, needles, count, rule)
+  claim is_match(result, text, end, needles, count, rule)
 
   if count <= 0 { return none }
-  (best, last) = (longest_needle(text, end, needles, count - 1, rule), needles[count - 1])
+  (best, last) = (match_under(text, end, needles, count - 1, rule), needles[count - 1])
   size = if best is some(k) { needles[k].size } else { 0 }
   if last.size > size and is_tail(last, text, end, rule) { count - 1 } else { best }
 }
 
-// Whether it's the first of the longest tails, among the first `count` needles.
-spec fn is_longest(
+// Whether `best` is the match of the text up to `end`, among the first `count` needles.
+spec fn is_match(
   best: Int?,
   text: [u8],
   end: Int,
@@ -276,15 +273,15 @@ spec fn is_longest(
     }
 }
 
-spec fn are_longest(
-  longest: [Size?],
+spec fn are_matches(
+  matches: [Size?],
   count: Int,
   all: Prefixes,
   needles: List<[u8]>,
   rule: Rule,
 ) -> Bool {
-  count <= longest.size and every p in 0..count {
-    is_longest(widened(longest[p]), all.text(p), all.text(p).size, needles, needles.size, rule)
+  count <= matches.size and every p in 0..count {
+    is_match(widened(matches[p]), all.text(p), all.text(p).size, needles, needles.size, rule)
   }
 }
 

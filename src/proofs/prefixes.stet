@@ -52,10 +52,10 @@ pub proof fn fall_back(all: Prefixes, prefix: Size, text: [u8], end: Int, rule: 
     prefix != root,
     is_tail(all.text(prefix), text, end, rule)
   claim all.fallback(prefix, rule) < prefix
-    and all.is_longest(all.fallback(prefix, rule), text, end, all.text(prefix).size - 1, rule)
+    and all.is_longest_tail(all.fallback(prefix, rule), text, end, all.text(prefix).size - 1, rule)
 
   own = all.text(prefix)
-  prove all.is_longest(all.fallback(prefix, rule), own, own.size, own.size - 1, rule)
+  prove all.is_longest_tail(all.fallback(prefix, rule), own, own.size, own.size - 1, rule)
 }
 
 proof fn new_fallback(
@@ -70,10 +70,16 @@ proof fn new_fallback(
   require if prefix == root {
     fallback == root
   } else {
-    all.is_longest(fallback, needle, at + 1, all.text(all.fallback(prefix, rule)).size + 1, rule)
+    all.is_longest_tail(
+      fallback,
+      needle,
+      at + 1,
+      all.text(all.fallback(prefix, rule)).size + 1,
+      rule,
+    )
   }
 
-  claim all.is_longest(fallback, needle[..at + 1], at + 1, at, rule)
+  claim all.is_longest_tail(fallback, needle[..at + 1], at + 1, at, rule)
 
   if prefix != root {
     fall_back(all, prefix, needle, at, rule)
@@ -91,7 +97,7 @@ proof fn keeps_fallbacks(before: Prefixes, after: Prefixes, rule: Rule) {
     after.text(p) == before.text(p) and after.fallback(p, rule) == before.fallback(p, rule)
   }
 
-  require before.is_longest(after.fallback(added, rule), own, own.size, own.size - 1, rule)
+  require before.is_longest_tail(after.fallback(added, rule), own, own.size, own.size - 1, rule)
 
   claim after.has_fallbacks(rule)
 }

@@ -2,29 +2,22 @@
 
 part of search
 
-// A text has the same longest needle as one of its tails, if no longer needle is a tail too.
-proof fn same_longest(
-  best: Int?,
-  tail: [u8],
-  text: [u8],
-  end: Int,
-  needles: List<[u8]>,
-  rule: Rule,
-) {
+// A text has the same match as one of its tails, if no longer needle is a tail too.
+proof fn same_match(best: Int?, tail: [u8], text: [u8], end: Int, needles: List<[u8]>, rule: Rule) {
   require is_tail(tail, text, end, rule),
-    is_longest(best, tail, tail.size, needles, needles.size, rule)
+    is_match(best, tail, tail.size, needles, needles.size, rule)
   require every needle in needles {
     needle.size <= tail.size or not is_tail(needle, text, end, rule)
   }
 
-  claim is_longest(best, text, end, needles, needles.size, rule)
+  claim is_match(best, text, end, needles, needles.size, rule)
 }
 
 proof fn own_or_fallback(
   all: Prefixes,
   wholes: [Size],
   needles: List<[u8]>,
-  longest: [Size?],
+  matches: [Size?],
   prefix: Size,
   rule: Rule,
 ) {
@@ -32,14 +25,14 @@ proof fn own_or_fallback(
 
   require all.is_sound(),
     all.spells(wholes, needles),
-    longest.size == all.size(),
-    0 < prefix < longest.size
-  require are_longest(longest, prefix, all, needles, rule),
-    is_own(longest[prefix], prefix, wholes, wholes.size)
+    matches.size == all.size(),
+    0 < prefix < matches.size
+  require are_matches(matches, prefix, all, needles, rule),
+    is_own(matches[prefix], prefix, wholes, wholes.size)
 
   claim all.fallback(prefix, rule) < prefix
-  claim is_longest(
-    widened(longest[if longest[prefix] is none { all.fallback(prefix, rule) } else { prefix }]),
+  claim is_match(
+    widened(matches[if matches[prefix] is none { all.fallback(prefix, rule) } else { prefix }]),
     text,
     text.size,
     needles,
@@ -50,16 +43,16 @@ proof fn own_or_fallback(
   prefixes.fall_back(all, prefix, text, text.size, rule)
 }
 
-proof fn longest_of_text(searcher: Searcher, prefix: Size, text: [u8], end: Int, rule: Rule) {
+proof fn match_of_text(searcher: Searcher, prefix: Size, text: [u8], end: Int, rule: Rule) {
   spec needles = searcher.needles()
 
-  require searcher.prefixes.is_longest(prefix, text, end, end, rule)
+  require searcher.prefixes.is_longest_tail(prefix, text, end, end, rule)
 
-  claim widened(searcher.longest(prefix, rule))
-    == longest_needle(text, end, needles, needles.size, rule)
+  claim widened(searcher.match_of(prefix, rule))
+    == match_under(text, end, needles, needles.size, rule)
 
-  same_longest(
-    widened(searcher.longest(prefix, rule)),
+  same_match(
+    widened(searcher.match_of(prefix, rule)),
     searcher.prefixes.text(prefix),
     text,
     end,
