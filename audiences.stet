@@ -21,7 +21,7 @@ import ./src/policy
 import ./src/punctuation
 import ./src/search
 import ./src/tokens { Edge, Gap, Initial, Loss, Span, Written }
-import ./src/values
+import ./values
 
 pub type Noun = values.Noun
 

@@ -1,6 +1,6 @@
 // Says who may see what. Nothing here knows about a value's characters.
 
-import ./values { Category, Noun }
+import ../values { Category, Noun }
 
 // What an audience gets in place of a value. `mask_as` is `mask` with a noun for the stand-ins, in
 // place of the category's name. `generalize` holds a phrase, such as "an account", for the values

@@ -1,6 +1,7 @@
 // Outside texts can name one another, as the replies of a mail thread do.
 
-import audiences { Audience, Category, Message, Value, clause, render }
+// The package is imported by its path, since `Value.named` is internal.
+import ../audiences { Audience, Category, Message, Value, clause, render }
 import ./helpers { omitted, reader, rendered, shown }
 
 const ann = omitted.tag("Ann Lee")

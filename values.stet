@@ -1,9 +1,12 @@
 // Keeps a value's characters. They leave this module only through `Value.expose`, or for a
 // Searcher, which just tells where they stand. That's what lets rendering claim that it never reads
 // a withheld value. So keep it small, and give a Value no way to be printed or encoded.
+//
+// Importers see every `pub` method of a Value. This file is at the package's top so that the rest
+// can be `internal`.
 
 import unicode
-import ./search { Searcher }
+import ./src/search { Searcher }
 
 // A kind of value. Its name is the noun in its stand-ins, as in "account 2", unless a policy gives
 // another. Two categories with the same name are one category.
@@ -73,21 +76,21 @@ fn add_new(edit names: Set<Value>, more: [Value]) {
 }
 
 // Returns an equal value that isn't outside text, and so names no others.
-pub fn Value.unmarked(self) -> Value {
+internal fn Value.unmarked(self) -> Value {
   claim result.is_same_as(self) and result.description == @description
 
   Value { category: @category, text: @text, description: @description }
 }
 
-pub fn Value.is_outside_text(self) -> Bool { @names is not none }
+internal fn Value.is_outside_text(self) -> Bool { @names is not none }
 
 // Returns the values that were named with outside text, and those that they named in turn. Each is
 // there once, unmarked.
-pub fn Value.named(self) -> [Value] {
+internal fn Value.named(self) -> [Value] {
   if @names is some(names) { names.value } else { [] }
 }
 
-pub fn Value.is_blank(self) -> Bool { @text.is_blank() }
+internal fn Value.is_blank(self) -> Bool { @text.is_blank() }
 
 pub fn searcher_for(all: [Value]) -> Searcher {
   claim result.needles() == texts_of(all)
