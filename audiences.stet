@@ -3,10 +3,13 @@
 pub module
 
 part messages
+part versions
+part rendering
 part selection
 part leftovers
 part outside_text
-part rendering
+part ledger
+part guarantees
 part rules
 part proofs/nouns
 part proofs/printing
