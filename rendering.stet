@@ -2,7 +2,8 @@
 
 part of audiences
 
-// Renders a document, which is any list of messages that should share their stand-ins.
+// Renders a document, which is any list of messages that should share their stand-ins. Each
+// message has its parts selected, its values presented and its punctuation mended.
 pub fn render(document: [Message], audience: Audience) -> Version {
   // The characters of a value are never even asked for unless the audience may see them.
   claim before values.Value.expose(value) { audience.treatment(value.category) is :show }
@@ -65,56 +66,16 @@ pub fn render(document: [Message], audience: Audience) -> Version {
   sought = Sought.new(document, audience)
   var ledger = Ledger { stand_ins: values.StandIns.new(), withheld: [] }, messages = List<Text>()
   for index, message in document {
-    invariant unshown(listed_values(ledger.withheld), audience)
-      == unshown(all_values(document[..index]), audience)
-
-    // The claims above hold for the messages that are done.
     invariant messages.size == index
-    invariant every entry in ledger.withheld { entry.message < index }
-    invariant have_their_nouns(ledger.withheld, audience)
-
-    // Each of them has its own entries.
-    invariant every i in 0..index {
-      is_account_of(
-        entries_for(ledger.withheld, i),
-        document[i].choices(audience),
-        sought.values,
-        audience,
-      )
-    }
-
-    // Its text has all that those and its shown values print.
-    invariant every i in 0..index {
-      tokens.has_in_order(
-        messages[i],
-        printed(
-          document[i].choices(audience),
-          entries_for(ledger.withheld, i),
-          sought.values,
-          audience,
-        ),
-      )
-    }
+    invariant is_rendered_so_far(document, messages, ledger.withheld, audience)
 
     spec earlier = ledger.withheld
-    spans = ledger.present_all(select_all(message.pieces, audience), sought, audience, index)
-    spec added = ledger.withheld[earlier.size..]
-    spec parts = printed(message.choices(audience), added, sought.values, audience)
+    steps = select_all(message.pieces, audience)
+    spans = ledger.present_all(steps, sought, audience, index)
     spec fixed = spans.flat_map(tokens.fixed_in_span)
-
-    // The new entries are all this message's, and it had none before.
-    prove ledger.withheld == earlier + added
-    prove entries_for(earlier, index).is_empty()
-    prove entries_for(added, index) == added
-    prove entries_for(ledger.withheld, index) == added
-    prove every i in 0..index { entries_for(ledger.withheld, i) == entries_for(earlier, i) } by {
-      prove entries_for(added, i).is_empty()
-    }
-
-    proof more_nouns(earlier, added, message.choices(audience), sought.values, audience)
-
-    messages.push(punctuation.mend(spans))
-    proof fewer_parts(messages[index], fixed, parts)
+    text = punctuation.mend(spans)
+    proof one_more_message(document, messages, earlier, ledger.withheld, fixed, text, audience)
+    messages.push(text)
   }
 
   proof one_stand_in_each(ledger, audience)

@@ -34,6 +34,70 @@ proof fn one_more_choice(
   }
 }
 
+// Whether the claims on `render` hold for the first messages of a document, which have these texts.
+spec fn is_rendered_so_far(
+  document: [Message],
+  texts: [Text],
+  entries: [Withheld],
+  audience: Audience,
+) -> Bool {
+  sought = sought_in(document, audience)
+  texts.size <= document.size
+    and unshown(listed_values(entries), audience)
+      == unshown(all_values(document[..texts.size]), audience)
+    and have_their_nouns(entries, audience)
+    and (every entry in entries { entry.message < texts.size })
+    and (every i in 0..texts.size {
+      is_account_of(entries_for(entries, i), document[i].choices(audience), sought, audience)
+    })
+    and every i in 0..texts.size {
+      tokens.has_in_order(
+        texts[i],
+        printed(document[i].choices(audience), entries_for(entries, i), sought, audience),
+      )
+    }
+}
+
+proof fn one_more_message(
+  document: [Message],
+  texts: [Text],
+  earlier: [Withheld],
+  entries: [Withheld],
+  fixed: List<[u8]>,
+  text: Text,
+  audience: Audience,
+) {
+  require texts.size < document.size, earlier.is_prefix_of(entries)
+
+  spec index = texts.size
+  spec added = entries[earlier.size..]
+  spec chosen = document[index].choices(audience)
+  spec sought = sought_in(document, audience)
+  spec parts = printed(chosen, added, sought, audience)
+
+  require is_rendered_so_far(document, texts, earlier, audience)
+  require unshown(listed_values(entries), audience)
+    == unshown(listed_values(earlier), audience)
+      + unshown(document[index].pieces.flat_map(written_values), audience)
+  require every entry in added { entry.message == index }
+  require is_account_of(added, chosen, sought, audience)
+  require is_among(parts, fixed), tokens.has_in_order(text, fixed)
+
+  claim is_rendered_so_far(document, texts + [text], entries, audience)
+
+  // The new entries are all this message's, and it had none before.
+  prove entries == earlier + added
+  prove entries_for(earlier, index).is_empty()
+  prove entries_for(added, index) == added
+  prove entries_for(entries, index) == added
+  prove every i in 0..index { entries_for(entries, i) == entries_for(earlier, i) } by {
+    prove entries_for(added, i).is_empty()
+  }
+
+  more_nouns(earlier, added, chosen, sought, audience)
+  fewer_parts(text, fixed, parts)
+}
+
 spec fn have_their_nouns(entries: [Withheld], audience: Audience) -> Bool {
   opaque
 
