@@ -9,7 +9,7 @@ type Leftover { gap: Gap, before: Text = "", between: List<Text> = [], after: Te
   claim is_whitespace(@before) and is_whitespace(@after)
   claim every space in @between { is_whitespace(space) }
 
-fn Leftover.of(piece: Piece) -> Leftover {
+fn leftovers_of(piece: Piece) -> List<Step> {
   written = flattened(piece)
   Leftover {
     gap: gap_of(written, if piece is :clause(_) { :clause } else { :value }, initial_of(piece)),
@@ -20,15 +20,15 @@ fn Leftover.of(piece: Piece) -> Leftover {
       []
     },
     after: space_after(written),
-  }
+  }.steps()
 }
 
 // An item leaves the same whitespace as a clause, unless a separator already stands there.
-fn Leftover.of_item(item: Piece, initial: Initial?, follows_separator: Bool) -> Leftover {
+fn leftovers_of_item(item: Piece, initial: Initial?, follows_separator: Bool) -> List<Step> {
   written = flattened(item)
   gap = gap_of(written, :item, initial)
-  if follows_separator { return Leftover { gap } }
-  Leftover { gap, before: space_before(written), after: space_after(written) }
+  if follows_separator { return Leftover { gap }.steps() }
+  Leftover { gap, before: space_before(written), after: space_after(written) }.steps()
 }
 
 fn Leftover.steps(take self) -> List<Step> {

@@ -53,8 +53,8 @@ fn select(piece: Piece, audience: Audience) -> List<Step> {
 
   // A proof sees only this function's claims, and proofs/selection.stet needs to know its calls.
   claim match piece {
-    _ if is_lost(piece, audience) => Leftover.of(piece).steps() returns _
-      and result == all_removed(piece) + Leftover.of(piece).steps()
+    _ if is_lost(piece, audience) =>
+      leftovers_of(piece) returns _ and result == all_removed(piece) + leftovers_of(piece)
     :wording(text) => result == [:wording(text)]
     :value(value) => result == [:kept(value)]
     :clause(inner) =>
@@ -63,7 +63,7 @@ fn select(piece: Piece, audience: Audience) -> List<Step> {
       select_items(series, audience) returns _ and result == select_items(series, audience)
   }
 
-  if is_lost(piece, audience) { return removal(piece) + Leftover.of(piece).steps() }
+  if is_lost(piece, audience) { return removal(piece) + leftovers_of(piece) }
 
   match piece {
     :wording(text) => [:wording(text)]
@@ -97,7 +97,7 @@ fn select_items(series: Series, audience: Audience) -> List<Step> {
       initial: Initial? = if is_first { initial_of(item) } else { :other }
       if initial is not none { is_first = false }
       steps.append(removal(item))
-      steps.append(Leftover.of_item(item, initial, follows_separator).steps())
+      steps.append(leftovers_of_item(item, initial, follows_separator))
       continue
     }
 

@@ -108,7 +108,7 @@ proof fn all_same_categories(a: [Piece], b: [Piece]) {
 
 proof fn same_leftover(a: Piece, b: Piece) {
   require same_shape(a, b)
-  claim Leftover.of(a) == Leftover.of(b)
+  claim leftovers_of(a) == leftovers_of(b)
 
   same_parts(a, b)
   same_initial(a, b)
@@ -137,7 +137,7 @@ proof fn same_selection(a: Piece, b: Piece, audience: Audience) {
   if a is :clause(x) and b is :clause(y) { same_selections(x.pieces, y.pieces, audience) }
   if a is :series(x) and b is :series(y) { same_items(x, y, audience) }
   if is_lost(a, audience) {
-    same_joined(all_removed(a), all_removed(b), Leftover.of(a).steps(), Leftover.of(b).steps())
+    same_joined(all_removed(a), all_removed(b), leftovers_of(a), leftovers_of(b))
   }
 }
 
@@ -299,11 +299,11 @@ proof fn same_items(a: Series, b: Series, audience: Audience) {
           :other
         }
 
-        spec gap = Leftover.of_item(
+        spec gap = leftovers_of_item(
           x,
           initial,
           select_items.given(a, audience).after(n - 1).follows_separator,
-        ).steps()
+        )
         same_joined(before_a + all_removed(x), before_b + all_removed(y), gap, gap)
         prove select_items.given(a, audience).after(n).steps == before_a + all_removed(x) + gap
         prove select_items.given(b, audience).after(n).steps == before_b + all_removed(y) + gap
