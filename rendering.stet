@@ -66,7 +66,6 @@ pub fn render(document: [Message], audience: Audience) -> Version {
   sought = Sought.new(document, audience)
   var ledger = Ledger { stand_ins: values.StandIns.new(), withheld: [] }, messages = List<Text>()
   for index, message in document {
-    invariant messages.size == index
     invariant is_rendered_so_far(document, messages, ledger.withheld, audience)
 
     spec earlier = ledger.withheld

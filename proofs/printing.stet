@@ -94,7 +94,6 @@ proof fn one_more_message(
     prove entries_for(added, i).is_empty()
   }
 
-  more_nouns(earlier, added, chosen, sought, audience)
   fewer_parts(text, fixed, parts)
 }
 
@@ -106,17 +105,6 @@ spec fn have_their_nouns(entries: [Withheld], audience: Audience) -> Bool {
       audience.treatment(entry.value.category) == mask_for(stand_in)
     }
   }
-}
-
-proof fn more_nouns(
-  entries: [Withheld],
-  added: [Withheld],
-  choices: [Step],
-  sought: [Value],
-  audience: Audience,
-) {
-  require have_their_nouns(entries, audience), is_account_of(added, choices, sought, audience)
-  claim have_their_nouns(entries + added, audience)
 }
 
 // A ledger keeps a number for each value and noun. A policy gives each value just one noun, so the

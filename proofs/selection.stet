@@ -110,14 +110,11 @@ proof fn same_leftover(a: Piece, b: Piece) {
   require same_shape(a, b)
   claim leftovers_of(a) == leftovers_of(b)
 
-  same_parts(a, b)
   same_initial(a, b)
   if a is :series(x) and b is :series(y) {
     prove every i in 0..x.items.size { flattened(x.items[i]) == flattened(y.items[i]) } by {
       same_parts(x.items[i], y.items[i])
     }
-
-    prove x.items.map(flattened) == y.items.map(flattened)
   }
 }
 

@@ -79,8 +79,10 @@ pub fn Searcher.find_all(self, text: [u8]) -> List<Find> {
 
   var finds = List<Find>(), at_boundary = root, after_escape = root
   for at in 0..text.size {
-    // Under each rule, no longer prefix is a tail of what's been read, so no needle is missed.
+    // No longer prefix is a tail of what's been read, so no needle is missed.
     invariant @prefixes.is_longest_tail(at_boundary, text, at, at, :boundary)
+
+    // The same goes for the tails that start after an escape.
     invariant @prefixes.is_longest_tail(after_escape, text, at, at, :escape)
 
     at_boundary = @follow(at_boundary, text, at, :boundary)
