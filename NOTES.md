@@ -12,15 +12,19 @@ These are in the words of someone who reads a version.
    It's spelled alike in my text, in outside text and on my withheld list.
 4. A clause that depends on an omitted value disappears whole, and no other wording is lost.
    The sign or possessive of an omitted value counts as punctuation.
+   A "!" or "…" that's dropped after a gap breaks this. See [Known limits](README.md#known-limits).
 5. Every value in the document is either in my version as written, or on its list of withheld values.
    In outside text that I'm shown, every replacement is on that list, and nothing else changes.
 6. An omission leaves no stray punctuation, and mending it never changes a value that I'm shown.
    A mark that's kept after an abbreviation isn't stray, and nor is a list's separator after a stop.
+   Some quotes, dashes and other marks break this. See [Known limits](README.md#known-limits).
 7. A list has separators only between the items that I can see.
+   An item that's down to its bullet breaks this. See [Known limits](README.md#known-limits).
 8. No value of the document that my policy withholds can be found in the parts of outside text that
    reach me unreplaced, even if an escape comes before it or it was tagged with spaces around it.
+   [Outside text](README.md#outside-text) says what counts as found.
 9. A number that I'm shown keeps its minus, and a lost list item never joins text that its whitespace
-   kept apart.
+   kept apart. [Minus signs](README.md#minus-signs) says which dashes count as one.
 
 ## Other rules
 Neither SPEC.md nor README.md gives these. The terms are README.md's, and `x` is an omitted value.
